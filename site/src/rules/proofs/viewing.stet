@@ -1,0 +1,38 @@
+// The lemmas behind `obstacles_never_add_time`.
+part of viewing
+
+proof fn stopwatch_never_gains(pass: Pass, patch: Patch, fewer: [Obstacle], more: [Obstacle]) {
+  require every obstacle in fewer { more.has(obstacle) }
+  claim stopwatch(pass, patch, more) <= stopwatch(pass, patch, fewer)
+
+  window = pass.window(patch)
+  count_at_most(
+    range_list(window.from, window.to),
+    at => is_clear(more, pass.track, patch, at),
+    at => is_clear(fewer, pass.track, patch, at),
+  )
+}
+
+proof fn count_at_most(places: [Int], strict: fn(Int) -> Bool, loose: fn(Int) -> Bool) {
+  require every at in places {
+    if strict(at) { loose(at) }
+  }
+
+  claim places.count(strict) <= places.count(loose)
+
+  if places.size > 0 { count_at_most(places[1..], strict, loose) }
+}
+
+// Each run that's clear of more obstacles lies inside one that's clear of fewer.
+proof fn longest_run_never_grows(pass: Pass, patch: Patch, fewer: [Obstacle], more: [Obstacle]) {
+  require every obstacle in fewer { more.has(obstacle) }
+  claim longest_run(clear_runs(pass, patch, more)) <= longest_run(clear_runs(pass, patch, fewer))
+
+  outer_runs = clear_runs(pass, patch, fewer)
+  prove every inner in clear_runs(pass, patch, more) {
+    any outer in outer_runs { outer.from <= inner.from and inner.to <= outer.to }
+  } by {
+    prove every at in inner.from..inner.to { is_clear(fewer, pass.track, patch, at) }
+    prove is_clear(fewer, pass.track, patch, inner.from)
+  }
+}

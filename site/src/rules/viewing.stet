@@ -1,0 +1,166 @@
+// How long a patch of wall is wholly visible to those who pass it. Times are in milliseconds.
+import ./lane { Pass }
+import ./obstacle { Obstacle }
+import ./sight { Block, Patch, Share, Track, blind_span, crosses }
+import ./span { Span, is_open, open_runs }
+
+part proofs/viewing
+
+// Whether the obstacle hides any of the patch from a traveler who is `at` this position.
+pub fn hides(obstacle: Obstacle, track: Track, patch: Patch, at: Int) -> Bool {
+  block_hides(obstacle.body(), track, patch, at)
+    or (obstacle.kind == :tree and block_hides(obstacle.trunk(), track, patch, at))
+}
+
+fn block_hides(block: Block, track: Track, patch: Patch, at: Int) -> Bool {
+  blind_span(block, track, patch) is some(blind) and blind.has(at)
+}
+
+pub spec fn is_clear(obstacles: [Obstacle], track: Track, patch: Patch, at: Int) -> Bool {
+  every obstacle in obstacles { not hides(obstacle, track, patch, at) }
+}
+
+// The slow way to time a pass, by looking at the patch afresh from every centimeter of the way.
+pub spec fn stopwatch(pass: Pass, patch: Patch, obstacles: [Obstacle]) -> Int {
+  window = pass.window(patch)
+  range_list(window.from, window.to).count(at => is_clear(obstacles, pass.track, patch, at)) * 360
+    / pass.speed
+}
+
+fn blind_spans(obstacles: [Obstacle], track: Track, patch: Patch) -> List<Span> {
+  claim every at: Int { is_open(at, result) == is_clear(obstacles, track, patch, at) }
+
+  var spans = List<Span>()
+  for done, obstacle in obstacles {
+    invariant every at: Int {
+      is_open(at, spans) == is_clear(obstacles[..done], track, patch, at)
+    }
+
+    if blind_span(obstacle.body(), track, patch) is some(blind) { spans.push(blind) }
+    if obstacle.kind == :tree and blind_span(obstacle.trunk(), track, patch) is some(blind) {
+      spans.push(blind)
+    }
+  }
+
+  spans
+}
+
+// The stretches of a pass from which the whole patch is in view, with nothing in front of it.
+pub fn clear_runs(pass: Pass, patch: Patch, obstacles: [Obstacle]) -> List<Span> {
+  spec window = pass.window(patch)
+  claim every run in result { window.from <= run.from < run.to <= window.to }
+  claim every run in result {
+    every at in run.from..run.to { is_clear(obstacles, pass.track, patch, at) }
+  }
+
+  claim every at in window.from..window.to {
+    if is_clear(obstacles, pass.track, patch, at) {
+      any run in result { run.has(at) }
+    }
+  }
+
+  claim every run in result {
+    run.from == window.from or not is_clear(obstacles, pass.track, patch, run.from - 1)
+  }
+
+  claim every run in result {
+    run.to == window.to or not is_clear(obstacles, pass.track, patch, run.to)
+  }
+
+  claim result.sum(run => run.to - run.from)
+    == range_list(window.from, window.to).count(at => is_clear(obstacles, pass.track, patch, at))
+
+  open_runs(pass.window(patch), blind_spans(obstacles, pass.track, patch))
+}
+
+// All the time for which the patch is wholly visible, however often that's interrupted.
+pub fn whole_time(pass: Pass, patch: Patch, obstacles: [Obstacle]) -> Int {
+  claim result == stopwatch(pass, patch, obstacles)
+
+  pass.time_for(clear_runs(pass, patch, obstacles).sum(run => run.to - run.from))
+}
+
+// The longest time for which it's wholly visible without a break.
+pub fn longest_look(pass: Pass, patch: Patch, obstacles: [Obstacle]) -> Int {
+  pass.time_for(longest_run(clear_runs(pass, patch, obstacles)))
+}
+
+fn longest_run(runs: [Span]) -> Int {
+  claim result >= 0 and every run in runs { run.to - run.from <= result }
+  claim result == 0 or any run in runs { run.to - run.from == result }
+
+  var longest = 0
+  for run in runs { longest = max(longest, run.to - run.from) }
+
+  longest
+}
+
+// The whole time of the average passer-by, so that a busy lane counts for more than a quiet one.
+pub fn average_time(passes: [Pass], patch: Patch, obstacles: [Obstacle]) -> Int {
+  claim result
+    == passes.sum(pass => pass.people * stopwatch(pass, patch, obstacles)) / max(crowd(passes), 1)
+
+  var total = 0
+  for done, pass in passes {
+    invariant total
+      == passes[..done].sum(other => other.people * stopwatch(other, patch, obstacles))
+
+    total += pass.people * whole_time(pass, patch, obstacles)
+  }
+
+  total / max(crowd(passes), 1)
+}
+
+// How many people pass in an hour.
+pub fn crowd(passes: [Pass]) -> Int { passes.sum(pass => Int(pass.people)) }
+
+// A panel counts as wholly visible only while no obstacle hides any of it: from anywhere in a clear
+// run, no sight line to any point of the patch crosses any block of any obstacle.
+pub proof fn nothing_is_hidden_in_a_clear_run(
+  pass: Pass,
+  patch: Patch,
+  obstacles: [Obstacle],
+  obstacle: Obstacle,
+  block: Block,
+  at: Int,
+  x: Int,
+  z: Int,
+  share: Share,
+) {
+  require any run in clear_runs(pass, patch, obstacles) { run.has(at) }
+  require obstacles.has(obstacle) and obstacle.blocks().has(block)
+  require patch.left <= x <= patch.right and patch.bottom <= z <= patch.top
+  claim not crosses(block, pass.track, at, x, z, share)
+
+  if crosses(block, pass.track, at, x, z, share) {
+    sight.nothing_slips_through(block, pass.track, patch, at, x, z, share)
+  }
+}
+
+// Adding obstacles, anywhere in the list, never increases any of the viewing times.
+pub proof fn obstacles_never_add_time(
+  passes: [Pass],
+  pass: Pass,
+  patch: Patch,
+  fewer: [Obstacle],
+  more: [Obstacle],
+) {
+  require every obstacle in fewer { more.has(obstacle) }
+  claim whole_time(pass, patch, more) <= whole_time(pass, patch, fewer)
+  claim longest_look(pass, patch, more) <= longest_look(pass, patch, fewer)
+  claim average_time(passes, patch, more) <= average_time(passes, patch, fewer)
+
+  stopwatch_never_gains(pass, patch, fewer, more)
+  longest_run_never_grows(pass, patch, fewer, more)
+  prove every other in passes {
+    other.people * stopwatch(other, patch, more) <= other.people * stopwatch(other, patch, fewer)
+  } by {
+    stopwatch_never_gains(other, patch, fewer, more)
+  }
+
+  sum_le(
+    passes,
+    other => other.people * stopwatch(other, patch, more),
+    other => other.people * stopwatch(other, patch, fewer),
+  )
+}
