@@ -1,0 +1,100 @@
+// Whether a panel's words can be read in passing. Times are in milliseconds.
+import unicode
+import ./lane { Pass, along_at_range }
+import ./obstacle { Obstacle }
+import ./sight { Patch }
+import ./viewing { longest_look }
+
+pub type LetterHeight = Int where 5 <= it <= 500
+pub type Pace = Int where 30 <= it <= 600         // In words a minute.
+pub type Pause = Int where 0 <= it <= 100         // In tenths of a second.
+pub type Legibility = Int where 50 <= it <= 1000  // In times the height of the letters.
+
+pub data Lettering { words: Text, height: LetterHeight }
+
+// `notice` is how long it takes to spot the words, and `legibility` how far off they can be made
+// out from straight in front.
+pub data Reader { pace: Pace = 180, notice: Pause = 10, legibility: Legibility = 300 }
+
+pub table Verdict | label: Str {
+  readable        | "Can read it"
+  too_small       | "Letters too small"
+  too_brief       | "Too brief"
+  unseen          | "Never sees it whole"
+  wordless        | "No words"
+}
+
+// A dash or an emoji that stands alone isn't a word.
+pub fn Lettering.word_count(self) -> Int {
+  @words.words()
+    .list()
+    .count(word => word.chars.list().any(c => unicode.is_letter(c) or c.is_digit()))
+}
+
+pub fn Reader.time_needed(self, lettering: Lettering) -> Int {
+  @notice * 100 + (lettering.word_count() * 60_000).ceil_div(@pace)
+}
+
+// Letters look narrower from the side, by the lane's distance over the sight line's length. So they
+// can be made out while that length, squared, is within the distance times their range head on.
+fn Reader.limit(self, pass: Pass, lettering: Lettering) -> Pass {
+  head_on = lettering.height * @legibility
+  pass.within(along_at_range(pass.track, F64(head_on * pass.track.distance).sqrt()))
+}
+
+// The longest unbroken look at the whole panel from near enough to make out its letters.
+pub fn Reader.time_given(
+  self,
+  pass: Pass,
+  patch: Patch,
+  lettering: Lettering,
+  obstacles: [Obstacle],
+) -> Int {
+  longest_look(@limit(pass, lettering), patch, obstacles)
+}
+
+pub fn Reader.can_read(
+  self,
+  pass: Pass,
+  patch: Patch,
+  lettering: Lettering,
+  obstacles: [Obstacle],
+) -> Bool {
+  lettering.word_count() > 0
+    and @time_given(pass, patch, lettering, obstacles) >= @time_needed(lettering)
+}
+
+pub fn Reader.verdict(
+  self,
+  pass: Pass,
+  patch: Patch,
+  lettering: Lettering,
+  obstacles: [Obstacle],
+) -> Verdict {
+  claim (result == :readable) == @can_read(pass, patch, lettering, obstacles)
+
+  if @can_read(pass, patch, lettering, obstacles) { return :readable }
+  look = longest_look(pass, patch, obstacles)
+  if look == 0 { return :unseen }
+  if lettering.word_count() == 0 { return :wordless }
+  if look < @time_needed(lettering) { :too_brief } else { :too_small }
+}
+
+// Nobody who couldn't read a panel is able to because something was put in the street.
+pub proof fn obstacles_never_add_readers(
+  reader: Reader,
+  pass: Pass,
+  patch: Patch,
+  lettering: Lettering,
+  fewer: [Obstacle],
+  more: [Obstacle],
+) {
+  require every obstacle in fewer { more.has(obstacle) }
+  claim reader.time_given(pass, patch, lettering, more)
+    <= reader.time_given(pass, patch, lettering, fewer)
+  claim if reader.can_read(pass, patch, lettering, more) {
+    reader.can_read(pass, patch, lettering, fewer)
+  }
+
+  viewing.obstacles_never_add_time([], reader.limit(pass, lettering), patch, fewer, more)
+}

@@ -1,0 +1,50 @@
+import ./sight { Track }
+
+const panel = Patch { left: 10_000, right: 10_400, bottom: 100, top: 300 }
+const reader = Reader {}
+
+// They're 10 m out and go 10 m a second, so they have the whole panel in view for 3.6 seconds.
+const riders = Pass {
+  lane: 0,
+  heading: :right,
+  track: Track { distance: 1000, height: 230 },
+  speed: 360,
+  people: 1,
+  ahead: 4000,
+  behind: 0,
+}
+
+fn lettering(words: Str, height: LetterHeight = 100) -> Lettering { Lettering { words, height } }
+
+expect lettering("  ¡Tierra  y libertad! — 1910 ").word_count() == 4
+expect lettering("É ñ").word_count() == 2
+expect lettering(" … ").word_count() == 0
+expect reader.time_needed(lettering("Tierra y libertad")) == 2000
+
+test "seven words fit in the time, and eight don't" {
+  expect reader.verdict(riders, panel, lettering("a b c d e f g"), []) == :readable
+  expect reader.verdict(riders, panel, lettering("a b c d e f g h"), []) == :too_brief
+}
+
+test "just enough time is enough" {
+  expect Reader { notice: 26 }.verdict(riders, panel, lettering("a b c"), []) == :readable
+  expect Reader { notice: 27 }.verdict(riders, panel, lettering("a b c"), []) == :too_brief
+}
+
+// Letters of 10 cm carry 30 m head on, and so √(30 × 10 − 10²) = 14.14 m along the wall.
+test "small letters can only be read from close by" {
+  expect reader.time_given(riders, panel, lettering("a b c", height: 10), []) == 1014
+  expect reader.verdict(riders, panel, lettering("a b c", height: 10), []) == :too_small
+}
+
+test "two short glimpses don't add up to a reading" {
+  pole = Obstacle(:pole, 9000)
+  expect viewing.whole_time(riders, panel, [pole]) > 3000
+  expect reader.verdict(riders, panel, lettering("a b c"), [pole]) == :too_brief
+}
+
+test "a panel that's hidden all the way is never seen, and one with no words is never read" {
+  hoarding = Obstacle { ..Obstacle(:truck, 7000), length: 5000 }
+  expect reader.verdict(riders, panel, lettering("a"), [hoarding]) == :unseen
+  expect reader.verdict(riders, panel, lettering(""), []) == :wordless
+}
