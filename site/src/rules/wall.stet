@@ -1,0 +1,143 @@
+// The wall, with its doors and painted panels. Each has a stretch of the wall to itself.
+import json { Json }
+import ./reading { Lettering }
+import ./sight { Cm, Patch }
+
+pub const longest_wall = 100_000
+pub const tallest_wall = 2000
+pub const door_height = 230
+
+pub type WallLength = Int where 1000 <= it <= longest_wall
+pub type WallHeight = Int where 250 <= it <= tallest_wall
+pub type Id = Int where 0 <= it <= 1_000_000
+
+pub table Picture | label: Str {
+  face            | "Face"
+  sun             | "Sun"
+  maize           | "Maize"
+  skull           | "Calavera"
+  jaguar          | "Jaguar"
+  plain           | "Lettering only"
+}
+
+pub data Design { name: Text, picture: Picture, lettering: Lettering }
+pub data Panel { patch: Patch, design: Design }
+pub data Door { left: Cm, right: Cm } where left < right
+
+// Why something can't go where it was put.
+pub type Conflict = off_the_wall | on_door(Door) | on_panel(Panel)
+
+// Two stretches that only touch are apart.
+pub fn are_apart(left: Int, right: Int, other_left: Int, other_right: Int) -> Bool {
+  right <= other_left or other_right <= left
+}
+
+pub type Wall {
+  pub readonly length: WallLength,
+  pub readonly height: WallHeight,
+  pub readonly doors: Map<Id, Door> = Map(),
+  pub readonly panels: Map<Id, Panel> = Map(),
+}
+  claim every _, door in @doors { door.right <= @length }
+  claim every _, panel in @panels { panel.patch.right <= @length and panel.patch.top <= @height }
+  // allow(slow-guard): A wall has dozens of doors and panels, and not thousands.
+  claim every _, panel in @panels {
+    every _, door in @doors {
+      are_apart(panel.patch.left, panel.patch.right, door.left, door.right)
+    }
+  }
+  // allow(slow-guard): As above.
+  claim every i, a in @panels {
+    every j, b in @panels {
+      i == j or are_apart(a.patch.left, a.patch.right, b.patch.left, b.patch.right)
+    }
+  }
+
+pub Wall is Json
+
+pub fn Wall.new(length: WallLength, height: WallHeight) -> Wall { Wall { length, height } }
+
+// Whether the patch is on the wall, and shares no centimeter with a door or with any panel but the
+// one that's `moving` there.
+pub spec fn Wall.is_free(self, patch: Patch, moving: Id?) -> Bool {
+  patch.right <= @length
+    and patch.top <= @height
+    and (every _, door in @doors { max(patch.left, door.left) >= min(patch.right, door.right) })
+    and (every id, other in @panels {
+      moving == id or max(patch.left, other.patch.left) >= min(patch.right, other.patch.right)
+    })
+}
+
+pub fn Wall.conflict(self, patch: Patch, moving: Id?) -> Conflict? {
+  claim (result is none) == @is_free(patch, moving)
+
+  if patch.right > @length or patch.top > @height { return Conflict.off_the_wall }
+  for _, door in @doors {
+    if not are_apart(patch.left, patch.right, door.left, door.right) {
+      return Conflict.on_door(door)
+    }
+  }
+
+  for id, other in @panels {
+    if moving != id
+        and not are_apart(patch.left, patch.right, other.patch.left, other.patch.right) {
+      return Conflict.on_panel(other)
+    }
+  }
+
+  none
+}
+
+// Adds the panel, or replaces the one that has this id.
+pub fn Wall.put_panel(edit self, id: Id, panel: Panel) {
+  claim succeeds == (old self).is_free(panel.patch, id)
+  claim if fails { identical(self, old self) } else { @panels.get(id) == panel }
+  claim every other: Id {
+    other == id or @panels.get(other) == (old @panels).get(other)
+  }
+
+  if @conflict(panel.patch, id) is some(conflict) { fail conflict }
+  @panels[id] = panel
+}
+
+// Adds the door, or replaces the one that has this id.
+pub fn Wall.put_door(edit self, id: Id, door: Door) {
+  claim if fails { identical(self, old self) } else { @doors.get(id) == door }
+
+  if door.right > @length { fail Conflict.off_the_wall }
+  for _, panel in @panels {
+    if not are_apart(panel.patch.left, panel.patch.right, door.left, door.right) {
+      fail Conflict.on_panel(panel)
+    }
+  }
+
+  @doors[id] = door
+}
+
+pub fn Wall.remove_panel(edit self, id: Id) { _ = @panels.swap_remove(id) }
+
+pub fn Wall.remove_door(edit self, id: Id) { _ = @doors.swap_remove(id) }
+
+// Fails with whatever the new size would cut off.
+pub fn Wall.resize(edit self, length: WallLength, height: WallHeight) {
+  claim if fails { identical(self, old self) } else { @length == length and @height == height }
+
+  for _, door in @doors {
+    if door.right > length { fail Conflict.on_door(door) }
+  }
+
+  for _, panel in @panels {
+    if panel.patch.right > length or panel.patch.top > height { fail Conflict.on_panel(panel) }
+  }
+
+  (@length, @height) = (length, height)
+}
+
+pub fn unused_id<T>(things: Map<Id, T>) -> Id {
+  claim not things.has(result)
+
+  var id: Id = 0
+  while things.has(id) { id += 1 }
+
+  id
+}

@@ -1,0 +1,54 @@
+const door = Door { left: 1000, right: 1200 }
+
+fn panel(left: Cm, right: Cm) -> Panel {
+  Panel {
+    patch: Patch { left, right, bottom: 50, top: 400 },
+    design: Design { name: "Sol", picture: :sun, lettering: Lettering { words: "", height: 30 } },
+  }
+}
+
+fn small_wall() -> Wall {
+  var wall = Wall(3000, 500)
+  wall.put_door(0, door)
+  wall.put_panel(0, panel(2000, 2500))
+  wall
+}
+
+test "a panel may touch a door or a panel, but not share a centimeter with one" {
+  var wall = small_wall()
+  expect wall.put_panel(1, panel(1199, 2000)) fails Conflict.on_door(_)
+  expect wall.put_panel(1, panel(1200, 2001)) fails Conflict.on_panel(_)
+  expect wall.put_panel(1, panel(2500, 3001)) fails Conflict.off_the_wall
+  wall.put_panel(1, panel(1200, 2000))
+  expect wall.panels.size == 2
+}
+
+test "a panel can move onto its own old place" {
+  var wall = small_wall()
+  wall.put_panel(0, panel(2100, 2600))
+  expect wall.panels.values() == [panel(2100, 2600)]
+}
+
+test "a door isn't cut through a panel" {
+  var wall = small_wall()
+  expect wall.put_door(1, Door { left: 1900, right: 2001 }) fails Conflict.on_panel(_)
+  wall.put_door(1, Door { left: 1900, right: 2000 })
+  wall.remove_panel(0)
+  wall.put_door(1, Door { left: 1900, right: 2001 })
+  wall.remove_door(0)
+  expect unused_id(wall.doors) == 0 and wall.doors.size == 1
+}
+
+test "the wall doesn't shrink from under what's on it" {
+  var wall = small_wall()
+  expect wall.resize(2499, 500) fails Conflict.on_panel(_)
+  expect wall.resize(3000, 399) fails Conflict.on_panel(_)
+  expect wall.resize(1100, 500) fails Conflict.on_door(_)
+  wall.resize(2500, 400)
+}
+
+test "a file with a panel over a door can't be read" {
+  saved = json.encode(small_wall())
+  expect json.try_decode<Wall>(saved) == small_wall()
+  expect json.try_decode<Wall>(saved.replace(`"left":2000`, `"left":1100`)) is none
+}
