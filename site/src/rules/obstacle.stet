@@ -1,7 +1,7 @@
 // The things that stand between the travelers and the wall, and the blocks that stand for them.
 import ./sight { Block }
 
-pub type Place = Int where 0 <= it <= 100_000
+pub type Place = Int where -5000 <= it <= 105_000
 pub type Length = Int where 10 <= it <= 5000
 pub type Gap = Int where 10 <= it <= 5000
 pub type Height = Int where 10 <= it <= 3000

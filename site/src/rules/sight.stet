@@ -9,13 +9,14 @@ part proofs/sight
 pub const longest = 200_000
 
 pub type Cm = Int where 0 <= it <= longest
+pub type Along = Int where -longest <= it <= longest
 pub type Depth = Int where 1 <= it <= longest
 
 // A rectangle on the wall.
 pub data Patch { left: Cm, right: Cm, bottom: Cm, top: Cm } where left < right and bottom < top
 
-// A solid box. `near` and `far` are measured out from the wall.
-pub data Block { left: Cm, right: Cm, near: Depth, far: Depth, bottom: Cm, top: Cm }
+// A solid box. `near` and `far` are measured out from the wall. It may stand beyond either end.
+pub data Block { left: Along, right: Along, near: Depth, far: Depth, bottom: Cm, top: Cm }
 
 // The line that a traveler's eye moves along, which is parallel to the wall.
 pub data Track { distance: Depth, height: Cm }

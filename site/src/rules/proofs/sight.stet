@@ -40,7 +40,7 @@ proof fn keep_loses_nothing(slice: Slice, share: Share, rise: Int, room: Int) {
 
 proof fn within_projection(slice: Slice, share: Share, moved: Int, offset: Int) {
   require slice.has(share) and share.part * moved <= share.whole * offset
-  require offset.abs() <= longest
+  require offset.abs() <= 2 * longest
   claim moved <= max(project(offset, slice.first), project(offset, slice.last))
 
   some_end_passes(slice, share, moved, offset)

@@ -1,0 +1,77 @@
+import ./lane { Pass }
+import ./obstacle { Obstacle }
+import ./reading { Reader }
+import ./sight { Cm, Track }
+import ./wall { Design, Door, Panel }
+
+const words = Lettering { words: "Viva", height: 50 }
+
+// They're 10 m out, and see a 4 m panel from 6 m before it until they reach it, which takes 6 s.
+const walkers = Pass {
+  lane: 0,
+  heading: :right,
+  track: Track { distance: 1000, height: 150 },
+  speed: 36,
+  people: 100,
+  ahead: 1000,
+  behind: 0,
+}
+
+// It stands against the wall from 20 m to 30 m.
+const hoarding = Obstacle { ..Obstacle(:truck, 2000), length: 1000, near: 10, depth: 10 }
+const scene = Scene { passes: [walkers], obstacles: [hoarding], reader: Reader {} }
+
+fn patch(left: Cm) -> Patch { Patch { left, right: left + 400, bottom: 100, top: 300 } }
+
+fn search(left: Cm, radius: Radius = 2000, moving: Id? = none) -> Search {
+  Search { patch: patch(left), lettering: words, moving, radius }
+}
+
+fn starts(search: Search, wall: Wall) -> List<Int> {
+  suggest(search, wall, scene).map(found => Int(found.patch.left))
+}
+
+fn panel(left: Cm) -> Panel {
+  Panel { patch: patch(left), design: Design { name: "", picture: :sun, lettering: words } }
+}
+
+test "a hidden panel is sent to the nearest stretches that are in the clear" {
+  expect starts(search(2200), Wall(6000, 500)) == [1600, 3050, 1200]
+  expect suggest(search(2200), Wall(6000, 500), scene)[0].score
+    == Score { readers: 100, time: 6000 }
+}
+
+test "nothing is suggested for a panel that's as well placed as it can be" {
+  expect starts(search(4000), Wall(6000, 500)) == []
+}
+
+test "nothing is suggested beyond the radius" {
+  expect starts(search(2200, radius: 500), Wall(6000, 500)) == []
+}
+
+test "a gap between two doors is found if the panel just fits, and not if it's a centimeter short" {
+  var wall = Wall(3000, 500)
+  wall.put_door(0, Door { left: 0, right: 713 })
+  wall.put_door(1, Door { left: 1113, right: 2000 })
+  expect starts(search(2200), wall) == [713]
+  wall.put_door(1, Door { left: 1112, right: 2000 })
+  expect starts(search(2200), wall) == []
+}
+
+test "a panel isn't in its own way, but it's in another's" {
+  var wall = Wall(2400, 500)
+  wall.put_panel(7, panel(1800))
+  expect starts(search(1800, radius: 400, moving: 7), wall) == [1600]
+  expect starts(search(1800, radius: 400), wall) == [1400]
+}
+
+test "a panel that's over a door is offered a free stretch even if that's no better" {
+  var wall = Wall(6000, 500)
+  wall.put_door(0, Door { left: 4000, right: 4100 })
+  expect starts(search(4000), wall)[0] == 4100
+}
+
+test "readers count for more than time" {
+  expect is_better(Score { readers: 2, time: 1000 }, Score { readers: 1, time: 9000 })
+  expect not is_better(Score { readers: 1, time: 1199 }, Score { readers: 1, time: 1000 })
+}
