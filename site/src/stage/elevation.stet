@@ -1,0 +1,92 @@
+// The wall as it's seen from the street, with the obstacles faintly in front of it.
+import ../rules/obstacle { Obstacle }
+import ../rules/viewport { Frame }
+import ../rules/wall { door_height }
+import ../state/plan
+import ../state/scroll
+
+pub const height = 176.0
+const ground = 170.0
+
+// Pixels to the centimeter, upward. It's the same as across until the wall would outgrow the
+// picture.
+pub live rise = min(scroll.frame.scale(), (ground - 26.0) / F64(plan.wall.height))
+
+pub fn y(level: Int) -> F64 { ground - F64(level) * @rise }
+
+pub view Elevation() {
+  live frame = scroll.frame
+
+  <svg
+    class="elevation"
+    viewBox="0 0 {@frame.width} {height}"
+    height={height}
+    role="group"
+    aria-label="The wall"
+  >
+    <Upright class="plaster" left={0} right={plan.wall.length} bottom={0} top={plan.wall.height}/>
+    <Upright class="plinth" left={0} right={plan.wall.length} bottom={0} top={45}/>
+    <Upright
+      class="coping"
+      left={0}
+      right={plan.wall.length}
+      bottom={plan.wall.height - 14}
+      top={plan.wall.height}
+    />
+    <rect class="pavement" y={ground} width={@frame.width} height={height - ground}/>
+    for id, door in plan.wall.doors key id {
+      <Upright class="door" left={door.left} right={door.right} bottom={0} top={door_height}/>
+    }
+    for id, panel in plan.wall.panels key id {
+      patch = panel.patch
+      <Upright
+        class="panel"
+        left={patch.left}
+        right={patch.right}
+        bottom={patch.bottom}
+        top={patch.top}
+      />
+    }
+    for i, obstacle in plan.street.obstacles key i {
+      if @frame.shows(obstacle.left, obstacle.body().right) {
+        <Silhouette obstacle={obstacle} frame={@frame}/>
+      }
+    }
+  </svg>
+}
+
+view Upright(left: Int, right: Int, bottom: Int, top: Int, ...rect) {
+  <rect
+    x={scroll.frame.x(left)}
+    width={scroll.frame.pixels(right - left)}
+    y={y(top)}
+    height={y(bottom) - y(top)}
+    ...
+  />
+}
+
+// Each outline is drawn in a square of 100, which is stretched over the obstacle's body.
+table outline(kind: obstacle.Kind) -> Literal {
+  :tree  => "M12 100Q-6 86 4 62Q-6 36 16 24Q20 0 46 4Q72 -6 82 20Q106 30 97 58Q106 86 86 100Z"
+  :kiosk => "M0 24L10 0H90L100 24H93V100H7V24ZM20 36V64H80V36Z"
+  :truck => "M0 52L6 30H22V84H25V0H100V86H90Q90 100 83 100T76 86H20Q20 100 13 100T6 86H0ZM8 37L5 52H18V37Z"
+  :car   => "M0 50L20 40L33 0H72L88 38L100 46V82H88Q88 100 79 100T70 82H30Q30 100 21 100T12 82H0ZM27 40H80L69 10H36Z"
+  :pole  => "M15 0H85L100 100H0Z"
+}
+
+view Silhouette(obstacle: Obstacle, frame: Frame) {
+  body = obstacle.body()
+  across = frame.pixels(obstacle.length) / 100.0
+  up = (y(body.bottom) - y(body.top)) / 100.0
+
+  <g class="silhouette kind-{obstacle.kind.name}">
+    if obstacle.kind == :tree {
+      trunk = obstacle.trunk()
+      <Upright class="trunk" left={trunk.left} right={trunk.right} bottom={0} top={trunk.top}/>
+    }
+    <path
+      d={outline(obstacle.kind)}
+      transform="translate({frame.x(body.left)} {y(body.top)}) scale({across} {up})"
+    />
+  </g>
+}

@@ -1,0 +1,57 @@
+// The drawings that share one scale along the wall, and are panned and zoomed together.
+import page
+import extra/gestures
+import extra/zoomable/buttons
+import ../state/plan
+import ../state/scroll
+import ../units { meters }
+import ./elevation { Elevation }
+import ./overview { Overview }
+
+pub view Stage() {
+  var pointers = gestures.Pointers.new()
+
+  task measure {
+    await page.watch_rect(".scroll", box => if box is some(found) { scroll.set_width(found.width) })
+  }
+
+  // A wheel that's only turned up or down is left to scroll the page.
+  fn turn_wheel(event: PointerEvent) {
+    motion = gestures.wheel(event)
+    if motion.scale == 1.0 and motion.dx.abs() <= motion.dy.abs() { return }
+    event.prevent_default()
+    scroll.follow(motion)
+  }
+
+  <section class="stage" aria-label="The wall and the street">
+    <Overview/>
+    <div
+      class="scroll"
+      on.pointerdown={if event.button == 0 { @pointers.press(event) }}
+      on.pointermove={if @pointers.move(event) is some(motion) { scroll.follow(motion) }}
+      on.pointerup={@pointers.lift(event)}
+      on.pointercancel={@pointers.cancel(event)}
+      on.wheel={turn_wheel(event)}
+    >
+      <Elevation/>
+      <Ruler/>
+    </div>
+    <div class="zoom">
+      <buttons.Buttons
+        can_zoom_in={scroll.can_zoom_in}
+        can_zoom_out={scroll.can_zoom_out}
+        on.zoom={scroll.zoom(value)}
+      />
+    </div>
+  </section>
+}
+
+view Ruler() {
+  <svg class="ruler" viewBox="0 0 {scroll.frame.width} 26" height="26" aria-hidden="true">
+    for tick in scroll.frame.ticks(plan.wall.length) {
+      x = scroll.frame.x(tick)
+      <line x1={x} x2={x} y2="6"/>
+      <text x={x} y="18">{meters(tick)}</text>
+    }
+  </svg>
+}

@@ -1,0 +1,30 @@
+import test_tabs { css, open_tab }
+
+with test_tabs
+
+const strip = "The part of the wall that's shown"
+
+test "the wall zooms out to its whole length, and in again" {
+  tab = open_tab("/")
+  expect tab.attribute(strip, "aria-valuetext") == "57.5 m to 107.5 m"
+  tab.click("Zoom in")
+  expect tab.attribute(strip, "aria-valuetext") == "70 m to 95 m"
+  tab.press_in(strip, "0")
+  expect tab.attribute(strip, "aria-valuetext") == "-10 m to 310 m"
+  expect tab.count(css(".elevation .silhouette")) == 20
+  expect tab.is_disabled("Zoom out")
+}
+
+test "dragging the wall pans it, and the overview jumps to a place" {
+  tab = open_tab("/")
+  width = tab.bounding_box(css(".scroll")).width
+  tab.point_at(css(".scroll"), width * 0.3, 10.0)
+  tab.pointer_down()
+  tab.point_at(css(".scroll"), width * 0.1, 10.0)
+  tab.pointer_up()
+  expect tab.attribute(strip, "aria-valuetext") == "67.5 m to 117.5 m"
+  tab.point_at(strip, width / 2.0, 20.0)
+  tab.pointer_down()
+  tab.pointer_up()
+  expect tab.attribute(strip, "aria-valuetext") == "125 m to 175 m"
+}

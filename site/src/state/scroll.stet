@@ -1,0 +1,27 @@
+// How far the wall has been panned and zoomed.
+import extra/gestures { Motion }
+import ../rules/viewport { Frame, Viewport, full_span, least_span }
+import ./plan
+
+const usual_span = 5000.0
+
+var wanted = Viewport.around(8250.0, usual_span)
+var width = 1000.0
+
+pub live frame = Frame { viewport: @wanted.fitted(plan.wall.length), width: @width }
+pub live can_zoom_in = @frame.viewport.span > least_span
+pub live can_zoom_out = @frame.viewport.span < full_span(plan.wall.length)
+
+pub fn set_width(pixels: F64) { @width = max(pixels, 100.0) }
+
+pub fn center_on(position: F64) { @wanted = Viewport.around(position, @frame.viewport.span) }
+
+pub fn zoom(factor: F64) {
+  @wanted = @frame.viewport.zoomed(factor, 0.5, plan.wall.length)
+}
+
+pub fn follow(motion: Motion) {
+  now = @frame.viewport
+  panned = Viewport { ..now, left: now.left - motion.dx / @frame.scale() }
+  @wanted = panned.zoomed(motion.scale, motion.x / @width, plan.wall.length)
+}

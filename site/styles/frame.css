@@ -1,0 +1,9 @@
+/* The page's frame: its heading, and where the stage and the forms go. */
+body { background: var(--paper) }
+
+.app { max-width: 120rem; margin-inline: auto; padding: 0 1.25rem 2rem }
+
+.masthead { display: flex; align-items: center; gap: 1rem; padding-block: 0.7rem }
+.masthead hgroup { display: flex; flex: 1; flex-wrap: wrap; align-items: baseline; gap: 0 0.9rem; min-width: 0 }
+.masthead h1 { margin: 0; color: var(--primary-text); font-size: 1.45rem }
+.masthead p { margin: 0; color: var(--muted-foreground); overflow-wrap: anywhere }

@@ -1,0 +1,34 @@
+/* The drawings that are panned and zoomed together. */
+.stage {
+  position: relative;
+  overflow: hidden;
+  border: 1px solid var(--border);
+  border-radius: 12px;
+  background: var(--card);
+  user-select: none;
+}
+
+.overview, .scroll > svg { display: block; width: 100% }
+.stage text { fill: var(--muted-foreground); font-size: 11px }
+
+.overview { cursor: pointer; touch-action: pan-y; outline-offset: -2px }
+.overview .window { fill: color-mix(in srgb, var(--primary) 8%, transparent); stroke: var(--primary); stroke-width: 2 }
+
+.scroll { position: relative; cursor: grab; touch-action: pan-y }
+
+/* The zoom buttons go in the bottom corner of this, which puts them in the sky. */
+.zoom { position: absolute; top: 44px; right: 0; width: 10rem; height: 3.1rem; pointer-events: none }
+.zoom > * { pointer-events: auto }
+
+.elevation { background: linear-gradient(var(--sky), var(--horizon)) }
+.plaster { fill: var(--plaster) }
+.plinth, .coping { fill: var(--brick) }
+.door { fill: var(--door) }
+.pavement { fill: #8d8279 }
+
+.silhouette { fill: var(--kind); fill-opacity: 0.62; fill-rule: evenodd; pointer-events: none }
+.silhouette path { stroke: var(--kind); stroke-width: 1.25; stroke-linejoin: round; vector-effect: non-scaling-stroke }
+.trunk { fill: #6e4a2f; fill-opacity: 0.85 }
+
+.ruler line { stroke: var(--input) }
+.ruler text { text-anchor: middle }
