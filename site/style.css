@@ -29,3 +29,10 @@
 .ground-skull { fill: #5b2482 }
 .ground-jaguar { fill: #16603a }
 .ground-plain { fill: #c81a66 }
+
+svg.painting text {
+  fill: #fff4dc;
+  font-family: "Arial Narrow", "Liberation Sans Narrow", "Roboto Condensed", sans-serif;
+  font-weight: 700;
+  text-anchor: middle;
+}

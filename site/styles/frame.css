@@ -1,5 +1,5 @@
 /* The page's frame: its heading, and where the stage and the forms go. */
-body { background: var(--paper) }
+html, body { background: var(--paper) }
 
 .app { max-width: 120rem; margin-inline: auto; padding: 0 1.25rem 2rem }
 

@@ -1,7 +1,8 @@
 // The wall as it's seen from the street, with the obstacles faintly in front of it.
+import ../art/painting { Painting }
 import ../rules/obstacle { Obstacle }
 import ../rules/viewport { Frame }
-import ../rules/wall { door_height }
+import ../rules/wall { Panel, door_height }
 import ../state/plan
 import ../state/scroll
 
@@ -38,14 +39,7 @@ pub view Elevation() {
       <Upright class="door" left={door.left} right={door.right} bottom={0} top={door_height}/>
     }
     for id, panel in plan.wall.panels key id {
-      patch = panel.patch
-      <Upright
-        class="panel"
-        left={patch.left}
-        right={patch.right}
-        bottom={patch.bottom}
-        top={patch.top}
-      />
+      if @frame.shows(panel.patch.left, panel.patch.right) { <Painted panel={panel}/> }
     }
     for i, obstacle in plan.street.obstacles key i {
       if @frame.shows(obstacle.left, obstacle.body().right) {
@@ -53,6 +47,18 @@ pub view Elevation() {
       }
     }
   </svg>
+}
+
+view Painted(panel: Panel, ...g) {
+  patch = panel.patch
+
+  <g transform="translate({scroll.frame.x(patch.left)} {y(patch.top)})" ...>
+    <Painting
+      panel={panel}
+      width={scroll.frame.pixels(patch.width())}
+      height={y(patch.bottom) - y(patch.top)}
+    />
+  </g>
 }
 
 view Upright(left: Int, right: Int, bottom: Int, top: Int, ...rect) {

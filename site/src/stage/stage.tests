@@ -28,3 +28,8 @@ test "dragging the wall pans it, and the overview jumps to a place" {
   tab.pointer_up()
   expect tab.attribute(strip, "aria-valuetext") == "125 m to 175 m"
 }
+
+test "a panel's words are painted on it" {
+  tab = open_tab("/")
+  expect tab.texts(css(".elevation .painting text")) == ["LA CALLE", "ES DE", "QUIEN LA", "CAMINA"]
+}

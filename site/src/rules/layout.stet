@@ -1,0 +1,44 @@
+// Where a panel's picture and lines of lettering go. Lengths are in centimeters.
+import unicode
+import ./sight { Patch }
+import ./wall { Design }
+
+const padding = 15
+
+// The picture is a square in the left `picture_width` of the panel, and the lines fill the rest.
+pub data Layout { picture_width: Int, lines: List<Text>, fits: Bool }
+
+// Sign painters' capitals are about three quarters as wide as they're tall, with their spacing.
+pub fn line_width(line: Str, letter_height: Int) -> Int {
+  line.char_count() * letter_height * 3 / 4
+}
+
+pub fn line_pitch(letter_height: Int) -> Int { letter_height * 7 / 5 }
+
+pub fn lay_out(design: Design, patch: Patch) -> Layout {
+  (width, height) = (patch.width(), patch.top - patch.bottom)
+  letter_height = design.lettering.height
+  if design.lettering.words.is_blank() {
+    return Layout { picture_width: width, lines: [], fits: true }
+  }
+
+  picture_width = if design.picture == :plain { 0 } else { min(height, width * 9 / 20) }
+  room = width - picture_width - 2 * padding
+  lines = wrap(unicode.upper(design.lettering.words), letter_height, room)
+  fits = lines.all(line => line_width(line, letter_height) <= room)
+    and lines.size * line_pitch(letter_height) <= height
+  Layout { picture_width, lines, fits }
+}
+
+fn wrap(words: Str, letter_height: Int, room: Int) -> List<Text> {
+  var lines = List<Text>()
+  for word in words.words() {
+    if lines.last() is some(line) and line_width("{line} {word}", letter_height) <= room {
+      lines[lines.size - 1].add(" {word}")
+    } else {
+      lines.push(word)
+    }
+  }
+
+  lines
+}
