@@ -16,7 +16,12 @@
   --asphalt: light-dark(#cfcac6, #2e2c30);
 }
 
-/* Each kind of obstacle, and each picture's background, has one color wherever it's drawn. */
+/* Each kind of traveler, obstacle and picture has one color wherever it's drawn. */
+.mode-walk { --mode: light-dark(#0f8f98, #35b9c2) }
+.mode-bike { --mode: light-dark(#5c9a22, #8bc653) }
+.mode-bus { --mode: light-dark(#e2711a, #f29445) }
+.mode-car { --mode: light-dark(#6b5bd0, #9b8ff0) }
+
 .kind-tree { --kind: #4c9150 }
 .kind-kiosk { --kind: #e38a1e }
 .kind-truck { --kind: #64748f }

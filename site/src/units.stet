@@ -15,3 +15,8 @@ pub fn decimal(units: Int, places: Int) -> Text {
 
 expect [meters(0), meters(1200), meters(1250), meters(1205), meters(-50)]
   == ["0 m", "12 m", "12.5 m", "12.05 m", "-0.5 m"]
+
+// Times are rounded down, so that a look is never shown as longer than it is.
+pub fn seconds(ms: Int) -> Text { "{ms / 1000}.{ms % 1000 / 100} s" }
+
+expect [seconds(0), seconds(1999), seconds(12_000)] == ["0.0 s", "1.9 s", "12.0 s"]

@@ -32,3 +32,15 @@
 
 .ruler line { stroke: var(--input) }
 .ruler text { text-anchor: middle }
+
+.openness { fill: #e9a21f }
+
+.caption { margin: 0; padding: 0.15rem 10px; color: var(--muted-foreground); font-size: 12px }
+.caption strong { color: var(--foreground) }
+
+.profile { fill: var(--mode) }
+.profile .lost { opacity: 0.16 }
+.profile .name, .profile .reading { fill: var(--foreground); font-weight: 600 }
+.profile .name tspan { fill: var(--muted-foreground); font-weight: 400 }
+.profile .reading { paint-order: stroke; stroke: var(--card); stroke-width: 6 }
+.hairline { stroke: var(--foreground); stroke-dasharray: 2 2 }

@@ -1,14 +1,18 @@
 // The whole wall in one strip, with a window round the part that's on the stage.
 import extra/gestures
+import ../rules/profile { openness, strip_width }
 import ../rules/viewport { Frame, Viewport, full_span, margin, to_cm }
 import ../state/plan
+import ../state/readings
 import ../state/scroll
 import ../units { meters }
+import ./chart { steps }
 
 const height = 44.0
 
 pub view Overview() {
   var is_held = false
+  live outline = steps(openness(readings.profiles))
   live length = plan.wall.length
   live frame = Frame {
     viewport: Viewport { left: -F64(margin), span: full_span(@length) },
@@ -60,6 +64,11 @@ pub view Overview() {
         height="12"
       />
     }
+    <path
+      class="openness"
+      d={@outline}
+      transform="translate({@frame.x(0)} 39) scale({@frame.pixels(strip_width)} -0.13)"
+    />
     <rect
       class="window"
       x={@frame.x(@from) + 1.0}

@@ -5,14 +5,21 @@ import extra/zoomable/buttons
 import ../state/plan
 import ../state/scroll
 import ../units { meters }
+import ./chart { Chart }
 import ./elevation { Elevation }
 import ./overview { Overview }
 
 pub view Stage() {
   var pointers = gestures.Pointers.new()
+  var hover_x: F64? = none
 
   task measure {
     await page.watch_rect(".scroll", box => if box is some(found) { scroll.set_width(found.width) })
+  }
+
+  fn move(event: PointerEvent) {
+    @hover_x = event.x
+    if @pointers.move(event) is some(motion) { scroll.follow(motion) }
   }
 
   // A wheel that's only turned up or down is left to scroll the page.
@@ -28,13 +35,15 @@ pub view Stage() {
     <div
       class="scroll"
       on.pointerdown={if event.button == 0 { @pointers.press(event) }}
-      on.pointermove={if @pointers.move(event) is some(motion) { scroll.follow(motion) }}
+      on.pointermove={move(event)}
+      on.pointerleave={@hover_x = none}
       on.pointerup={@pointers.lift(event)}
       on.pointercancel={@pointers.cancel(event)}
       on.wheel={turn_wheel(event)}
     >
       <Elevation/>
       <Ruler/>
+      <Chart pointer={@hover_x.map(x => scroll.frame.position(x))}/>
     </div>
     <div class="zoom">
       <buttons.Buttons

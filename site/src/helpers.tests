@@ -1,0 +1,62 @@
+// A street with round numbers, for tests whose answers are worked out by hand.
+import json
+import test_tabs { BrowserTab, css, open_tab }
+import ./rules/lane { Eyesight, Lane }
+import ./rules/obstacle { Obstacle }
+import ./rules/reading { Lettering }
+import ./rules/sight { Cm, Patch }
+import ./rules/street { Street }
+import ./rules/wall { Design, Door, Panel, Wall }
+
+// Everyone sees the wall from 45° ahead round to straight sideways, so they see as far along it as
+// they are from it. The walkers are 10 m out at 1 m a second, and have a 4 m panel in view for 6 s.
+// The bus is 20 m out at 10 m a second, and has it for 1.6 s.
+pub fn plain_street(obstacles: List<Obstacle> = []) -> Street {
+  var wall = Wall(6000, 500)
+  wall.put_door(0, Door { left: 1000, right: 1200 })
+  wall.put_panel(0, panel("Sol", "Viva la vida", 3000))
+  wall.put_panel(1, panel("Luna", "", 5000))
+  Street {
+    name: "Calle Uno",
+    wall,
+    lanes: [
+      Lane { ..Lane("Sidewalk", :walk, :both, 900, 200, 100), speed: 36, head_turn: 90 },
+      Lane { ..Lane("Bus lane", :bus, :right, 1800, 400, 300), speed: 360, head_turn: 90 },
+    ],
+    obstacles,
+    eyesight: Eyesight { slant: 45 },
+  }
+}
+
+fn panel(name: Str, words: Str, left: Cm) -> Panel {
+  Panel {
+    patch: Patch { left, right: left + 400, bottom: 100, top: 300 },
+    design: Design { name, picture: :sun, lettering: Lettering { words, height: 30 } },
+  }
+}
+
+// It stands from 25 m to 27 m, 4 m to 5 m out, and is too tall to see over. It hides Sol's left
+// edge, at 30 m, from walkers between 17.5 m and 24 m, and from the bus between 5 m and 18 m.
+pub const kiosk = Obstacle {
+  ..Obstacle(:kiosk, 2500),
+  length: 200,
+  near: 400,
+  depth: 100,
+  height: 400,
+}
+
+pub fn open_street(street: Street) -> BrowserTab {
+  tab = open_tab("/")
+  tab.store(:local, "street", json.encode(street))
+  tab.reload()
+  tab.resize(1440, 1000)
+  tab
+}
+
+// Moves the pointer over one of the stage's drawings, to a place that's given in meters.
+pub fn point_along(tab: BrowserTab, drawing: Str, meters: F64, y: F64) {
+  shown = tab.attribute(css(".overview"), "aria-valuetext") else panic("there's no overview")
+  ends = shown.words().list().filter_map(word => word.to_float())
+  width = tab.bounding_box(css(".scroll")).width
+  tab.point_at(css(drawing), (meters - ends[0]) / (ends[1] - ends[0]) * width, y)
+}

@@ -1,0 +1,82 @@
+// The seconds of visibility under the wall, with a row for each lane and direction.
+import ../rules/profile { Profile, strip_width }
+import ../state/plan
+import ../state/readings
+import ../state/scroll
+import ../units { meters, seconds }
+
+const row_height = 31.0
+const bar_height = 17.0
+
+// `pointer` is the position along the wall that's being pointed at, whose seconds are shown.
+pub view Chart(pointer: Int?) {
+  live height = F64(readings.profiles.size) * row_height + 4.0
+
+  <p class="caption">
+    <strong>"Seconds in view"</strong>
+    " for each half meter of wall, from {meters(readings.band.bottom)} to {meters(readings.band.top)} up. The pale part is lost to obstacles."
+  </p>
+  <svg
+    class="chart"
+    viewBox="0 0 {scroll.frame.width} {@height}"
+    height={@height}
+    role="img"
+    aria-label="Seconds in view along the wall"
+  >
+    for i, profile in readings.profiles key i {
+      <g transform="translate(0 {F64(i + 1) * row_height})">
+        <Row profile={profile} pointer={pointer}/>
+      </g>
+    }
+    if pointer is some(position) {
+      <line
+        class="hairline"
+        x1={scroll.frame.x(position)}
+        x2={scroll.frame.x(position)}
+        y2={@height}
+      />
+    }
+  </svg>
+}
+
+// Each row has its own scale, since a walker has many times as long as a bus rider.
+view Row(profile: Profile, pointer: Int?) {
+  live outline = steps(profile.times)
+
+  lane = plan.street.lanes.get(profile.pass.lane) else return
+  frame = scroll.frame
+  up = bar_height / F64(max(profile.open_time, 1))
+
+  <g class="profile mode-{lane.mode.name}">
+    <g transform="translate({frame.x(0)} 0) scale({frame.pixels(strip_width)} {-up})">
+      <rect class="lost" width={profile.times.size} height={profile.open_time}/>
+      <path d={@outline}/>
+    </g>
+    <text class="name" x="10" y={-bar_height - 3.0}>
+      "{lane.name} {profile.pass.heading.arrow}"
+      <tspan dx="6">"up to {seconds(profile.open_time)}"</tspan>
+    </text>
+    if pointer is some(position) and profile.time_at(position) is some(time) {
+      <text
+        class="reading"
+        x={min(frame.x(position) + 6.0, frame.width - 44.0)}
+        y={-bar_height - 3.0}
+      >
+        {seconds(time)}
+      </text>
+    }
+  </g>
+}
+
+// The outline of bars that are each one unit wide.
+pub fn steps(heights: [Int]) -> Text {
+  var path = "M0 0", level = 0
+  for index, height in heights {
+    if height != level { path.add("H{index}V{height}") }
+    level = height
+  }
+
+  "{path}H{heights.size}V0Z"
+}
+
+expect steps([5, 5, 0, 2]) == "M0 0H0V5H2V0H3V2H4V0Z"
