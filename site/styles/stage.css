@@ -44,3 +44,12 @@
 .profile .name tspan { fill: var(--muted-foreground); font-weight: 400 }
 .profile .reading { paint-order: stroke; stroke: var(--card); stroke-width: 6 }
 .hairline { stroke: var(--foreground); stroke-dasharray: 2 2 }
+
+.map { margin-top: 4px; background: var(--asphalt) }
+.lane rect { fill: var(--asphalt); stroke: var(--card); stroke-width: 1.5 }
+.lane.mode-walk rect { fill: var(--pavement) }
+.lane line { stroke: var(--mode); stroke-dasharray: 6 6; opacity: 0.6 }
+.map .lane-name { fill: var(--foreground); opacity: 0.75; pointer-events: none }
+
+.footprint { fill: var(--kind); fill-opacity: 0.8; stroke: var(--kind); stroke-width: 1.5 }
+.footprint .trunk { stroke: #6e4a2f }

@@ -7,6 +7,7 @@ import ../state/scroll
 import ../units { meters }
 import ./chart { Chart }
 import ./elevation { Elevation }
+import ./map { StreetMap }
 import ./overview { Overview }
 
 pub view Stage() {
@@ -44,6 +45,7 @@ pub view Stage() {
       <Elevation/>
       <Ruler/>
       <Chart pointer={@hover_x.map(x => scroll.frame.position(x))}/>
+      <StreetMap/>
     </div>
     <div class="zoom">
       <buttons.Buttons
