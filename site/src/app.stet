@@ -1,9 +1,10 @@
 // A planner for a very long mural, which shows where on the wall people will really see it.
 import ./stage/stage { Stage }
+import ./state/hand
 import ./state/plan
 
 view Page() {
-  <div class="app">
+  <div class="app" on.keydown.escape={hand.abandon()}>
     <header class="masthead">
       <hgroup>
         <h1>"Mural From the Street"</h1>

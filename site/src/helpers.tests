@@ -60,3 +60,18 @@ pub fn point_along(tab: BrowserTab, drawing: Str, meters: F64, y: F64) {
   width = tab.bounding_box(css(".scroll")).width
   tab.point_at(css(drawing), (meters - ends[0]) / (ends[1] - ends[0]) * width, y)
 }
+
+pub fn click_along(tab: BrowserTab, drawing: Str, meters: F64, y: F64) {
+  point_along(tab, drawing, meters, y)
+  tab.pointer_down()
+  tab.pointer_up()
+}
+
+// Presses at one place and moves to another, without letting go.
+pub fn pull_along(tab: BrowserTab, from: F64, to: F64, y: F64) {
+  point_along(tab, ".scroll", from, y)
+  tab.pointer_down()
+  point_along(tab, ".scroll", to, y)
+}
+
+pub fn cursor_places(tab: BrowserTab) -> List<Text> { tab.texts(css(".handle span")) }

@@ -1,14 +1,14 @@
 /* The drawings that are panned and zoomed together. */
 .stage {
   position: relative;
-  overflow: hidden;
+  overflow: clip;
   border: 1px solid var(--border);
   border-radius: 12px;
   background: var(--card);
   user-select: none;
 }
 
-.overview, .scroll > svg { display: block; width: 100% }
+.overview, .elevation, .ruler, .chart, .map { display: block; width: 100% }
 .stage text { fill: var(--muted-foreground); font-size: 11px }
 
 .overview { cursor: pointer; touch-action: pan-y; outline-offset: -2px }
@@ -53,3 +53,16 @@
 
 .footprint { fill: var(--kind); fill-opacity: 0.8; stroke: var(--kind); stroke-width: 1.5 }
 .footprint .trunk { stroke: #6e4a2f }
+
+.measured { position: relative }
+.calipers { position: absolute; inset-block: 0; pointer-events: none; color: var(--primary-foreground); font-size: 11px; font-weight: 600 }
+.handle { position: absolute; pointer-events: auto; touch-action: none; white-space: nowrap; line-height: 20px }
+
+/* A cursor is a thin line in a wider strip that's easy to catch, mostly outside the panel. */
+.grip-left, .grip-right { inset-block: 0; width: 14px; cursor: ew-resize }
+.grip-left { right: calc(100% - 4px); background: linear-gradient(to left, transparent 4px, var(--primary) 4px 6px, transparent 6px) }
+.grip-right { left: calc(100% - 4px); background: linear-gradient(to right, transparent 4px, var(--primary) 4px 6px, transparent 6px) }
+.handle span { position: absolute; top: 179px; padding-inline: 7px; background: var(--primary) }
+.grip-left span { right: 4px; border-radius: 10px 0 0 10px }
+.grip-right span { left: 4px; border-radius: 0 10px 10px 0 }
+.grip-both { top: 179px; inset-inline: 0; height: 20px; background: var(--selected); color: var(--primary-text); text-align: center; cursor: move }

@@ -19,6 +19,7 @@ test "pointing at the wall reads off each row's seconds there" {
   expect tab.texts(css(".chart .reading")) == ["5.9 s", "9.5 s", "1.1 s"]
   point_along(tab, ".chart", 55.25, 50.0)
   expect tab.texts(css(".chart .reading")) == ["9.5 s", "9.5 s", "1.9 s"]
+  tab.click("Show all")
   point_along(tab, ".chart", 63.0, 50.0)
   expect tab.texts(css(".chart .reading")) == []
 }

@@ -2,16 +2,17 @@
 import page
 import extra/gestures
 import extra/zoomable/buttons
+import ../state/hand
 import ../state/plan
 import ../state/scroll
 import ../units { meters }
+import ./calipers { Calipers }
 import ./chart { Chart }
 import ./elevation { Elevation }
 import ./map { StreetMap }
 import ./overview { Overview }
 
 pub view Stage() {
-  var pointers = gestures.Pointers.new()
   var hover_x: F64? = none
 
   task measure {
@@ -20,7 +21,7 @@ pub view Stage() {
 
   fn move(event: PointerEvent) {
     @hover_x = event.x
-    if @pointers.move(event) is some(motion) { scroll.follow(motion) }
+    hand.move(event)
   }
 
   // A wheel that's only turned up or down is left to scroll the page.
@@ -35,16 +36,19 @@ pub view Stage() {
     <Overview/>
     <div
       class="scroll"
-      on.pointerdown={if event.button == 0 { @pointers.press(event) }}
+      on.pointerdown={hand.press(event)}
       on.pointermove={move(event)}
       on.pointerleave={@hover_x = none}
-      on.pointerup={@pointers.lift(event)}
-      on.pointercancel={@pointers.cancel(event)}
+      on.pointerup={hand.lift(event)}
+      on.pointercancel={hand.cancel(event)}
       on.wheel={turn_wheel(event)}
     >
-      <Elevation/>
-      <Ruler/>
-      <Chart pointer={@hover_x.map(x => scroll.frame.position(x))}/>
+      <div class="measured" on.pointerdown={hand.aim(:wall)}>
+        <Elevation/>
+        <Ruler/>
+        <Chart pointer={@hover_x.map(x => scroll.frame.position(x))}/>
+        <Calipers/>
+      </div>
       <StreetMap/>
     </div>
     <div class="zoom">

@@ -1,11 +1,13 @@
 // How far the wall has been panned and zoomed.
 import extra/gestures { Motion }
+import ../rules/sight { Patch }
 import ../rules/viewport { Frame, Viewport, full_span, least_span }
+import ./cursors
 import ./plan
 
 const usual_span = 5000.0
 
-var wanted = Viewport.around(8250.0, usual_span)
+var wanted = Viewport.around(F64(cursors.patch.middle()), usual_span)
 var width = 1000.0
 
 pub live frame = Frame { viewport: @wanted.fitted(plan.wall.length), width: @width }
@@ -15,6 +17,14 @@ pub live can_zoom_out = @frame.viewport.span < full_span(plan.wall.length)
 pub fn set_width(pixels: F64) { @width = max(pixels, 100.0) }
 
 pub fn center_on(position: F64) { @wanted = Viewport.around(position, @frame.viewport.span) }
+
+// Pans to a patch if part of it is off the screen, unless it's too wide to show.
+pub fn bring_into_view(patch: Patch) {
+  shown = @frame.viewport
+  is_whole = shown.left <= F64(patch.left) and F64(patch.right) <= shown.right()
+  is_too_wide = F64(patch.width()) > shown.span and @frame.shows(patch.left, patch.right)
+  if not is_whole and not is_too_wide { center_on(F64(patch.middle())) }
+}
 
 pub fn zoom(factor: F64) {
   @wanted = @frame.viewport.zoomed(factor, 0.5, plan.wall.length)

@@ -1,0 +1,59 @@
+import test_tabs { css }
+import ../helpers { click_along, cursor_places, open_street, plain_street, pull_along }
+
+with test_tabs
+
+const on_the_chart = 250.0
+const on_the_ruler = 188.0
+
+test "each cursor is dragged by itself, and the bar between them takes both" {
+  tab = open_street(plain_street())
+  expect cursor_places(tab) == ["30 m", "34 m"]
+  pull_along(tab, 34.0, 36.5, on_the_chart)
+  tab.pointer_up()
+  expect cursor_places(tab) == ["30 m", "36.5 m"]
+  pull_along(tab, 33.0, 23.0, on_the_ruler)
+  tab.pointer_up()
+  expect cursor_places(tab) == ["20 m", "26.5 m"]
+}
+
+test "the cursors don't cross, or leave the wall" {
+  tab = open_street(plain_street())
+  pull_along(tab, 30.0, 45.0, on_the_chart)
+  tab.pointer_up()
+  expect cursor_places(tab) == ["33.5 m", "34 m"]
+  tab.click("Show all")
+  click_along(tab, ".scroll", 68.0, on_the_chart)
+  expect cursor_places(tab) == ["59.5 m", "60 m"]
+}
+
+test "a click on the wall brings the cursors there" {
+  tab = open_street(plain_street())
+  click_along(tab, ".scroll", 20.0, 100.0)
+  expect cursor_places(tab) == ["18 m", "22 m"]
+}
+
+test "Escape puts back a cursor that's being dragged" {
+  tab = open_street(plain_street())
+  pull_along(tab, 34.0, 40.0, on_the_chart)
+  expect cursor_places(tab) == ["30 m", "40 m"]
+  tab.press("escape")
+  tab.pointer_up()
+  expect cursor_places(tab) == ["30 m", "34 m"]
+}
+
+test "a touch that's interrupted leaves the cursors where they were" {
+  tab = open_street(plain_street())
+  tab.finger_down("Both cursors", 30.0, 10.0)
+  tab.finger_move(css(".scroll"), 100.0, on_the_ruler)
+  expect cursor_places(tab) != ["30 m", "34 m"]
+  tab.cancel_touch()
+  expect cursor_places(tab) == ["30 m", "34 m"]
+}
+
+test "the arrow keys move a cursor by 10 cm, or a meter with Shift" {
+  tab = open_street(plain_street())
+  tab.press_in("Left cursor", "left")
+  tab.press_in("Both cursors", "shift+right")
+  expect cursor_places(tab) == ["30.9 m", "35 m"]
+}
