@@ -1,6 +1,7 @@
 @import "stet/look";
 @import "./styles/frame.css";
 @import "./styles/stage.css";
+@import "./styles/desk.css";
 
 @palette { color: #d01c6b; gray: warm }
 

@@ -1,4 +1,7 @@
 // A planner for a very long mural, which shows where on the wall people will really see it.
+import ./desk/panel_form { PanelForm }
+import ./desk/summary { Summary }
+import ./desk/travelers { Travelers }
 import ./stage/stage { Stage }
 import ./state/hand
 import ./state/plan
@@ -13,6 +16,14 @@ view Page() {
     </header>
     <main>
       <Stage/>
+      <aside class="desk">
+        <Summary/>
+        <PanelForm/>
+      </aside>
+      <section class="results">
+        <h2>"Who sees it"</h2>
+        <Travelers/>
+      </section>
     </main>
   </div>
 }

@@ -75,3 +75,11 @@ pub fn pull_along(tab: BrowserTab, from: F64, to: F64, y: F64) {
 }
 
 pub fn cursor_places(tab: BrowserTab) -> List<Text> { tab.texts(css(".handle span")) }
+
+pub fn enter(tab: BrowserTab, field: Str, text: Str) {
+  tab.type(field, text)
+  tab.press("enter")
+}
+
+// The seconds for which the panel is wholly visible, and the share of people who can read it.
+pub fn figures(tab: BrowserTab) -> List<Text> { tab.texts(css(".figures dt + dd")) }

@@ -7,3 +7,21 @@ html, body { background: var(--paper) }
 .masthead hgroup { display: flex; flex: 1; flex-wrap: wrap; align-items: baseline; gap: 0 0.9rem; min-width: 0 }
 .masthead h1 { margin: 0; color: var(--primary-text); font-size: 1.45rem }
 .masthead p { margin: 0; color: var(--muted-foreground); overflow-wrap: anywhere }
+
+.app > main {
+  display: grid;
+  grid-template: "stage desk" auto "results desk" 1fr / minmax(0, 1fr) 24rem;
+  align-items: start;
+  gap: 1rem;
+}
+
+.stage { grid-area: stage }
+.results { grid-area: results; min-width: 0 }
+.desk { grid-area: desk }
+
+.desk, .results { padding: 1rem; border: 1px solid var(--border); border-radius: 12px; background: var(--card) }
+
+@media (width < 62rem) {
+  .app { padding-inline: 0.6rem }
+  .app > main { grid-template: "stage" "desk" "results" / minmax(0, 1fr) }
+}

@@ -31,8 +31,9 @@ pub fn Lettering.word_count(self) -> Int {
     .count(word => word.chars.list().any(c => unicode.is_letter(c) or c.is_digit()))
 }
 
+// It's rounded up to a tenth of a second, which is how it's shown.
 pub fn Reader.time_needed(self, lettering: Lettering) -> Int {
-  @notice * 100 + (lettering.word_count() * 60_000).ceil_div(@pace)
+  (@notice + (lettering.word_count() * 600).ceil_div(@pace)) * 100
 }
 
 // Letters look narrower from the side, by the lane's distance over the sight line's length. So they

@@ -20,6 +20,7 @@ expect lettering("  ¡Tierra  y libertad! — 1910 ").word_count() == 4
 expect lettering("É ñ").word_count() == 2
 expect lettering(" … ").word_count() == 0
 expect reader.time_needed(lettering("Tierra y libertad")) == 2000
+expect reader.time_needed(lettering("Tierra")) == 1400
 
 test "seven words fit in the time, and eight don't" {
   expect reader.verdict(riders, panel, lettering("a b c d e f g"), []) == :readable

@@ -22,3 +22,7 @@ pub fn set_patch(next: Patch) { @draft.patch = next }
 pub fn move(grip: Grip, distance: Int) {
   set_patch(placing.moved(@patch, grip, distance, plan.wall))
 }
+
+pub fn set_design(next: Design) { @draft.design = next }
+
+pub fn set_lettering(lettering: Lettering) { set_design(Design { ..@design, lettering }) }

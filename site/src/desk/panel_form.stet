@@ -1,0 +1,99 @@
+// The words and the size of the panel that's between the cursors.
+import ../rules/layout { lay_out }
+import ../rules/placing { narrowest }
+import ../rules/reading { Lettering }
+import ../rules/sight { Patch }
+import ../rules/wall { Design, Picture }
+import ../state/cursors
+import ../state/plan
+import ../state/scroll
+import ../units { seconds }
+import ./number_field { NumberField }
+
+pub view PanelForm() {
+  <div class="stack">
+    <DesignFields design={cursors.design}/>
+    <PlaceFields patch={cursors.patch}/>
+  </div>
+}
+
+view DesignFields(design: Design) {
+  live lettering = design.lettering
+  live words = @lettering.word_count()
+
+  <label>
+    "Words"
+    <input
+      aria-label="Words"
+      maxlength="200"
+      placeholder="What it says, if anything"
+      value={@lettering.words}
+      on.input={cursors.set_lettering(Lettering { ..@lettering, words: value })}
+    />
+    if @words > 0 {
+      <small class="needed">
+        "Reading {@words.with_noun("word", "words")} takes an unbroken look of {seconds(plan.street.reader.time_needed(@lettering))}."
+      </small>
+    }
+  </label>
+  <div class="fields">
+    <NumberField
+      label="Letter height"
+      unit={:centimeters}
+      number={@lettering.height}
+      low={5}
+      high={500}
+      on.enter={cursors.set_lettering(Lettering { ..@lettering, height: value })}
+    />
+    <label>
+      "Picture"
+      <select
+        value={design.picture}
+        on.change={cursors.set_design(Design { ..design, picture: value })}
+      >
+        for picture in Picture.all { <option value={picture.name}>{picture.label}</option> }
+      </select>
+    </label>
+  </div>
+  if not lay_out(design, cursors.patch).fits {
+    <p class="alert warning">"At this height, the letters won't fit on the panel."</p>
+  }
+}
+
+view PlaceFields(patch: Patch) {
+  fn place(next: Patch) {
+    cursors.set_patch(next)
+    scroll.bring_into_view(next)
+  }
+
+  <div class="fields four">
+    <NumberField
+      label="Starts at"
+      number={patch.left}
+      low={0}
+      high={plan.wall.length - patch.width()}
+      on.enter={place(Patch { ..patch, left: value, right: value + patch.width() })}
+    />
+    <NumberField
+      label="Width"
+      number={patch.width()}
+      low={narrowest}
+      high={plan.wall.length - patch.left}
+      on.enter={place(Patch { ..patch, right: patch.left + value })}
+    />
+    <NumberField
+      label="Bottom"
+      number={patch.bottom}
+      low={0}
+      high={patch.top - 1}
+      on.enter={place(Patch { ..patch, bottom: value })}
+    />
+    <NumberField
+      label="Top"
+      number={patch.top}
+      low={patch.bottom + 1}
+      high={plan.wall.height}
+      on.enter={place(Patch { ..patch, top: value })}
+    />
+  </div>
+}

@@ -1,0 +1,65 @@
+import test_tabs { css }
+import ../helpers { cursor_places, enter, figures, kiosk, open_street, plain_street }
+import ../rules/obstacle
+
+with test_tabs
+
+// The average is (100 × 6 + 100 × 6 + 300 × 1.6) / 500. Three words take 2 s, which the bus hasn't.
+test "the figures are for the average passer-by, and say how many can read it" {
+  tab = open_street(plain_street())
+  expect figures(tab) == ["3.3 s", "40%"]
+  expect tab.is_visible("200 of 500 an hour")
+  expect tab.is_visible("Reading 3 words takes an unbroken look of 2.0 s.")
+  tab.type("Words", "¡Viva!")
+  expect figures(tab) == ["3.3 s", "100%"]
+  tab.type("Words", "")
+  expect figures(tab) == ["3.3 s", "–"]
+}
+
+// The bus has the panel in view from 14 m to 30 m, but the kiosk hides some of it until 18 m.
+test "each lane and direction has its own times and verdict" {
+  tab = open_street(plain_street([kiosk]))
+  expect tab.texts(css(".travelers td")) == [
+    "Sidewalk →", "5.9 s", "5.9 s", "5.9 s", "Can read it",
+    "Sidewalk ←", "6.0 s", "6.0 s", "6.0 s", "Can read it",
+    "Bus lane →", "1.1 s", "1.1 s", "1.1 s", "Too brief",
+  ]
+}
+
+// Letters of 5 cm carry 15 m head on, so √(15 × 10 − 10²) = 7.07 m along the wall for the walkers.
+test "small letters shorten the time to read, and large ones don't fit" {
+  tab = open_street(plain_street())
+  enter(tab, "Letter height", "5")
+  tab.type("Words", "one two three four five six seven")
+  expect tab.texts(css(".travelers td"))[..5]
+    == ["Sidewalk →", "6.0 s", "6.0 s", "3.0 s", "Letters too small"]
+  expect not tab.is_visible("At this height, the letters won't fit on the panel.")
+  enter(tab, "Letter height", "100")
+  expect tab.is_visible("At this height, the letters won't fit on the panel.")
+}
+
+test "a new start slides both cursors, and a wider panel is whole for less time" {
+  tab = open_street(plain_street())
+  enter(tab, "Starts at", "40,5")
+  expect cursor_places(tab) == ["40.5 m", "44.5 m"]
+  enter(tab, "Width", "10")
+  expect tab.texts(css(".travelers .status"))
+    == ["Never sees it whole", "Never sees it whole", "Too brief"]
+  expect figures(tab) == ["0.6 s", "0%"]
+}
+
+test "raising the panel lifts it over a parked car" {
+  tab = open_street(plain_street([obstacle.Obstacle(:car, 2700)]))
+  expect figures(tab)[0] != "3.3 s"
+  enter(tab, "Bottom", "1.5")
+  expect figures(tab)[0] == "3.3 s"
+}
+
+test "an entry that makes no sense is explained, and changes nothing" {
+  tab = open_street(plain_street())
+  enter(tab, "Width", each("", "wide", "0.4", "30.01", "2.555"))
+  expect tab.texts(css(".desk [role=alert]")) == ["Enter 0.5 to 30, in steps of 0.01."]
+  expect tab.value("Width") == "4"
+  enter(tab, "Width", "5")
+  expect tab.count(css(".desk [role=alert]")) == 0
+}

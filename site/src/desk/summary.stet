@@ -1,0 +1,34 @@
+// The two figures that matter most about what's between the cursors.
+import ../state/cursors
+import ../state/plan
+import ../state/readings
+import ../units { meters, percent, seconds }
+
+pub view Summary() {
+  live words = cursors.design.lettering.word_count()
+  live crowd = plan.scene.crowd()
+
+  <section class="summary" aria-label="What the cursors measure">
+    <h2>
+      "Between the cursors"
+      <small>"{meters(cursors.patch.left)} to {meters(cursors.patch.right)}"</small>
+    </h2>
+    <dl class="figures">
+      <div>
+        <dt>"Wholly visible for"</dt>
+        <dd>{seconds(readings.score.time)}</dd>
+        <dd>"to the average passer-by"</dd>
+      </div>
+      <div>
+        <dt>"Can be read by"</dt>
+        if @words == 0 {
+          <dd>"–"</dd>
+          <dd>"It has no words"</dd>
+        } else {
+          <dd>{percent(readings.score.readers, @crowd)}</dd>
+          <dd>"{readings.score.readers.with_commas()} of {@crowd.with_commas()} an hour"</dd>
+        }
+      </div>
+    </dl>
+  </section>
+}

@@ -1,0 +1,62 @@
+// How each lane's travelers, going each way, see what's between the cursors.
+import fields
+import extra/data_table { column }
+import ../rules/lane { Pass }
+import ../rules/reading { Verdict }
+import ../rules/viewing
+import ../state/cursors
+import ../state/plan
+import ../units { seconds }
+
+pub data Sighting { id: Text, who: Text, whole: Int, longest: Int, legible: Int, verdict: Verdict }
+pub Sighting is fields.Fields
+
+const columns = [
+  column("who", "Lane"),
+  column("whole", "Wholly visible", numeric: true),
+  column("longest", "Longest look", numeric: true),
+  column("legible", "Longest legible", numeric: true),
+  column("verdict", "Verdict"),
+]
+
+fn sighting(pass: Pass) -> Sighting {
+  (patch, lettering) = (cursors.patch, cursors.design.lettering)
+  (reader, obstacles) = (plan.scene.reader, plan.scene.obstacles)
+  Sighting {
+    id: "{pass.lane} {pass.heading.name}",
+    who: "{plan.lane_of(pass).name} {pass.heading.arrow}",
+    whole: viewing.whole_time(pass, patch, obstacles),
+    longest: viewing.longest_look(pass, patch, obstacles),
+    legible: reader.time_given(pass, patch, lettering, obstacles),
+    verdict: reader.verdict(pass, patch, lettering, obstacles),
+  }
+}
+
+table tone(verdict: Verdict) -> Literal {
+  :readable                => "status success"
+  :too_small or :too_brief => "status warning"
+  :unseen                  => "status danger"
+  :wordless                => "status"
+}
+
+pub view Travelers() {
+  live rows = plan.scene.passes.map(pass => sighting(pass))
+  live table = data_table.table(@rows, row => row.id, columns, is_paged: false)
+
+  <data_table.Table
+    table={@table}
+    label="Who sees it"
+    class="travelers"
+    empty="Nobody passes this wall yet. Add a lane."
+  >
+    view cell(row, field) {
+      match field {
+        "who" => "{row.who}"
+        "whole" => "{seconds(row.whole)}"
+        "longest" => "{seconds(row.longest)}"
+        "legible" => if row.verdict == :wordless { "–" } else { "{seconds(row.legible)}" }
+        else => <span class={tone(row.verdict)}>{row.verdict.label}</span>
+      }
+    }
+  </data_table.Table>
+}

@@ -1,0 +1,16 @@
+/* The figures and forms beside the stage. */
+.desk { display: grid; grid-template-columns: minmax(0, 1fr); gap: 0.9rem }
+.desk .stack { --gap: 0.75rem }
+
+.summary h2 { display: flex; align-items: baseline; justify-content: space-between; gap: 0.75rem; margin: 0; font-size: 1.15rem; overflow-wrap: anywhere }
+.summary h2 small { flex: none; color: var(--muted-foreground); font: 0.85rem var(--font-sans) }
+
+.figures { display: grid; grid-template-columns: 1fr 1fr; gap: 0.6rem; margin: 0.6rem 0 0 }
+.figures > div { display: block; padding: 0.6rem 0.75rem; border-radius: 8px; background: var(--paper) }
+.figures dt, .figures dd { margin: 0; color: var(--muted-foreground); font-size: 0.78rem }
+.figures dt + dd { color: var(--primary-text); font: 700 1.9rem / 1.2 var(--font-heading) }
+
+.fields { display: grid; grid-template-columns: repeat(2, minmax(0, 1fr)); align-items: start; gap: 0.6rem }
+.fields.four { grid-template-columns: repeat(4, minmax(0, 1fr)); gap: 0.4rem }
+.fields input, .fields select { width: 100%; min-width: 0 }
+.fields .input { white-space: nowrap }
