@@ -1,19 +1,23 @@
 // A planner for a very long mural, which shows where on the wall people will really see it.
+import widgets/shortcuts
+import widgets/tooltips
 import ./desk/panel_form { PanelForm }
 import ./desk/summary { Summary }
 import ./desk/travelers { Travelers }
+import ./masthead { Masthead }
 import ./stage/stage { Stage }
 import ./state/hand
-import ./state/plan
 
 view Page() {
-  <div class="app" on.keydown.escape={hand.abandon()}>
-    <header class="masthead">
-      <hgroup>
-        <h1>"Mural From the Street"</h1>
-        <p>{plan.street.name}</p>
-      </hgroup>
-    </header>
+  var listener = shortcuts.Listener()
+
+  fn hear(event: KeyEvent) {
+    if event.key == "Escape" { hand.abandon() }
+    if @listener.press(event, masthead.commands) is some(chosen) { masthead.run(chosen) }
+  }
+
+  <div class="app" on.keydown={hear(event)}>
+    <Masthead/>
     <main>
       <Stage/>
       <aside class="desk">
@@ -25,5 +29,6 @@ view Page() {
         <Travelers/>
       </section>
     </main>
+    <tooltips.Tooltips/>
   </div>
 }

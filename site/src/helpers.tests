@@ -83,3 +83,15 @@ pub fn enter(tab: BrowserTab, field: Str, text: Str) {
 
 // The seconds for which the panel is wholly visible, and the share of people who can read it.
 pub fn figures(tab: BrowserTab) -> List<Text> { tab.texts(css(".figures dt + dd")) }
+
+pub fn saved_street(tab: BrowserTab) -> Street {
+  json.decode<Street>(tab.stored(:local, "street") else panic("nothing is saved"))
+}
+
+// The name and start of each panel that's saved, from left to right.
+pub fn saved_panels(tab: BrowserTab) -> List<Text> {
+  saved_street(tab).wall.panels
+    .values()
+    .sorted_by(it => it.patch.left)
+    .map(it => "{it.design.name} {it.patch.left}")
+}

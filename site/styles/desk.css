@@ -14,3 +14,6 @@
 .fields.four { grid-template-columns: repeat(4, minmax(0, 1fr)); gap: 0.4rem }
 .fields input, .fields select { width: 100%; min-width: 0 }
 .fields .input { white-space: nowrap }
+.fields .input input { padding-inline-end: 0 }
+.fields.design { grid-template-columns: minmax(0, 1.15fr) minmax(0, 0.9fr) minmax(0, 1.1fr); gap: 0.4rem }
+.desk .alert { margin: 0 }

@@ -66,3 +66,10 @@
 .grip-left span { right: 4px; border-radius: 10px 0 0 10px }
 .grip-right span { left: 4px; border-radius: 0 10px 10px 0 }
 .grip-both { top: 179px; inset-inline: 0; height: 20px; background: var(--selected); color: var(--primary-text); text-align: center; cursor: move }
+
+.panel { cursor: pointer }
+.panel:hover { filter: brightness(1.12) }
+.panel.left-behind { opacity: 0.3 }
+.tried { cursor: move }
+.tried.unplaced { opacity: 0.85 }
+.tried.unplaced > rect { stroke: var(--foreground); stroke-width: 1.5; stroke-dasharray: 5 4 }

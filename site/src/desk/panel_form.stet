@@ -9,11 +9,13 @@ import ../state/plan
 import ../state/scroll
 import ../units { seconds }
 import ./number_field { NumberField }
+import ./placement { Placement }
 
 pub view PanelForm() {
   <div class="stack">
     <DesignFields design={cursors.design}/>
     <PlaceFields patch={cursors.patch}/>
+    <Placement/>
   </div>
 }
 
@@ -28,7 +30,7 @@ view DesignFields(design: Design) {
       maxlength="200"
       placeholder="What it says, if anything"
       value={@lettering.words}
-      on.input={cursors.set_lettering(Lettering { ..@lettering, words: value })}
+      on.input={cursors.set_lettering(Lettering { ..@lettering, words: value }, field: "words")}
     />
     if @words > 0 {
       <small class="needed">
@@ -36,7 +38,15 @@ view DesignFields(design: Design) {
       </small>
     }
   </label>
-  <div class="fields">
+  <div class="fields design">
+    <label>
+      "Name"
+      <input
+        maxlength="40"
+        value={design.name}
+        on.input={cursors.set_design(Design { ..design, name: value }, field: "name")}
+      />
+    </label>
     <NumberField
       label="Letter height"
       unit={:centimeters}

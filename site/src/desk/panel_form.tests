@@ -57,9 +57,11 @@ test "raising the panel lifts it over a parked car" {
 
 test "an entry that makes no sense is explained, and changes nothing" {
   tab = open_street(plain_street())
-  enter(tab, "Width", each("", "wide", "0.4", "30.01", "2.555"))
-  expect tab.texts(css(".desk [role=alert]")) == ["Enter 0.5 to 30, in steps of 0.01."]
-  expect tab.value("Width") == "4"
-  enter(tab, "Width", "5")
-  expect tab.count(css(".desk [role=alert]")) == 0
+  for text in ["", "wide", "0.4", "30.01", "2.555"] {
+    enter(tab, "Width", text)
+    expect tab.texts(css(".desk [role=alert]")) == ["Enter 0.5 to 30, in steps of 0.01."]
+    expect tab.value("Width") == "4"
+    enter(tab, "Width", "4.0")
+    expect tab.count(css(".desk [role=alert]")) == 0
+  }
 }

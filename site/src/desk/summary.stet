@@ -10,7 +10,7 @@ pub view Summary() {
 
   <section class="summary" aria-label="What the cursors measure">
     <h2>
-      "Between the cursors"
+      "{cursors.design.title()}"
       <small>"{meters(cursors.patch.left)} to {meters(cursors.patch.right)}"</small>
     </h2>
     <dl class="figures">

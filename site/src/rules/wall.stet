@@ -27,6 +27,10 @@ pub data Door { left: Cm, right: Cm } where left < right
 // Why something can't go where it was put.
 pub type Conflict = off_the_wall | on_door(Door) | on_panel(Panel)
 
+pub fn Design.title(self) -> Text {
+  if @name.is_blank() { "Untitled" } else { @name.trim() }
+}
+
 // Two stretches that only touch are apart.
 pub fn are_apart(left: Int, right: Int, other_left: Int, other_right: Int) -> Bool {
   right <= other_left or other_right <= left

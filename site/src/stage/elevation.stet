@@ -3,6 +3,8 @@ import ../art/painting { Painting }
 import ../rules/obstacle { Obstacle }
 import ../rules/viewport { Frame }
 import ../rules/wall { Panel, door_height }
+import ../state/cursors
+import ../state/hand
 import ../state/plan
 import ../state/scroll
 
@@ -39,8 +41,22 @@ pub view Elevation() {
       <Upright class="door" left={door.left} right={door.right} bottom={0} top={door_height}/>
     }
     for id, panel in plan.wall.panels key id {
-      if @frame.shows(panel.patch.left, panel.patch.right) { <Painted panel={panel}/> }
+      is_under_cursors = cursors.is_placed and cursors.picked_id == id
+      if @frame.shows(panel.patch.left, panel.patch.right) and not is_under_cursors {
+        <Painted
+          panel={panel}
+          class="panel"
+          class.left-behind={cursors.picked_id == id}
+          on.pointerdown={hand.aim(:panel(id))}
+        />
+      }
     }
+    <Painted
+      panel={Panel { patch: cursors.patch, design: cursors.design }}
+      class="tried"
+      class.unplaced={not cursors.is_placed}
+      on.pointerdown={hand.aim(:cursor(:both))}
+    />
     for i, obstacle in plan.street.obstacles key i {
       if @frame.shows(obstacle.left, obstacle.body().right) {
         <Silhouette obstacle={obstacle} frame={@frame}/>

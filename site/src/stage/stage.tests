@@ -31,5 +31,5 @@ test "dragging the wall pans it, and the overview jumps to a place" {
 
 test "a panel's words are painted on it" {
   tab = open_tab("/")
-  expect tab.texts(css(".elevation .painting text")) == ["LA CALLE", "ES DE", "QUIEN LA", "CAMINA"]
+  expect tab.texts(css(".tried .painting text")) == ["LA CALLE", "ES DE", "QUIEN LA", "CAMINA"]
 }

@@ -1,28 +1,84 @@
-// The two cursors, and the design that's being tried between them.
+// The two cursors, and the panel that's between them. Moving the cursors only measures, and the
+// wall doesn't change until a panel is placed.
 import ../rules/placing { Grip }
 import ../rules/reading { Lettering }
 import ../rules/sight { Patch }
-import ../rules/wall { Design, Panel }
+import ../rules/wall { Design, Id, Panel, unused_id }
 import ./plan
 
-var draft = first_draft()
-
-pub live patch = placing.fitted(@draft.patch, plan.wall)
-pub live design = @draft.design
-
-fn first_draft() -> Panel {
-  plan.wall.panels.values().first() else Panel {
-    patch: Patch { left: 2000, right: 2600, bottom: 70, top: 400 },
-    design: Design { name: "", picture: :face, lettering: Lettering { words: "", height: 40 } },
-  }
+const new_design = Design {
+  name: "New panel",
+  picture: :face,
+  lettering: Lettering { words: "", height: 40 },
 }
 
-pub fn set_patch(next: Patch) { @draft.patch = next }
+const first_patch = Patch { left: 1000, right: 1600, bottom: 70, top: 400 }
+
+// The panel that was last picked, which an undo or another tab may have taken off the wall since.
+var last_picked: Id? = plan.wall.panels.keys().min()
+
+// Where the cursors have been moved to. Until they're moved they stay on the picked panel.
+var moved_to: Patch? = none
+
+// What's measured while no panel is picked.
+var draft = Panel { patch: first_patch, design: new_design }
+
+pub live picked = if @last_picked is some(id) { plan.wall.panels.get(id) } else { none }
+pub live picked_id = if @picked is none { none } else { @last_picked }
+pub live patch = placing.fitted(@moved_to else @picked?.patch else @draft.patch, plan.wall)
+pub live design = @picked?.design else @draft.design
+pub live is_placed = @picked?.patch == @patch
+pub live conflict = plan.wall.conflict(@patch, @picked_id)
+
+pub fn set_patch(next: Patch) {
+  @moved_to = if @picked?.patch == next { none } else { next }
+}
 
 pub fn move(grip: Grip, distance: Int) {
   set_patch(placing.moved(@patch, grip, distance, plan.wall))
 }
 
-pub fn set_design(next: Design) { @draft.design = next }
+pub fn pick(id: Id) {
+  panel = plan.wall.panels.get(id) else return
+  (@last_picked, @moved_to, @draft) = (id, none, panel)
+}
 
-pub fn set_lettering(lettering: Lettering) { set_design(Design { ..@design, lettering }) }
+// Leaves the cursors where they are, with a blank panel between them.
+pub fn let_go() {
+  @draft = Panel { patch: @patch, design: new_design }
+  (@last_picked, @moved_to) = (none, none)
+}
+
+// A picked panel's words and picture change on the wall at once, since they can't get in the way.
+pub fn set_design(next: Design, field: Str? = none) {
+  if @picked_id is some(id) and @picked is some(panel) {
+    plan.change(
+      it => it.wall.put_panel(id, Panel { ..panel, design: next }),
+      field: field.map(name => "{name} {id}"),
+    ) catch _ {
+      panic("a panel doesn't fit in its own place")
+    }
+  } else {
+    @draft.design = next
+  }
+}
+
+pub fn set_lettering(lettering: Lettering, field: Str? = none) {
+  set_design(Design { ..@design, lettering }, field: field)
+}
+
+// Moves the picked panel to the cursors, or adds a new one there.
+pub fn place() {
+  id = @picked_id else unused_id(plan.wall.panels)
+  panel = Panel { patch: @patch, design: @design }
+
+  // The page is already showing what's in the way.
+  plan.change(it => it.wall.put_panel(id, panel)) catch _ { return }
+  pick(id)
+}
+
+pub fn remove() {
+  id = @picked_id else return
+  let_go()
+  plan.change(it => it.wall.remove_panel(id))
+}

@@ -2,11 +2,12 @@
 import extra/gestures
 import ../rules/placing { Grip, snapped }
 import ../rules/sight { Patch }
+import ../rules/wall { Id }
 import ./cursors
 import ./plan
 import ./scroll
 
-pub type Target = street | wall | cursor(Grip)
+pub type Target = street | wall | panel(Id) | cursor(Grip)
 
 // A press that's under way, with the position that it began at and where the cursors were then.
 data Press { target: Target, position: Int, patch: Patch }
@@ -40,15 +41,18 @@ pub fn move(event: PointerEvent) {
     :cursor(grip) => cursors.set_patch(
       placing.moved(placing.fitted(began.patch, plan.wall), grip, along, plan.wall)
     )
-    :street | :wall => scroll.follow(motion)
+    :street | :wall | :panel(_) => scroll.follow(motion)
   }
 }
 
 pub fn lift(event: PointerEvent) {
   is_tap = @pointers.lift(event)
   began = @held.take() else return
-  if is_tap and began.target is :wall {
-    cursors.move(:both, snapped(began.position - cursors.patch.middle()))
+  if not is_tap { return }
+  match began.target {
+    :wall => cursors.move(:both, snapped(began.position - cursors.patch.middle()))
+    :panel(id) => cursors.pick(id)
+    :street | :cursor(_) => {}
   }
 }
 

@@ -1,12 +1,52 @@
-// The street that's being planned, which is saved in the browser.
+// The street that's being planned, which is saved in the browser, and the changes to undo.
 import storage
+import extra/undo
 import ../rules/example
 import ../rules/lane { Pass }
+import ../rules/street { Street }
 
-live store = storage.slot("street", example.example_street())
+// An undo would erase what another tab has done, so the history ends when one saves.
+live store = storage.slot("street", example.example_street(), on.outside_change: forget_history())
+
+var history = undo.History<Street>.new(max_steps: 200)
+
+// The field that the latest change was typed in, if it was.
+var typing_in: Text? = none
 
 pub live street = @store.value
 pub live wall = @street.wall
 pub live scene = @street.scene()
+pub live can_undo = @history.can_undo()
+pub live can_redo = @history.can_redo()
 
 pub fn lane_of(pass: Pass) -> lane.Lane { @street.lanes[pass.lane] }
+
+// Makes a change as one step, or none of it if it fails. A run of typing in one field is one step.
+pub fn change<E>(make_change: fn(edit Street) fails E, field: Text? = none) fails E {
+  var next = copy @store.value
+  make_change(edit next)
+  if next == @store.value { return }
+  if field is none or field != @typing_in { @history.record(@store.value) }
+  @typing_in = field
+  @store.set(next)
+}
+
+pub fn go_back() {
+  var earlier = copy @store.value
+  if @history.undo(edit earlier) { restore(earlier) }
+}
+
+pub fn go_forward() {
+  var later = copy @store.value
+  if @history.redo(edit later) { restore(later) }
+}
+
+fn restore(version: Street) {
+  @typing_in = none
+  @store.set(version)
+}
+
+fn forget_history() {
+  @typing_in = none
+  @history.clear()
+}

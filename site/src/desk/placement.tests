@@ -1,0 +1,73 @@
+import test_tabs { css, open_tab }
+import ../helpers {
+  click_along, cursor_places, enter, open_street, plain_street, pull_along, saved_panels,
+}
+
+with test_tabs
+
+const on_a_panel = 130.0
+
+test "moving the cursors leaves the wall alone until the panel is moved, which can be undone" {
+  tab = open_street(plain_street())
+  pull_along(tab, 32.0, 22.0, on_a_panel)
+  tab.pointer_up()
+  expect saved_panels(tab) == ["Sol 3000", "Luna 5000"]
+  tab.click("Move it here")
+  expect saved_panels(tab) == ["Sol 2000", "Luna 5000"]
+  tab.click("Undo")
+  expect saved_panels(tab) == ["Sol 3000", "Luna 5000"] and cursor_places(tab) == ["30 m", "34 m"]
+  tab.press("ctrl+shift+z")
+  tab.reload()
+  expect cursor_places(tab) == ["20 m", "24 m"]
+}
+
+test "a click picks a panel, and Go back returns the cursors to it" {
+  tab = open_street(plain_street())
+  click_along(tab, ".scroll", 52.0, on_a_panel)
+  expect tab.value("Name") == "Luna" and cursor_places(tab) == ["50 m", "54 m"]
+  enter(tab, "Starts at", "40")
+  tab.click("Go back")
+  expect cursor_places(tab) == ["50 m", "54 m"]
+}
+
+test "a panel can't be put over a door or another panel" {
+  tab = open_street(plain_street())
+  enter(tab, "Starts at", "11.99")
+  expect tab.is_visible("A panel here would overlap the door at 10 m.")
+    and tab.is_disabled("Move it here")
+  enter(tab, "Starts at", "46.01")
+  expect tab.is_visible("A panel here would overlap “Luna”.") and tab.is_disabled("Move it here")
+  enter(tab, "Starts at", "46")
+  expect tab.is_enabled("Move it here")
+}
+
+test "a new panel is added once, and the one that was picked stays as it was" {
+  tab = open_street(plain_street())
+  tab.click("New panel")
+  expect tab.is_visible("A panel here would overlap “Sol”.")
+  tab.type("Name", "Río")
+  enter(tab, "Starts at", "40")
+  tab.click("Add it to the wall")
+  expect saved_panels(tab) == ["Sol 3000", "Río 4000", "Luna 5000"]
+  expect not tab.is_visible("Add it to the wall")
+  tab.click("Undo")
+  expect tab.value("Name") == "Río" and tab.is_enabled("Add it to the wall")
+}
+
+test "a run of typing is saved at once, and undone as one step" {
+  tab = open_street(plain_street())
+  tab.type("Name", "So")
+  tab.type("Name", "Sombra")
+  expect saved_panels(tab)[0] == "Sombra 3000"
+  tab.click("Undo")
+  expect tab.value("Name") == "Sol" and tab.is_disabled("Undo")
+}
+
+test "a change in another tab shows here, and ends this tab's history" {
+  tab = open_street(plain_street())
+  tab.type("Name", "Sombra")
+  other = open_tab("/")
+  other.click("Remove panel")
+  expect saved_panels(tab) == ["Luna 5000"]
+  expect tab.is_disabled("Undo") and tab.count(css(".elevation .panel")) == 1
+}
