@@ -2,6 +2,7 @@
 import widgets/shortcuts
 import widgets/tooltips
 import ./desk/panel_form { PanelForm }
+import ./desk/panel_list { PanelList }
 import ./desk/summary { Summary }
 import ./desk/travelers { Travelers }
 import ./masthead { Masthead }
@@ -27,6 +28,8 @@ view Page() {
       <section class="results">
         <h2>"Who sees it"</h2>
         <Travelers/>
+        <h2>"All the panels"</h2>
+        <PanelList/>
       </section>
     </main>
     <tooltips.Tooltips/>

@@ -17,3 +17,15 @@
 .fields .input input { padding-inline-end: 0 }
 .fields.design { grid-template-columns: minmax(0, 1.15fr) minmax(0, 0.9fr) minmax(0, 1.1fr); gap: 0.4rem }
 .desk .alert { margin: 0 }
+
+.nearby { display: grid; gap: 0.5rem; padding-top: 0.75rem; border-top: 1px solid var(--border); outline: none }
+.nearby header { display: flex; align-items: center; justify-content: space-between }
+.nearby :is(h3, p) { margin: 0 }
+.nearby select { width: auto }
+.nearby ol { display: grid; gap: 0.55rem; margin: 0; padding: 0 }
+.nearby li { display: grid; grid-template-columns: auto 1fr auto; align-items: center; gap: 0.6rem; margin: 0 }
+.nearby small { display: block; color: var(--muted-foreground) }
+.rank { width: 1.4rem; border-radius: 50%; background: #177a42; color: white; font-size: 12px; font-weight: 700; line-height: 1.4rem; text-align: center }
+
+.results table { --row-background: var(--card) }
+.results h2:not(:first-child) { margin-top: 1.5rem }

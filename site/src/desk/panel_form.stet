@@ -8,6 +8,7 @@ import ../state/cursors
 import ../state/plan
 import ../state/scroll
 import ../units { seconds }
+import ./nearby { Nearby }
 import ./number_field { NumberField }
 import ./placement { Placement }
 
@@ -16,6 +17,7 @@ pub view PanelForm() {
     <DesignFields design={cursors.design}/>
     <PlaceFields patch={cursors.patch}/>
     <Placement/>
+    <Nearby/>
   </div>
 }
 

@@ -12,11 +12,13 @@ const door_places: List<(Cm, Cm)> = [
 ]
 
 const obstacle_places: List<(Kind, Place)> = [
-  (:tree, 300), (:tree, 1200), (:car, 2600), (:kiosk, 5200), (:tree, 6150), (:truck, 6900),
-  (:car, 9900), (:pole, 12_400), (:tree, 12_900), (:tree, 13_700), (:tree, 14_500),
-  (:kiosk, 15_400), (:car, 16_200), (:car, 19_900), (:truck, 22_600), (:truck, 23_600),
+  (:tree, 300), (:tree, 1200), (:kiosk, 5200), (:tree, 6150), (:truck, 6900),
+  (:car, 11_300), (:pole, 12_400), (:tree, 12_900), (:tree, 13_700), (:tree, 14_500),
+  (:car, 16_200), (:car, 19_900), (:truck, 22_600), (:truck, 23_600),
   (:tree, 24_900), (:pole, 28_000), (:tree, 28_800), (:kiosk, 29_500),
 ]
+
+const stall_places: List<Place> = [2700, 6600, 15_600, 21_400]
 
 pub fn bare_street() -> Street {
   Street {
@@ -37,8 +39,14 @@ pub fn example_street() -> Street {
     ..bare_street(),
     name: "Calzada de los Fresnos",
     wall: example_wall() catch _ { panic("the example has a panel that doesn't fit") },
-    obstacles: obstacle_places.map(((kind, left)) => Obstacle(kind, left)),
+    obstacles: obstacle_places.map(((kind, left)) => Obstacle(kind, left))
+      + stall_places.map(left => stall(left)),
   }
+}
+
+// A vendor's stall, which has its back to the wall.
+fn stall(left: Place) -> Obstacle {
+  Obstacle { ..Obstacle(:kiosk, left), length: 220, near: 30, depth: 140, height: 220 }
 }
 
 fn example_wall() -> Wall {
@@ -46,9 +54,9 @@ fn example_wall() -> Wall {
   for id, (left, right) in door_places { wall.put_door(id, Door { left, right }) }
 
   panels = [
-    panel("Doña Chelo", :face, "La calle es de quien la camina", 50, 7900, 8600),
+    panel("Doña Chelo", :face, "La calle es de todas", 55, 7800, 8500),
     panel("Maíz", :maize, "Sin maíz no hay país", 55, 3400, 4100),
-    panel("Quinto sol", :sun, "", 40, 10_600, 11_200),
+    panel("Quinto sol", :sun, "", 40, 10_700, 11_300),
     panel("Jaguar", :jaguar, "Aquí seguimos", 50, 14_000, 14_700),
     panel("Ofrenda", :skull, "Viven en la memoria", 55, 19_200, 19_900),
     panel(

@@ -1,8 +1,10 @@
 // The wall as it's seen from the street, with the obstacles faintly in front of it.
 import ../art/painting { Painting }
 import ../rules/obstacle { Obstacle }
+import ../rules/sight { Patch }
 import ../rules/viewport { Frame }
 import ../rules/wall { Panel, door_height }
+import ../state/advice
 import ../state/cursors
 import ../state/hand
 import ../state/plan
@@ -40,6 +42,7 @@ pub view Elevation() {
     for id, door in plan.wall.doors key id {
       <Upright class="door" left={door.left} right={door.right} bottom={0} top={door_height}/>
     }
+    for i, suggestion in advice.found key i { <Suggested number={i + 1} patch={suggestion.patch}/> }
     for id, panel in plan.wall.panels key id {
       is_under_cursors = cursors.is_placed and cursors.picked_id == id
       if @frame.shows(panel.patch.left, panel.patch.right) and not is_under_cursors {
@@ -74,6 +77,16 @@ view Painted(panel: Panel, ...g) {
       width={scroll.frame.pixels(patch.width())}
       height={y(patch.bottom) - y(patch.top)}
     />
+  </g>
+}
+
+view Suggested(number: Int, patch: Patch) {
+  <g class="suggested" on.pointerdown={hand.aim(:suggestion(patch))}>
+    <Upright left={patch.left} right={patch.right} bottom={patch.bottom} top={patch.top}/>
+    <g transform="translate({scroll.frame.x(patch.middle())} {y((patch.bottom + patch.top) / 2)})">
+      <circle r="11"/>
+      <text y="4">{number}</text>
+    </g>
   </g>
 }
 

@@ -32,7 +32,7 @@ pub view Stage() {
     scroll.follow(motion)
   }
 
-  <section class="stage" aria-label="The wall and the street">
+  <section id="stage" class="stage" aria-label="The wall and the street">
     <Overview/>
     <div
       class="scroll"

@@ -6,12 +6,12 @@ const strip = "The part of the wall that's shown"
 
 test "the wall zooms out to its whole length, and in again" {
   tab = open_tab("/")
-  expect tab.attribute(strip, "aria-valuetext") == "57.5 m to 107.5 m"
+  expect tab.attribute(strip, "aria-valuetext") == "56.5 m to 106.5 m"
   tab.click("Zoom in")
-  expect tab.attribute(strip, "aria-valuetext") == "70 m to 95 m"
+  expect tab.attribute(strip, "aria-valuetext") == "69 m to 94 m"
   tab.press_in(strip, "0")
   expect tab.attribute(strip, "aria-valuetext") == "-10 m to 310 m"
-  expect tab.count(css(".elevation .silhouette")) == 20
+  expect tab.count(css(".elevation .silhouette")) == 22
   expect tab.is_disabled("Zoom out")
 }
 
@@ -22,7 +22,7 @@ test "dragging the wall pans it, and the overview jumps to a place" {
   tab.pointer_down()
   tab.point_at(css(".scroll"), width * 0.1, 10.0)
   tab.pointer_up()
-  expect tab.attribute(strip, "aria-valuetext") == "67.5 m to 117.5 m"
+  expect tab.attribute(strip, "aria-valuetext") == "66.5 m to 116.5 m"
   tab.point_at(strip, width / 2.0, 20.0)
   tab.pointer_down()
   tab.pointer_up()
@@ -31,5 +31,5 @@ test "dragging the wall pans it, and the overview jumps to a place" {
 
 test "a panel's words are painted on it" {
   tab = open_tab("/")
-  expect tab.texts(css(".tried .painting text")) == ["LA CALLE", "ES DE", "QUIEN LA", "CAMINA"]
+  expect tab.texts(css(".tried .painting text")) == ["LA CALLE", "ES DE", "TODAS"]
 }

@@ -7,7 +7,7 @@ import ./cursors
 import ./plan
 import ./scroll
 
-pub type Target = street | wall | panel(Id) | cursor(Grip)
+pub type Target = street | wall | panel(Id) | suggestion(Patch) | cursor(Grip)
 
 // A press that's under way, with the position that it began at and where the cursors were then.
 data Press { target: Target, position: Int, patch: Patch }
@@ -41,7 +41,7 @@ pub fn move(event: PointerEvent) {
     :cursor(grip) => cursors.set_patch(
       placing.moved(placing.fitted(began.patch, plan.wall), grip, along, plan.wall)
     )
-    :street | :wall | :panel(_) => scroll.follow(motion)
+    :street | :wall | :panel(_) | :suggestion(_) => scroll.follow(motion)
   }
 }
 
@@ -52,6 +52,7 @@ pub fn lift(event: PointerEvent) {
   match began.target {
     :wall => cursors.move(:both, snapped(began.position - cursors.patch.middle()))
     :panel(id) => cursors.pick(id)
+    :suggestion(patch) => cursors.set_patch(patch)
     :street | :cursor(_) => {}
   }
 }

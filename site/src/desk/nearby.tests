@@ -1,0 +1,42 @@
+import test_tabs { css }
+import ../helpers {
+  click_along, cursor_places, enter, figures, kiosk, open_street, plain_street, saved_panels,
+}
+
+with test_tabs
+
+// The bus first has the panel in view 16 m before its left edge. The kiosk's far corner, at 27 m
+// and a quarter of the way out, is off that sight line once the edge is past 31 m.
+test "a panel behind a kiosk is offered the nearest clear stretch, which does as it says" {
+  tab = open_street(plain_street([kiosk]))
+  expect figures(tab) == ["3.1 s", "40%"]
+  expect tab.texts(css(".nearby li strong"))[0] == "1 m to the right, from 31 m"
+  expect tab.texts(css(".nearby li small"))[0] == "Wholly visible for 3.3 s, read by 40%"
+  tab.click("Try stretch 1")
+  expect cursor_places(tab) == ["31 m", "35 m"] and figures(tab) == ["3.3 s", "40%"]
+  expect tab.is_visible("No free stretch within 25 m does better than this one.")
+  tab.click("Move it here")
+  expect saved_panels(tab) == ["Sol 3100", "Luna 5000"]
+}
+
+test "a panel over a door is offered the stretches beside it, which can be clicked on the wall" {
+  tab = open_street(plain_street())
+  enter(tab, "Starts at", "9.5")
+  expect tab.texts(css(".nearby li strong")) == [
+    "2.5 m to the right, from 12 m",
+    "3.5 m to the left, from 6 m",
+    "6.5 m to the right, from 16 m",
+  ]
+  click_along(tab, ".scroll", 19.0, 130.0)
+  expect cursor_places(tab) == ["16 m", "20 m"]
+}
+
+test "a wide panel may have to look farther for room" {
+  tab = open_street(plain_street())
+  enter(tab, "Starts at", "0")
+  enter(tab, "Width", "38")
+  tab.type("How far to look", "within 10 m")
+  expect tab.is_visible("No stretch within 10 m has room for it.")
+  tab.type("How far to look", "within 25 m")
+  expect tab.texts(css(".nearby li strong")) == ["12 m to the right, from 12 m"]
+}

@@ -1,0 +1,67 @@
+// Every panel on the wall with its figures, to find the ones that are badly placed.
+import fields
+import extra/data_table { column }
+import ../rules/wall { Id, Panel }
+import ../state/cursors
+import ../state/plan
+import ../state/scroll
+import ../units { meters, percent, seconds }
+
+// `readers` is none for a panel that has no words.
+pub data Listed { id: Id, name: Text, left: Int, width: Int, time: Int, readers: Int? }
+pub Listed is fields.Fields
+
+const columns = [
+  column("name", "Panel"),
+  column("left", "Place", numeric: true),
+  column("width", "Size", numeric: true),
+  column("time", "Average view", numeric: true),
+  column("readers", "Read by", numeric: true),
+]
+
+fn listed(id: Id, panel: Panel) -> Listed {
+  lettering = panel.design.lettering
+  score = plan.scene.score(panel.patch, lettering)
+  readers = if lettering.word_count() > 0 { some(score.readers) } else { none }
+  Listed {
+    id,
+    name: panel.design.title(),
+    left: panel.patch.left,
+    width: panel.patch.width(),
+    time: score.time,
+    readers,
+  }
+}
+
+fn measure(id: Id) {
+  cursors.pick(id)
+  scroll.bring_into_view(cursors.patch)
+  Window.scroll_into_view("stage")
+}
+
+pub view PanelList() {
+  live rows = plan.wall.panels.map((id, panel) => listed(id, panel))
+  live table =
+    data_table.table(@rows, row => "{row.id}", columns, default_sort: "left", is_paged: false)
+
+  <data_table.Table
+    table={@table}
+    label="Panels"
+    class="panels"
+    empty="There are no panels yet. Put the cursors on a stretch and add one."
+  >
+    view cell(row, field) {
+      match field {
+        "name" => <button class="link" on.click={measure(row.id)}>{row.name}</button>
+        "left" => "{meters(row.left)}"
+        "width" => "{meters(row.width)} wide"
+        "time" => "{seconds(row.time)}"
+        else => if row.readers is some(readers) {
+          "{percent(readers, plan.scene.crowd())}"
+        } else {
+          "–"
+        }
+      }
+    }
+  </data_table.Table>
+}
