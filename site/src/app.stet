@@ -1,9 +1,8 @@
 // A planner for a very long mural, which shows where on the wall people will really see it.
 import widgets/shortcuts
 import widgets/tooltips
-import ./desk/panel_form { PanelForm }
+import ./desk/desk { Desk }
 import ./desk/panel_list { PanelList }
-import ./desk/summary { Summary }
 import ./desk/travelers { Travelers }
 import ./masthead { Masthead }
 import ./stage/stage { Stage }
@@ -21,10 +20,7 @@ view Page() {
     <Masthead/>
     <main>
       <Stage/>
-      <aside class="desk">
-        <Summary/>
-        <PanelForm/>
-      </aside>
+      <Desk/>
       <section class="results">
         <h2>"Who sees it"</h2>
         <Travelers/>

@@ -21,7 +21,7 @@ pub fn run(chosen: Action) {
     :redo => plan.go_forward()
   }
 
-  if cursors.patch != before { scroll.bring_into_view(cursors.patch) }
+  if cursors.patch != before { scroll.show_cursors() }
 }
 
 pub view Masthead() {

@@ -29,3 +29,11 @@
 
 .results table { --row-background: var(--card) }
 .results h2:not(:first-child) { margin-top: 1.5rem }
+
+.fields.three { grid-template-columns: repeat(3, minmax(0, 1fr)); gap: 0.5rem 0.4rem }
+.desk fieldset { min-width: 0 }
+.desk p { margin: 0 }
+.adders { --gap: 0.3rem }
+.adders svg { color: var(--kind, var(--mode)); stroke-width: 3 }
+.obstacle-list { max-height: 17rem }
+.obstacle-list [aria-pressed="true"] { font-weight: 700 }

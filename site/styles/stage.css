@@ -79,3 +79,6 @@
 .suggested:hover rect { fill-opacity: 0.25 }
 .suggested circle { fill: #177a42 }
 .suggested text { fill: white; font-size: 12px; font-weight: 700; text-anchor: middle }
+.footprint { cursor: move; touch-action: none }
+.footprint .reach { fill: none; stroke: transparent; stroke-width: 14 }
+.footprint.chosen .body { stroke: var(--foreground); stroke-width: 2.5 }

@@ -75,7 +75,7 @@ view DesignFields(design: Design) {
 view PlaceFields(patch: Patch) {
   fn place(next: Patch) {
     cursors.set_patch(next)
-    scroll.bring_into_view(next)
+    scroll.show_cursors()
   }
 
   <div class="fields four">

@@ -5,6 +5,7 @@ import ../rules/wall { Id, Panel }
 import ../state/cursors
 import ../state/plan
 import ../state/scroll
+import ../state/sheets
 import ../units { meters, percent, seconds }
 
 // `readers` is none for a panel that has no words.
@@ -35,7 +36,8 @@ fn listed(id: Id, panel: Panel) -> Listed {
 
 fn measure(id: Id) {
   cursors.pick(id)
-  scroll.bring_into_view(cursors.patch)
+  sheets.open(:panel)
+  scroll.show_cursors()
   Window.scroll_into_view("stage")
 }
 

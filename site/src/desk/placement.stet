@@ -16,7 +16,7 @@ pub fn describe(conflict: Conflict) -> Text {
 pub view Placement() {
   fn go_back() {
     cursors.pick(cursors.picked_id else return)
-    scroll.bring_into_view(cursors.patch)
+    scroll.show_cursors()
   }
 
   if cursors.conflict is some(conflict) {

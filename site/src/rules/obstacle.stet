@@ -1,5 +1,7 @@
 // The things that stand between the travelers and the wall, and the blocks that stand for them.
 import ./sight { Block }
+import ./viewport { margin }
+import ./wall { WallLength }
 
 pub type Place = Int where -5000 <= it <= 105_000
 pub type Length = Int where 10 <= it <= 5000
@@ -40,6 +42,12 @@ pub fn Obstacle.new(kind: Kind, left: Place) -> Obstacle {
     height: kind.height,
     clearance: kind.clearance,
   }
+}
+
+// Moves it along the street and out from the wall, but not out of the stage's reach.
+pub fn Obstacle.moved(self, along: Int, out: Int, wall_length: WallLength) -> Obstacle {
+  left = max(min(@left + along, wall_length + margin - @length), -margin)
+  Obstacle { ..self, left, near: (@near + out).clamp(10, 5000) }
 }
 
 pub fn Obstacle.body(self) -> Block {

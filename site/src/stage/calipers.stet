@@ -30,7 +30,7 @@ view Handle(grip: Grip, label: Str, position: Int) {
     }
 
     event.prevent_default()
-    scroll.bring_into_view(cursors.patch)
+    scroll.show_cursors()
   }
 
   <div

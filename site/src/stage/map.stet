@@ -3,6 +3,8 @@
 import ../rules/lane { Lane }
 import ../rules/obstacle { Obstacle }
 import ../rules/sight { Block }
+import ../state/hand
+import ../state/obstacles
 import ../state/plan
 import ../state/scroll
 
@@ -44,7 +46,9 @@ pub view StreetMap() {
       />
     }
     for i, obstacle in plan.street.obstacles key i {
-      if @frame.shows(obstacle.left, obstacle.body().right) { <Footprint obstacle={obstacle}/> }
+      if @frame.shows(obstacle.left, obstacle.body().right) {
+        <Footprint index={i} obstacle={obstacle}/>
+      }
     }
     for i, lane in plan.street.lanes key i {
       <text class="lane-name" x="10" y={y(lane.track().distance) - 4.0}>
@@ -63,9 +67,14 @@ view Strip(lane: Lane) {
   </g>
 }
 
-view Footprint(obstacle: Obstacle) {
-  <g class="footprint kind-{obstacle.kind.name}">
-    <Outline block={obstacle.body()} rx={if obstacle.kind == :tree { 12 } else { 2 }}/>
+view Footprint(index: Size, obstacle: Obstacle) {
+  <g
+    class="footprint kind-{obstacle.kind.name}"
+    class.chosen={obstacles.chosen_index == index}
+    on.pointerdown={hand.aim(:obstacle(index, obstacle, @squeeze))}
+  >
+    <Outline class="reach" block={obstacle.body()}/>
+    <Outline class="body" block={obstacle.body()} rx={if obstacle.kind == :tree { 12 } else { 2 }}/>
     if obstacle.kind == :tree { <Outline class="trunk" block={obstacle.trunk()}/> }
   </g>
 }

@@ -21,5 +21,5 @@ pub fn set_radius(next: Radius) { @radius = next }
 // Takes the cursors to a suggestion. It's then up to the painters to put the panel there.
 pub fn try_out(patch: Patch) {
   cursors.set_patch(patch)
-  scroll.bring_into_view(patch)
+  scroll.show_cursors()
 }

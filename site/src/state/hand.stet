@@ -1,16 +1,27 @@
 // What the pointer is doing on the stage: panning it, tapping something, or dragging something.
 import extra/gestures
+import ../rules/obstacle { Obstacle }
 import ../rules/placing { Grip, snapped }
 import ../rules/sight { Patch }
+import ../rules/viewport { to_cm }
 import ../rules/wall { Id }
 import ./cursors
+import ./obstacles
 import ./plan
 import ./scroll
+import ./sheets
 
-pub type Target = street | wall | panel(Id) | suggestion(Patch) | cursor(Grip)
+// An obstacle comes with the map's pixels to the centimeter, out from the wall.
+pub type Target =
+  | street
+  | wall
+  | panel(Id)
+  | suggestion(Patch)
+  | cursor(Grip)
+  | obstacle(index: Size, was: Obstacle, squeeze: F64)
 
-// A press that's under way, with the position that it began at and where the cursors were then.
-data Press { target: Target, position: Int, patch: Patch }
+// A press that's under way, with the place that it began at and where the cursors were then.
+data Press { target: Target, position: Int, y: F64, patch: Patch }
 
 var pointers = gestures.Pointers.new()
 var aimed: Target? = none
@@ -28,9 +39,15 @@ pub fn press(event: PointerEvent) {
   // A second finger turns a drag into a pinch.
   abandon()
   @pointers.press(event)
-  if @pointers.count() == 1 {
-    @held = Press { target, position: scroll.frame.position(event.x), patch: cursors.patch }
+  if @pointers.count() > 1 { return }
+  @held = Press {
+    target,
+    position: scroll.frame.position(event.x),
+    y: event.y,
+    patch: cursors.patch,
   }
+
+  if target is :obstacle(index, _, _) { obstacles.choose(index) }
 }
 
 pub fn move(event: PointerEvent) {
@@ -41,20 +58,35 @@ pub fn move(event: PointerEvent) {
     :cursor(grip) => cursors.set_patch(
       placing.moved(placing.fitted(began.patch, plan.wall), grip, along, plan.wall)
     )
-    :street | :wall | :panel(_) | :suggestion(_) => scroll.follow(motion)
+    :obstacle(index, was, squeeze) =>
+      drag_obstacle(index, was, along, snapped(to_cm((event.y - began.y) / squeeze)))
+    else => scroll.follow(motion)
   }
+}
+
+fn drag_obstacle(index: Size, was: Obstacle, along: Int, out: Int) {
+  // Another tab may have moved or removed it since the press.
+  if plan.saved.obstacles.get(index) != was { return abandon() }
+  plan.try_change(it => it.obstacles[index] = was.moved(along, out, it.wall.length))
 }
 
 pub fn lift(event: PointerEvent) {
   is_tap = @pointers.lift(event)
   began = @held.take() else return
-  if not is_tap { return }
-  match began.target {
-    :wall => cursors.move(:both, snapped(began.position - cursors.patch.middle()))
+  plan.keep_trial()
+  if is_tap { tap(began) }
+}
+
+fn tap(tapped: Press) {
+  match tapped.target {
+    :wall => cursors.move(:both, snapped(tapped.position - cursors.patch.middle()))
     :panel(id) => cursors.pick(id)
     :suggestion(patch) => cursors.set_patch(patch)
-    :street | :cursor(_) => {}
+    :cursor(_) => {}
+    :street | :obstacle(_, _, _) => return
   }
+
+  sheets.open(:panel)
 }
 
 pub fn cancel(event: PointerEvent) {
@@ -65,5 +97,6 @@ pub fn cancel(event: PointerEvent) {
 // Puts back whatever is being dragged.
 pub fn abandon() {
   began = @held.take() else return
+  plan.drop_trial()
   if began.target is :cursor(_) { cursors.set_patch(began.patch) }
 }

@@ -13,7 +13,11 @@ var history = undo.History<Street>.new(max_steps: 200)
 // The field that the latest change was typed in, if it was.
 var typing_in: Text? = none
 
-pub live street = @store.value
+// How the street would be if a drag that's under way ended now.
+var trial: Street? = none
+
+pub live saved = @store.value
+pub live street = @trial else @saved
 pub live wall = @street.wall
 pub live scene = @street.scene()
 pub live can_undo = @history.can_undo()
@@ -30,6 +34,19 @@ pub fn change<E>(make_change: fn(edit Street) fails E, field: Text? = none) fail
   @typing_in = field
   @store.set(next)
 }
+
+// Shows a change without saving it, in place of any other that's being tried.
+pub fn try_change(make_change: fn(edit Street)) {
+  var next = @saved
+  make_change(edit next)
+  @trial = next
+}
+
+pub fn keep_trial() {
+  if @trial.take() is some(tried) { change(it => it = tried) }
+}
+
+pub fn drop_trial() { @trial = none }
 
 pub fn go_back() {
   var earlier = copy @store.value
@@ -48,5 +65,6 @@ fn restore(version: Street) {
 
 fn forget_history() {
   @typing_in = none
+  @trial = none
   @history.clear()
 }

@@ -1,6 +1,5 @@
 // How far the wall has been panned and zoomed.
 import extra/gestures { Motion }
-import ../rules/sight { Patch }
 import ../rules/viewport { Frame, Viewport, full_span, least_span }
 import ./cursors
 import ./plan
@@ -18,13 +17,15 @@ pub fn set_width(pixels: F64) { @width = max(pixels, 100.0) }
 
 pub fn center_on(position: F64) { @wanted = Viewport.around(position, @frame.viewport.span) }
 
-// Pans to a patch if part of it is off the screen, unless it's too wide to show.
-pub fn bring_into_view(patch: Patch) {
+// Pans to a stretch if part of it is off the screen, unless it's too wide to show.
+pub fn bring_into_view(left: Int, right: Int) {
   shown = @frame.viewport
-  is_whole = shown.left <= F64(patch.left) and F64(patch.right) <= shown.right()
-  is_too_wide = F64(patch.width()) > shown.span and @frame.shows(patch.left, patch.right)
-  if not is_whole and not is_too_wide { center_on(F64(patch.middle())) }
+  is_whole = shown.left <= F64(left) and F64(right) <= shown.right()
+  is_too_wide = F64(right - left) > shown.span and @frame.shows(left, right)
+  if not is_whole and not is_too_wide { center_on(F64(left + right) / 2.0) }
 }
+
+pub fn show_cursors() { bring_into_view(cursors.patch.left, cursors.patch.right) }
 
 pub fn zoom(factor: F64) {
   @wanted = @frame.viewport.zoomed(factor, 0.5, plan.wall.length)

@@ -1,0 +1,82 @@
+import json
+import test_tabs { css, role }
+import ../helpers { enter, figures, kiosk, open_street, plain_street, point_along, saved_street }
+
+with test_tabs
+
+// The kiosk's middle is 4.5 m out, on a map whose 169 pixels go 22 m out from 7 pixels down.
+const on_the_kiosk = 7.0 + 169.0 * 4.5 / 22.0
+
+fn pull_kiosk(tab: test_tabs.BrowserTab, to: F64, y: F64) {
+  point_along(tab, ".map", 26.0, on_the_kiosk)
+  tab.pointer_down()
+  point_along(tab, ".map", to, y)
+}
+
+test "the figures follow an obstacle as it's dragged, and it's saved as one step when it's let go" {
+  tab = open_street(plain_street([kiosk]))
+  pull_kiosk(tab, 16.0, on_the_kiosk)
+  point_along(tab, ".map", 11.0, on_the_kiosk + 169.0 * 2.0 / 22.0)
+  expect figures(tab)[0] == "3.3 s" and saved_street(tab).obstacles == [kiosk]
+  tab.pointer_up()
+  expect saved_street(tab).obstacles == [Obstacle { ..kiosk, left: 1000, near: 600 }]
+  expect tab.value("From the wall") == "6"
+  tab.click("Undo")
+  expect figures(tab)[0] == "3.1 s" and tab.is_disabled("Undo")
+}
+
+test "Escape puts back an obstacle that's being dragged" {
+  tab = open_street(plain_street([kiosk]))
+  pull_kiosk(tab, 11.0, on_the_kiosk)
+  tab.press("escape")
+  tab.pointer_up()
+  expect figures(tab)[0] == "3.1 s" and tab.is_disabled("Undo")
+}
+
+test "a drag doesn't bring back an obstacle that another tab has removed" {
+  tab = open_street(plain_street([kiosk]))
+  pull_kiosk(tab, 16.0, on_the_kiosk)
+  tab.store(:local, "street", json.encode(plain_street()))
+  point_along(tab, ".map", 11.0, on_the_kiosk)
+  tab.pointer_up()
+  expect saved_street(tab).obstacles == []
+}
+
+test "an obstacle is added in view, duplicated beside itself, resized and removed" {
+  tab = open_street(plain_street())
+  tab.click(role(:tab, "Obstacles"))
+  expect tab.is_visible("Nothing stands in the street.")
+  tab.click("Add a truck")
+  tab.click("Duplicate")
+  enter(tab, "Height", "2")
+  expect tab.texts(css(".obstacle-list td")) == ["Truck", "32 m", "3.4 m", "Truck", "41 m", "2 m"]
+  tab.click(css(".obstacle-list [aria-label='Truck at 32 m']"))
+  tab.click("Remove obstacle")
+  expect saved_street(tab).obstacles.map(it => Int(it.left)) == [4100]
+}
+
+test "each field sets its own measurement, and nothing is open above its top" {
+  tab = open_street(plain_street([kiosk]))
+  tab.click(role(:tab, "Obstacles"))
+  tab.click("Kiosk at 25 m")
+  for (field, text) in [
+    ("Starts at", "-3"), ("Length", "1"), ("Height", "5"), ("From the wall", "2"), ("Depth", "3"),
+    ("Open below", "4"),
+  ] {
+    enter(tab, field, text)
+  }
+
+  enter(tab, "Height", "4")
+  expect tab.is_visible("Enter 4.01 to 30, in steps of 0.01.")
+  expect saved_street(tab).obstacles == [
+    Obstacle {
+      kind: :kiosk,
+      left: -300,
+      length: 100,
+      height: 500,
+      near: 200,
+      depth: 300,
+      clearance: 400,
+    },
+  ]
+}

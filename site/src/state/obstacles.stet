@@ -1,0 +1,62 @@
+// Adding, changing and removing obstacles.
+import ../rules/obstacle { Kind, Obstacle }
+import ../rules/street { most_obstacles }
+import ./plan
+import ./scroll
+import ./sheets
+
+var last_chosen: Size? = none
+
+pub live chosen = if @last_chosen is some(index) { plan.street.obstacles.get(index) } else { none }
+
+pub live chosen_index = if @chosen is none or sheets.current != :obstacles {
+  none
+} else {
+  @last_chosen
+}
+
+pub live can_add = plan.street.obstacles.size < most_obstacles
+
+pub fn choose(index: Size) {
+  @last_chosen = index
+  sheets.open(:obstacles)
+}
+
+// A new obstacle appears in the middle of the stage.
+pub fn add(kind: Kind) {
+  middle = scroll.frame.position(scroll.frame.width / 2.0)
+  put_down(Obstacle(kind, 0).moved(middle / 100 * 100, 0, plan.wall.length))
+}
+
+pub fn duplicate() { put_down(@chosen else return) }
+
+// It steps aside from any that starts at the same place, so that it can be seen to have come.
+fn put_down(obstacle: Obstacle) {
+  if not @can_add { return }
+  var placed = copy obstacle
+  for _ in 0..plan.street.obstacles.size {
+    if not plan.street.obstacles.any(other => other.left == placed.left) { break }
+    placed = placed.moved(placed.length + 100, 0, plan.wall.length)
+  }
+
+  plan.change(it => it.obstacles.push(placed))
+  choose(plan.street.obstacles.size - 1)
+  show_chosen()
+}
+
+pub fn update(next: Obstacle) {
+  index = @chosen_index else return
+  plan.change(it => it.obstacles[index] = next)
+  show_chosen()
+}
+
+pub fn remove() {
+  index = @chosen_index else return
+  @last_chosen = none
+  plan.change(it => _ = it.obstacles.remove(index))
+}
+
+pub fn show_chosen() {
+  body = @chosen?.body() else return
+  scroll.bring_into_view(body.left, body.right)
+}

@@ -1,0 +1,10 @@
+// Which of the forms beside the stage is open.
+
+pub table Sheet | label: Str {
+  panel         | "Panel"
+  obstacles     | "Obstacles"
+}
+
+pub var current = Sheet.panel
+
+pub fn open(sheet: Sheet) { @current = sheet }
