@@ -37,3 +37,9 @@
 .adders svg { color: var(--kind, var(--mode)); stroke-width: 3 }
 .obstacle-list { max-height: 17rem }
 .obstacle-list [aria-pressed="true"] { font-weight: 700 }
+
+.lane-card { border: 1px solid var(--border); border-inline-start: 4px solid var(--mode); border-radius: 8px }
+.lane-card > button { display: flex; align-items: center; gap: 0.5rem; width: 100%; padding: 0.55rem 0.7rem }
+.lane-card > button small { margin-inline-start: auto; color: var(--muted-foreground) }
+.lane-card > .stack { padding: 0.2rem 0.7rem 0.7rem }
+.desk p.muted { font-size: 0.82rem }

@@ -1,6 +1,7 @@
 // What's beside the stage: the main figures, which always show, and one of the forms.
 import widgets/tabs
 import ../state/sheets { Sheet }
+import ./lane_form { LaneForm }
 import ./obstacle_form { ObstacleForm }
 import ./panel_form { PanelForm }
 import ./summary { Summary }
@@ -21,6 +22,7 @@ pub view Desk() {
       match sheets.current {
         :panel => <PanelForm/>
         :obstacles => <ObstacleForm/>
+        :lanes => <LaneForm/>
       }
     </tabs.Panel>
   </aside>

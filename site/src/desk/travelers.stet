@@ -24,7 +24,7 @@ fn sighting(pass: Pass) -> Sighting {
   (reader, obstacles) = (plan.scene.reader, plan.scene.obstacles)
   Sighting {
     id: "{pass.lane} {pass.heading.name}",
-    who: "{plan.lane_of(pass).name} {pass.heading.arrow}",
+    who: plan.name_of(pass),
     whole: viewing.whole_time(pass, patch, obstacles),
     longest: viewing.longest_look(pass, patch, obstacles),
     legible: reader.time_given(pass, patch, lettering, obstacles),

@@ -21,9 +21,9 @@ pub table Mode | label: Str   | eye_height: EyeHeight | speed: Speed | head_turn
   car          | "Drivers"    | 120                   | 400          | 60
 }
 
-pub table Heading | label: Str    | arrow: Str {
-  right           | "going right" | "→"
-  left            | "going left"  | "←"
+pub table Heading | arrow: Str {
+  right           | "→"
+  left            | "←"
 }
 
 pub table Flow | label: Str {
@@ -78,6 +78,10 @@ pub fn Lane.new(
     speed: mode.speed,
     head_turn: mode.head_turn,
   }
+}
+
+pub fn Lane.title(self) -> Text {
+  if @name.is_blank() { @mode.label } else { @name.trim() }
 }
 
 pub fn Lane.far(self) -> Int { @near + @width }

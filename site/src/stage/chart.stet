@@ -43,7 +43,7 @@ pub view Chart(pointer: Int?) {
 view Row(profile: Profile, pointer: Int?) {
   live outline = steps(profile.times)
 
-  lane = plan.street.lanes.get(profile.pass.lane) else return
+  lane = plan.lane_of(profile.pass)
   frame = scroll.frame
   up = bar_height / F64(max(profile.open_time, 1))
 
@@ -53,7 +53,7 @@ view Row(profile: Profile, pointer: Int?) {
       <path d={@outline}/>
     </g>
     <text class="name" x="10" y={-bar_height - 3.0}>
-      "{lane.name} {profile.pass.heading.arrow}"
+      "{plan.name_of(profile.pass)}"
       <tspan dx="6">"up to {seconds(profile.open_time)}"</tspan>
     </text>
     if pointer is some(position) and profile.time_at(position) is some(time) {

@@ -52,7 +52,7 @@ pub view StreetMap() {
     }
     for i, lane in plan.street.lanes key i {
       <text class="lane-name" x="10" y={y(lane.track().distance) - 4.0}>
-        "{lane.name} {lane.headings().map(heading => heading.arrow).join(" ")}"
+        "{lane.title()} {lane.headings().map(heading => heading.arrow).join(" ")}"
       </text>
     }
   </svg>

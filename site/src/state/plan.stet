@@ -25,6 +25,8 @@ pub live can_redo = @history.can_redo()
 
 pub fn lane_of(pass: Pass) -> lane.Lane { @street.lanes[pass.lane] }
 
+pub fn name_of(pass: Pass) -> Text { "{lane_of(pass).title()} {pass.heading.arrow}" }
+
 // Makes a change as one step, or none of it if it fails. A run of typing in one field is one step.
 pub fn change<E>(make_change: fn(edit Street) fails E, field: Text? = none) fails E {
   var next = copy @store.value

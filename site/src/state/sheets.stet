@@ -3,6 +3,7 @@
 pub table Sheet | label: Str {
   panel         | "Panel"
   obstacles     | "Obstacles"
+  lanes         | "Lanes"
 }
 
 pub var current = Sheet.panel
