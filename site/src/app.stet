@@ -1,5 +1,6 @@
 // A planner for a very long mural, which shows where on the wall people will really see it.
 import widgets/shortcuts
+import widgets/toasts
 import widgets/tooltips
 import ./desk/desk { Desk }
 import ./desk/panel_list { PanelList }
@@ -28,6 +29,7 @@ view Page() {
         <PanelList/>
       </section>
     </main>
+    <toasts.ToastList/>
     <tooltips.Tooltips/>
   </div>
 }

@@ -43,3 +43,13 @@
 .lane-card > button small { margin-inline-start: auto; color: var(--muted-foreground) }
 .lane-card > .stack { padding: 0.2rem 0.7rem 0.7rem }
 .desk p.muted { font-size: 0.82rem }
+
+.desk .stack > h3 { margin: 0.4rem 0 0 }
+.door-row { display: grid; grid-template-columns: minmax(0, 1fr) minmax(0, 1fr) auto; align-items: start; gap: 0.6rem }
+.door-row input { width: 100%; min-width: 0 }
+.door-row > button { margin-top: 1.65rem }
+
+/* The first door's labels serve as headings for the rest. */
+.door-row + .door-row { margin-top: -0.35rem }
+.door-row + .door-row .label { display: none }
+.door-row + .door-row > button { margin-top: 0 }

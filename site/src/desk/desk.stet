@@ -5,6 +5,7 @@ import ./lane_form { LaneForm }
 import ./obstacle_form { ObstacleForm }
 import ./panel_form { PanelForm }
 import ./summary { Summary }
+import ./wall_form { WallForm }
 
 pub view Desk() {
   <aside class="desk">
@@ -23,6 +24,7 @@ pub view Desk() {
         :panel => <PanelForm/>
         :obstacles => <ObstacleForm/>
         :lanes => <LaneForm/>
+        :wall => <WallForm/>
       }
     </tabs.Panel>
   </aside>

@@ -34,7 +34,7 @@ pub view NumberField(
   }
 
   <label>
-    {label}
+    <span class="label">{label}</span>
     <span class="input">
       <input
         aria-label={label}

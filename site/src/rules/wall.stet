@@ -6,6 +6,7 @@ import ./sight { Cm, Patch }
 pub const longest_wall = 100_000
 pub const tallest_wall = 2000
 pub const door_height = 230
+const door_width = 120
 
 pub type WallLength = Int where 1000 <= it <= longest_wall
 pub type WallHeight = Int where 250 <= it <= tallest_wall
@@ -116,6 +117,13 @@ pub fn Wall.put_door(edit self, id: Id, door: Door) {
   }
 
   @doors[id] = door
+}
+
+// A door at the whole meter that's nearest to this position and has nothing in the way.
+pub fn Wall.room_for_door(self, position: Int) -> Door? {
+  doors = List.filled_by(@length / 100, meter => Door { left: meter * 100, right: meter * 100 + door_width })
+  doors.filter(door => @conflict(Patch { left: door.left, right: door.right, bottom: 0, top: door_height }, none) is none)
+    .min_by(door => (door.left - position).abs())
 }
 
 pub fn Wall.remove_panel(edit self, id: Id) { _ = @panels.swap_remove(id) }

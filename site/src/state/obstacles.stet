@@ -24,8 +24,7 @@ pub fn choose(index: Size) {
 
 // A new obstacle appears in the middle of the stage.
 pub fn add(kind: Kind) {
-  middle = scroll.frame.position(scroll.frame.width / 2.0)
-  put_down(Obstacle(kind, 0).moved(middle / 100 * 100, 0, plan.wall.length))
+  put_down(Obstacle(kind, 0).moved(scroll.middle / 100 * 100, 0, plan.wall.length))
 }
 
 pub fn duplicate() { put_down(@chosen else return) }

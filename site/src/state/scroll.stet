@@ -10,6 +10,7 @@ var wanted = Viewport.around(F64(cursors.patch.middle()), usual_span)
 var width = 1000.0
 
 pub live frame = Frame { viewport: @wanted.fitted(plan.wall.length), width: @width }
+pub live middle = @frame.position(@width / 2.0)
 pub live can_zoom_in = @frame.viewport.span > least_span
 pub live can_zoom_out = @frame.viewport.span < full_span(plan.wall.length)
 
