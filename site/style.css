@@ -2,6 +2,7 @@
 @import "./styles/frame.css";
 @import "./styles/stage.css";
 @import "./styles/desk.css";
+@import "./styles/ride.css";
 
 @palette { color: #d01c6b; gray: warm }
 
@@ -22,6 +23,10 @@
 .mode-bike { --mode: light-dark(#5c9a22, #8bc653) }
 .mode-bus { --mode: light-dark(#e2711a, #f29445) }
 .mode-car { --mode: light-dark(#6b5bd0, #9b8ff0) }
+
+.is-whole { --glimpse: light-dark(#17924b, #43c87c) }
+.is-hidden { --glimpse: light-dark(#d8352c, #f2655c) }
+.is-out { --glimpse: light-dark(#7d7570, #a39b96) }
 
 .kind-tree { --kind: #4c9150 }
 .kind-kiosk { --kind: #e38a1e }

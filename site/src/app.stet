@@ -6,6 +6,7 @@ import ./desk/desk { Desk }
 import ./desk/panel_list { PanelList }
 import ./desk/travelers { Travelers }
 import ./masthead { Masthead }
+import ./ride/ride { Ride }
 import ./stage/stage { Stage }
 import ./state/hand
 
@@ -21,6 +22,7 @@ view Page() {
     <Masthead/>
     <main>
       <Stage/>
+      <Ride/>
       <Desk/>
       <section class="results">
         <h2>"Who sees it"</h2>

@@ -10,18 +10,19 @@ html, body { background: var(--paper) }
 
 .app > main {
   display: grid;
-  grid-template: "stage desk" auto "results desk" 1fr / minmax(0, 1fr) 24rem;
+  grid-template: "stage desk" auto "ride desk" auto "results desk" 1fr / minmax(0, 1fr) 24rem;
   align-items: start;
   gap: 1rem;
 }
 
 .stage { grid-area: stage }
+.ride { grid-area: ride }
 .results { grid-area: results; min-width: 0 }
 .desk { grid-area: desk }
 
-.desk, .results { padding: 1rem; border: 1px solid var(--border); border-radius: 12px; background: var(--card) }
+.desk, .ride, .results { padding: 1rem; border: 1px solid var(--border); border-radius: 12px; background: var(--card) }
 
 @media (width < 62rem) {
   .app { padding-inline: 0.6rem }
-  .app > main { grid-template: "stage" "desk" "results" / minmax(0, 1fr) }
+  .app > main { grid-template: "stage" "desk" "ride" "results" / minmax(0, 1fr) }
 }

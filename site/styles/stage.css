@@ -82,3 +82,11 @@
 .footprint { cursor: move; touch-action: none }
 .footprint .reach { fill: none; stroke: transparent; stroke-width: 14 }
 .footprint.chosen .body { stroke: var(--foreground); stroke-width: 2.5 }
+
+.sight-lines { pointer-events: none }
+.way rect { fill: var(--glimpse) }
+.fan { fill: var(--glimpse) }
+.fan polygon { opacity: 0.16 }
+.fan line { stroke: var(--glimpse); opacity: 0.7 }
+.fan circle { stroke: white; stroke-width: 1.5 }
+.fan text { fill: white; font-size: 13px; font-weight: 700; text-anchor: middle }

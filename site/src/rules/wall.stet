@@ -121,8 +121,18 @@ pub fn Wall.put_door(edit self, id: Id, door: Door) {
 
 // A door at the whole meter that's nearest to this position and has nothing in the way.
 pub fn Wall.room_for_door(self, position: Int) -> Door? {
-  doors = List.filled_by(@length / 100, meter => Door { left: meter * 100, right: meter * 100 + door_width })
-  doors.filter(door => @conflict(Patch { left: door.left, right: door.right, bottom: 0, top: door_height }, none) is none)
+  doors = List.filled_by(@length / 100, meter => Door {
+    left: meter * 100,
+    right: meter * 100 + door_width,
+  })
+
+  doors
+    .filter(
+      door => @conflict(
+        Patch { left: door.left, right: door.right, bottom: 0, top: door_height },
+        none,
+      ) is none
+    )
     .min_by(door => (door.left - position).abs())
 }
 

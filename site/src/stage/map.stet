@@ -17,7 +17,8 @@ pub live squeeze = (height - wall_y) / F64(@depth)
 
 pub fn y(distance: Int) -> F64 { wall_y + F64(distance) * @squeeze }
 
-pub view StreetMap() {
+// `children` are drawn over the obstacles.
+pub view StreetMap(children: view()) {
   live frame = scroll.frame
 
   <svg
@@ -50,8 +51,9 @@ pub view StreetMap() {
         <Footprint index={i} obstacle={obstacle}/>
       }
     }
+    children()
     for i, lane in plan.street.lanes key i {
-      <text class="lane-name" x="10" y={y(lane.track().distance) - 4.0}>
+      <text class="lane-name" x="10" y={y(lane.track().distance) - 6.0}>
         "{lane.title()} {lane.headings().map(heading => heading.arrow).join(" ")}"
       </text>
     }

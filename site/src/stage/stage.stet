@@ -11,6 +11,7 @@ import ./chart { Chart }
 import ./elevation { Elevation }
 import ./map { StreetMap }
 import ./overview { Overview }
+import ./sight_lines { SightLines }
 
 pub view Stage() {
   var hover_x: F64? = none
@@ -49,7 +50,7 @@ pub view Stage() {
         <Chart pointer={@hover_x.map(x => scroll.frame.position(x))}/>
         <Calipers/>
       </div>
-      <StreetMap/>
+      <StreetMap><SightLines/></StreetMap>
     </div>
     <div class="zoom">
       <buttons.Buttons

@@ -4,7 +4,7 @@ pub table Sheet | label: Str {
   panel         | "Panel"
   obstacles     | "Obstacles"
   lanes         | "Lanes"
-  wall | "Wall"
+  wall          | "Wall"
 }
 
 pub var current = Sheet.panel

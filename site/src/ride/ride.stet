@@ -1,0 +1,93 @@
+// The controls for going past the panel with one traveler, and what that traveler has seen so far.
+import icons { Icon }
+import ../rules/span { Span }
+import ../rules/trip { Glimpse, Trip }
+import ../state/journey
+import ../state/plan
+import ../units { meters, seconds }
+
+pub view Ride() {
+  if journey.current is some(followed) {
+    <section class="ride" aria-label="Go past it">
+      <Controls followed={followed}/>
+    </section>
+  }
+}
+
+fn describe(glimpse: Glimpse) -> Text {
+  match glimpse {
+    :whole => "The whole panel is in view"
+    :hidden(culprit) => "The {culprit.kind.name} at {meters(culprit.left)} is in the way"
+    :out_of_view => "It isn't all in their field of view"
+  }
+}
+
+pub table tone(glimpse: Glimpse) -> Literal {
+  :whole       => "is-whole"
+  :hidden(_)   => "is-hidden"
+  :out_of_view => "is-out"
+}
+
+view Controls(followed: Trip) {
+  live at = followed.position(journey.progress)
+  live glimpse = followed.glimpse(@at, plan.scene.obstacles)
+
+  <div class="controls">
+    <div class="row">
+      <h2>"Go past it"</h2>
+      <select
+        class="end"
+        aria-label="Traveler"
+        value={journey.pass_index}
+        on.change={journey.follow(plan.scene.passes[value])}
+      >
+        for index, pass in plan.scene.passes key index {
+          <option value={index}>{plan.name_of(pass)}</option>
+        }
+      </select>
+      <button on.click={if journey.is_playing { journey.stop() } else { journey.play() }}>
+        if journey.is_playing {
+          <Icon name={icons.square}/>"Stop"
+        } else {
+          <Icon name={icons.play}/>"Play"
+        }
+      </button>
+    </div>
+    <p class="glimpse {tone(@glimpse)}">{describe(@glimpse)}</p>
+    <div class="timeline">
+      <Timeline followed={followed}/>
+      <input
+        type="range"
+        aria-label="How far along"
+        aria-valuetext={meters(@at)}
+        min="0"
+        max="1"
+        step="0.005"
+        value={journey.progress}
+        on.input={journey.scrub(value)}
+      />
+    </div>
+    <p class="stopwatch">
+      "Seen whole for " <strong>{seconds(followed.time_seen(@at))}</strong> " so far"
+    </p>
+  </div>
+}
+
+// Time runs from left to right, whichever way the traveler goes.
+view Timeline(followed: Trip) {
+  route = followed.route
+
+  <svg
+    viewBox="{route.from} 0 {route.size()} 1"
+    preserveAspectRatio="none"
+    class.reversed={followed.pass.heading == :left}
+    aria-hidden="true"
+  >
+    <Stretch class="is-hidden" stretch={followed.pass.window(followed.patch)}/>
+    for i, run in followed.runs key i { <Stretch class="is-whole" stretch={run}/> }
+  </svg>
+}
+
+view Stretch(stretch: Span, ...rect) {
+  <rect x={stretch.from} width={stretch.size()} height="1" .../>
+}

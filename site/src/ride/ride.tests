@@ -1,0 +1,47 @@
+import test_tabs { css, wait }
+import ../helpers { kiosk, open_street, plain_street }
+
+with test_tabs
+
+// The bus's trip is from 12.4 m to 31.6 m. It has the panel in view from 14 m to 30 m, and the
+// kiosk is in the way until 18 m.
+test "the slider says what the traveler sees, and how long they've seen it" {
+  tab = open_street(plain_street([kiosk]))
+  for (progress, words, time) in [
+    ("0", "It isn't all in their field of view", "0.0 s"),
+    ("0.25", "The kiosk at 25 m is in the way", "0.0 s"),
+    ("0.5", "The whole panel is in view", "0.3 s"),
+    ("1", "It isn't all in their field of view", "1.1 s"),
+  ] {
+    tab.type("How far along", progress)
+    expect tab.texts(css(".glimpse")) == [words] and tab.texts(css(".stopwatch strong")) == [time]
+  }
+}
+
+// This walk is from 41 m down to 33 m, and has the panel in view from 40 m to 34 m.
+test "a trip plays in real time, whichever way it goes, and stops at its end" {
+  tab = open_street(plain_street())
+  tab.set_frame_rate(10)
+  tab.type("Traveler", "Sidewalk ←")
+  tab.type("How far along", "0.25")
+  expect tab.attribute("How far along", "aria-valuetext") == "39 m"
+    and tab.texts(css(".stopwatch strong")) == ["1.0 s"]
+  tab.click("Play")
+  wait(7500ms)
+  expect tab.is_visible("Stop")
+  wait(1s)
+  expect tab.is_visible("Play") and tab.texts(css(".stopwatch strong")) == ["6.0 s"]
+}
+
+test "the map marks where each pass has a clear view" {
+  tab = open_street(plain_street([kiosk]))
+  street = tab.bounding_box(css(".map"))
+
+  // The stage shows the 50 m from 7 m.
+  ends = tab.bounding_boxes(css(".way .is-whole")).map(
+    box => [box.x, box.x + box.width]
+      .map(x => (7.0 + (x - street.x) / street.width * 50.0).to_fixed(1))
+      .join(" to ")
+  )
+  expect ends == ["24.0 to 30.0", "34.0 to 40.0", "18.0 to 30.0"]
+}
