@@ -38,6 +38,9 @@
 .caption { margin: 0; padding: 0.15rem 10px; color: var(--muted-foreground); font-size: 12px }
 .caption strong { color: var(--foreground) }
 
+.key::before { content: ""; display: inline-block; width: 1.4em; height: 4px; margin-inline: 0.9em 0.35em; background: var(--glimpse); vertical-align: middle }
+.key.is-hidden::before { height: 1.5px }
+
 .profile { fill: var(--mode) }
 .profile .lost { opacity: 0.16 }
 .profile .name, .profile .reading { fill: var(--foreground); font-weight: 600 }
@@ -45,7 +48,7 @@
 .profile .reading { paint-order: stroke; stroke: var(--card); stroke-width: 6 }
 .hairline { stroke: var(--foreground); stroke-dasharray: 2 2 }
 
-.map { margin-top: 4px; background: var(--asphalt) }
+.map { background: var(--asphalt) }
 .lane rect { fill: var(--asphalt); stroke: var(--card); stroke-width: 1.5 }
 .lane.mode-walk rect { fill: var(--pavement) }
 .lane line { stroke: var(--mode); stroke-dasharray: 6 6; opacity: 0.6 }
@@ -85,6 +88,8 @@
 
 .sight-lines { pointer-events: none }
 .way rect { fill: var(--glimpse) }
+.way .is-hidden { scale: 1 0.5 }
+.way .is-whole { scale: 1 1.4 }
 .fan { fill: var(--glimpse) }
 .fan polygon { opacity: 0.16 }
 .fan line { stroke: var(--glimpse); opacity: 0.7 }

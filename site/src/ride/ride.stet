@@ -5,10 +5,12 @@ import ../rules/trip { Glimpse, Trip }
 import ../state/journey
 import ../state/plan
 import ../units { meters, seconds }
+import ./eye_view { EyeView }
 
 pub view Ride() {
   if journey.current is some(followed) {
     <section class="ride" aria-label="Go past it">
+      <EyeView followed={followed}/>
       <Controls followed={followed}/>
     </section>
   }

@@ -45,3 +45,13 @@ test "the map marks where each pass has a clear view" {
   )
   expect ends == ["24.0 to 30.0", "34.0 to 40.0", "18.0 to 30.0"]
 }
+
+test "the picture has the kiosk over the panel just while it's said to be in the way" {
+  tab = open_street(plain_street([kiosk]))
+  for (progress, is_hidden) in [("0.25", true), ("0.35", false)] {
+    tab.type("How far along", progress)
+    panel = tab.bounding_boxes(css(".eye-view .sheet")).last() else panic("no panel is drawn")
+    expect tab.bounding_box(css(".eye-view .solid")).overlaps(panel) == is_hidden
+    expect tab.is_visible("The kiosk at 25 m is in the way") == is_hidden
+  }
+}

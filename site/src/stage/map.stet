@@ -21,6 +21,12 @@ pub fn y(distance: Int) -> F64 { wall_y + F64(distance) * @squeeze }
 pub view StreetMap(children: view()) {
   live frame = scroll.frame
 
+  <p class="caption">
+    <strong>"From above"</strong>
+    ", with where each lane has the panel"
+    <span class="key is-whole">"wholly in view"</span>
+    <span class="key is-hidden">"partly or fully hidden"</span>
+  </p>
   <svg
     class="map"
     viewBox="0 0 {@frame.width} {height}"

@@ -5,12 +5,12 @@ import ../rules/viewing { whole_time }
 import ./cursors
 import ./plan
 
-// The page opens on whoever sees least, at a moment when the panel is well in sight.
+// The page opens on whoever sees least, at a moment when the panel is close.
 var followed: (Size, Heading)? = plan.scene.passes
   .min_by(it => whole_time(it, cursors.patch, plan.scene.obstacles))
   .map(it => (it.lane, it.heading))
 
-pub var progress = 0.6
+pub var progress = 0.71
 pub var is_playing = false
 
 pub live pass_index = plan.scene.passes.find_where(it => @followed == (it.lane, it.heading)) else 0
