@@ -1,7 +1,12 @@
 // The page's heading, and the commands that are about the whole street.
 import icons { Icon }
+import uploads
+import widgets/menus
 import widgets/shortcuts { Command }
+import ./help { Help }
+import ./rules/example
 import ./state/cursors
+import ./state/files
 import ./state/hand
 import ./state/plan
 import ./state/scroll
@@ -25,6 +30,8 @@ pub fn run(chosen: Action) {
 }
 
 pub view Masthead() {
+  var is_helping = false
+
   <header class="masthead">
     <hgroup>
       <h1>"Mural From the Street"</h1>
@@ -49,6 +56,40 @@ pub view Masthead() {
       >
         <Icon name={icons.redo_2}/>
       </button>
+      <FileButtons/>
+      <button aria-label="How it works" on.click={@is_helping = true}>
+        <Icon name={icons.circle_question_mark}/><span class="wide-only">"How it works"</span>
+      </button>
     </div>
   </header>
+  if plan.is_unreadable {
+    <p class="alert warning" role="alert">
+      "The street that was saved in this browser couldn't be read, so this is the example."
+    </p>
+  }
+  if @is_helping { <Help on.close={@is_helping = false}/> }
+}
+
+view FileButtons() {
+  <menus.Menu class="ghost" aria-label="New street">
+    view label() {
+      <Icon name={icons.file_plus}/><span class="wide-only">"New"</span>
+    }
+    <menus.MenuItem on.click={files.switch_to(example.bare_street())}>"A bare wall"</menus.MenuItem>
+    <menus.MenuItem on.click={files.switch_to(example.example_street())}>
+      "The example street"
+    </menus.MenuItem>
+  </menus.Menu>
+  <uploads.FileButton
+    class="ghost"
+    aria-label="Open a file"
+    accept=".json,application/json"
+    multiple={false}
+    on.files={for file in value { files.open(file) }}
+  >
+    <Icon name={icons.folder_open}/><span class="wide-only">"Open"</span>
+  </uploads.FileButton>
+  <button class="ghost" aria-label="Download" on.click={files.download()}>
+    <Icon name={icons.download}/><span class="wide-only">"Download"</span>
+  </button>
 }

@@ -3,10 +3,17 @@ html, body { background: var(--paper) }
 
 .app { max-width: 120rem; margin-inline: auto; padding: 0 1.25rem 2rem }
 
-.masthead { display: flex; align-items: center; gap: 1rem; padding-block: 0.7rem }
-.masthead hgroup { display: flex; flex: 1; flex-wrap: wrap; align-items: baseline; gap: 0 0.9rem; min-width: 0 }
+.masthead { display: flex; flex-wrap: wrap; align-items: center; gap: 0.3rem 1rem; padding-block: 0.7rem }
+.masthead hgroup { display: flex; flex: 1 1 19rem; flex-wrap: wrap; align-items: baseline; gap: 0 0.9rem; min-width: 0 }
 .masthead h1 { margin: 0; color: var(--primary-text); font-size: 1.45rem }
 .masthead p { margin: 0; color: var(--muted-foreground); overflow-wrap: anywhere }
+
+.masthead .row { --gap: 0.2rem }
+.app > .alert { margin-bottom: 1rem }
+
+.help { width: min(40rem, 100% - 2rem); max-width: none }
+.help h2 { outline: none }
+.help li + li { margin-top: 0.4rem }
 
 .app > main {
   display: grid;

@@ -43,6 +43,11 @@ pub fn pick(id: Id) {
   (@last_picked, @moved_to, @draft) = (id, none, panel)
 }
 
+pub fn start_over() {
+  (@last_picked, @moved_to) = (plan.wall.panels.keys().min(), none)
+  @draft = Panel { patch: first_patch, design: new_design }
+}
+
 // Leaves the cursors where they are, with a blank panel between them.
 pub fn let_go() {
   @draft = Panel { patch: @patch, design: new_design }

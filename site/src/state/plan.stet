@@ -20,6 +20,7 @@ pub live saved = @store.value
 pub live street = @trial else @saved
 pub live wall = @street.wall
 pub live scene = @street.scene()
+pub live is_unreadable = @store.is_unreadable
 pub live can_undo = @history.can_undo()
 pub live can_redo = @history.can_redo()
 

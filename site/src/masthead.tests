@@ -1,0 +1,51 @@
+import json
+import test_tabs { css, open_tab, role }
+import ./helpers { cursor_places, figures, kiosk, open_street, plain_street, saved_street }
+
+with test_tabs
+
+test "a street that's downloaded can be opened in another browser" {
+  tab = open_street(plain_street([kiosk]))
+  tab.click("Download")
+  other = open_tab("/", browser: "another")
+  other.add_file("street.json", "application/json", tab.downloads()[0].body)
+  other.type(css("input[type=file]"), "street.json")
+  expect saved_street(other) == plain_street([kiosk])
+  expect cursor_places(other) == ["30 m", "34 m"] and figures(other) == ["3.1 s", "40%"]
+}
+
+test "a file that breaks the wall's rules is refused" {
+  tab = open_street(plain_street())
+  overlapping = json.encode(plain_street()).replace(`"right":1200`, `"right":3001`)
+  tab.add_file("street.json", "application/json", overlapping.bytes)
+  tab.type(css("input[type=file]"), "street.json")
+  expect tab.is_visible("That file isn't a street that this page can read.")
+  expect saved_street(tab) == plain_street()
+}
+
+test "starting on a bare wall can be undone" {
+  tab = open_street(plain_street([kiosk]))
+  tab.click("New street")
+  tab.click("A bare wall")
+  expect tab.is_visible("There are no panels yet. Put the cursors on a stretch and add one.")
+  expect tab.is_enabled("Add it to the wall")
+  tab.click("Undo")
+  expect saved_street(tab) == plain_street([kiosk])
+}
+
+test "saved text that can't be read is owned up to" {
+  tab = open_tab("/")
+  tab.store(:local, "street", "[1, 2")
+  tab.reload()
+  expect tab.is_visible(
+    "The street that was saved in this browser couldn't be read, so this is the example."
+  )
+}
+
+test "the help opens and closes" {
+  tab = open_tab("/")
+  tab.click("How it works")
+  expect tab.is_visible("What the figures mean")
+  tab.press("escape")
+  expect tab.count(role(:dialog)) == 0
+}

@@ -1,0 +1,32 @@
+// Swapping the whole street for another, and passing one on as a file.
+import browser
+import json
+import widgets/toasts
+import ../rules/street { Street }
+import ./cursors
+import ./plan
+import ./scroll
+
+// A street with all the obstacles that it can hold takes under a tenth of this many bytes.
+const largest_file = 1_000_000
+
+// There's no need to ask first, since this is one more step to undo.
+pub fn switch_to(next: Street) {
+  plan.change(it => it = copy next)
+  cursors.start_over()
+  scroll.show_cursors()
+  toasts.show("Opened “{next.name}”. Undo brings back the street that was here.")
+}
+
+pub fn download() { Files.download(File([json.encode(plan.saved)], "mural-street.json")) }
+
+pub action open(file: File) {
+  queue if running
+
+  text = if Files.size(file) <= largest_file { await Files.read_text(file) } else { none }
+  if text is some(found) and json.try_decode<Street>(found) is some(next) {
+    switch_to(next)
+  } else {
+    toasts.show("That file isn't a street that this page can read.", kind: :error)
+  }
+}
