@@ -12,7 +12,7 @@ import ./camera { Camera, Point, level, upright }
 const height = 200.0
 
 // Nothing that's farther along the street than this many centimeters is drawn.
-const horizon = 30_000
+const horizon = 12_000
 
 // A painting is drawn flat on a sheet that's this many pixels along its longer side, and then
 // tilted.

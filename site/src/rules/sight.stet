@@ -116,3 +116,17 @@ pub proof fn nothing_slips_through(
     within_projection(slice, share, at - patch.left, block.right - patch.left)
   }
 }
+
+// A block that's off to one side of the patch hides it only from those who are at least as far off.
+pub proof fn blind_spans_point_away(block: Block, track: Track, patch: Patch) {
+  claim if blind_span(block, track, patch) is some(blind) {
+    (block.left <= patch.right or blind.from >= block.left)
+      and (block.right >= patch.left or blind.to <= block.right + 1)
+  }
+
+  slice_ends_by_the_eye(block, track, patch)
+  if slice_in_the_way(block, track, patch) is some(slice) {
+    projection_magnifies(slice, patch.right - block.left)
+    projection_magnifies(slice, block.right - patch.left)
+  }
+}

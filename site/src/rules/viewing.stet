@@ -27,13 +27,23 @@ pub spec fn stopwatch(pass: Pass, patch: Patch, obstacles: [Obstacle]) -> Int {
     / pass.speed
 }
 
-fn blind_spans(obstacles: [Obstacle], track: Track, patch: Patch) -> List<Span> {
-  claim every at: Int { is_open(at, result) == is_clear(obstacles, track, patch, at) }
+// Returns the spans in which something is hidden, leaving out many that miss the window.
+fn blind_spans(obstacles: [Obstacle], track: Track, patch: Patch, window: Span) -> List<Span> {
+  claim every at in window.from..window.to {
+    is_open(at, result) == is_clear(obstacles, track, patch, at)
+  }
 
+  (leftmost, rightmost) = (min(window.from, patch.left), max(window.to, patch.right))
   var spans = List<Span>()
   for done, obstacle in obstacles {
-    invariant every at: Int {
+    invariant every at in window.from..window.to {
       is_open(at, spans) == is_clear(obstacles[..done], track, patch, at)
+    }
+
+    // On a long wall, most obstacles are nowhere near the sight lines.
+    if obstacle.left > rightmost or obstacle.left + obstacle.length < leftmost {
+      proof far_off_hides_nothing(obstacle, track, patch, window)
+      continue
     }
 
     if blind_span(obstacle.body(), track, patch) is some(blind) { spans.push(blind) }
@@ -70,7 +80,7 @@ pub fn clear_runs(pass: Pass, patch: Patch, obstacles: [Obstacle]) -> List<Span>
   claim result.sum(run => run.to - run.from)
     == range_list(window.from, window.to).count(at => is_clear(obstacles, pass.track, patch, at))
 
-  open_runs(pass.window(patch), blind_spans(obstacles, pass.track, patch))
+  open_runs(pass.window(patch), blind_spans(obstacles, pass.track, patch, pass.window(patch)))
 }
 
 // All the time for which the patch is wholly visible, however often that's interrupted.

@@ -18,7 +18,9 @@ pub fn switch_to(next: Street) {
   toasts.show("Opened “{next.name}”. Undo brings back the street that was here.")
 }
 
-pub fn download() { Files.download(File([json.encode(plan.saved)], "mural-street.json")) }
+pub fn download() {
+  Files.download(File([json.encode(plan.saved)], "mural-street.json"))
+}
 
 pub action open(file: File) {
   queue if running

@@ -1,4 +1,4 @@
-// The lemmas behind `nothing_slips_through`.
+// The lemmas behind the claims about blind spans.
 part of sight
 
 spec fn Slice.has(self, share: Share) -> Bool {
@@ -51,4 +51,37 @@ proof fn some_end_passes(slice: Slice, share: Share, rise: Int, room: Int) {
   require slice.has(share) and share.part * rise <= share.whole * room
   claim if rise >= 0 { slice.first.part * rise <= slice.first.whole * room }
   claim if rise <= 0 { slice.last.part * rise <= slice.last.whole * room }
+}
+
+spec fn Slice.ends_by_the_eye(self) -> Bool {
+  @first.part <= @first.whole and @last.part <= @last.whole
+}
+
+proof fn slice_ends_by_the_eye(block: Block, track: Track, patch: Patch) {
+  claim if slice_in_the_way(block, track, patch) is some(slice) { slice.ends_by_the_eye() }
+
+  first = Share { part: block.near, whole: track.distance }
+  last = Share { part: min(block.far, track.distance), whole: track.distance }
+  if first.is_at_most(last) {
+    slice = Slice { first, last }
+    keep_ends_by_the_eye(slice, track.height - patch.bottom, block.top - patch.bottom)
+    if slice.keep(track.height - patch.bottom, block.top - patch.bottom) is some(not_over) {
+      keep_ends_by_the_eye(not_over, patch.top - track.height, patch.top - block.bottom)
+    }
+  }
+}
+
+proof fn keep_ends_by_the_eye(slice: Slice, rise: Int, room: Int) {
+  require slice.ends_by_the_eye() and slice.first.is_at_most(slice.last)
+  require rise.abs() <= longest and room.abs() <= longest
+  claim if slice.keep(rise, room) is some(kept) {
+    kept.ends_by_the_eye() and kept.first.is_at_most(kept.last)
+  }
+}
+
+proof fn projection_magnifies(slice: Slice, offset: Int) {
+  require slice.ends_by_the_eye() and offset.abs() <= 2 * longest
+  claim if offset < 0 {
+    max(project(offset, slice.first), project(offset, slice.last)) <= offset
+  }
 }

@@ -1,5 +1,14 @@
-// The lemmas behind `obstacles_never_add_time`.
+// The lemmas behind the claims about viewing times.
 part of viewing
+
+proof fn far_off_hides_nothing(obstacle: Obstacle, track: Track, patch: Patch, window: Span) {
+  require obstacle.left > max(window.to, patch.right)
+    or obstacle.left + obstacle.length < min(window.from, patch.left)
+  claim every at in window.from..window.to { not hides(obstacle, track, patch, at) }
+
+  sight.blind_spans_point_away(obstacle.body(), track, patch)
+  sight.blind_spans_point_away(obstacle.trunk(), track, patch)
+}
 
 proof fn stopwatch_never_gains(pass: Pass, patch: Patch, fewer: [Obstacle], more: [Obstacle]) {
   require every obstacle in fewer { more.has(obstacle) }
