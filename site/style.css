@@ -8,7 +8,7 @@
 
 :root {
   --font-heading: "Rockwell", "Roboto Slab", Georgia, "DejaVu Serif", serif;
-  --paper: light-dark(#faf4ea, #1a1618);
+  --paper: light-dark(#faf4ea, #120f10);
   --sky: light-dark(#bfe3f0, #1b2547);
   --horizon: light-dark(#fdf1d8, #5a3a55);
   --plaster: light-dark(#f6e7cd, #b8a58c);

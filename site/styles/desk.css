@@ -16,7 +16,10 @@
 .fields .input { white-space: nowrap }
 .fields .input input { padding-inline-end: 0 }
 .fields.design { grid-template-columns: minmax(0, 1.15fr) minmax(0, 0.9fr) minmax(0, 1.1fr); gap: 0.4rem }
-.desk .alert { margin: 0 }
+.placers { --gap: 0.3rem }
+.standing { overflow: hidden; color: var(--muted-foreground); font-size: 0.85rem; text-overflow: ellipsis; white-space: nowrap }
+.standing.danger { color: var(--destructive); font-weight: 600 }
+.desk small.warning { color: var(--warning); font-weight: 600 }
 
 .nearby { display: grid; gap: 0.5rem; padding-top: 0.75rem; border-top: 1px solid var(--border); outline: none }
 .nearby header { display: flex; align-items: center; justify-content: space-between }
@@ -33,9 +36,13 @@
 .fields.three { grid-template-columns: repeat(3, minmax(0, 1fr)); gap: 0.5rem 0.4rem }
 .desk fieldset { min-width: 0 }
 .desk p { margin: 0 }
-.adders { --gap: 0.3rem }
+.adders { --gap: 0.25rem }
+.adders button { flex: 1 0 auto; gap: 0.15rem; padding-inline: 0.3rem }
 .adders svg { color: var(--kind, var(--mode)); stroke-width: 3 }
-.obstacle-list { max-height: 17rem }
+.desk .obstacle-list { max-height: 17rem; margin-inline: 0 }
+.obstacle-list table { --row-background: var(--card) }
+.obstacle-list :is(th, td):last-child { padding-inline-end: 0.6rem }
+.desk legend { font-weight: 600 }
 .obstacle-list [aria-pressed="true"] { font-weight: 700 }
 
 .lane-card { border: 1px solid var(--border); border-inline-start: 4px solid var(--mode); border-radius: 8px }

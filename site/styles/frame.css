@@ -29,6 +29,11 @@ html, body { background: var(--paper) }
 
 .desk, .ride, .results { padding: 1rem; border: 1px solid var(--border); border-radius: 12px; background: var(--card) }
 
+/* The figures stay in sight while the tables scroll by. */
+@media screen and (width >= 62rem) {
+  .desk { position: sticky; top: 0.75rem; max-height: calc(100dvh - 1.5rem); overflow: hidden auto }
+}
+
 @media (width < 62rem) {
   .app { padding-inline: 0.6rem }
   .app > main { grid-template: "stage" "desk" "ride" "results" / minmax(0, 1fr) }

@@ -20,6 +20,8 @@
 .zoom { position: absolute; top: 44px; right: 0; width: 10rem; height: 3.1rem; pointer-events: none }
 .zoom > * { pointer-events: auto }
 
+.hint { position: absolute; top: 52px; left: 10px; max-width: calc(100% - 10rem); margin: 0; padding: 0.2rem 0.7rem; border-radius: 0.9rem; background: color-mix(in srgb, var(--card) 88%, transparent); font-size: 12px; pointer-events: none }
+
 .elevation { background: linear-gradient(var(--sky), var(--horizon)) }
 .plaster { fill: var(--plaster) }
 .plinth, .coping { fill: var(--brick) }

@@ -1,5 +1,6 @@
 // A field for a measurement, which explains an entry that it can't take and keeps the last good
 // one.
+import widgets/toasts
 import ../units { decimal, read_decimal }
 
 // A number is held as a whole count of its smallest step, such as centimeters for meters.
@@ -21,16 +22,15 @@ pub view NumberField(
   on.enter: Int,
   unit: Unit = :meters,
 ) {
-  // The complaint lasts only for as long as the field has the number that it had then.
-  var refused_at: Int? = none
-
+  // The complaint is a toast, since one in the form would move the button that's being clicked.
   fn enter(text: Str) {
-    @refused_at = none
-    if read_decimal(text, unit.places) is some(entered) and low <= entered <= high {
-      on.enter(entered)
-    } else {
-      @refused_at = number
+    places = unit.places
+    if read_decimal(text, places) is some(entered) and low <= entered <= high {
+      return on.enter(entered)
     }
+
+    limits = "{decimal(low, places)} to {decimal(high, places)}, in steps of {decimal(1, places)}"
+    toasts.show("“{label}” takes {limits}.", kind: :error)
   }
 
   <label>
@@ -44,10 +44,5 @@ pub view NumberField(
       />
       <span>{unit.symbol}</span>
     </span>
-    if @refused_at == number {
-      <small class="danger" role="alert">
-        "Enter {decimal(low, unit.places)} to {decimal(high, unit.places)}, in steps of {decimal(1, unit.places)}."
-      </small>
-    }
   </label>
 }

@@ -67,7 +67,7 @@ test "each field sets its own measurement, and nothing is open above its top" {
   }
 
   enter(tab, "Height", "4")
-  expect tab.is_visible("Enter 4.01 to 30, in steps of 0.01.")
+  expect tab.is_visible("“Height” takes 4.01 to 30, in steps of 0.01.")
   expect saved_street(tab).obstacles == [
     Obstacle {
       kind: :kiosk,

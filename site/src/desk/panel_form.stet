@@ -34,10 +34,14 @@ view DesignFields(design: Design) {
       value={@lettering.words}
       on.input={cursors.set_lettering(Lettering { ..@lettering, words: value }, field: "words")}
     />
-    if @words > 0 {
-      <small class="needed">
+    if not lay_out(design, cursors.patch).fits {
+      <small class="warning">"At this height, the letters won't fit on the panel."</small>
+    } else if @words > 0 {
+      <small>
         "Reading {@words.with_noun("word", "words")} takes an unbroken look of {seconds(plan.street.reader.time_needed(@lettering))}."
       </small>
+    } else {
+      <small>"Leave it blank for a picture alone."</small>
     }
   </label>
   <div class="fields design">
@@ -67,9 +71,6 @@ view DesignFields(design: Design) {
       </select>
     </label>
   </div>
-  if not lay_out(design, cursors.patch).fits {
-    <p class="alert warning">"At this height, the letters won't fit on the panel."</p>
-  }
 }
 
 view PlaceFields(patch: Patch) {

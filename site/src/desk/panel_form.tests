@@ -1,4 +1,4 @@
-import test_tabs { css }
+import test_tabs { css, wait }
 import ../helpers { cursor_places, enter, figures, kiosk, open_street, plain_street }
 import ../rules/obstacle
 
@@ -59,9 +59,9 @@ test "an entry that makes no sense is explained, and changes nothing" {
   tab = open_street(plain_street())
   for text in ["", "wide", "0.4", "30.01", "2.555"] {
     enter(tab, "Width", text)
-    expect tab.texts(css(".desk [role=alert]")) == ["Enter 0.5 to 30, in steps of 0.01."]
-    expect tab.value("Width") == "4"
-    enter(tab, "Width", "4.0")
-    expect tab.count(css(".desk [role=alert]")) == 0
+    expect tab.is_visible("“Width” takes 0.5 to 30, in steps of 0.01.")
+      and tab.value("Width") == "4"
+    wait(10s)
+    expect tab.count(css(".toast")) == 0
   }
 }

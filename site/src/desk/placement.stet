@@ -19,23 +19,37 @@ pub view Placement() {
     scroll.show_cursors()
   }
 
-  if cursors.conflict is some(conflict) {
-    <p class="alert danger" role="status">"A panel here would overlap {describe(conflict)}."</p>
-  }
-  <div class="row">
-    if not cursors.is_placed {
-      <button class="primary" disabled={cursors.conflict is not none} on.click={cursors.place()}>
-        if cursors.picked is none { "Add it to the wall" } else { "Move it here" }
-      </button>
+  // The line and the buttons are always there, so that nothing moves as a field is left.
+  <p class="standing" class.danger={cursors.conflict is not none} role="status">
+    if cursors.conflict is some(conflict) {
+      "A panel here would overlap {describe(conflict)}."
+    } else if cursors.is_placed {
+      "It's on the wall here."
+    } else {
+      "This stretch is free."
     }
+  </p>
+  <div class="row placers">
+    <button
+      class="primary"
+      disabled={cursors.is_placed or cursors.conflict is not none}
+      on.click={cursors.place()}
+    >
+      if cursors.picked is none { "Add it to the wall" } else { "Move it here" }
+    </button>
     if cursors.picked is not none {
-      if not cursors.is_placed { <button on.click={go_back()}>"Go back"</button> }
-      <button on.click={cursors.let_go()}><Icon name={icons.plus}/>"New panel"</button>
-      if cursors.is_placed {
-        <button class="ghost end" on.click={cursors.remove()}>
-          <Icon name={icons.trash_2}/>"Remove panel"
-        </button>
-      }
+      <button disabled={cursors.is_placed} on.click={go_back()}>"Go back"</button>
+      <button class="end" aria-label="New panel" on.click={cursors.let_go()}>
+        <Icon name={icons.plus}/>"New"
+      </button>
+      <button
+        class="ghost icon"
+        aria-label="Remove panel"
+        data-tip="Remove panel"
+        on.click={cursors.remove()}
+      >
+        <Icon name={icons.trash_2}/>
+      </button>
     }
   </div>
 }

@@ -71,3 +71,12 @@ test "a change in another tab shows here, and ends this tab's history" {
   expect saved_panels(tab) == ["Luna 5000"]
   expect tab.is_disabled("Undo") and tab.count(css(".elevation .panel")) == 1
 }
+
+test "a click that ends an entry still lands on its button" {
+  tab = open_street(plain_street())
+  tab.type("Starts at", "11")
+  tab.click("New panel")
+  tab.type("Top", "-1")
+  tab.click("Try stretch 1")
+  expect cursor_places(tab) == ["12 m", "16 m"]
+}

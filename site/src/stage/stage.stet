@@ -52,6 +52,9 @@ pub view Stage() {
       </div>
       <StreetMap><SightLines/></StreetMap>
     </div>
+    if not hand.has_touched {
+      <p class="hint">"Drag the wall to scroll it. Drag the pink cursors to measure."</p>
+    }
     <div class="zoom">
       <buttons.Buttons
         can_zoom_in={scroll.can_zoom_in}

@@ -27,6 +27,8 @@ var pointers = gestures.Pointers.new()
 var aimed: Target? = none
 var held: Press? = none
 
+pub var has_touched = false
+
 // Each thing under a press calls this as the event bubbles up to the stage, and the innermost wins.
 pub fn aim(target: Target) {
   if @aimed is none { @aimed = target }
@@ -38,6 +40,7 @@ pub fn press(event: PointerEvent) {
 
   // A second finger turns a drag into a pinch.
   abandon()
+  @has_touched = true
   @pointers.press(event)
   if @pointers.count() > 1 { return }
   @held = Press {

@@ -4,12 +4,14 @@ import ../rules/viewport { Frame, Viewport, full_span, least_span }
 import ./cursors
 import ./plan
 
-const usual_span = 5000.0
-
-var wanted = Viewport.around(F64(cursors.patch.middle()), usual_span)
+var wanted: Viewport? = none
+var first_middle = F64(cursors.patch.middle())
 var width = 1000.0
 
-pub live frame = Frame { viewport: @wanted.fitted(plan.wall.length), width: @width }
+// The page opens on 50 m of wall, or less if that would make a panel too small to make out.
+live opening = Viewport.around(@first_middle, min(@width * 6.0, 5000.0))
+
+pub live frame = Frame { viewport: (@wanted else @opening).fitted(plan.wall.length), width: @width }
 pub live middle = @frame.position(@width / 2.0)
 pub live can_zoom_in = @frame.viewport.span > least_span
 pub live can_zoom_out = @frame.viewport.span < full_span(plan.wall.length)
