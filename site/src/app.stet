@@ -4,6 +4,7 @@ import widgets/toasts
 import widgets/tooltips
 import ./desk/desk { Desk }
 import ./desk/panel_list { PanelList }
+import ./desk/summary { Readout }
 import ./desk/travelers { Travelers }
 import ./masthead { Masthead }
 import ./ride/ride { Ride }
@@ -20,6 +21,7 @@ view Page() {
 
   <div class="app" on.keydown={hear(event)}>
     <Masthead/>
+    <Readout/>
     <main>
       <Stage/>
       <Ride/>

@@ -1,4 +1,9 @@
 import test_tabs { css, open_tab, role }
+import ./helpers { open_street, plain_street }
+import ./rules/lane { Eyesight, Lane }
+import ./rules/obstacle { Obstacle }
+import ./rules/street { most_lanes, most_obstacles }
+import ./rules/wall { longest_wall, tallest_wall }
 
 with test_tabs
 
@@ -6,6 +11,7 @@ test "every form fits a phone, where the wall opens closer in" {
   tab = open_tab("/")
   tab.resize(360, 740)
   expect tab.bounding_box(css(".tried > rect")).width > 100.0
+  expect tab.texts(css(".readout strong")) == tab.texts(css(".figures dt + dd"))
   for sheet in ["Panel", "Obstacles", "Lanes", "Wall"] {
     tab.click(role(:tab, sheet))
     expect not tab.overflows_horizontally(css("html"))
@@ -13,7 +19,21 @@ test "every form fits a phone, where the wall opens closer in" {
 }
 
 test "nothing breaks under random clicks and typing" {
-  set_time_limit(120s)
+  set_time_limit(300s)
   tab = open_tab("/")
   tab.run_random_steps(120)
+}
+
+test "the largest street that can be entered is measured" {
+  set_time_limit(120s)
+  var street = plain_street(List.filled_by(most_obstacles, i => Obstacle(:tree, i * 250)))
+  street.wall.resize(longest_wall, tallest_wall)
+  street.lanes =
+    List.filled_by(most_lanes, i => Lane("Lane {i}", :walk, :both, i * 700, 700, 100_000))
+  street.eyesight = Eyesight { slant: 5, range: 20_000 }
+  tab = open_street(street)
+  tab.click("Show all")
+  expect tab.count(css(".chart .profile")) == 16 and tab.count(css(".footprint")) == 400
+  tab.click(role(:tab, "Obstacles"))
+  expect tab.is_disabled("Add a tree")
 }

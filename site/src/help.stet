@@ -11,7 +11,7 @@ pub view Help(on.close) {
       </li>
       <li>
         <strong>"Find the good stretches. "</strong>
-        "Drag the wall to pan it, and zoom with the buttons, a pinch, or Ctrl and the wheel. The gold band in the strip at the top is tallest where obstacles cost least."
+        "Drag the wall to pan it, and zoom with the buttons, a pinch, or Ctrl and the wheel. The strip at the top is the whole wall, and takes the arrow keys, + and −. Its gold band is tallest where obstacles cost least."
       </li>
       <li>
         <strong>"Measure a panel. "</strong>

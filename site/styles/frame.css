@@ -34,7 +34,11 @@ html, body { background: var(--paper) }
   .desk { position: sticky; top: 0.75rem; max-height: calc(100dvh - 1.5rem); overflow: hidden auto }
 }
 
+.readout { display: none; margin: 0 0 0.4rem }
+.readout strong { color: var(--primary-text); font: 700 1.15rem var(--font-heading) }
+
 @media (width < 62rem) {
+  .readout { display: block }
   .app { padding-inline: 0.6rem }
   .app > main { grid-template: "stage" "desk" "ride" "results" / minmax(0, 1fr) }
 }

@@ -80,3 +80,10 @@ test "each field sets its own measurement, and nothing is open above its top" {
     },
   ]
 }
+
+test "an obstacle can't be dragged off the bottom of the map" {
+  tab = open_street(plain_street([kiosk]))
+  pull_kiosk(tab, 26.0, 400.0)
+  tab.pointer_up()
+  expect saved_street(tab).obstacles == [Obstacle { ..kiosk, near: 2100 }]
+}

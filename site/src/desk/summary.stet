@@ -32,3 +32,13 @@ pub view Summary() {
     </dl>
   </section>
 }
+
+// On a narrow screen the summary is below the stage, so this repeats its figures above.
+pub view Readout() {
+  <p class="readout" aria-hidden="true">
+    "Wholly visible for " <strong>{seconds(readings.score.time)}</strong>
+    if cursors.design.lettering.word_count() > 0 {
+      ", read by " <strong>{percent(readings.score.readers, plan.scene.crowd())}</strong>
+    }
+  </p>
+}

@@ -31,6 +31,9 @@ pub fn Street.scene(self) -> Scene {
   Scene { passes: lane.passes(@lanes, @eyesight), obstacles: @obstacles, reader: @reader }
 }
 
+// How far out from the wall the street goes.
+pub fn Street.depth(self) -> Int { max(@lanes.map(it => it.far()).max() else 0, 1000) }
+
 pub fn Scene.crowd(self) -> Int { viewing.crowd(@passes) }
 
 pub fn Scene.score(self, patch: Patch, lettering: Lettering) -> Score {

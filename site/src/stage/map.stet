@@ -11,9 +11,8 @@ import ../state/scroll
 const height = 176.0
 const wall_y = 7.0
 
-// How far out from the wall the map goes.
-pub live depth = max(plan.street.lanes.map(lane => lane.far()).max() else 0, 1000)
-pub live squeeze = (height - wall_y) / F64(@depth)
+// Pixels to the centimeter, out from the wall.
+pub live squeeze = (height - wall_y) / F64(plan.street.depth())
 
 pub fn y(distance: Int) -> F64 { wall_y + F64(distance) * @squeeze }
 

@@ -33,3 +33,27 @@ test "a panel's words are painted on it" {
   tab = open_tab("/")
   expect tab.texts(css(".tried .painting text")) == ["LA CALLE", "ES DE", "TODAS"]
 }
+
+test "a sideways wheel pans the wall, and an upright one is left to the page" {
+  tab = open_tab("/")
+  width = tab.bounding_box(css(".scroll")).width
+  tab.scroll_by(css(".chart"), width / 2.0, 0.0)
+  expect tab.attribute(strip, "aria-valuetext") == "81.5 m to 131.5 m"
+  tab.scroll_by(css(".chart"), 0.0, 40.0)
+  expect tab.attribute(strip, "aria-valuetext") == "81.5 m to 131.5 m"
+}
+
+test "a second finger turns the drag of a cursor into a pinch" {
+  tab = open_tab("/")
+  middle = tab.bounding_box(css(".scroll")).width / 2.0
+  tab.finger_down(css(".scroll"), middle, 188.0)
+  tab.finger_move(css(".scroll"), middle - 50.0, 188.0)
+  expect tab.attribute("Left cursor", "aria-valuetext") != "78 m"
+  tab.finger_down(css(".scroll"), middle + 50.0, 188.0, finger: 2)
+  tab.finger_move(css(".scroll"), middle - 100.0, 188.0)
+  tab.finger_move(css(".scroll"), middle + 100.0, 188.0, finger: 2)
+  tab.finger_up()
+  tab.finger_up(finger: 2)
+  expect tab.attribute("Left cursor", "aria-valuetext") == "78 m"
+  expect tab.attribute(strip, "aria-valuetext") == "69 m to 94 m"
+}

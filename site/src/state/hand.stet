@@ -70,7 +70,10 @@ pub fn move(event: PointerEvent) {
 fn drag_obstacle(index: Size, was: Obstacle, along: Int, out: Int) {
   // Another tab may have moved or removed it since the press.
   if plan.saved.obstacles.get(index) != was { return abandon() }
-  plan.try_change(it => it.obstacles[index] = was.moved(along, out, it.wall.length))
+
+  // It stops at the edge of the map, where it can still be picked up again.
+  room = max(plan.saved.depth() - was.body().far, 0)
+  plan.try_change(it => it.obstacles[index] = was.moved(along, min(out, room), it.wall.length))
 }
 
 pub fn lift(event: PointerEvent) {

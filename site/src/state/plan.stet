@@ -34,7 +34,7 @@ pub fn change<E>(make_change: fn(edit Street) fails E, field: Text? = none) fail
   make_change(edit next)
   if next == @store.value { return }
   if field is none or field != @typing_in { @history.record(@store.value) }
-  @typing_in = field
+  (@typing_in, @trial) = (field, none)
   @store.set(next)
 }
 
