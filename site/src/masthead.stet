@@ -73,7 +73,7 @@ pub view Masthead() {
 view FileButtons() {
   <menus.Menu class="ghost" aria-label="New street">
     view label() {
-      <Icon name={icons.file_plus}/><span class="wide-only">"New"</span>
+      <Icon name={icons.file_plus}/><span class="wide-only">"New street"</span>
     }
     <menus.MenuItem on.click={files.switch_to(example.bare_street())}>"A bare wall"</menus.MenuItem>
     <menus.MenuItem on.click={files.switch_to(example.example_street())}>

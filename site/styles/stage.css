@@ -24,6 +24,7 @@
 
 .elevation { background: linear-gradient(var(--sky), var(--horizon)) }
 .plaster { fill: var(--plaster) }
+.elevation .plaster { stroke: var(--brick) }
 .plinth, .coping { fill: var(--brick) }
 .door { fill: var(--door) }
 .pavement { fill: #8d8279 }

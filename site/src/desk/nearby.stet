@@ -24,7 +24,7 @@ pub view Nearby() {
     if advice.found.is_empty() {
       <p class="muted">
         if cursors.conflict is none {
-          "No free stretch within {meters(advice.radius)} does better than this one."
+          "No free stretch within {meters(advice.radius)} does noticeably better."
         } else {
           "No stretch within {meters(advice.radius)} has room for it."
         }

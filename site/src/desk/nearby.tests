@@ -14,7 +14,7 @@ test "a panel behind a kiosk is offered the nearest clear stretch, which does as
   expect tab.texts(css(".nearby li small"))[0] == "Wholly visible for 3.3 s, read by 40%"
   tab.click("Try stretch 1")
   expect cursor_places(tab) == ["31 m", "35 m"] and figures(tab) == ["3.3 s", "40%"]
-  expect tab.is_visible("No free stretch within 25 m does better than this one.")
+  expect tab.is_visible("No free stretch within 25 m does noticeably better.")
   tab.click("Move it here")
   expect saved_panels(tab) == ["Sol 3100", "Luna 5000"]
 }

@@ -83,8 +83,8 @@ view Painted(panel: Panel, ...g) {
 view Suggested(number: Int, patch: Patch) {
   <g class="suggested" on.pointerdown={hand.aim(:suggestion(patch))}>
     <Upright left={patch.left} right={patch.right} bottom={patch.bottom} top={patch.top}/>
-    <g transform="translate({scroll.frame.x(patch.middle())} {y((patch.bottom + patch.top) / 2)})">
-      <circle r="11"/>
+    <g transform="translate({scroll.frame.x(patch.middle())} {y(patch.top) - 12.0})">
+      <circle r="10"/>
       <text y="4">{number}</text>
     </g>
   </g>

@@ -57,3 +57,11 @@ test "a second finger turns the drag of a cursor into a pinch" {
   expect tab.attribute("Left cursor", "aria-valuetext") == "78 m"
   expect tab.attribute(strip, "aria-valuetext") == "69 m to 94 m"
 }
+
+test "zooming back in from the whole wall returns to the cursors" {
+  tab = open_tab("/")
+  tab.click("Show all")
+  for _ in 0..4 { tab.click("Zoom in") }
+
+  expect tab.attribute(strip, "aria-valuetext") == "75.78 m to 95.78 m"
+}
