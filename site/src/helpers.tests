@@ -53,12 +53,27 @@ pub fn open_street(street: Street) -> BrowserTab {
   tab
 }
 
-// Moves the pointer over one of the stage's drawings, to a place that's given in meters.
-pub fn point_along(tab: BrowserTab, drawing: Str, meters: F64, y: F64) {
+// The meter that's at the stage's left edge, and how many pixels each meter takes.
+fn scale(tab: BrowserTab) -> (F64, F64) {
   shown = tab.attribute(css(".overview"), "aria-valuetext") else panic("there's no overview")
   ends = shown.words().list().filter_map(word => word.to_float())
-  width = tab.bounding_box(css(".scroll")).width
-  tab.point_at(css(drawing), (meters - ends[0]) / (ends[1] - ends[0]) * width, y)
+  (ends[0], tab.bounding_box(css(".scroll")).width / (ends[1] - ends[0]))
+}
+
+// Moves the pointer over one of the stage's drawings, to a place that's given in meters.
+pub fn point_along(tab: BrowserTab, drawing: Str, meters: F64, y: F64) {
+  (first, pixels) = scale(tab)
+  tab.point_at(css(drawing), (meters - first) * pixels, y)
+}
+
+// The meters between which each of these shapes is drawn on the stage.
+pub fn drawn_between(tab: BrowserTab, shapes: Str) -> List<Text> {
+  (first, pixels) = scale(tab)
+  edge = tab.bounding_box(css(".scroll")).x
+  tab.bounding_boxes(css(shapes)).map(box => {
+    left = first + (box.x - edge) / pixels
+    "{left.to_fixed(1)} to {(left + box.width / pixels).to_fixed(1)}"
+  })
 }
 
 pub fn click_along(tab: BrowserTab, drawing: Str, meters: F64, y: F64) {

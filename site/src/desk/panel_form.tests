@@ -1,6 +1,6 @@
 import test_tabs { css, wait }
 import ../helpers { cursor_places, enter, figures, kiosk, open_street, plain_street }
-import ../rules/obstacle
+import ../rules/obstacle { Obstacle }
 
 with test_tabs
 
@@ -49,7 +49,7 @@ test "a new start slides both cursors, and a wider panel is whole for less time"
 }
 
 test "raising the panel lifts it over a parked car" {
-  tab = open_street(plain_street([obstacle.Obstacle(:car, 2700)]))
+  tab = open_street(plain_street([Obstacle(:car, 2700)]))
   expect figures(tab)[0] != "3.3 s"
   enter(tab, "Bottom", "1.5")
   expect figures(tab)[0] == "3.3 s"
@@ -64,4 +64,14 @@ test "an entry that makes no sense is explained, and changes nothing" {
     wait(10s)
     expect tab.count(css(".toast")) == 0
   }
+}
+
+// The bus has the panel in view from 14 m to 30 m, and this pole is in the way from 19.3 m to 20.3
+// m.
+test "an interrupted view has a longest look that's less than its whole time" {
+  tab = open_street(plain_street([
+    Obstacle { ..Obstacle(:pole, 2150), near: 1700, length: 20, depth: 10 },
+  ]))
+  expect tab.texts(css(".travelers td"))[10..]
+    == ["Bus lane →", "1.5 s", "0.9 s", "0.9 s", "Too brief"]
 }

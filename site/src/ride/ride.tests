@@ -1,5 +1,6 @@
 import test_tabs { css, wait }
-import ../helpers { kiosk, open_street, plain_street }
+import ../helpers { drawn_between, kiosk, open_street, plain_street }
+import ../rules/obstacle { Obstacle }
 
 with test_tabs
 
@@ -35,15 +36,22 @@ test "a trip plays in real time, whichever way it goes, and stops at its end" {
 
 test "the map marks where each pass has a clear view" {
   tab = open_street(plain_street([kiosk]))
-  street = tab.bounding_box(css(".map"))
+  expect drawn_between(tab, ".way .is-whole") == ["24.0 to 30.0", "34.0 to 40.0", "18.0 to 30.0"]
+  expect drawn_between(tab, ".way .is-hidden") == ["24.0 to 30.0", "34.0 to 40.0", "14.0 to 30.0"]
 
-  // The stage shows the 50 m from 7 m.
-  ends = tab.bounding_boxes(css(".way .is-whole")).map(
-    box => [box.x, box.x + box.width]
-      .map(x => (7.0 + (x - street.x) / street.width * 50.0).to_fixed(1))
-      .join(" to ")
-  )
-  expect ends == ["24.0 to 30.0", "34.0 to 40.0", "18.0 to 30.0"]
+  // Halfway through its trip, the bus is at 22 m.
+  tab.type("How far along", "0.5")
+  expect drawn_between(tab, ".fan.is-whole polygon") == ["22.0 to 34.0"]
+}
+
+test "the timeline begins at the left for those who go left" {
+  tab = open_street(plain_street([Obstacle { ..kiosk, left: 3500 }]))
+  tab.type("Traveler", "Sidewalk ←")
+  in_view = tab.bounding_box(css(".timeline .is-hidden"))
+  clear = tab.bounding_box(css(".timeline .is-whole"))
+
+  // Of the 6 m from 40 m to 34 m, the kiosk takes all that's beyond 36 m.
+  expect ((clear.x - in_view.x) / in_view.width * 6.0).to_fixed(1) == "4.0"
 }
 
 test "the picture has the kiosk over the panel just while it's said to be in the way" {

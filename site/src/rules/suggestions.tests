@@ -75,3 +75,23 @@ test "readers count for more than time" {
   expect is_better(Score { readers: 2, time: 1000 }, Score { readers: 1, time: 9000 })
   expect not is_better(Score { readers: 1, time: 1199 }, Score { readers: 1, time: 1000 })
 }
+
+type Spot = Int where 0 <= it <= 5000
+
+test "no free half-meter step beats the first suggestion" (
+  start: Spot,
+  doors: List<Spot>,
+  kiosks: List<Spot>,
+) {
+  var wall = Wall(6000, 500)
+  for id, left in doors { wall.put_door(id, Door { left, right: left + 100 }) }
+
+  street = Scene { ..scene, obstacles: kiosks.map(left => Obstacle(:kiosk, left)) }
+  found = suggest(search(start, radius: 1000), wall, street)
+  best = found.first()?.score else street.score(patch(start), words)
+  for left in start - 1000..=start + 1000 by 50 {
+    if left < 0 or doors.any(door => door - 400 < left < door + 100) or left > 5600 { continue }
+    expect not is_better(street.score(patch(left), words), best)
+    expect not found.is_empty() or wall.conflict(patch(start), none) is none
+  }
+}

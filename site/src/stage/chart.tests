@@ -1,5 +1,6 @@
 import test_tabs { css }
-import ../helpers { kiosk, open_street, plain_street, point_along }
+import ../helpers { drawn_between, enter, kiosk, open_street, plain_street, point_along }
+import ../rules/obstacle { Obstacle }
 
 with test_tabs
 
@@ -22,4 +23,31 @@ test "pointing at the wall reads off each row's seconds there" {
   tab.click("Show all")
   point_along(tab, ".chart", 63.0, 50.0)
   expect tab.texts(css(".chart .reading")) == []
+}
+
+test "each row is as long as the wall, and full where nothing is lost" {
+  tab = open_street(plain_street([kiosk]))
+  tab.click("Show all")
+  expect drawn_between(tab, ".profile path") == ["0.0 to 60.0", "0.0 to 60.0", "0.0 to 60.0"]
+  expect tab.bounding_boxes(css(".profile path")).map(box => box.height.round())
+    == [17.0, 17.0, 17.0]
+}
+
+// It's 1.15 m tall, which is below every sight line to a panel that starts 1 m up.
+test "the chart is for the heights that the cursors measure" {
+  tab = open_street(plain_street([Obstacle { ..kiosk, height: 115 }]))
+  point_along(tab, ".chart", 29.25, 50.0)
+  expect tab.texts(css(".chart .reading"))[0] == "9.5 s"
+  enter(tab, "Bottom", "0")
+  point_along(tab, ".chart", 29.25, 50.0)
+  expect tab.texts(css(".chart .reading"))[0] != "9.5 s"
+}
+
+// A hoarding against the wall's first 10 m leaves those 20 strips nothing.
+test "the overview's band is empty where the wall is covered" {
+  tab = open_street(plain_street([
+    Obstacle { ..kiosk, left: -500, length: 1500, near: 10, depth: 10 },
+  ]))
+  outline = tab.attribute(css(".openness"), "d") else ""
+  expect outline.starts_with("M0 0H20V") and outline.ends_with("V100H120V0Z")
 }

@@ -1,4 +1,5 @@
 import test_tabs { css, open_tab }
+import ../helpers { drawn_between, open_street, plain_street }
 
 with test_tabs
 
@@ -64,4 +65,13 @@ test "zooming back in from the whole wall returns to the cursors" {
   for _ in 0..4 { tab.click("Zoom in") }
 
   expect tab.attribute(strip, "aria-valuetext") == "75.78 m to 95.78 m"
+}
+
+test "the wall's doors and panels are drawn to scale" {
+  tab = open_street(plain_street())
+  expect drawn_between(tab, ".elevation .door") == ["10.0 to 12.0"]
+  expect drawn_between(tab, ".panel > rect") == ["50.0 to 54.0"]
+  expect drawn_between(tab, ".calipers") == ["30.0 to 34.0"]
+  panel = tab.bounding_box(css(".tried > rect"))
+  expect (panel.width / panel.height).to_fixed(2) == "2.00"
 }

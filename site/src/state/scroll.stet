@@ -33,7 +33,8 @@ pub fn show_cursors() { bring_into_view(cursors.patch.left, cursors.patch.right)
 // The buttons zoom in on the cursors, if those are on the screen.
 pub fn zoom(factor: F64) {
   share = @frame.x(cursors.patch.middle()) / @width
-  @wanted = @frame.viewport.zoomed(factor, if 0.0 <= share <= 1.0 { share } else { 0.5 }, plan.wall.length)
+  @wanted =
+    @frame.viewport.zoomed(factor, if 0.0 <= share <= 1.0 { share } else { 0.5 }, plan.wall.length)
 }
 
 pub fn follow(motion: Motion) {
