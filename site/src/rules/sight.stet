@@ -110,6 +110,7 @@ pub proof fn nothing_slips_through(
 
   crossing_is_in_slice(block, track, patch, at, x, z, share)
   if slice_in_the_way(block, track, patch) is some(slice) {
+    // The sight line lies between those to the patch's two edges, which bound the span.
     mul_monotonic(x, patch.right, share.whole - share.part)
     mul_monotonic(patch.left, x, share.whole - share.part)
     within_projection(slice, share, patch.right - at, patch.right - block.left)

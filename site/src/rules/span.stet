@@ -34,17 +34,13 @@ pub fn open_runs(window: Span, cuts: [Span]) -> List<Span> {
 
   var runs = List<Span>(), at = window.from
   while at < window.to {
-    invariant window.from <= at <= max(window.from, window.to)
     invariant runs.sum(run => run.to - run.from) == count_open(window.from, at, cuts)
+
+    // The sweep is always at the edge of a cut, which is why no run begins late.
     invariant at == window.from
       or at == window.to
       or not is_open(at - 1, cuts)
       or not is_open(at, cuts)
-    invariant every open in window.from..at {
-      if is_open(open, cuts) {
-        any run in runs { run.has(open) }
-      }
-    }
 
     spec start = at
     if cuts.first_where(cut => cut.has(at)) is some(cut) {

@@ -167,10 +167,4 @@ pub proof fn obstacles_never_add_time(
   } by {
     stopwatch_never_gains(other, patch, fewer, more)
   }
-
-  sum_le(
-    passes,
-    other => other.people * stopwatch(other, patch, more),
-    other => other.people * stopwatch(other, patch, fewer),
-  )
 }

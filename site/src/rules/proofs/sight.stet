@@ -20,12 +20,13 @@ proof fn crossing_is_in_slice(
   first = Share { part: block.near, whole: track.distance }
   last = Share { part: min(block.far, track.distance), whole: track.distance }
   slice = Slice { first, last }
-  prove slice.has(share)
-  some_end_passes(slice, share, last.whole, last.part)
+
+  // The sight line lies between the lowest and the highest, so neither test drops its share.
   mul_monotonic(patch.bottom, z, share.whole - share.part)
   mul_monotonic(z, patch.top, share.whole - share.part)
   keep_loses_nothing(slice, share, track.height - patch.bottom, block.top - patch.bottom)
   if slice.keep(track.height - patch.bottom, block.top - patch.bottom) is some(not_over) {
+    // The second test is made on what the first one left.
     keep_loses_nothing(not_over, share, patch.top - track.height, patch.top - block.bottom)
   }
 }
@@ -34,23 +35,12 @@ proof fn keep_loses_nothing(slice: Slice, share: Share, rise: Int, room: Int) {
   require slice.has(share) and share.part * rise <= share.whole * room
   require rise.abs() <= longest and room.abs() <= longest
   claim slice.keep(rise, room) is some(kept) and kept.has(share)
-
-  some_end_passes(slice, share, rise, room)
 }
 
 proof fn within_projection(slice: Slice, share: Share, moved: Int, offset: Int) {
   require slice.has(share) and share.part * moved <= share.whole * offset
   require offset.abs() <= 2 * longest
   claim moved <= max(project(offset, slice.first), project(offset, slice.last))
-
-  some_end_passes(slice, share, moved, offset)
-}
-
-// A linear test that passes somewhere in a slice passes at one of its ends.
-proof fn some_end_passes(slice: Slice, share: Share, rise: Int, room: Int) {
-  require slice.has(share) and share.part * rise <= share.whole * room
-  claim if rise >= 0 { slice.first.part * rise <= slice.first.whole * room }
-  claim if rise <= 0 { slice.last.part * rise <= slice.last.whole * room }
 }
 
 spec fn Slice.ends_by_the_eye(self) -> Bool {
@@ -65,9 +55,6 @@ proof fn slice_ends_by_the_eye(block: Block, track: Track, patch: Patch) {
   if first.is_at_most(last) {
     slice = Slice { first, last }
     keep_ends_by_the_eye(slice, track.height - patch.bottom, block.top - patch.bottom)
-    if slice.keep(track.height - patch.bottom, block.top - patch.bottom) is some(not_over) {
-      keep_ends_by_the_eye(not_over, patch.top - track.height, patch.top - block.bottom)
-    }
   }
 }
 

@@ -7,6 +7,8 @@ proof fn far_off_hides_nothing(obstacle: Obstacle, track: Track, patch: Patch, w
   claim every at in window.from..window.to { not hides(obstacle, track, patch, at) }
 
   sight.blind_spans_point_away(obstacle.body(), track, patch)
+
+  // A trunk is under its crown, so it's at least as far off.
   sight.blind_spans_point_away(obstacle.trunk(), track, patch)
 }
 
