@@ -16,7 +16,7 @@ It's written in Stet, whose pages are experimental. It has no server, and has be
 - **Measure** by clicking a panel or dragging the two cursors. The page says how long that stretch is wholly visible and who can read its words, and outlines up to three better stretches nearby. A panel moves only when you press "Move it here".
 - **Go past it** with any traveler, in real time and through their eyes.
 
-The street is saved in the browser, and can be downloaded or opened as a file. Every change can be undone, until the page is reloaded or another tab changes the street.
+The street is saved in the browser, and can be downloaded or opened as a file. The last 200 changes can be undone, until the page is reloaded or another tab changes the street.
 
 ## The rules
 
@@ -33,7 +33,7 @@ The reading time, the range of letters, the drawings and all the controls are on
 
 ## What the page assumes
 
-The brief leaves these open. The numbers are guesses that can be changed in the Lanes and Wall tabs.
+The brief leaves these open. The numbers for travelers and readers are guesses, which can be changed in the Lanes and Wall tabs.
 
 - **Obstacles are solid boxes,** and a tree is a crown on a trunk. Heights count, so a bus rider sees over a car and a walker under a crown. Grazing a box counts as hidden.
 - **Travelers keep to the middle of their lane** at a steady speed. They see the wall up to 50 m off, at 15° or more, and as far round as their head turns. A panel has to be in view at both ends, so a very wide one is never whole from the near sidewalk.
