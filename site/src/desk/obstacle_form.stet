@@ -98,9 +98,9 @@ pub data Standing { index: Size, kind: Kind, left: Int, height: Int }
 pub Standing is fields.Fields
 
 const columns = [
-  column("kind", "Obstacle"),
-  column("left", "Place", numeric: true),
-  column("height", "Top", numeric: true),
+  column("kind", "Obstacle", width: 120),
+  column("left", "Place", width: 96, numeric: true),
+  column("height", "Top", width: 84, numeric: true),
 ]
 
 view ObstacleList() {

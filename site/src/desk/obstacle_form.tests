@@ -87,3 +87,10 @@ test "an obstacle can't be dragged off the bottom of the map" {
   tab.pointer_up()
   expect saved_street(tab).obstacles == [Obstacle { ..kiosk, near: 2100 }]
 }
+
+test "the list's last column isn't cut off" {
+  tab = open_street(plain_street([kiosk]))
+  tab.click(role(:tab, "Obstacles"))
+  expect tab.bounding_box(css(".obstacle-list table")).width
+    <= tab.bounding_box(css(".obstacle-list")).width
+}
