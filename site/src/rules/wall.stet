@@ -1,4 +1,4 @@
-// The wall, with its doors and painted panels. Each has a stretch of the wall to itself.
+// The wall, with its doors and painted panels. Each panel has a stretch of the wall to itself.
 import json { Json }
 import ./reading { Lettering }
 import ./sight { Cm, Patch }
@@ -62,6 +62,10 @@ pub Wall is Json
 
 pub fn Wall.new(length: WallLength, height: WallHeight) -> Wall { Wall { length, height } }
 
+spec fn Door.overlaps(self, patch: Patch) -> Bool {
+  max(@left, patch.left) < min(@right, patch.right)
+}
+
 // Whether the patch is on the wall, and shares no centimeter with a door or with any panel but the
 // one that's `moving` there.
 pub spec fn Wall.is_free(self, patch: Patch, moving: Id?) -> Bool {
@@ -75,6 +79,18 @@ pub spec fn Wall.is_free(self, patch: Patch, moving: Id?) -> Bool {
 
 pub fn Wall.conflict(self, patch: Patch, moving: Id?) -> Conflict? {
   claim (result is none) == @is_free(patch, moving)
+
+  // What it blames really is in the way.
+  claim match result {
+    none => true
+    some(:off_the_wall) => patch.right > @length or patch.top > @height
+    some(:on_door(door)) => @doors.values().has(door) and door.overlaps(patch)
+    some(:on_panel(panel)) => any id, other in @panels {
+      other == panel
+        and moving != id
+        and max(patch.left, other.patch.left) < min(patch.right, other.patch.right)
+    }
+  }
 
   if patch.right > @length or patch.top > @height { return Conflict.off_the_wall }
   for _, door in @doors {
@@ -101,13 +117,20 @@ pub fn Wall.put_panel(edit self, id: Id, panel: Panel) {
     other == id or @panels.get(other) == (old @panels).get(other)
   }
 
+  claim @length == old @length and @height == old @height and identical(@doors, old @doors)
+
   if @conflict(panel.patch, id) is some(conflict) { fail conflict }
   @panels[id] = panel
 }
 
 // Adds the door, or replaces the one that has this id.
 pub fn Wall.put_door(edit self, id: Id, door: Door) {
+  spec has_room = door.right <= old @length
+    and every _, panel in old @panels { not door.overlaps(panel.patch) }
+  claim succeeds == has_room
   claim if fails { identical(self, old self) } else { @doors.get(id) == door }
+  claim every other: Id { other == id or @doors.get(other) == (old @doors).get(other) }
+  claim @length == old @length and @height == old @height and identical(@panels, old @panels)
 
   if door.right > @length { fail Conflict.off_the_wall }
   for _, panel in @panels {
@@ -136,13 +159,35 @@ pub fn Wall.room_for_door(self, position: Int) -> Door? {
     .min_by(door => (door.left - position).abs())
 }
 
-pub fn Wall.remove_panel(edit self, id: Id) { _ = @panels.swap_remove(id) }
+pub fn Wall.remove_panel(edit self, id: Id) {
+  claim not @panels.has(id)
+  claim every other: Id {
+    other == id or @panels.get(other) == (old @panels).get(other)
+  }
 
-pub fn Wall.remove_door(edit self, id: Id) { _ = @doors.swap_remove(id) }
+  claim @length == old @length and @height == old @height and identical(@doors, old @doors)
+
+  _ = @panels.swap_remove(id)
+}
+
+pub fn Wall.remove_door(edit self, id: Id) {
+  claim not @doors.has(id)
+  claim every other: Id { other == id or @doors.get(other) == (old @doors).get(other) }
+  claim @length == old @length and @height == old @height and identical(@panels, old @panels)
+
+  _ = @doors.swap_remove(id)
+}
 
 // Fails with whatever the new size would cut off.
 pub fn Wall.resize(edit self, length: WallLength, height: WallHeight) {
+  spec cuts_nothing = (every _, door in old @doors { door.right <= length })
+    and (every _, panel in old @panels {
+      panel.patch.right <= length and panel.patch.top <= height
+    })
+
+  claim succeeds == cuts_nothing
   claim if fails { identical(self, old self) } else { @length == length and @height == height }
+  claim identical(@doors, old @doors) and identical(@panels, old @panels)
 
   for _, door in @doors {
     if door.right > length { fail Conflict.on_door(door) }

@@ -39,6 +39,13 @@ test "a door isn't cut through a panel" {
   expect unused_id(wall.doors) == 0 and wall.doors.size == 1
 }
 
+test "a door may reach the wall's end but not pass it, and leaves the other doors as they were" {
+  var wall = small_wall()
+  expect wall.put_door(1, Door { left: 2900, right: 3001 }) fails Conflict.off_the_wall
+  wall.put_door(1, Door { left: 2900, right: 3000 })
+  expect wall.doors.values() == [door, Door { left: 2900, right: 3000 }]
+}
+
 test "the wall doesn't shrink from under what's on it" {
   var wall = small_wall()
   expect wall.resize(2499, 500) fails Conflict.on_panel(_)
@@ -51,4 +58,21 @@ test "a file with a panel over a door can't be read" {
   saved = json.encode(small_wall())
   expect json.try_decode<Wall>(saved) == small_wall()
   expect json.try_decode<Wall>(saved.replace(`"left":2000`, `"left":1100`)) is none
+}
+
+// The second panel is from 25 m to 29 m and reaches 4 m up, so each of these is a centimeter out.
+test "nor can a file whose panels overlap, or that has something off the wall" {
+  var wall = small_wall()
+  wall.put_panel(1, panel(2500, 2900))
+  wall.put_door(1, Door { left: 2950, right: 2990 })
+  saved = json.encode(wall)
+  expect json.try_decode<Wall>(saved) == wall
+  for (right, wrong) in [
+    (`"left":2500`, `"left":2499`),
+    (`"right":2900`, `"right":2951`),
+    (`"right":2990`, `"right":3001`),
+    (`"height":500`, `"height":399`),
+  ] {
+    expect json.try_decode<Wall>(saved.replace(right, wrong)) is none
+  }
 }
