@@ -57,16 +57,9 @@ pub fn suggest(search: Search, wall: Wall, scene: Scene) -> List<Suggestion> {
 
 // Every half meter is tried, and so is each edge, in case the panel only just fits a gap.
 fn starts_to_try(search: Search, wall: Wall) -> List<Int> {
-  width = search.patch.width()
   steps = search.radius / step
-  var starts = List.filled_by(2 * steps + 1, i => search.patch.left + (i - steps) * step)
-  starts.extend([0, wall.length - width])
-  for _, door in wall.doors { starts.extend([Int(door.right), door.left - width]) }
-  for _, panel in wall.panels {
-    starts.extend([Int(panel.patch.right), panel.patch.left - width])
-  }
-
-  starts
+  List.filled_by(2 * steps + 1, i => search.patch.left + (i - steps) * step)
+    + wall.flush_starts(search.patch.width())
 }
 
 fn slide(search: Search, left: Int, wall: Wall) -> Patch? {

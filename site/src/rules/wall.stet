@@ -3,6 +3,8 @@ import json { Json }
 import ./reading { Lettering }
 import ./sight { Cm, Patch }
 
+part proofs/wall
+
 pub const longest_wall = 100_000
 pub const tallest_wall = 2000
 pub const door_height = 230
@@ -61,6 +63,10 @@ pub type Wall {
 pub Wall is Json
 
 pub fn Wall.new(length: WallLength, height: WallHeight) -> Wall { Wall { length, height } }
+
+fn Door.opening(self) -> Patch {
+  Patch { left: @left, right: @right, bottom: 0, top: door_height }
+}
 
 spec fn Door.overlaps(self, patch: Patch) -> Bool {
   max(@left, patch.left) < min(@right, patch.right)
@@ -142,20 +148,49 @@ pub fn Wall.put_door(edit self, id: Id, door: Door) {
   @doors[id] = door
 }
 
-// A door at the whole meter that's nearest to this position and has nothing in the way.
-pub fn Wall.room_for_door(self, position: Int) -> Door? {
-  doors = List.filled_by(@length / 100, meter => Door {
-    left: meter * 100,
-    right: meter * 100 + door_width,
-  })
+// Whether something this wide that starts at `left` would touch an end, a door or a panel.
+pub spec fn Wall.is_flush(self, left: Int, width: Int) -> Bool {
+  left == 0
+    or left + width == @length
+    or (any _, door in @doors { left == door.right or left + width == door.left })
+    or (any _, panel in @panels {
+      left == panel.patch.right or left + width == panel.patch.left
+    })
+}
 
-  doors
-    .filter(
-      door => @conflict(
-        Patch { left: door.left, right: door.right, bottom: 0, top: door_height },
-        none,
-      ) is none
-    )
+// A gap that something only just fits is sure to be found from one of these starts.
+pub fn Wall.flush_starts(self, width: Int) -> List<Int> {
+  claim every left: Int { result.has(left) == @is_flush(left, width) }
+
+  var starts: List<Int> = [0, @length - width]
+  for _, door in @doors { starts.extend([Int(door.right), door.left - width]) }
+  for _, panel in @panels {
+    starts.extend([Int(panel.patch.right), panel.patch.left - width])
+  }
+
+  starts
+}
+
+spec fn Wall.takes_new_door(self, door: Door) -> Bool {
+  door.right - door.left == door_width and @is_free(door.opening(), none)
+}
+
+// A door that has nothing in the way, at the whole meter that's nearest to this position. If no
+// whole meter has room, it goes flush with something.
+pub fn Wall.room_for_door(self, position: Int) -> Door? {
+  claim if result is some(door) { @takes_new_door(door) }
+  claim (result is none) == not any door: Door { @takes_new_door(door) }
+
+  proof some_free_door_is_flush(self)
+  meters = List.filled_by(@length / 100, meter => meter * 100)
+  @nearest_door(meters, position) else @nearest_door(@flush_starts(door_width), position)
+}
+
+fn Wall.nearest_door(self, starts: [Int], position: Int) -> Door? {
+  starts
+    .filter(left => 0 <= left <= @length)
+    .map(left => Door { left, right: left + door_width })
+    .filter(door => @conflict(door.opening(), none) is none)
     .min_by(door => (door.left - position).abs())
 }
 

@@ -76,3 +76,17 @@ test "nor can a file whose panels overlap, or that has something off the wall" {
     expect json.try_decode<Wall>(saved.replace(right, wrong)) is none
   }
 }
+
+test "a new door goes at the nearest whole meter that's free" {
+  expect small_wall().room_for_door(2200) == Door { left: 2500, right: 2620 }
+  expect small_wall().room_for_door(2100) == Door { left: 1800, right: 1920 }
+}
+
+test "a new door finds a gap that holds no whole meter, unless it's a centimeter short" {
+  var wall = Wall(1000, 500)
+  wall.put_panel(0, panel(0, 410))
+  wall.put_panel(1, panel(530, 1000))
+  expect wall.room_for_door(0) == Door { left: 410, right: 530 }
+  wall.put_panel(1, panel(529, 1000))
+  expect wall.room_for_door(0) is none
+}
