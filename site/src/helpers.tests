@@ -1,8 +1,9 @@
-// A street with round numbers, for tests whose answers are worked out by hand.
+// Streets for tests: one with round numbers, for answers worked out by hand, and generated ones.
 import json
+import random
 import test_tabs { BrowserTab, css, open_tab }
-import ./rules/lane { Eyesight, Lane }
-import ./rules/obstacle { Obstacle }
+import ./rules/lane { Eyesight, Flow, Lane, Mode }
+import ./rules/obstacle { Kind, Obstacle }
 import ./rules/reading { Lettering }
 import ./rules/sight { Cm, Patch }
 import ./rules/street { Street }
@@ -43,6 +44,52 @@ pub const kiosk = Obstacle {
   near: 400,
   depth: 100,
   height: 400,
+}
+
+// A generated street of 60 m. Generated numbers lean toward their ends, so the layout comes from a
+// seed, which spreads things along the wall where they get in each other's way.
+pub fn seeded_street(seed: u32) -> Street {
+  var rng = random.new(seed), wall = Wall(6000, 500)
+  for id in 0..rng.below(9) {
+    left = rng.below(5900)
+    wall.put_door(id, Door { left, right: left + 100 })
+  }
+
+  // The first panel always fits, since the doors that it would cover make way.
+  first = panel("First", "Viva la vida", rng.below(5601))
+  for id, door in copy wall.doors {
+    if door.left < first.patch.right and first.patch.left < door.right { wall.remove_door(id) }
+  }
+
+  wall.put_panel(0, first)
+  for id in 1..=rng.below(8) {
+    next = panel("Other", "", rng.below(5601))
+    if wall.conflict(next.patch, id) is none { wall.put_panel(id, next) }
+  }
+
+  var lanes = List<Lane>(), obstacles = List<Obstacle>()
+  for _ in 0..=rng.below(3) {
+    (mode, flow) = (Mode.all[rng.below(4)], Flow.all[rng.below(3)])
+    lanes.push(Lane("", mode, flow, rng.below(1500), 300, 1 + rng.below(600)))
+  }
+
+  for _ in 0..rng.below(8) { obstacles.push(seeded_obstacle(edit rng)) }
+
+  Street { name: "Seeded", wall, lanes, obstacles }
+}
+
+pub fn seeded_obstacle(edit rng: random.Rng) -> Obstacle {
+  usual = Obstacle(Kind.all[rng.below(5)], rng.below(7000) - 500)
+  if rng.below(2) == 0 { return usual }
+  height = 10 + rng.below(600)
+  Obstacle {
+    ..usual,
+    length: 10 + rng.below(900),
+    near: 10 + rng.below(1000),
+    depth: 10 + rng.below(500),
+    height,
+    clearance: rng.below(height),
+  }
 }
 
 pub fn open_street(street: Street) -> BrowserTab {

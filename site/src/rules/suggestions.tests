@@ -1,3 +1,4 @@
+import ../helpers { seeded_street }
 import ./lane { Pass }
 import ./obstacle { Obstacle }
 import ./reading { Reader }
@@ -74,6 +75,7 @@ test "a panel that's over a door is offered a free stretch even if that's no bet
 test "readers count for more than time" {
   expect is_better(Score { readers: 2, time: 1000 }, Score { readers: 1, time: 9000 })
   expect not is_better(Score { readers: 1, time: 1199 }, Score { readers: 1, time: 1000 })
+  expect is_better(Score { readers: 1, time: 1200 }, Score { readers: 1, time: 1000 })
 }
 
 type Spot = Int where 0 <= it <= 5000
@@ -94,4 +96,38 @@ test "no free half-meter step beats the first suggestion" (
     expect not is_better(street.score(patch(left), words), best)
     expect not found.is_empty() or wall.conflict(patch(start), none) is none
   }
+}
+
+// Both lists come from looking at every centimeter. A free start is flush if the next one isn't
+// free.
+test "on a busy street, the list is empty only if it should be, and its first can't be beaten" (
+  seed: u32,
+  is_moving: Bool,
+) {
+  street = seeded_street(seed)
+  (wall, busy) = (street.wall, street.scene())
+  (start, moving) = (Int(wall.panels[0].patch.left), if is_moving { some(Id(0)) } else { none })
+  taken = wall.doors.values().map(it => (Int(it.left), Int(it.right)))
+    + wall.panels.keys()
+      .filter(id => moving != id)
+      .map(id => (Int(wall.panels[id].patch.left), Int(wall.panels[id].patch.right)))
+  free = List.filled_by(5601, left => taken.all(((from, to)) => left + 400 <= from or to <= left))
+
+  found = suggest(search(start, radius: 1000, moving: moving), wall, busy)
+  best = found.first()?.score else busy.score(patch(start), words)
+  for left in max(start - 1000, 0)..=min(start + 1000, 5600) {
+    if not free[left] { continue }
+    expect free[start] or not found.is_empty()
+    is_flush = left == 0 or left == 5600 or not free[left - 1] or not free[left + 1]
+    if is_flush or (left - start) % 50 == 0 {
+      expect not is_better(busy.score(patch(left), words), best)
+    }
+  }
+
+  // They're separate, so the wall takes a panel at all of them at once.
+  var painted = copy wall
+  if is_moving { painted.remove_panel(0) }
+  for index, next in found { painted.put_panel(100 + index, panel(next.patch.left)) }
+
+  expect found.size <= 3
 }
