@@ -24,7 +24,7 @@ pub view Nearby() {
     if advice.found.is_empty() {
       <p class="muted">
         if cursors.conflict is none {
-          "No free stretch within {meters(advice.radius)} does noticeably better."
+          "No free stretch that was tried within {meters(advice.radius)} does noticeably better. They're half a meter apart, so try any tight gap by hand."
         } else {
           "No stretch within {meters(advice.radius)} has room for it."
         }

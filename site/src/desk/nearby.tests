@@ -2,8 +2,11 @@ import test_tabs { css }
 import ../helpers {
   click_along, cursor_places, enter, figures, kiosk, open_street, plain_street, saved_panels,
 }
+import ../rules/obstacle { Obstacle }
 
 with test_tabs
+
+const nothing_better = "No free stretch that was tried within 25 m does noticeably better. They're half a meter apart, so try any tight gap by hand."
 
 // The bus first has the panel in view 16 m before its left edge. The kiosk's far corner, at 27 m
 // and a quarter of the way out, is off that sight line once the edge is past 31 m.
@@ -14,7 +17,7 @@ test "a panel behind a kiosk is offered the nearest clear stretch, which does as
   expect tab.texts(css(".nearby li small"))[0] == "Wholly visible for 3.3 s, read by 40%"
   tab.click("Try stretch 1")
   expect cursor_places(tab) == ["31 m", "35 m"] and figures(tab) == ["3.3 s", "40%"]
-  expect tab.is_visible("No free stretch within 25 m does noticeably better.")
+  expect tab.is_visible(nothing_better)
   tab.click("Move it here")
   expect saved_panels(tab) == ["Sol 3100", "Luna 5000"]
 }
@@ -39,4 +42,18 @@ test "a wide panel may have to look farther for room" {
   expect tab.is_visible("No stretch within 10 m has room for it.")
   tab.type("How far to look", "within 25 m")
   expect tab.texts(css(".nearby li strong")) == ["12 m to the right, from 12 m"]
+}
+
+// Two hoardings cover the wall, but for a gap from 35.1 m to 39.4 m. The half meters from 30 m put
+// one end of the panel or the other behind a hoarding, so the page mustn't speak for all the rest.
+test "the page says which stretches it tried, since a better one can lie between them" {
+  hoarding = Obstacle { ..kiosk, near: 10, depth: 10 }
+  tab = open_street(plain_street([
+    Obstacle { ..hoarding, left: 0, length: 3510 },
+    Obstacle { ..hoarding, left: 3940, length: 2100 },
+  ]))
+  expect figures(tab) == ["0.0 s", "0%"]
+  expect tab.is_visible(nothing_better)
+  enter(tab, "Starts at", "35.27")
+  expect figures(tab) == ["3.3 s", "40%"]
 }
