@@ -17,6 +17,7 @@ pub data Patch { left: Cm, right: Cm, bottom: Cm, top: Cm } where left < right a
 
 // A solid box. `near` and `far` are measured out from the wall. It may stand beyond either end.
 pub data Block { left: Along, right: Along, near: Depth, far: Depth, bottom: Cm, top: Cm }
+  where left <= right and near <= far and bottom <= top
 
 // The line that a traveler's eye moves along, which is parallel to the wall.
 pub data Track { distance: Depth, height: Cm }
@@ -35,6 +36,11 @@ fn Share.is_at_most(self, other: Share) -> Bool { @part * other.whole <= other.p
 
 // Keeps the shares of the slice for which `share * rise <= room`.
 fn Slice.keep(self, rise: Int, room: Int) -> Slice? {
+  proved require @first.is_at_most(@last) and rise.abs() <= longest and room.abs() <= longest
+  claim never panics
+  claim if result is some(kept) { kept.first.is_at_most(kept.last) }
+
+  proof turning_point_is_a_share(self, rise, room)
   keeps_first = @first.part * rise <= @first.whole * room
   keeps_last = @last.part * rise <= @last.whole * room
   if keeps_first and keeps_last { return self }
@@ -64,6 +70,8 @@ fn slice_in_the_way(block: Block, track: Track, patch: Patch) -> Slice? {
 
 // Returns the positions along the track from which the block hides any of the patch.
 pub fn blind_span(block: Block, track: Track, patch: Patch) -> Span? {
+  claim never panics
+
   slice = try slice_in_the_way(block, track, patch)
 
   // It begins where the patch's right edge lines up with the block's left, and ends the other way.
@@ -79,42 +87,60 @@ pub fn blind_span(block: Block, track: Track, patch: Patch) -> Span? {
 // eye.
 fn project(offset: Int, share: Share) -> Int { (offset * share.whole).floor_div(share.part) }
 
-// Whether the point at `share` of the way from `on_wall` to `at_eye` is from `low` to `high`.
-spec fn is_between(low: Int, high: Int, on_wall: Int, at_eye: Int, share: Share) -> Bool {
-  moved = share.part * (at_eye - on_wall)
-  share.whole * (low - on_wall) <= moved <= share.whole * (high - on_wall)
+// An exact number of any size, so that the claims cover every point and not just whole centimeters.
+pub spec data Fraction { part: Int, whole: Int } where whole > 0
+
+// The point that's `share` of the way along the straight line from (x, z) on the wall to the eye.
+pub spec data Point { x: Fraction, z: Fraction, share: Fraction }
+
+spec fn Fraction.is_within(self, low: Int, high: Int) -> Bool {
+  low * @whole <= @part <= high * @whole
 }
 
-// This is what it means for a block to be in the way: the straight line from the point (x, z) on
-// the wall to the eye of a traveler who is `at` that position has a point that's in the block.
-pub spec fn crosses(block: Block, track: Track, at: Int, x: Int, z: Int, share: Share) -> Bool {
-  share.part <= share.whole
-    and is_between(block.left, block.right, x, at, share)
-    and is_between(block.near, block.far, 0, track.distance, share)
-    and is_between(block.bottom, block.top, z, track.height, share)
+// The number that's this share of the way from `on_wall` to `at_eye`.
+spec fn Fraction.of_the_way(self, on_wall: Fraction, at_eye: Int) -> Fraction {
+  Fraction {
+    part: (@whole - @part) * on_wall.part + @part * at_eye * on_wall.whole,
+    whole: @whole * on_wall.whole,
+  }
 }
 
-// If a block crosses the sight line to any point of the patch, the traveler is in its blind span.
-pub proof fn nothing_slips_through(
-  block: Block,
-  track: Track,
-  patch: Patch,
-  at: Int,
-  x: Int,
-  z: Int,
-  share: Share,
-) {
-  require patch.left <= x <= patch.right and patch.bottom <= z <= patch.top
-  require crosses(block, track, at, x, z, share)
-  claim blind_span(block, track, patch) is some(blind) and blind.has(at)
+// Whether the point is on a sight line from the patch to the eye, and is in the block.
+spec fn Point.is_blocked(self, block: Block, track: Track, patch: Patch, at: Int) -> Bool {
+  @x.is_within(patch.left, patch.right)
+    and @z.is_within(patch.bottom, patch.top)
+    and @share.is_within(0, 1)
+    and @share.of_the_way(@x, at).is_within(block.left, block.right)
+    and @share.of_the_way(Fraction { part: 0, whole: 1 }, track.distance)
+      .is_within(block.near, block.far)
+    and @share.of_the_way(@z, track.height).is_within(block.bottom, block.top)
+}
 
-  crossing_is_in_slice(block, track, patch, at, x, z, share)
-  if slice_in_the_way(block, track, patch) is some(slice) {
-    // The sight line lies between those to the patch's two edges, which bound the span.
-    mul_monotonic(x, patch.right, share.whole - share.part)
-    mul_monotonic(patch.left, x, share.whole - share.part)
-    within_projection(slice, share, patch.right - at, patch.right - block.left)
-    within_projection(slice, share, at - patch.left, block.right - patch.left)
+// This is what it means for a block to hide some of the patch from a traveler who is `at` this
+// position. It calls none of the code.
+pub spec fn is_in_the_way(block: Block, track: Track, patch: Patch, at: Int) -> Bool {
+  opaque
+  any point: Point { point.is_blocked(block, track, patch, at) }
+}
+
+// A blind span holds every position from which the block hides something, and no others.
+pub proof fn blind_spans_are_exact(block: Block, track: Track, patch: Patch, at: Int) {
+  claim (blind_span(block, track, patch) is some(blind) and blind.has(at))
+    == is_in_the_way(block, track, patch, at)
+
+  unfold is_in_the_way(block, track, patch, at)
+  prove every point: Point {
+    if point.is_blocked(block, track, patch, at) {
+      blind_span(block, track, patch) is some(blind) and blind.has(at)
+    }
+  } by {
+    blocked_point_is_in_section(block, track, patch, at, point)
+    nothing_slips_through(block, track, patch, at, point.share)
+  }
+
+  if blind_span(block, track, patch) is some(blind) and blind.has(at) {
+    share = share_that_meets(block, track, patch, at)
+    prove blocked_point(block, track, patch, at, share).is_blocked(block, track, patch, at)
   }
 }
 

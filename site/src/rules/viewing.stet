@@ -1,23 +1,34 @@
 // How long a patch of wall is wholly visible to those who pass it. Times are in milliseconds.
 import ./lane { Pass }
 import ./obstacle { Obstacle }
-import ./sight { Block, Patch, Share, Track, blind_span, crosses }
+import ./sight { Block, Patch, Track, blind_span, is_in_the_way }
 import ./span { Span, is_open, open_runs }
 
 part proofs/viewing
 
 // Whether the obstacle hides any of the patch from a traveler who is `at` this position.
 pub fn hides(obstacle: Obstacle, track: Track, patch: Patch, at: Int) -> Bool {
+  claim result == is_hidden_by(obstacle, track, patch, at)
+
   block_hides(obstacle.body(), track, patch, at)
     or (obstacle.kind == :tree and block_hides(obstacle.trunk(), track, patch, at))
 }
 
 fn block_hides(block: Block, track: Track, patch: Patch, at: Int) -> Bool {
+  claim result == is_in_the_way(block, track, patch, at)
+
+  proof sight.blind_spans_are_exact(block, track, patch, at)
   blind_span(block, track, patch) is some(blind) and blind.has(at)
 }
 
+// Whether some sight line to the patch touches the obstacle's body or, if it's a tree, its trunk.
+pub spec fn is_hidden_by(obstacle: Obstacle, track: Track, patch: Patch, at: Int) -> Bool {
+  is_in_the_way(obstacle.body(), track, patch, at)
+    or (obstacle.kind == :tree and is_in_the_way(obstacle.trunk(), track, patch, at))
+}
+
 pub spec fn is_clear(obstacles: [Obstacle], track: Track, patch: Patch, at: Int) -> Bool {
-  every obstacle in obstacles { not hides(obstacle, track, patch, at) }
+  every obstacle in obstacles { not is_hidden_by(obstacle, track, patch, at) }
 }
 
 // The slow way to time a pass, by looking at the patch afresh from every centimeter of the way.
@@ -46,6 +57,7 @@ fn blind_spans(obstacles: [Obstacle], track: Track, patch: Patch, window: Span) 
       continue
     }
 
+    proof spans_are_exact(obstacle, track, patch, window)
     if blind_span(obstacle.body(), track, patch) is some(blind) { spans.push(blind) }
     if obstacle.kind == :tree and blind_span(obstacle.trunk(), track, patch) is some(blind) {
       spans.push(blind)
@@ -124,27 +136,18 @@ pub fn average_time(passes: [Pass], patch: Patch, obstacles: [Obstacle]) -> Int 
 // How many people pass in an hour.
 pub fn crowd(passes: [Pass]) -> Int { passes.sum(pass => Int(pass.people)) }
 
-// A panel counts as wholly visible only while no obstacle hides any of it: from anywhere in a clear
-// run, no sight line to any point of the patch crosses any block of any obstacle.
-pub proof fn nothing_is_hidden_in_a_clear_run(
+// A panel counts as wholly visible just while it's in view and no obstacle hides any of it, which
+// is when no sight line to any point of it touches any of the blocks that are drawn.
+pub proof fn a_clear_run_is_where_nothing_is_hidden(
   pass: Pass,
   patch: Patch,
   obstacles: [Obstacle],
-  obstacle: Obstacle,
-  block: Block,
   at: Int,
-  x: Int,
-  z: Int,
-  share: Share,
 ) {
-  require any run in clear_runs(pass, patch, obstacles) { run.has(at) }
-  require obstacles.has(obstacle) and obstacle.blocks().has(block)
-  require patch.left <= x <= patch.right and patch.bottom <= z <= patch.top
-  claim not crosses(block, pass.track, at, x, z, share)
-
-  if crosses(block, pass.track, at, x, z, share) {
-    sight.nothing_slips_through(block, pass.track, patch, at, x, z, share)
-  }
+  claim (any run in clear_runs(pass, patch, obstacles) { run.has(at) })
+    == (pass.window(patch).has(at) and every obstacle in obstacles {
+      every block in obstacle.blocks() { not is_in_the_way(block, pass.track, patch, at) }
+    })
 }
 
 // Adding obstacles, anywhere in the list, never increases any of the viewing times.

@@ -1,3 +1,4 @@
+import ../helpers { seeded_street }
 import ./lane { Eyesight, Lane }
 
 const panel = Patch { left: 10_000, right: 10_400, bottom: 100, top: 300 }
@@ -56,5 +57,55 @@ test "each obstacle that's added leaves the same time or less" (
     before = average_time(passes, panel, obstacles)
     obstacles.insert(0, Obstacle(kind, left))
     expect average_time(passes, panel, obstacles) <= before
+  }
+}
+
+// Whether the ray from (x, z) on the wall to the eye meets the block, if that's swollen by `margin`
+// along the wall and up it. This is the usual test of a ray against a box, in floats.
+fn ray_hits(block: Block, track: Track, at: Int, x: Int, z: Int, margin: F64) -> Bool {
+  var enters = 0.0, leaves = 1.0
+  for (start, end, low, high) in [
+    (F64(x), F64(at), F64(block.left) - margin, F64(block.right) + margin),
+    (F64(z), F64(track.height), F64(block.bottom) - margin, F64(block.top) + margin),
+    (0.0, F64(track.distance), F64(block.near), F64(block.far)),
+  ] {
+    if start == end {
+      if start < low or start > high { return false }
+      continue
+    }
+
+    (one, other) = ((low - start) / (end - start), (high - start) / (end - start))
+    (enters, leaves) = (max(enters, min(one, other)), min(leaves, max(one, other)))
+  }
+
+  enters <= leaves
+}
+
+fn some_ray_hits(blocks: [Block], track: Track, patch: Patch, at: Int, margin: F64) -> Bool {
+  for x in patch.left..=patch.right by 20 {
+    for z in patch.bottom..=patch.top by 20 {
+      if blocks.any(block => ray_hits(block, track, at, x, z, margin)) { return true }
+    }
+  }
+
+  false
+}
+
+// The rays are 20 cm apart, so any sight line is within 10 cm of one. The places that are checked
+// are where a mistake would show first, on each side of where a run begins and ends.
+test "in a street of real size, the clear runs are those that are found by casting rays" (
+  seed: u32,
+) {
+  street = seeded_street(seed)
+  (patch, pass) = (street.wall.panels[0].patch, street.scene().passes[0])
+  blocks = street.obstacles.flat_map(it => it.blocks())
+  (window, runs) = (pass.window(patch), clear_runs(pass, patch, street.obstacles))
+  edges = runs.flat_map(run => [run.from - 1, run.from, run.to - 1, run.to])
+  for at in edges + [window.from, (window.from + window.to) / 2, window.to - 1] {
+    if runs.any(run => run.has(at)) {
+      expect not some_ray_hits(blocks, pass.track, patch, at, 0.0)
+    } else if window.has(at) {
+      expect some_ray_hits(blocks, pass.track, patch, at, 10.01)
+    }
   }
 }

@@ -1,11 +1,25 @@
 // The lemmas behind the claims about viewing times.
 part of viewing
 
+proof fn spans_are_exact(obstacle: Obstacle, track: Track, patch: Patch, window: Span) {
+  claim every at in window.from..window.to {
+    is_hidden_by(obstacle, track, patch, at)
+      == ((blind_span(obstacle.body(), track, patch) is some(body) and body.has(at))
+        or (obstacle.kind == :tree
+          and blind_span(obstacle.trunk(), track, patch) is some(trunk)
+          and trunk.has(at)))
+  } by {
+    sight.blind_spans_are_exact(obstacle.body(), track, patch, at)
+    sight.blind_spans_are_exact(obstacle.trunk(), track, patch, at)
+  }
+}
+
 proof fn far_off_hides_nothing(obstacle: Obstacle, track: Track, patch: Patch, window: Span) {
   require obstacle.left > max(window.to, patch.right)
     or obstacle.left + obstacle.length < min(window.from, patch.left)
-  claim every at in window.from..window.to { not hides(obstacle, track, patch, at) }
+  claim every at in window.from..window.to { not is_hidden_by(obstacle, track, patch, at) }
 
+  spans_are_exact(obstacle, track, patch, window)
   sight.blind_spans_point_away(obstacle.body(), track, patch)
 
   // A trunk is under its crown, so it's at least as far off.
