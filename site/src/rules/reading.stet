@@ -3,7 +3,8 @@ import unicode
 import ./lane { Pass, along_at_range }
 import ./obstacle { Obstacle }
 import ./sight { Patch }
-import ./viewing { longest_look }
+import ./span { Span }
+import ./viewing { duration, is_unbroken, longest_look }
 
 pub type LetterHeight = Int where 5 <= it <= 500
 pub type Pace = Int where 30 <= it <= 600         // In words a minute.
@@ -33,12 +34,19 @@ pub fn Lettering.word_count(self) -> Int {
 
 // It's rounded up to a tenth of a second, which is how it's shown.
 pub fn Reader.time_needed(self, lettering: Lettering) -> Int {
+  spec to_read = result - @notice * 100
+  claim result % 100 == 0
+  claim (to_read - 100) * @pace < lettering.word_count() * 60_000 <= to_read * @pace
+
   (@notice + (lettering.word_count() * 600).ceil_div(@pace)) * 100
 }
 
 // Letters look narrower from the side, by the lane's distance over the sight line's length. So they
 // can be made out while that length, squared, is within the distance times their range head on.
 fn Reader.limit(self, pass: Pass, lettering: Lettering) -> Pass {
+  claim result == Pass { ..pass, ahead: result.ahead, behind: result.behind }
+  claim result.ahead <= pass.ahead and result.behind <= pass.behind
+
   head_on = lettering.height * @legibility
   pass.within(along_at_range(pass.track, F64(head_on * pass.track.distance).sqrt()))
 }
@@ -54,6 +62,30 @@ pub fn Reader.time_given(
   longest_look(@limit(pass, lettering), patch, obstacles)
 }
 
+// Whether there are words, and some one unbroken look at the whole patch is long enough for them.
+pub spec fn Reader.has_time(
+  self,
+  pass: Pass,
+  patch: Patch,
+  lettering: Lettering,
+  obstacles: [Obstacle],
+) -> Bool {
+  lettering.word_count() > 0 and any look: Span {
+    is_unbroken(look, pass, patch, obstacles) and duration(look, pass) >= @time_needed(lettering)
+  }
+}
+
+// The same, from near enough to make out the letters.
+pub spec fn Reader.reads(
+  self,
+  pass: Pass,
+  patch: Patch,
+  lettering: Lettering,
+  obstacles: [Obstacle],
+) -> Bool {
+  @has_time(@limit(pass, lettering), patch, lettering, obstacles)
+}
+
 pub fn Reader.can_read(
   self,
   pass: Pass,
@@ -61,6 +93,11 @@ pub fn Reader.can_read(
   lettering: Lettering,
   obstacles: [Obstacle],
 ) -> Bool {
+  claim result == @reads(pass, patch, lettering, obstacles)
+
+  // However far letters are taken to carry, nobody is said to read by glimpses or through anything.
+  claim if result { @has_time(pass, patch, lettering, obstacles) }
+
   lettering.word_count() > 0
     and @time_given(pass, patch, lettering, obstacles) >= @time_needed(lettering)
 }
@@ -73,6 +110,17 @@ pub fn Reader.verdict(
   obstacles: [Obstacle],
 ) -> Verdict {
   claim (result == :readable) == @can_read(pass, patch, lettering, obstacles)
+
+  // Each of the other verdicts gives the true reason.
+  claim match result {
+    :readable => true
+    :unseen => longest_look(pass, patch, obstacles) == 0
+    :wordless => lettering.word_count() == 0 and longest_look(pass, patch, obstacles) > 0
+    :too_brief => lettering.word_count() > 0
+      and longest_look(pass, patch, obstacles) > 0
+      and not @has_time(pass, patch, lettering, obstacles)
+    :too_small => @has_time(pass, patch, lettering, obstacles)
+  }
 
   if @can_read(pass, patch, lettering, obstacles) { return :readable }
   look = longest_look(pass, patch, obstacles)

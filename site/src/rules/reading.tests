@@ -49,3 +49,32 @@ test "a panel that's hidden all the way is never seen, and one with no words is 
   expect reader.verdict(riders, panel, lettering("a"), [hoarding]) == :unseen
   expect reader.verdict(riders, panel, lettering(""), []) == :wordless
 }
+
+// A letter's range is worked out in floats, so it's checked here in whole numbers. A sight line of
+// length L sees it as if from L² / distance straight ahead.
+test "letters carry to within a centimeter of where they look as small as at their range" (
+  distance: lane.Setback,
+  height: LetterHeight,
+  legibility: Legibility,
+) {
+  out = distance + 25
+  far_sighted = Pass {
+    ..riders,
+    track: Track { distance: out, height: 150 },
+    ahead: 200_000,
+    behind: 200_000,
+  }
+
+  near_enough = Reader { legibility }.limit(far_sighted, lettering("a", height: height))
+  (reach, most) = (Int(near_enough.ahead), height * legibility * out)
+  expect near_enough.behind == reach
+  expect reach == 0 or (reach - 1).pow(2) + out.pow(2) <= most
+  expect (reach + 1).pow(2) + out.pow(2) > most
+}
+
+test "the verdict tells letters that are too small from a look that's too brief, at the very limit" {
+  expect Reader { notice: 26 }.verdict(riders, panel, lettering("a b c", height: 10), [])
+    == :too_small
+  expect Reader { notice: 27 }.verdict(riders, panel, lettering("a b c", height: 10), [])
+    == :too_brief
+}

@@ -102,8 +102,29 @@ pub fn whole_time(pass: Pass, patch: Patch, obstacles: [Obstacle]) -> Int {
   pass.time_for(clear_runs(pass, patch, obstacles).sum(run => run.to - run.from))
 }
 
+// Whether the whole patch is in view, with nothing in front of it, from every centimeter of `look`.
+pub spec fn is_unbroken(look: Span, pass: Pass, patch: Patch, obstacles: [Obstacle]) -> Bool {
+  every at in look.from..look.to {
+    pass.window(patch).has(at) and is_clear(obstacles, pass.track, patch, at)
+  }
+}
+
+pub spec fn duration(look: Span, pass: Pass) -> Int {
+  max(look.to - look.from, 0) * 360 / pass.speed
+}
+
 // The longest time for which it's wholly visible without a break.
 pub fn longest_look(pass: Pass, patch: Patch, obstacles: [Obstacle]) -> Int {
+  claim any look: Span {
+    is_unbroken(look, pass, patch, obstacles) and duration(look, pass) == result
+  }
+
+  claim every look: Span {
+    if is_unbroken(look, pass, patch, obstacles) { duration(look, pass) <= result }
+  }
+
+  claim 0 <= result <= stopwatch(pass, patch, obstacles)
+
   pass.time_for(longest_run(clear_runs(pass, patch, obstacles)))
 }
 
