@@ -4,7 +4,7 @@ import ./lane { Eyesight, Lane, Pass }
 import ./obstacle { Obstacle }
 import ./reading { Lettering, Reader }
 import ./sight { Patch }
-import ./viewing
+import ./viewing { stopwatch }
 import ./wall { Wall }
 
 pub const most_lanes = 8
@@ -28,19 +28,78 @@ pub data Scene { passes: List<Pass>, obstacles: List<Obstacle>, reader: Reader }
 pub data Score { readers: Int, time: Int }
 
 pub fn Street.scene(self) -> Scene {
+  claim result.obstacles == @obstacles and result.reader == @reader
+
   Scene { passes: lane.passes(@lanes, @eyesight), obstacles: @obstacles, reader: @reader }
 }
 
 // How far out from the wall the street goes.
 pub fn Street.depth(self) -> Int { max(@lanes.map(it => it.far()).max() else 0, 1000) }
 
-pub fn Scene.crowd(self) -> Int { viewing.crowd(@passes) }
+spec fn Scene.everyone(self) -> Int { @passes.sum(pass => Int(pass.people)) }
+
+pub fn Scene.crowd(self) -> Int {
+  claim result == @everyone()
+
+  viewing.crowd(@passes)
+}
+
+spec fn Scene.readers_in(self, pass: Pass, patch: Patch, lettering: Lettering) -> Int {
+  if @reader.reads(pass, patch, lettering, @obstacles) { pass.people } else { 0 }
+}
 
 pub fn Scene.score(self, patch: Patch, lettering: Lettering) -> Score {
+  claim result.readers == @passes.sum(pass => @readers_in(pass, patch, lettering))
+  claim result.time
+    == @passes.sum(pass => pass.people * stopwatch(pass, patch, @obstacles)) / max(@everyone(), 1)
+
+  // No more people read it than pass it, and if all of them do then no lane is left out.
+  claim 0 <= result.readers <= @everyone()
+  claim if result.readers == @everyone() {
+    every pass in @passes { @reader.reads(pass, patch, lettering, @obstacles) }
+  }
+
   var readers = 0
-  for pass in @passes {
+  for done, pass in @passes {
+    invariant readers == @passes[..done].sum(other => @readers_in(other, patch, lettering))
+
     if @reader.can_read(pass, patch, lettering, @obstacles) { readers += pass.people }
   }
 
   Score { readers, time: viewing.average_time(@passes, patch, @obstacles) }
+}
+
+// Whether this is the `other` street, with obstacles added anywhere in its list.
+pub spec fn Street.adds_obstacles_to(self, other: Street) -> Bool {
+  identical(self, Street { ..other, obstacles: @obstacles })
+    and every obstacle in other.obstacles { @obstacles.has(obstacle) }
+}
+
+// Adding obstacles never raises "Wholly visible for" or "Can be read by", for any panel.
+pub proof fn obstacles_never_raise_the_score(
+  before: Street,
+  after: Street,
+  patch: Patch,
+  lettering: Lettering,
+) {
+  require after.adds_obstacles_to(before)
+
+  claim if before.scene().score(patch, lettering) returns was
+      and after.scene().score(patch, lettering) returns now {
+    now.readers <= was.readers and now.time <= was.time
+  }
+
+  claim after.scene().crowd() == before.scene().crowd()
+
+  (fewer, more) = (before.scene(), after.scene())
+  prove every pass in fewer.passes {
+    more.readers_in(pass, patch, lettering) <= fewer.readers_in(pass, patch, lettering)
+  }
+
+  sum_le(
+    fewer.passes,
+    pass => more.readers_in(pass, patch, lettering),
+    pass => fewer.readers_in(pass, patch, lettering),
+  )
+  viewing.average_never_grows(fewer.passes, patch, before.obstacles, after.obstacles)
 }

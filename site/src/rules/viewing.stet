@@ -186,9 +186,5 @@ pub proof fn obstacles_never_add_time(
 
   stopwatch_never_gains(pass, patch, fewer, more)
   longest_run_never_grows(pass, patch, fewer, more)
-  prove every other in passes {
-    other.people * stopwatch(other, patch, more) <= other.people * stopwatch(other, patch, fewer)
-  } by {
-    stopwatch_never_gains(other, patch, fewer, more)
-  }
+  average_never_grows(passes, patch, fewer, more)
 }

@@ -26,7 +26,7 @@ proof fn far_off_hides_nothing(obstacle: Obstacle, track: Track, patch: Patch, w
   sight.blind_spans_point_away(obstacle.trunk(), track, patch)
 }
 
-proof fn stopwatch_never_gains(pass: Pass, patch: Patch, fewer: [Obstacle], more: [Obstacle]) {
+pub proof fn stopwatch_never_gains(pass: Pass, patch: Patch, fewer: [Obstacle], more: [Obstacle]) {
   require every obstacle in fewer { more.has(obstacle) }
   claim stopwatch(pass, patch, more) <= stopwatch(pass, patch, fewer)
 
@@ -36,6 +36,23 @@ proof fn stopwatch_never_gains(pass: Pass, patch: Patch, fewer: [Obstacle], more
     at => is_clear(more, pass.track, patch, at),
     at => is_clear(fewer, pass.track, patch, at),
   )
+}
+
+pub proof fn average_never_grows(
+  passes: [Pass],
+  patch: Patch,
+  fewer: [Obstacle],
+  more: [Obstacle],
+) {
+  require every obstacle in fewer { more.has(obstacle) }
+  claim passes.sum(pass => pass.people * stopwatch(pass, patch, more))
+    <= passes.sum(pass => pass.people * stopwatch(pass, patch, fewer))
+
+  prove every pass in passes {
+    pass.people * stopwatch(pass, patch, more) <= pass.people * stopwatch(pass, patch, fewer)
+  } by {
+    stopwatch_never_gains(pass, patch, fewer, more)
+  }
 }
 
 proof fn count_at_most(places: [Int], strict: fn(Int) -> Bool, loose: fn(Int) -> Bool) {
