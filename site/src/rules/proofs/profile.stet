@@ -1,0 +1,65 @@
+// The lemmas behind the claims about the chart and the overview's band.
+part of profile
+
+// In an empty street every strip gets the same time as the first, and obstacles only take from
+// that.
+proof fn empty_street_is_best(pass: Pass, obstacles: [Obstacle], band: Band) {
+  claim every index in 0..2000 {
+    stopwatch(pass, half_meter(index, band), []) == stopwatch(pass, half_meter(0, band), [])
+      and 0
+        <= stopwatch(pass, half_meter(index, band), obstacles)
+        <= stopwatch(pass, half_meter(0, band), [])
+  } by {
+    viewing.stopwatch_never_gains(pass, half_meter(index, band), [], obstacles)
+  }
+}
+
+proof fn row_never_rises(
+  now: Profile,
+  was: Profile,
+  more: [Obstacle],
+  fewer: [Obstacle],
+  length: WallLength,
+  band: Band,
+) {
+  require every obstacle in fewer { more.has(obstacle) }
+  require now.pass == was.pass
+    and now.measures(more, length, band)
+    and was.measures(fewer, length, band)
+  claim now.open_time == was.open_time and is_nowhere_above(now.times, was.times)
+
+  prove now.times[0] >= 0 and was.times[0] >= 0
+  prove every index in 0..now.times.size { now.times[index] <= was.times[index] } by {
+    viewing.stopwatch_never_gains(now.pass, half_meter(index, band), fewer, more)
+  }
+}
+
+proof fn band_follows_the_chart(now: [Profile], was: [Profile]) {
+  require is_no_higher(now, was)
+  claim time_possible(now) == time_possible(was) >= 0
+  claim if time_possible(was) > 0 {
+    every index in 0..2000 {
+      time_seen(now, index) * 100 / time_possible(was)
+        <= time_seen(was, index) * 100 / time_possible(was)
+    }
+  }
+
+  totals_follow_the_rows(now, was, 0)
+  prove every index in 0..2000 { time_seen(now, index) <= time_seen(was, index) } by {
+    totals_follow_the_rows(now, was, index)
+  }
+}
+
+proof fn totals_follow_the_rows(now: [Profile], was: [Profile], index: Int) {
+  require is_no_higher(now, was)
+  claim time_possible(now) == time_possible(was) and time_seen(now, index) <= time_seen(was, index)
+
+  if now.size > 0 {
+    totals_follow_the_rows(now[1..], was[1..], index)
+    mul_monotonic(
+      now[0].times.get(index) else 0,
+      was[0].times.get(index) else 0,
+      now[0].pass.people,
+    )
+  }
+}
