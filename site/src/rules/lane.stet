@@ -97,13 +97,51 @@ pub fn Lane.headings(self) -> List<Heading> {
   }
 }
 
+spec fn Lane.carries(self, heading: Heading) -> Bool {
+  @flow == :both or (@flow == :right) == (heading == :right)
+}
+
+// Whether the pass has this lane's travelers, in the middle of it and going a way that it flows.
+spec fn Pass.is_of(self, lane: Lane) -> Bool {
+  lane.carries(@heading)
+    and @track.distance == lane.near + lane.width / 2
+    and @track.height == lane.eye_height
+    and @speed == lane.speed
+    and @people == lane.people
+}
+
+spec fn count_going(passes: [Pass], lane: Int, heading: Heading) -> Int {
+  passes.count(pass => pass.lane == lane and pass.heading == heading)
+}
+
+spec fn has_each_once(passes: [Pass], lanes: [Lane]) -> Bool {
+  every index, lane in lanes {
+    every heading: Heading {
+      count_going(passes, index, heading) == if lane.carries(heading) { 1 } else { 0 }
+    }
+  }
+}
+
 pub fn passes(lanes: [Lane], eyesight: Eyesight) -> List<Pass> {
+  claim every pass in result { pass.lane < lanes.size and pass.is_of(lanes[pass.lane]) }
+
+  // Nobody is left out or counted twice.
+  claim has_each_once(result, lanes)
+
   var found = List<Pass>()
   for index, lane in lanes {
+    invariant has_each_once(found, lanes[..index]) and every pass in found { pass.lane < index }
+
     track = lane.track()
     ahead = min(along_at_angle(track, eyesight.slant), along_at_range(track, F64(eyesight.range)))
     behind = min(ahead, -along_at_angle(track, lane.head_turn))
-    for heading in lane.headings() {
+    headings = lane.headings()
+    for done, heading in headings {
+      invariant has_each_once(found, lanes[..index])
+      invariant every way: Heading {
+        count_going(found, index, way) == headings[..done].count(it => it == way)
+      }
+
       found.push(Pass {
         lane: index,
         heading,
@@ -133,8 +171,23 @@ pub fn along_at_range(track: Track, range: F64) -> Reach {
 
 fn to_reach(length: F64) -> Reach { length.round().to_int_clamped(-longest, longest) }
 
-// The positions from which both ends of the patch are in view, if nothing is in the way.
+// Whether a traveler who is `at` this position can turn to look at the place `x` on the wall.
+spec fn Pass.can_face(self, x: Int, at: Int) -> Bool {
+  in_front = if @heading == :right { x - at } else { at - x }
+  0 - @behind <= in_front <= @ahead
+}
+
+// The positions from which both ends of the patch are in view, if nothing is in the way. Each
+// stands for the centimeter of the way that's to its right.
 pub fn Pass.window(self, patch: Patch) -> Span {
+  claim every at: Int {
+    result.has(at)
+      == (@can_face(patch.left, at)
+        and @can_face(patch.right, at)
+        and @can_face(patch.left, at + 1)
+        and @can_face(patch.right, at + 1))
+  }
+
   match @heading {
     :right => Span { from: patch.right - @ahead, to: patch.left + @behind }
     :left => Span { from: patch.right - @behind, to: patch.left + @ahead }

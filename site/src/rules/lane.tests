@@ -38,3 +38,23 @@ test "a one-way lane has one pass" {
 
 // At 30 km/h, 25 m takes 3 seconds.
 expect passes([lane(90)], Eyesight {})[0].time_for(2500) == 3000
+
+// The angles are in floats, so they're checked here from the other side, by the angle and length of
+// the sight line to each place. A centimeter either way is left for rounding.
+test "the wall is in view just where it's steep enough, near enough and within a turn of the head" (
+  near: Setback,
+  head_turn: HeadTurn,
+  eyesight: Eyesight,
+) {
+  pass = passes([Lane { ..lane(head_turn), near }], eyesight)[0]
+  out = F64(near + 100)
+  for edge in [Int(pass.ahead), -pass.behind] {
+    for along in edge - 3..=edge + 3 {
+      degrees = out.atan2(F64(along)) * 180.0 / pi
+      is_seen = F64(eyesight.slant) <= degrees <= F64(min(head_turn, 180 - eyesight.slant))
+        and F64(along).hypot(out) <= F64(eyesight.range)
+      if -pass.behind < along < pass.ahead { expect is_seen }
+      if along < -pass.behind or along > pass.ahead { expect not is_seen }
+    }
+  }
+}

@@ -51,6 +51,10 @@ pub fn Obstacle.moved(self, along: Int, out: Int, wall_length: WallLength) -> Ob
 }
 
 pub fn Obstacle.body(self) -> Block {
+  claim result.left == @left and result.right - result.left == @length
+  claim result.near == @near and result.far - result.near == @depth
+  claim result.bottom == @clearance and result.top == @height
+
   Block {
     left: @left,
     right: @left + @length,
@@ -63,6 +67,13 @@ pub fn Obstacle.body(self) -> Block {
 
 // What holds a tree's crown up, which is under the middle of it.
 pub fn Obstacle.trunk(self) -> Block {
+  spec crown = @body()
+  claim result.bottom == 0 and result.top == crown.bottom
+  claim result.right - result.left == min(30, @length)
+    and result.far - result.near == min(30, @depth)
+  claim 0 <= (crown.right - result.right) - (result.left - crown.left) <= 1
+  claim 0 <= (crown.far - result.far) - (result.near - crown.near) <= 1
+
   (length, depth) = (min(trunk_width, @length), min(trunk_width, @depth))
   (left, near) = (@left + (@length - length) / 2, @near + (@depth - depth) / 2)
   Block { left, right: left + length, near, far: near + depth, bottom: 0, top: @clearance }
