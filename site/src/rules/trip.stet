@@ -3,7 +3,7 @@ import ./lane { Pass }
 import ./obstacle { Obstacle }
 import ./sight { Patch }
 import ./span { Span }
-import ./viewing { clear_runs, hides }
+import ./viewing { clear_runs, hides, is_clear, is_hidden_by }
 
 // `route` begins a little before the panel can come into view, and ends a little after it goes.
 pub data Trip { pass: Pass, patch: Patch, route: Span, runs: List<Span> }
@@ -46,7 +46,13 @@ pub fn Trip.time_seen(self, at: Int) -> Int {
 }
 
 pub fn Trip.glimpse(self, at: Int, obstacles: [Obstacle]) -> Glimpse {
-  claim if result is :whole { viewing.is_clear(obstacles, @pass.track, @patch, at) }
+  spec is_in_view = @pass.window(@patch).has(at)
+  claim match result {
+    :out_of_view => not is_in_view
+    :whole => is_in_view and is_clear(obstacles, @pass.track, @patch, at)
+    :hidden(culprit) =>
+      is_in_view and obstacles.has(culprit) and is_hidden_by(culprit, @pass.track, @patch, at)
+  }
 
   if not @pass.window(@patch).has(at) { return :out_of_view }
   culprit =
