@@ -94,3 +94,30 @@ test "the list's last column isn't cut off" {
   expect tab.bounding_box(css(".obstacle-list table")).width
     <= tab.bounding_box(css(".obstacle-list")).width
 }
+
+// The seconds and shares in the summary, both tables, the trip, and the chart at the panel's edge.
+fn numbers_shown(tab: test_tabs.BrowserTab) -> List<F64> {
+  point_along(tab, ".chart", 30.25, 50.0)
+  [".figures dt + dd", ".travelers td", ".panels td", ".stopwatch strong", ".chart .reading"]
+    .flat_map(place => tab.texts(css(place)))
+    .filter_map(text => (text.strip_suffix(" s") else text.strip_suffix("%"))?.to_float())
+}
+
+test "adding each kind of obstacle raises no figure on the page, and undoing restores them all" {
+  tab = open_street(plain_street())
+  tab.click(role(:tab, "Obstacles"))
+  at_first = numbers_shown(tab)
+  var was = copy at_first
+  for kind in obstacle.Kind.all {
+    tab.click("Add a {kind.name}")
+    enter(tab, "Starts at", "{24 + 2 * Int(kind)}")
+    now = numbers_shown(tab)
+    expect now.size == 18 and every index, number in now { number <= was[index] }
+    was = now
+  }
+
+  expect figures(tab) == ["0.0 s", "0%"]
+  while tab.is_enabled("Undo") { tab.click("Undo") }
+
+  expect numbers_shown(tab) == at_first
+}

@@ -51,3 +51,11 @@ test "the overview's band is empty where the wall is covered" {
   outline = tab.attribute(css(".openness"), "d") else ""
   expect outline.starts_with("M0 0H20V") and outline.ends_with("V100H120V0Z")
 }
+
+// Its full height of 13 pixels stands for all the time that an empty street would give.
+test "the overview's band runs the length of the wall, and stands on its foot" {
+  tab = open_street(plain_street())
+  (band, wall) = (tab.bounding_box(css(".openness")), tab.bounding_box(css(".overview .plaster")))
+  expect (band.x.round(), band.width.round()) == (wall.x.round(), wall.width.round())
+  expect ((band.y - wall.y).round(), band.height.round()) == (19.0, 13.0)
+}
