@@ -44,3 +44,6 @@ test "what's written reads back" (units: i32, places: u8) {
 
 // It's rounded down, so that 100% means everyone.
 pub fn percent(part: Int, whole: Int) -> Text { "{part * 100 / max(whole, 1)}%" }
+
+expect [percent(0, 0), percent(2, 3), percent(999, 1000), percent(7, 7)]
+  == ["0%", "66%", "99%", "100%"]

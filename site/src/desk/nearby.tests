@@ -1,6 +1,7 @@
 import test_tabs { css }
 import ../helpers {
-  click_along, cursor_places, enter, figures, kiosk, open_street, plain_street, saved_panels,
+  click_along, cursor_places, drawn_between, enter, figures, kiosk, open_street, plain_street,
+  saved_panels,
 }
 import ../rules/obstacle { Obstacle }
 
@@ -30,6 +31,7 @@ test "a panel over a door is offered the stretches beside it, which can be click
     "3.5 m to the left, from 6 m",
     "6.5 m to the right, from 16 m",
   ]
+  expect drawn_between(tab, ".suggested rect") == ["12.0 to 16.0", "6.0 to 10.0", "16.0 to 20.0"]
   click_along(tab, ".scroll", 19.0, 130.0)
   expect cursor_places(tab) == ["16 m", "20 m"]
 }
@@ -56,4 +58,14 @@ test "the page says which stretches it tried, since a better one can lie between
   expect tab.is_visible(nothing_better)
   enter(tab, "Starts at", "35.27")
   expect figures(tab) == ["3.3 s", "40%"]
+}
+
+// One word takes 1.4 s. The bus has 1.1 s behind the kiosk, and 1.6 s in the clear.
+test "a suggestion's readers are for the words between the cursors, at the place it suggests" {
+  tab = open_street(plain_street([kiosk]))
+  tab.click("New panel")
+  tab.type("Words", "¡Viva!")
+  expect figures(tab) == ["3.1 s", "40%"]
+  expect tab.texts(css(".nearby li strong"))[0] == "4 m to the right, from 34 m"
+  expect tab.texts(css(".nearby li small"))[0] == "Wholly visible for 3.3 s, read by 100%"
 }

@@ -25,6 +25,17 @@ test "the figures follow an obstacle as it's dragged, and it's saved as one step
   expect figures(tab)[0] == "3.1 s" and tab.is_disabled("Undo")
 }
 
+test "the chart and the suggestions follow it too" {
+  tab = open_street(plain_street([kiosk]))
+  at_first = tab.attribute(css(".mode-bus path"), "d")
+  expect tab.count(css(".suggested")) == 3
+  pull_kiosk(tab, 11.0, on_the_kiosk)
+  dragged = tab.attribute(css(".mode-bus path"), "d")
+  expect dragged != at_first and tab.count(css(".suggested")) == 0
+  tab.pointer_up()
+  expect tab.attribute(css(".mode-bus path"), "d") == dragged
+}
+
 test "Escape puts back an obstacle that's being dragged" {
   tab = open_street(plain_street([kiosk]))
   pull_kiosk(tab, 11.0, on_the_kiosk)
@@ -117,6 +128,7 @@ test "adding each kind of obstacle raises no figure on the page, and undoing res
   }
 
   expect figures(tab) == ["0.0 s", "0%"]
+  expect saved_street(tab).obstacles.map(it => it.kind) == obstacle.Kind.all
   while tab.is_enabled("Undo") { tab.click("Undo") }
 
   expect numbers_shown(tab) == at_first

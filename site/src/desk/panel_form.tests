@@ -26,6 +26,13 @@ test "each lane and direction has its own times and verdict" {
   ]
 }
 
+// One word takes 1.4 s, which the bus would have in an empty street.
+test "an obstacle can cost a lane its verdict" {
+  tab = open_street(plain_street([kiosk]))
+  tab.type("Words", "¡Viva!")
+  expect tab.texts(css(".travelers .status")) == ["Can read it", "Can read it", "Too brief"]
+}
+
 // Letters of 5 cm carry 15 m head on, so √(15 × 10 − 10²) = 7.07 m along the wall for the walkers.
 test "small letters shorten the time to read, and large ones don't fit" {
   tab = open_street(plain_street())

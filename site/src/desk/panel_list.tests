@@ -9,4 +9,7 @@ test "every panel is listed with its own figures, and its name brings the cursor
     == ["Sol", "30 m", "4 m wide", "3.1 s", "40%", "Luna", "50 m", "4 m wide", "3.3 s", "–"]
   tab.click("Luna")
   expect cursor_places(tab) == ["50 m", "54 m"]
+
+  // Sol's readers are still for its own words.
+  expect tab.texts(css(".panels td"))[4] == "40%"
 }

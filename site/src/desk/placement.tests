@@ -54,6 +54,14 @@ test "a new panel is added once, and the one that was picked stays as it was" {
   expect tab.value("Name") == "Río" and tab.is_enabled("Add it to the wall")
 }
 
+test "a panel that's added after one is removed takes no other's place" {
+  tab = open_street(plain_street())
+  tab.click("Remove panel")
+  tab.type("Name", "Río")
+  tab.click("Add it to the wall")
+  expect saved_panels(tab) == ["Río 3000", "Luna 5000"]
+}
+
 test "a run of typing is saved at once, and undone as one step" {
   tab = open_street(plain_street())
   tab.type("Name", "So")

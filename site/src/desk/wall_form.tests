@@ -15,6 +15,25 @@ test "the wall can be shortened as far as its last panel, and the cursors stay o
   expect cursor_places(tab) == ["50 m", "54 m"]
 }
 
+test "the wall can be lowered as far as its panels' tops" {
+  tab = open_street(plain_street())
+  tab.click(role(:tab, "Wall"))
+  enter(tab, "Wall height", "2.99")
+  expect tab.is_visible("That would cut off “Sol”.")
+  enter(tab, "Wall height", "3")
+  expect saved_street(tab).wall.height == 300 and saved_street(tab).wall.length == 6000
+}
+
+test "a new door never takes the place of another" {
+  tab = open_street(plain_street())
+  tab.click(role(:tab, "Wall"))
+  for _ in 0..3 { tab.click("Add a door") }
+
+  tab.click("Remove the door at 10 m")
+  tab.click("Add a door")
+  expect saved_street(tab).wall.doors.size == 4
+}
+
 test "a door can't be moved through a panel, and a new one goes in the nearest gap" {
   tab = open_street(plain_street())
   tab.click(role(:tab, "Wall"))
@@ -36,6 +55,7 @@ test "quicker readers can read from the bus" {
   expect figures(tab)[1] == "40%"
   enter(tab, "Words read", "200")
   expect figures(tab)[1] == "100%"
+  expect tab.texts(css(".travelers .status")) == ["Can read it", "Can read it", "Can read it"]
   for (field, text) in [
     ("Shallowest angle", "20"), ("Farthest look", "80"), ("1 cm letters carry", "2"),
   ] {

@@ -43,6 +43,16 @@ test "the chart is for the heights that the cursors measure" {
   expect tab.texts(css(".chart .reading"))[0] != "9.5 s"
 }
 
+// An awning that's open below 2 m is above every sight line to a panel that ends 1.5 m up.
+test "the chart is for the cursors' top as well" {
+  tab = open_street(plain_street([Obstacle { ..kiosk, clearance: 200 }]))
+  point_along(tab, ".chart", 30.25, 50.0)
+  expect tab.texts(css(".chart .reading")) == ["5.9 s", "9.5 s", "1.1 s"]
+  enter(tab, "Top", "1.5")
+  point_along(tab, ".chart", 30.25, 50.0)
+  expect tab.texts(css(".chart .reading")) == ["9.5 s", "9.5 s", "1.9 s"]
+}
+
 // A hoarding against the wall's first 10 m leaves those 20 strips nothing.
 test "the overview's band is empty where the wall is covered" {
   tab = open_street(plain_street([
