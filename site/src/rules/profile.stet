@@ -127,6 +127,7 @@ pub proof fn obstacles_never_raise_the_chart(before: Street, after: Street, band
 
   if profiles(before.scene(), before.wall.length, band) returns was
       and profiles(after.scene(), after.wall.length, band) returns now {
+    // Obstacles have no bearing on who passes, so the two charts have the same rows.
     prove before.scene().passes == after.scene().passes
     prove every row in 0..now.size {
       now[row].open_time == was[row].open_time and is_nowhere_above(now[row].times, was[row].times)

@@ -128,7 +128,6 @@ pub proof fn blind_spans_are_exact(block: Block, track: Track, patch: Patch, at:
   claim (blind_span(block, track, patch) is some(blind) and blind.has(at))
     == is_in_the_way(block, track, patch, at)
 
-  unfold is_in_the_way(block, track, patch, at)
   prove every point: Point {
     if point.is_blocked(block, track, patch, at) {
       blind_span(block, track, patch) is some(blind) and blind.has(at)

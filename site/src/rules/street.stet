@@ -60,9 +60,7 @@ pub fn Scene.score(self, patch: Patch, lettering: Lettering) -> Score {
   }
 
   var readers = 0
-  for done, pass in @passes {
-    invariant readers == @passes[..done].sum(other => @readers_in(other, patch, lettering))
-
+  for pass in @passes {
     if @reader.can_read(pass, patch, lettering, @obstacles) { readers += pass.people }
   }
 

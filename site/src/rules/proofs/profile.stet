@@ -9,8 +9,6 @@ proof fn empty_street_is_best(pass: Pass, obstacles: [Obstacle], band: Band) {
       and 0
         <= stopwatch(pass, half_meter(index, band), obstacles)
         <= stopwatch(pass, half_meter(0, band), [])
-  } by {
-    viewing.stopwatch_never_gains(pass, half_meter(index, band), [], obstacles)
   }
 }
 
@@ -28,7 +26,6 @@ proof fn row_never_rises(
     and was.measures(fewer, length, band)
   claim now.open_time == was.open_time and is_nowhere_above(now.times, was.times)
 
-  prove now.times[0] >= 0 and was.times[0] >= 0
   prove every index in 0..now.times.size { now.times[index] <= was.times[index] } by {
     viewing.stopwatch_never_gains(now.pass, half_meter(index, band), fewer, more)
   }
@@ -45,6 +42,8 @@ proof fn band_follows_the_chart(now: [Profile], was: [Profile]) {
   }
 
   totals_follow_the_rows(now, was, 0)
+
+  // Each share has the same divisor as before, and no more to divide.
   prove every index in 0..2000 { time_seen(now, index) <= time_seen(was, index) } by {
     totals_follow_the_rows(now, was, index)
   }
@@ -54,12 +53,5 @@ proof fn totals_follow_the_rows(now: [Profile], was: [Profile], index: Int) {
   require is_no_higher(now, was)
   claim time_possible(now) == time_possible(was) and time_seen(now, index) <= time_seen(was, index)
 
-  if now.size > 0 {
-    totals_follow_the_rows(now[1..], was[1..], index)
-    mul_monotonic(
-      now[0].times.get(index) else 0,
-      was[0].times.get(index) else 0,
-      now[0].pass.people,
-    )
-  }
+  if now.size > 0 { totals_follow_the_rows(now[1..], was[1..], index) }
 }

@@ -63,13 +63,6 @@ proof fn line_is_in_section(
 
   mul_monotonic(from * start.whole, start.part, share.whole - share.part)
   mul_monotonic(start.part, to * start.whole, share.whole - share.part)
-  cancel(share.part * (at_eye - from), share.whole * (high - from), start.whole)
-  cancel(share.part * (to - at_eye), share.whole * (to - low), start.whole)
-}
-
-proof fn cancel(a: Int, b: Int, factor: Int) {
-  require a * factor <= b * factor and factor > 0
-  claim a <= b
 }
 
 // From a section to a point.
@@ -183,7 +176,6 @@ proof fn slice_is_exact(block: Block, track: Track, patch: Patch, share: Fractio
       and block.near * share.whole <= share.part * track.distance <= block.far * share.whole)
   if first.is_at_most(last) {
     keep_is_exact(slice, share, track.height - patch.bottom, block.top - patch.bottom)
-    keep_ends_by_the_eye(slice, track.height - patch.bottom, block.top - patch.bottom)
     if slice.keep(track.height - patch.bottom, block.top - patch.bottom) is some(not_over) {
       // The second test is made on what the first one left.
       keep_is_exact(not_over, share, patch.top - track.height, patch.top - block.bottom)

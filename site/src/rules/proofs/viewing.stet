@@ -10,6 +10,8 @@ proof fn spans_are_exact(obstacle: Obstacle, track: Track, patch: Patch, window:
           and trunk.has(at)))
   } by {
     sight.blind_spans_are_exact(obstacle.body(), track, patch, at)
+
+    // A trunk is one more block.
     sight.blind_spans_are_exact(obstacle.trunk(), track, patch, at)
   }
 }
