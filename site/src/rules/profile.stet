@@ -28,8 +28,8 @@ spec fn half_meter(index: Int, band: Band) -> Patch {
   Patch { left: index * 50, right: index * 50 + 50, bottom: band.bottom, top: band.top }
 }
 
-spec fn Profile.measures(self, obstacles: [Obstacle], length: WallLength, band: Band) -> Bool {
-  @times.size == length.ceil_div(50) and every index, time in @times {
+spec fn Profile.measures(self, obstacles: [Obstacle], band: Band) -> Bool {
+  0 < @times.size <= 2000 and every index, time in @times {
     time == stopwatch(@pass, half_meter(index, band), obstacles)
       and @open_time == stopwatch(@pass, half_meter(index, band), [])
   }
@@ -38,18 +38,27 @@ spec fn Profile.measures(self, obstacles: [Obstacle], length: WallLength, band: 
 pub fn profiles(scene: Scene, length: WallLength, band: Band) -> List<Profile> {
   claim result.size == scene.passes.size
   claim every row, profile in result {
-    profile.pass == scene.passes[row] and profile.measures(scene.obstacles, length, band)
+    profile.pass == scene.passes[row]
+      and profile.times.size == length.ceil_div(50)
+      and profile.measures(scene.obstacles, band)
   }
 
   strips = List.filled_by(length.ceil_div(strip_width), index => strip(index, band))
-  scene.passes.map(pass => {
-    proof empty_street_is_best(pass, scene.obstacles, band)
-    Profile {
-      pass,
-      times: strips.map(patch => whole_time(pass, patch, scene.obstacles)),
-      open_time: whole_time(pass, strip(0, band), []),
-    }
-  })
+  scene.passes.map(pass => measure(pass, strips, scene.obstacles, band))
+}
+
+fn measure(pass: Pass, strips: [Patch], obstacles: [Obstacle], band: Band) -> Profile {
+  proved require 0 < strips.size <= 2000
+  proved require every index, patch in strips { patch == half_meter(index, band) }
+  claim result.pass == pass and result.times.size == strips.size
+  claim result.measures(obstacles, band)
+
+  proof empty_street_is_best(pass, obstacles, band)
+  Profile {
+    pass,
+    times: strips.map(patch => whole_time(pass, patch, obstacles)),
+    open_time: whole_time(pass, strips[0], []),
+  }
 }
 
 fn strip(index: Int, band: Band) -> Patch {
@@ -132,14 +141,7 @@ pub proof fn obstacles_never_raise_the_chart(before: Street, after: Street, band
     prove every row in 0..now.size {
       now[row].open_time == was[row].open_time and is_nowhere_above(now[row].times, was[row].times)
     } by {
-      row_never_rises(
-        now[row],
-        was[row],
-        after.obstacles,
-        before.obstacles,
-        before.wall.length,
-        band,
-      )
+      row_never_rises(now[row], was[row], after.obstacles, before.obstacles, band)
     }
 
     band_follows_the_chart(now, was)

@@ -17,13 +17,13 @@ proof fn row_never_rises(
   was: Profile,
   more: [Obstacle],
   fewer: [Obstacle],
-  length: WallLength,
   band: Band,
 ) {
   require every obstacle in fewer { more.has(obstacle) }
   require now.pass == was.pass
-    and now.measures(more, length, band)
-    and was.measures(fewer, length, band)
+    and now.times.size == was.times.size
+    and now.measures(more, band)
+    and was.measures(fewer, band)
   claim now.open_time == was.open_time and is_nowhere_above(now.times, was.times)
 
   prove every index in 0..now.times.size { now.times[index] <= was.times[index] } by {
