@@ -20,16 +20,23 @@ The street is saved in the browser, and can be downloaded or opened as a file. T
 
 ## The rules
 
-Lengths are whole centimeters, and the sight lines use exact fractions. The proofs are about the functions in site/src/rules, for calls that return.
+Lengths are whole centimeters, and the sight lines use exact fractions. The proofs are about the functions in site/src/rules, for calls that return. That the page gives them the right street and shows their answers is only tested.
 
 | Rule | What's proved | What's only tested |
 |-|-|-|
-| A panel is wholly visible only while no obstacle hides any of it | From every centimeter of the way that's counted, no sight line to any whole centimeter of the panel touches any obstacle's boxes. The time is exactly what you'd get by checking each centimeter of the way by itself. | That nothing is called hidden when it isn't, the field of view, and the boxes that stand for each obstacle |
-| Adding an obstacle never increases viewing time | That holds for each lane and direction's whole time, longest look and time to read, and for the average. No lane becomes able to read a panel. | Adding up the readers, and the shares in the overview's band |
-| A suggestion keeps the panel's exact width, and never overlaps a door or another panel | It has the same width and heights, is on the wall and within the radius, and shares no centimeter with a door or any other panel. Its figures are those of that stretch, and beat the present ones unless the present place is taken. | That the best stretches are found, and their order |
-| No panel on the wall overlaps a door or another panel | Every change to the wall keeps this, and a file or saved street that breaks it is refused as it's read. | |
+| A panel is wholly visible only while no obstacle hides any of it | A centimeter of the way counts just if both ends of the panel are in view, and no sight line from there to any point of it touches an obstacle's boxes. So nothing hidden is counted, and nothing is called hidden when it isn't. The boxes have the measurements that were entered, and the time is exactly what you'd get by checking each centimeter by itself. | How far ahead and behind a traveler can see, which comes from angles in floats. The trip's "Seen whole for … so far" |
+| Words need one unbroken look | A lane can read a panel just if one unbroken clear look, from near enough, lasts the time that's needed. Each other verdict gives the true reason, and the longest look is the longest. | How near is near enough, and counting the words |
+| The figures add up | Each lane counts once for each way that it flows. "Can be read by" is the people of the lanes that can read it, and the average weighs each lane by its people. Each strip of the chart is that half meter's whole time, and never more than an empty street's. The overview's band is the share of that which is left. | Rounding them down to show them |
+| Adding an obstacle never increases viewing time | That holds for each lane and direction's whole time, longest look and time to read, for the average, for "Can be read by", and for every strip of the chart and the overview's band. | The trip's time so far |
+| A suggestion keeps the panel's exact width, and never overlaps a door or another panel | It has the same width and heights, is on the wall and within the radius, and shares no centimeter with a door or any other panel. Its figures are those of that stretch, and beat the present ones unless the present place is taken. There are three at most, which are separate, with the best first. | |
+| No stretch that's tried is passed over, and "no room" is true | No stretch that's tried beats the first suggestion, or the present free place if there's none. One that would be an improvement is left out only if it overlaps a suggestion that's as good, or there are three that are. "No room", for a panel or a new door, means none at any centimeter. | That a new door goes at the nearest free meter |
+| No panel on the wall overlaps a door or another panel | Every change to the wall keeps this. A panel, a door or a new size is refused just if it would break that or leave something off the wall, and then nothing changes. No change touches the other doors and panels. | What's blamed when a door or a size is refused |
 
-The reading time, the range of letters, the drawings and all the controls are only tested. The page tests compare figures and shapes with answers that were worked out by hand, for the street in site/src/helpers.tests.
+**A better stretch can be missed.** Only every half meter and the flush places are tried, so a gap between obstacles that the panel only just fits can fall between them. The page says so when it finds nothing.
+
+A file or a saved street is checked against the wall's rules as it's read, and refused if it breaks one. That's a check at run time, as are the limits on each number, and that the chart's rows are equally long.
+
+The drawings and all the controls are only tested. The page tests compare figures and shapes with answers that were worked out by hand, for the plain street in site/src/helpers.tests. On generated streets, the clear runs are also compared with rays cast in floats, and the suggestions with a look at every centimeter for room.
 
 ## What the page assumes
 
@@ -40,14 +47,15 @@ The brief leaves these open. The numbers for travelers and readers are guesses, 
 - **Words need one unbroken look** of a second, plus a third of a second for each. A letter carries 3 m for each centimeter of its height, and less from the side. Letters that wouldn't fit the panel get a warning, but are still measured.
 - **The average and the share of readers** weigh each lane by its people an hour.
 - **A stretch is better** if more people can read it, or as many can and it's visible for 0.2 s longer. The page tries every half meter, and each place that's flush with a door, a panel or an end.
-- **A door or a panel takes its stretch for the wall's whole height,** so nothing goes above either.
+- **A door or a panel takes its stretch for the wall's whole height,** so nothing goes above either. Two doors may overlap each other.
+- **The chart is in whole half meters,** so its last strip can reach a little past the wall's end.
 - **Passing traffic, crowds and attention aren't counted.** The seconds are chances to see.
 
 A street holds up to 1 km of wall, 8 lanes and 400 obstacles. At those limits, a change to the street takes about a second to redraw.
 
 ## The code
 
-In site/src, rules/ has the geometry and the claims, and state/ has what the page remembers. The views are in stage/ (the wall, chart and map), desk/ (figures, forms and tables), ride/ (one traveler's trip) and art/ (the stand-in paintings).
+In site/src, rules/ has the geometry and the claims, with their lemmas in rules/proofs, and state/ has what the page remembers. The views are in stage/ (the wall, chart and map), desk/ (figures, forms and tables), ride/ (one traveler's trip) and art/ (the stand-in paintings).
 
 It uses Stet's look, data tables, tabs, menus, dialog, toasts, tooltips, shortcuts, file button, icons, undo and gestures. These parts were left:
 - extra/zoomable scales one picture both ways, and here several drawings share a scale along the wall only. Its buttons are used.
