@@ -1,6 +1,7 @@
 import json
-import test_tabs { BrowserTab }
-import ../helpers { kiosk, open_street, plain_street, saved_street }
+import test_tabs { BrowserTab, css, role }
+import ../helpers { enter, kiosk, open_street, plain_street, point_along, saved_street }
+import ../rules/wall { Wall }
 
 with test_tabs
 
@@ -14,4 +15,90 @@ test "a tab that slept through another's work doesn't save over it" {
   save_unheard(tab, plain_street([kiosk]))
   tab.type("Picture", "Jaguar")
   expect saved_street(tab).obstacles == [kiosk]
+}
+
+type Step =
+  | undo
+  | redo
+  | reword
+  | add_panel
+  | remove_panel
+  | add_obstacle
+  | drag_obstacle
+  | resize_obstacle
+  | add_lane
+  | remove_lane
+  | add_door
+  | new_street
+
+fn take_step(tab: BrowserTab, step: Step) {
+  match step {
+    :undo => tab.click("Undo")
+    :redo => tab.click("Redo")
+    :reword => tab.paste("Words", "Tierra")
+    :add_panel => {
+      tab.click("New panel")
+      enter(tab, "Starts at", "40")
+      tab.click("Add it to the wall")
+    }
+    :remove_panel => tab.click("Remove panel")
+    :add_obstacle => {
+      tab.click(role(:tab, "Obstacles"))
+      tab.click("Add a tree")
+    }
+    :drag_obstacle => {
+      tab.hover(css(".footprint .body"))
+      tab.pointer_down()
+      point_along(tab, ".map", 16.0, 40.0)
+      tab.pointer_up()
+    }
+    :resize_obstacle => {
+      tab.click(css(".footprint .body"))
+      enter(tab, "Height", "2")
+    }
+    :add_lane => {
+      tab.click(role(:tab, "Lanes"))
+      tab.click("Add a lane for cyclists")
+    }
+    :remove_lane => {
+      tab.click(role(:tab, "Lanes"))
+      tab.click("Edit Bus lane")
+      tab.click("Remove lane")
+    }
+    :add_door => {
+      tab.click(role(:tab, "Wall"))
+      tab.click("Add a door")
+    }
+    :new_street => {
+      tab.click("New street")
+      tab.click("A bare wall")
+    }
+  }
+}
+
+// The other tab leaves nothing that this one could be pointing at.
+test "whatever a tab that's behind is asked to do, it shows the newer street and leaves it saved" {
+  set_time_limit(120s)
+  step = each(Step.all)
+  tab = open_street(plain_street([kiosk]))
+  tab.type("Picture", "Jaguar")
+  tab.type("Picture", "Maize")
+  tab.click("Undo")
+  theirs = Street { name: "Calle Dos", wall: Wall(6000, 500), lanes: [], obstacles: [] }
+  save_unheard(tab, theirs)
+  take_step(tab, step)
+  expect saved_street(tab) == theirs
+  expect tab.texts(css(".masthead hgroup p")) == ["Calle Dos"]
+  expect tab.is_visible("Another tab had changed the street, so that wasn't done. Here it is now.")
+  expect tab.is_disabled("Undo") and tab.is_disabled("Redo")
+}
+
+test "a browser that can't save still keeps each change, to download" {
+  tab = open_street(plain_street())
+  tab.set_storage_full(true)
+  tab.type("Name", "Sombra")
+  tab.type("Words", "Hola")
+  tab.click("Download")
+  design = json.decode<Street>(tab.downloads()[0].text()).wall.panels[0].design
+  expect design.name == "Sombra" and design.lettering.words == "Hola"
 }
