@@ -20,12 +20,8 @@ pub view LaneForm() {
   // A new lane goes beyond the farthest one.
   fn add(mode: Mode) {
     near = min(plan.street.lanes.map(it => it.far()).max() else 0, 5000)
-    plan.change(
-      it => it.lanes.push(
-        Lane(lane_name(mode), mode, if mode == :walk { :both } else { :right }, near, 300, 200)
-      )
-    )
-    @opened = plan.street.lanes.size - 1
+    added = Lane(lane_name(mode), mode, if mode == :walk { :both } else { :right }, near, 300, 200)
+    if plan.change(it => it.lanes.push(added)) { @opened = plan.street.lanes.size - 1 }
   }
 
   fn remove(index: Size) {

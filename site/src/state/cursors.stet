@@ -78,8 +78,8 @@ pub fn place() {
   panel = Panel { patch: @patch, design: @design }
 
   // The page is already showing what's in the way.
-  plan.change(it => it.wall.put_panel(id, panel)) catch _ { return }
-  pick(id)
+  is_done = plan.change(it => it.wall.put_panel(id, panel)) catch _ { false }
+  if is_done { pick(id) }
 }
 
 pub fn remove() {

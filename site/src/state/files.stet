@@ -12,7 +12,7 @@ const largest_file = 1_000_000
 
 // There's no need to ask first, since this is one more step to undo.
 pub fn switch_to(next: Street) {
-  plan.change(it => it = copy next)
+  if not plan.change(it => it = copy next) { return }
   cursors.start_over()
   scroll.show_cursors()
   toasts.show("Opened “{next.name}”. Undo brings back the street that was here.")

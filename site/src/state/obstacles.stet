@@ -38,7 +38,7 @@ fn put_down(obstacle: Obstacle) {
     placed = placed.moved(placed.length + 100, 0, plan.wall.length)
   }
 
-  plan.change(it => it.obstacles.push(placed))
+  if not plan.change(it => it.obstacles.push(placed)) { return }
   choose(plan.street.obstacles.size - 1)
   show_chosen()
 }

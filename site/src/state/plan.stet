@@ -1,6 +1,7 @@
 // The street that's being planned, which is saved in the browser, and the changes to undo.
 import storage
 import extra/undo
+import widgets/toasts
 import ../rules/example
 import ../rules/lane { Pass }
 import ../rules/street { Street }
@@ -29,13 +30,17 @@ pub fn lane_of(pass: Pass) -> lane.Lane { @street.lanes[pass.lane] }
 pub fn name_of(pass: Pass) -> Text { "{lane_of(pass).title()} {pass.heading.arrow}" }
 
 // Makes a change as one step, or none of it if it fails. A run of typing in one field is one step.
-pub fn change<E>(make_change: fn(edit Street) fails E, field: Text? = none) fails E {
-  var next = copy @store.value
+// Returns false if another tab got there first.
+pub fn change<E>(make_change: fn(edit Street) fails E, field: Text? = none) -> ignorable Bool
+    fails E {
+  before = copy @store.value
+  var next = copy before
   make_change(edit next)
-  if next == @store.value { return }
-  if field is none or field != @typing_in { @history.record(@store.value) }
+  if next == before { return true }
+  if not save(next) { return false }
+  if field is none or field != @typing_in { @history.record(before) }
   (@typing_in, @trial) = (field, none)
-  @store.set(next)
+  true
 }
 
 // Shows a change without saving it, in place of any other that's being tried.
@@ -63,7 +68,28 @@ pub fn go_forward() {
 
 fn restore(version: Street) {
   @typing_in = none
-  @store.set(version)
+  _ = save(version)
+}
+
+// A tab that was frozen hasn't heard what the others saved, so this only replaces the street that
+// the tab is showing. Otherwise the tab catches up, and it returns false.
+fn save(next: Street) -> Bool {
+  shown = copy @store.value
+  is_saved = @store.change(newest => {
+    if newest != shown { return false }
+    newest = copy next
+    true
+  })
+
+  if not is_saved {
+    forget_history()
+    toasts.show(
+      "Another tab had changed the street, so that wasn't done. Here it is now.",
+      kind: :warning,
+    )
+  }
+
+  is_saved
 }
 
 fn forget_history() {
