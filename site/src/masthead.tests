@@ -33,6 +33,16 @@ test "starting on a bare wall can be undone" {
   expect saved_street(tab) == plain_street([kiosk])
 }
 
+test "a look at the example doesn't cost the painters their street, even after a reload" {
+  tab = open_street(plain_street([kiosk]))
+  tab.click("New street")
+  tab.click("The example street")
+  tab.reload()
+  tab.click("New street")
+  tab.click("Calle Uno, with 2 panels and 1 obstacle")
+  expect saved_street(tab) == plain_street([kiosk])
+}
+
 test "saved text that can't be read is owned up to" {
   tab = open_tab("/")
   tab.store(:local, "street", "[1, 2")
