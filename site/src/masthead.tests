@@ -1,6 +1,7 @@
 import json
-import test_tabs { css, open_tab, role }
+import test_tabs { BrowserTab, css, open_tab, role }
 import ./helpers { cursor_places, figures, kiosk, open_street, plain_street, saved_street }
+import ./rules/street { Street }
 
 with test_tabs
 
@@ -41,6 +42,31 @@ test "a look at the example doesn't cost the painters their street, even after a
   tab.click("New street")
   tab.click("Calle Uno, with 2 panels and 1 obstacle")
   expect saved_street(tab) == plain_street([kiosk])
+}
+
+type Replacement = bare | example | file
+
+fn replace_street(tab: BrowserTab, replacement: Replacement) {
+  if replacement == :file {
+    theirs = Street { ..plain_street(), name: "Calle Dos" }
+    tab.add_file("street.json", "application/json", json.encode(theirs).bytes)
+    tab.type(css("input[type=file]"), "street.json")
+  } else {
+    tab.click("New street")
+    tab.click(if replacement == :bare { "A bare wall" } else { "The example street" })
+  }
+}
+
+test "however a street is replaced, and whatever replaces that, it can be had back in a new tab" {
+  set_time_limit(120s)
+  tab = open_street(plain_street([kiosk]))
+  replace_street(tab, each(Replacement.all))
+  replace_street(tab, each(Replacement.all))
+  tab.close()
+  later = open_tab("/")
+  later.click("New street")
+  later.click("Calle Uno, with 2 panels and 1 obstacle")
+  expect saved_street(later) == plain_street([kiosk])
 }
 
 test "saved text that can't be read is owned up to" {
