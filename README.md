@@ -16,7 +16,7 @@ It's written in Stet, whose pages are experimental. It has no server, and has be
 - **Measure** by clicking a panel or dragging the two cursors. The page says how long that stretch is wholly visible and who can read its words, and outlines up to three better stretches nearby. A panel moves only when you press "Move it here".
 - **Go past it** with any traveler, in real time and through their eyes.
 
-The street is saved in the browser, and can be downloaded or opened as a file. The last 200 changes can be undone, until the page is reloaded or another tab changes the street.
+The street is saved in the browser, and can be downloaded or opened as a file. The last 200 changes can be undone, until the page is reloaded or another tab changes the street. When a new street or a file takes a street's place, it's kept in the "New street" menu, which holds the last ten. A tab that has missed another's change catches up, and doesn't make its own.
 
 ## The rules
 

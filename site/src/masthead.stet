@@ -5,6 +5,7 @@ import widgets/menus
 import widgets/shortcuts { Command }
 import ./help { Help }
 import ./rules/example
+import ./rules/street { Street }
 import ./state/cursors
 import ./state/files
 import ./state/hand
@@ -70,6 +71,12 @@ pub view Masthead() {
   if @is_helping { <Help on.close={@is_helping = false}/> }
 }
 
+// Several versions of a street may have the same name.
+fn describe(street: Street) -> Text {
+  panels = street.wall.panels.size.with_noun("panel", "panels")
+  "{street.name}, with {panels} and {street.obstacles.size.with_noun("obstacle", "obstacles")}"
+}
+
 view FileButtons() {
   <menus.Menu class="ghost" aria-label="New street">
     view label() {
@@ -79,6 +86,9 @@ view FileButtons() {
     <menus.MenuItem on.click={files.switch_to(example.example_street())}>
       "The example street"
     </menus.MenuItem>
+    for i, street in files.replaced key i {
+      <menus.MenuItem on.click={files.switch_to(street)}>{describe(street)}</menus.MenuItem>
+    }
   </menus.Menu>
   <uploads.FileButton
     class="ghost"

@@ -1,7 +1,6 @@
 import json
 import test_tabs { BrowserTab, css, open_tab, role }
 import ./helpers { cursor_places, figures, kiosk, open_street, plain_street, saved_street }
-import ./rules/street { Street }
 
 with test_tabs
 
