@@ -88,3 +88,13 @@ test "a click that ends an entry still lands on its button" {
   tab.click("Try stretch 1")
   expect cursor_places(tab) == ["12 m", "16 m"]
 }
+
+test "a new panel's words outlast a look at another panel" {
+  tab = open_street(plain_street())
+  tab.click("New panel")
+  tab.type("Words", "Tierra y libertad")
+  click_along(tab, ".scroll", 52.0, on_a_panel)
+  expect tab.value("Name") == "Luna"
+  tab.click("New panel")
+  expect tab.value("Words") == "Tierra y libertad"
+}
