@@ -1,4 +1,4 @@
-import test_tabs { css, open_tab }
+import test_tabs { BrowserTab, css, open_tab }
 import ../helpers {
   click_along, cursor_places, enter, open_street, plain_street, pull_along, saved_panels,
 }
@@ -97,4 +97,47 @@ test "a new panel's words outlast a look at another panel" {
   expect tab.value("Name") == "Luna"
   tab.click("New panel")
   expect tab.value("Words") == "Tierra y libertad"
+}
+
+type Detour = pick_another | reword_another | remove_another | reload | change_street
+
+fn take_detour(tab: BrowserTab, detour: Detour) {
+  match detour {
+    :pick_another => tab.click("Luna")
+    :reword_another => {
+      tab.click("Luna")
+      tab.paste("Words", "Noche")
+    }
+    :remove_another => {
+      tab.click("Luna")
+      tab.click("Remove panel")
+    }
+    :reload => tab.reload()
+    :change_street => {
+      tab.click("New street")
+      tab.click("The example street")
+    }
+  }
+}
+
+fn design_shown(tab: BrowserTab) -> List<Text> {
+  ["Words", "Name", "Letter height", "Picture"].map(field => tab.value(field))
+}
+
+test "a design is kept until it's added to the wall, whatever is done in between" {
+  set_time_limit(120s)
+  tab = open_street(plain_street())
+  tab.click("New panel")
+  blank = design_shown(tab)
+  tab.type("Words", "Agua")
+  tab.type("Name", "Río")
+  enter(tab, "Letter height", "25")
+  tab.type("Picture", "Jaguar")
+  take_detour(tab, each(Detour.all))
+  if tab.count(css("[aria-label='New panel']")) > 0 { tab.click("New panel") }
+  expect design_shown(tab) == ["Agua", "Río", "25", "jaguar"]
+  enter(tab, "Starts at", "42")
+  tab.click("Add it to the wall")
+  tab.click("New panel")
+  expect design_shown(tab) == blank
 }
