@@ -1,5 +1,7 @@
 // The two cursors, and the panel that's between them. Moving the cursors only measures, and the
 // wall doesn't change until a panel is placed.
+import json { Json }
+import storage
 import ../rules/placing { Grip }
 import ../rules/reading { Lettering }
 import ../rules/sight { Patch }
@@ -21,12 +23,18 @@ var last_picked: Id? = plan.wall.panels.keys().min()
 var moved_to: Patch? = none
 
 // What's measured while no panel is picked.
-var draft = Panel { patch: first_patch, design: new_design }
+var stand_in = Panel { patch: first_patch, design: new_design }
+
+// A design that the painters have begun, which is kept until they add it to the wall.
+data Draft { design: Design? = none }
+Draft is Json
+
+live draft = storage.slot("draft", Draft {})
 
 pub live picked = if @last_picked is some(id) { plan.wall.panels.get(id) } else { none }
 pub live picked_id = if @picked is none { none } else { @last_picked }
-pub live patch = placing.fitted(@moved_to else @picked?.patch else @draft.patch, plan.wall)
-pub live design = @picked?.design else @draft.design
+pub live patch = placing.fitted(@moved_to else @picked?.patch else @stand_in.patch, plan.wall)
+pub live design = @picked?.design else @draft.value.design else @stand_in.design
 pub live is_placed = @picked?.patch == @patch
 pub live conflict = plan.wall.conflict(@patch, @picked_id)
 
@@ -40,17 +48,17 @@ pub fn move(grip: Grip, distance: Int) {
 
 pub fn pick(id: Id) {
   panel = plan.wall.panels.get(id) else return
-  (@last_picked, @moved_to, @draft) = (id, none, panel)
+  (@last_picked, @moved_to, @stand_in) = (id, none, panel)
 }
 
 pub fn start_over() {
   (@last_picked, @moved_to) = (plan.wall.panels.keys().min(), none)
-  @draft = Panel { patch: first_patch, design: new_design }
+  @stand_in = Panel { patch: first_patch, design: new_design }
 }
 
-// Leaves the cursors where they are, with a blank panel between them.
+// Leaves the cursors where they are, with the draft or else a blank panel between them.
 pub fn let_go() {
-  @draft = Panel { patch: @patch, design: new_design }
+  @stand_in = Panel { patch: @patch, design: new_design }
   (@last_picked, @moved_to) = (none, none)
 }
 
@@ -64,7 +72,7 @@ pub fn set_design(next: Design, field: Str? = none) {
       panic("a panel doesn't fit in its own place")
     }
   } else {
-    @draft.design = next
+    @draft.set(Draft { design: next })
   }
 }
 
@@ -74,12 +82,15 @@ pub fn set_lettering(lettering: Lettering, field: Str? = none) {
 
 // Moves the picked panel to the cursors, or adds a new one there.
 pub fn place() {
+  is_new = @picked is none
   id = @picked_id else unused_id(plan.wall.panels)
   panel = Panel { patch: @patch, design: @design }
 
   // The page is already showing what's in the way.
   is_done = plan.change(it => it.wall.put_panel(id, panel)) catch _ { false }
-  if is_done { pick(id) }
+  if not is_done { return }
+  if is_new { @draft.set(Draft {}) }
+  pick(id)
 }
 
 pub fn remove() {
