@@ -1,4 +1,5 @@
 // The drawings that share one scale along the wall, and are panned and zoomed together.
+import browser
 import page
 import extra/gestures
 import extra/zoomable/buttons
@@ -37,6 +38,7 @@ pub view Stage() {
     <Overview/>
     <div
       class="scroll"
+      on.mount={end_entries_at_press(element)}
       on.pointerdown={hand.press(event)}
       on.pointermove={move(event)}
       on.pointerleave={@hover_x = none}
@@ -63,6 +65,15 @@ pub view Stage() {
       />
     </div>
   </section>
+}
+
+// A finger leaves the focus in a field until after the stage has changed what the form is about. So
+// the field is left first, which gives its number to what it was typed for.
+fn end_entries_at_press(stage: HTMLElement) {
+  stage.on_pointerdown(
+    _ => if document.active_element is some(field) and field.matches("input") { field.blur() },
+    capture: true,
+  )
 }
 
 view Ruler() {
