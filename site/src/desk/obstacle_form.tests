@@ -133,3 +133,14 @@ test "adding each kind of obstacle raises no figure on the page, and undoing res
 
   expect numbers_shown(tab) == at_first
 }
+
+test "the chosen obstacle stays chosen when Undo puts back one that came before it" {
+  tab = open_street(plain_street([kiosk, Obstacle(:car, 100), Obstacle(:pole, 4000)]))
+  tab.click(role(:tab, "Obstacles"))
+  tab.click("Kiosk at 25 m")
+  tab.click("Remove obstacle")
+  tab.click("Pole at 40 m")
+  tab.click("Undo")
+  tab.click("Remove obstacle")
+  expect saved_street(tab).obstacles.map(it => it.kind) == [:kiosk, :car]
+}

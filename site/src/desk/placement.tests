@@ -141,3 +141,12 @@ test "a design is kept until it's added to the wall, whatever is done in between
   tab.click("New panel")
   expect design_shown(tab) == blank
 }
+
+test "undoing a change of street doesn't measure a panel at the size of the other street's" {
+  tab = open_street(plain_street())
+  tab.click("New street")
+  tab.click("The example street")
+  tab.press_in("Both cursors", "right")
+  tab.click("Undo")
+  expect tab.value("Name") == "Sol" and cursor_places(tab) == ["30 m", "34 m"]
+}
