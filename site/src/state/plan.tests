@@ -1,6 +1,8 @@
 import json
 import test_tabs { BrowserTab, css, role }
 import ../helpers { enter, kiosk, open_street, plain_street, point_along, saved_street }
+import ../rules/lane { Lane }
+import ../rules/obstacle { Obstacle }
 import ../rules/wall { Wall }
 
 with test_tabs
@@ -101,4 +103,37 @@ test "a browser that can't save still keeps each change, to download" {
   tab.click("Download")
   design = json.decode<Street>(tab.downloads()[0].text()).wall.panels[0].design
   expect design.name == "Sombra" and design.lettering.words == "Hola"
+}
+
+// Something is removed from each of three places in its list, with each of the others then chosen.
+test "a form stays on its own obstacle or lane through Undo and Redo" {
+  set_time_limit(120s)
+  var busy = plain_street([kiosk, Obstacle(:car, 100), Obstacle(:pole, 4000)])
+  busy.lanes.push(Lane("Ciclovía", :bike, :both, 2200, 200, 50))
+  (sheet, names, remover) = each(
+    ("Obstacles", ["Kiosk at 25 m", "Car at 1 m", "Pole at 40 m"], "Remove obstacle"),
+    ("Lanes", ["Edit Sidewalk", "Edit Bus lane", "Edit Ciclovía"], "Remove lane"),
+  )
+
+  tab = open_street(busy)
+  tab.click(role(:tab, sheet))
+  for removed in names {
+    for chosen in names {
+      if chosen == removed { continue }
+      tab.click(removed)
+      tab.click(remover)
+      tab.click(chosen)
+
+      // Each is a different distance out, and an edit of its own doesn't lose it either.
+      distance = tab.value("From the wall")
+      enter(tab, "From the wall", "1")
+      for command in ["Undo", "Undo", "Redo", "Undo"] {
+        tab.click(command)
+        expect tab.value("From the wall") == distance
+      }
+
+      // A second click on a lane would close it.
+      if sheet == "Lanes" { tab.click(chosen) }
+    }
+  }
 }
