@@ -2,6 +2,7 @@
 import icons { Icon }
 import ../rules/lane { Flow, Lane, Mode }
 import ../rules/street { most_lanes }
+import ../state/bookmark { bookmark }
 import ../state/plan
 import ../units { meters }
 import ./number_field { NumberField }
@@ -14,18 +15,18 @@ table lane_name(mode: Mode) -> Str {
 }
 
 pub view LaneForm() {
-  var opened: Size? = none
+  live opened = bookmark(plan.saved.lanes)
   live is_full = plan.street.lanes.size >= most_lanes
 
   // A new lane goes beyond the farthest one.
   fn add(mode: Mode) {
     near = min(plan.street.lanes.map(it => it.far()).max() else 0, 5000)
     added = Lane(lane_name(mode), mode, if mode == :walk { :both } else { :right }, near, 300, 200)
-    if plan.change(it => it.lanes.push(added)) { @opened = plan.street.lanes.size - 1 }
+    if plan.change(it => it.lanes.push(added)) { @opened.set(plan.street.lanes.size - 1) }
   }
 
   fn remove(index: Size) {
-    @opened = none
+    @opened.set(none)
     plan.change(it => _ = it.lanes.remove(index))
   }
 
@@ -46,13 +47,13 @@ pub view LaneForm() {
       <p class="muted">"A street holds up to {most_lanes} lanes."</p>
     }
     for index, listed in plan.street.lanes key index {
-      is_open = @opened == index
+      is_open = @opened.index == index
       <div class="lane-card mode-{listed.mode.name}">
         <button
           class="plain"
           aria-label="Edit {listed.title()}"
           aria-expanded={is_open}
-          on.click={@opened = if is_open { none } else { index }}
+          on.click={@opened.set(if is_open { none } else { index })}
         >
           <strong>{listed.title()}</strong>
           <small>"{listed.mode.label}, {meters(listed.track().distance)} out"</small>

@@ -1,5 +1,6 @@
-import test_tabs { css, wait }
+import test_tabs { css, role, wait }
 import ../helpers { drawn_between, kiosk, open_street, plain_street }
+import ../rules/lane { Lane }
 import ../rules/obstacle { Obstacle }
 
 with test_tabs
@@ -62,4 +63,16 @@ test "the picture has the kiosk over the panel just while it's said to be in the
     expect tab.bounding_box(css(".eye-view .solid")).overlaps(panel) == is_hidden
     expect tab.is_visible("The kiosk at 25 m is in the way") == is_hidden
   }
+}
+
+test "the traveler who's followed stays the same when another lane is removed" {
+  var street = plain_street()
+  street.lanes.push(Lane("Ciclovía", :bike, :right, 2200, 200, 50))
+  tab = open_street(street)
+  tab.type("Traveler", "Ciclovía →")
+  tab.click(role(:tab, "Lanes"))
+  tab.click("Edit Sidewalk")
+  tab.click("Remove lane")
+  expect tab.texts(css("[aria-label=Traveler] option")) == ["Bus lane →", "Ciclovía →"]
+  expect tab.value("Traveler") == "1"
 }

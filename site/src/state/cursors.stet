@@ -19,8 +19,9 @@ const first_patch = Patch { left: 1000, right: 1600, bottom: 70, top: 400 }
 // The panel that was last picked, which an undo or another tab may have taken off the wall since.
 var last_picked: Id? = plan.wall.panels.keys().min()
 
-// Where the cursors have been moved to. Until they're moved they stay on the picked panel.
-var moved_to: Patch? = none
+// Where the cursors have been moved to, and where the picked panel was at the time.
+data Move { from: Patch?, to: Patch }
+var last_move: Move? = none
 
 // What's measured while no panel is picked.
 var stand_in = Panel { patch: first_patch, design: new_design }
@@ -33,14 +34,20 @@ live draft = storage.slot("draft", Draft {})
 
 pub live picked = if @last_picked is some(id) { plan.wall.panels.get(id) } else { none }
 pub live picked_id = if @picked is none { none } else { @last_picked }
+
+// The cursors are on the picked panel until they're moved, and again if it's changed under them.
+live moved_to = if @last_move is some(made) and made.from == @picked?.patch {
+  made.to
+} else {
+  none
+}
+
 pub live patch = placing.fitted(@moved_to else @picked?.patch else @stand_in.patch, plan.wall)
 pub live design = @picked?.design else @draft.value.design else @stand_in.design
 pub live is_placed = @picked?.patch == @patch
 pub live conflict = plan.wall.conflict(@patch, @picked_id)
 
-pub fn set_patch(next: Patch) {
-  @moved_to = if @picked?.patch == next { none } else { next }
-}
+pub fn set_patch(next: Patch) { @last_move = Move { from: @picked?.patch, to: next } }
 
 pub fn move(grip: Grip, distance: Int) {
   set_patch(placing.moved(@patch, grip, distance, plan.wall))
@@ -48,18 +55,18 @@ pub fn move(grip: Grip, distance: Int) {
 
 pub fn pick(id: Id) {
   panel = plan.wall.panels.get(id) else return
-  (@last_picked, @moved_to, @stand_in) = (id, none, panel)
+  (@last_picked, @last_move, @stand_in) = (id, none, panel)
 }
 
 pub fn start_over() {
-  (@last_picked, @moved_to) = (plan.wall.panels.keys().min(), none)
+  (@last_picked, @last_move) = (plan.wall.panels.keys().min(), none)
   @stand_in = Panel { patch: first_patch, design: new_design }
 }
 
 // Leaves the cursors where they are, with the draft or else a blank panel between them.
 pub fn let_go() {
   @stand_in = Panel { patch: @patch, design: new_design }
-  (@last_picked, @moved_to) = (none, none)
+  (@last_picked, @last_move) = (none, none)
 }
 
 // A picked panel's words and picture change on the wall at once, since they can't get in the way.

@@ -2,23 +2,28 @@
 import ../rules/lane { Heading, Pass }
 import ../rules/trip { Trip }
 import ../rules/viewing { whole_time }
+import ./bookmark { bookmark }
 import ./cursors
 import ./plan
 
 // The page opens on whoever sees least, at a moment when the panel is close.
-var followed: (Size, Heading)? = plan.scene.passes
-  .min_by(it => whole_time(it, cursors.patch, plan.scene.obstacles))
-  .map(it => (it.lane, it.heading))
+var first = plan.scene.passes.min_by(it => whole_time(it, cursors.patch, plan.scene.obstacles))
+live followed = bookmark(plan.saved.lanes, first: @first?.lane)
+var heading = @first?.heading else Heading.right
 
 pub var progress = 0.71
 pub var is_playing = false
 
-pub live pass_index = plan.scene.passes.find_where(it => @followed == (it.lane, it.heading)) else 0
+pub live pass_index =
+  plan.scene.passes.find_where(it => @followed.index == it.lane and @heading == it.heading) else 0
 
 pub live current =
   plan.scene.passes.get(@pass_index).map(it => Trip(it, cursors.patch, plan.scene.obstacles))
 
-pub fn follow(pass: Pass) { @followed = (pass.lane, pass.heading) }
+pub fn follow(pass: Pass) {
+  @followed.set(pass.lane)
+  @heading = pass.heading
+}
 
 pub fn scrub(to: F64) { (@progress, @is_playing) = (to, false) }
 

@@ -1,24 +1,20 @@
 // Adding, changing and removing obstacles.
 import ../rules/obstacle { Kind, Obstacle }
 import ../rules/street { most_obstacles }
+import ./bookmark { bookmark }
 import ./plan
 import ./scroll
 import ./sheets
 
-var last_chosen: Size? = none
+live choice = bookmark(plan.saved.obstacles)
 
-pub live chosen = if @last_chosen is some(index) { plan.street.obstacles.get(index) } else { none }
-
-pub live chosen_index = if @chosen is none or sheets.current != :obstacles {
-  none
-} else {
-  @last_chosen
-}
+pub live chosen = @choice.index.map(index => plan.street.obstacles[index])
+pub live chosen_index = if sheets.current == :obstacles { @choice.index } else { none }
 
 pub live can_add = plan.street.obstacles.size < most_obstacles
 
 pub fn choose(index: Size) {
-  @last_chosen = index
+  @choice.set(index)
   sheets.open(:obstacles)
 }
 
@@ -51,7 +47,7 @@ pub fn update(next: Obstacle) {
 
 pub fn remove() {
   index = @chosen_index else return
-  @last_chosen = none
+  @choice.set(none)
   plan.change(it => _ = it.obstacles.remove(index))
 }
 
