@@ -26,3 +26,11 @@ test "the example's lettering all fits" {
   expect example.example_street().wall.panels
     .all((_, panel) => lay_out(panel.design, panel.patch).fits)
 }
+
+// The last has its accents as marks of their own, after their letters.
+test "pasted text is laid out as the same text is when it's typed" {
+  expect layout(:maize, "Sin\u{a0}maíz no\u{a0}hay país", 40)
+    == layout(:maize, "Sin maíz no hay país", 40)
+  expect layout(:maize, "\u{a0}", 40) == layout(:maize, "", 40)
+  expect layout(:maize, "Tenochtitla\u{301}n", 41).fits
+}

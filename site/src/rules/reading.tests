@@ -78,3 +78,10 @@ test "the verdict tells letters that are too small from a look that's too brief,
   expect Reader { notice: 27 }.verdict(riders, panel, lettering("a b c", height: 10), [])
     == :too_brief
 }
+
+// Text that's pasted from a web page or a word processor often has these.
+test "any kind of space comes between two words" {
+  space = each("\u{a0}", "\u{2009}", "\u{202f}", "\u{3000}")
+  eight = lettering(["a", "b", "c", "d", "e", "f", "g", "h"].join(space))
+  expect eight.word_count() == 8 and reader.verdict(riders, panel, eight, []) == :too_brief
+}
