@@ -44,7 +44,7 @@ The brief leaves these open. The numbers for travelers and readers are guesses, 
 
 - **Obstacles are solid boxes,** and a tree is a crown on a trunk. Heights count, so a bus rider sees over a car and a walker under a crown. Grazing a box counts as hidden.
 - **Travelers keep to the middle of their lane** at a steady speed. They see the wall up to 50 m off, at 15° or more, and as far round as their head turns. A panel has to be in view at both ends, so a very wide one is never whole from the near sidewalk.
-- **Words need one unbroken look** of a second, plus a third of a second for each. A letter carries 3 m for each centimeter of its height, and less from the side. Letters that wouldn't fit the panel get a warning, but are still measured.
+- **Words need one unbroken look** of a second, plus a third of a second for each. Only spaces come between words, so "pan,tierra" is one. A letter carries 3 m for each centimeter of its height, and less from the side. Letters that wouldn't fit the panel get a warning, but are still measured.
 - **The average and the share of readers** weigh each lane by its people an hour.
 - **A stretch is better** if more people can read it, or as many can and it's visible for 0.2 s longer. The page tries every half meter, and each place that's flush with a door, a panel or an end.
 - **A door or a panel takes its stretch for the wall's whole height,** so nothing goes above either. Two doors may overlap each other.

@@ -10,7 +10,7 @@ pub data Layout { picture_width: Int, lines: List<Text>, fits: Bool }
 
 // Sign painters' capitals are about three quarters as wide as they're tall, with their spacing.
 pub fn line_width(line: Str, letter_height: Int) -> Int {
-  line.char_count() * letter_height * 3 / 4
+  unicode.grapheme_count(line) * letter_height * 3 / 4
 }
 
 pub fn line_pitch(letter_height: Int) -> Int { letter_height * 7 / 5 }
@@ -32,7 +32,7 @@ pub fn lay_out(design: Design, patch: Patch) -> Layout {
 
 fn wrap(words: Str, letter_height: Int, room: Int) -> List<Text> {
   var lines = List<Text>()
-  for word in words.words() {
+  for word in unicode.words(words) {
     if lines.last() is some(line) and line_width("{line} {word}", letter_height) <= room {
       lines[lines.size - 1].add(" {word}")
     } else {

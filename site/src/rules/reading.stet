@@ -27,7 +27,7 @@ pub table Verdict | label: Str {
 
 // A dash or an emoji that stands alone isn't a word.
 pub fn Lettering.word_count(self) -> Int {
-  @words.words()
+  unicode.words(@words)
     .list()
     .count(word => word.chars.list().any(c => unicode.is_letter(c) or c.is_digit()))
 }
