@@ -144,3 +144,14 @@ test "the chosen obstacle stays chosen when Undo puts back one that came before 
   tab.click("Remove obstacle")
   expect saved_street(tab).obstacles.map(it => it.kind) == [:kiosk, :car]
 }
+
+// The bus has a panel at the wall's start in view from -16 m to 0 m. A kiosk that ends at -11 m,
+// 16 m to 17 m out, hides it until the bus is at -12.94 m.
+test "an obstacle that's well beyond the wall's end can be entered, and hides what it should" {
+  tab = open_street(plain_street([Obstacle { ..kiosk, near: 1600 }]))
+  enter(tab, "Starts at", "0")
+  tab.click(role(:tab, "Obstacles"))
+  tab.click("Kiosk at 25 m")
+  enter(tab, "Starts at", "-13")
+  expect tab.texts(css(".travelers td"))[10..12] == ["Bus lane →", "1.2 s"]
+}

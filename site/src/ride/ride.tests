@@ -1,7 +1,8 @@
 import test_tabs { css, role, wait }
 import ../helpers { drawn_between, kiosk, open_street, plain_street }
-import ../rules/lane { Lane }
+import ../rules/lane { Eyesight, Lane }
 import ../rules/obstacle { Obstacle }
+import ../rules/street { Street }
 
 with test_tabs
 
@@ -75,4 +76,17 @@ test "the traveler who's followed stays the same when another lane is removed" {
   tab.click("Remove lane")
   expect tab.texts(css("[aria-label=Traveler] option")) == ["Bus lane →", "Ciclovía →"]
   expect tab.value("Traveler") == "1"
+}
+
+// A tenth of the way along, the bus is 190 m short of the kiosk.
+test "what's said to be in the way is drawn, however far off it is" {
+  tab = open_street(Street {
+    ..plain_street([Obstacle { ..kiosk, left: 2900, near: 10 }]),
+    eyesight: Eyesight { slant: 5, range: 20_000 },
+  })
+
+  tab.type("Traveler", "Bus lane →")
+  tab.type("How far along", "0.1")
+  expect tab.texts(css(".glimpse")) == ["The kiosk at 29 m is in the way"]
+  expect tab.count(css(".solid")) == 1
 }
