@@ -2,9 +2,8 @@
 import fields
 import icons { Icon }
 import extra/data_table { column }
-import ../rules/obstacle { Kind, Obstacle }
+import ../rules/obstacle { Kind, Obstacle, places }
 import ../rules/street { most_obstacles }
-import ../rules/viewport { margin }
 import ../state/obstacles
 import ../state/plan
 import ../units { meters }
@@ -43,8 +42,8 @@ view Measurements(chosen: Obstacle) {
       <NumberField
         label="Starts at"
         number={chosen.left}
-        low={-margin}
-        high={plan.wall.length + margin}
+        low={places(plan.wall.length).from}
+        high={places(plan.wall.length).to - 1}
         on.enter={obstacles.update(Obstacle { ..chosen, left: value })}
       />
       <NumberField

@@ -1,9 +1,13 @@
 // Perspective, for the picture of what a traveler sees. The camera is level, and turns to the
 // panel.
+import ../rules/lane { Eyesight }
 import ../rules/sight { Block, Patch, Track }
 
 // Nothing that's nearer to the eye than this many centimeters is drawn.
 const nearest = 15.0
+
+// Nothing that starts farther along the street than this many centimeters is drawn.
+pub fn horizon(_eyesight: Eyesight) -> Int { 12_000 }
 
 // A place in the street: along the wall, out from it, and up.
 pub data Point { x: Int, y: Int, z: Int }

@@ -11,8 +11,7 @@ import ./camera { Camera, Point, level, upright }
 
 const height = 200.0
 
-// Nothing that's farther along the street than this many centimeters is drawn.
-const horizon = 12_000
+live horizon = camera.horizon(plan.street.eyesight)
 
 // A painting is drawn flat on a sheet that's this many pixels along its longer side, and then
 // tilted.
@@ -40,7 +39,7 @@ pub view EyeView(followed: Trip) {
 }
 
 view Backdrop(eye: Camera) {
-  (from, to) = (eye.eye.x - horizon, eye.eye.x + horizon)
+  (from, to) = (eye.eye.x - @horizon, eye.eye.x + @horizon)
   wall = plan.wall
 
   <svg>
@@ -92,7 +91,7 @@ view Tilted(eye: Camera, panel: Panel) {
 // The farthest come first, so that nearer ones are drawn over them.
 view Solids(eye: Camera) {
   live nearby = plan.street.obstacles
-    .filter(it => (it.left - eye.eye.x).abs() < horizon)
+    .filter(it => (it.left - eye.eye.x).abs() < @horizon)
     .sorted_by(it => -eye.remoteness(it.body()))
 
   <svg>

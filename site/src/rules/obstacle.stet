@@ -1,5 +1,6 @@
 // The things that stand between the travelers and the wall, and the blocks that stand for them.
 import ./sight { Block }
+import ./span { Span }
 import ./viewport { margin }
 import ./wall { WallLength }
 
@@ -42,6 +43,11 @@ pub fn Obstacle.new(kind: Kind, left: Place) -> Obstacle {
     height: kind.height,
     clearance: kind.clearance,
   }
+}
+
+// Where an obstacle may start.
+pub fn places(wall_length: WallLength) -> Span {
+  Span { from: -margin, to: wall_length + margin + 1 }
 }
 
 // Moves it along the street and out from the wall, but not out of the stage's reach.

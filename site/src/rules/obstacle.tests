@@ -1,0 +1,28 @@
+import ../ride/camera { horizon }
+import ./lane { Eyesight, Lane, passes }
+import ./sight { Patch }
+
+// The longest obstacle that just touches a sight line starts 50 m before it.
+test "whatever a sight line can touch can be entered, and is drawn for the traveler" (
+  lane: Lane,
+  eyesight: Eyesight,
+  length: WallLength,
+  is_at_start: Bool,
+) {
+  left = if is_at_start { 0 } else { length - 50 }
+  patch = Patch { left, right: left + 50, bottom: 0, top: 100 }
+  for pass in passes([lane], eyesight) {
+    window = pass.window(patch)
+    if window.size() == 0 { continue }
+    for eye in [window.from, window.to] {
+      for start in [min(eye, patch.left) - 5000, max(eye, patch.right)] {
+        expect places(length).has(start)
+        expect (start - eye).abs() < horizon(eyesight)
+      }
+    }
+  }
+}
+
+test "the form offers no place that an obstacle can't hold" (length: WallLength) {
+  expect Place.of(places(length).from) is not none and Place.of(places(length).to - 1) is not none
+}
