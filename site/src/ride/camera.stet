@@ -6,8 +6,9 @@ import ../rules/sight { Block, Patch, Track }
 // Nothing that's nearer to the eye than this many centimeters is drawn.
 const nearest = 15.0
 
-// Nothing that starts farther along the street than this many centimeters is drawn.
-pub fn horizon(_eyesight: Eyesight) -> Int { 12_000 }
+// Nothing that starts farther along the street than this many centimeters is drawn. It leaves room
+// for the longest obstacle at the end of the farthest look.
+pub fn horizon(eyesight: Eyesight) -> Int { eyesight.range + 7000 }
 
 // A place in the street: along the wall, out from it, and up.
 pub data Point { x: Int, y: Int, z: Int }

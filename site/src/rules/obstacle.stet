@@ -4,7 +4,7 @@ import ./span { Span }
 import ./viewport { margin }
 import ./wall { WallLength }
 
-pub type Place = Int where -5000 <= it <= 105_000
+pub type Place = Int where -25_000 <= it <= 120_000
 pub type Length = Int where 10 <= it <= 5000
 pub type Gap = Int where 10 <= it <= 5000
 pub type Height = Int where 10 <= it <= 3000
@@ -45,14 +45,15 @@ pub fn Obstacle.new(kind: Kind, left: Place) -> Obstacle {
   }
 }
 
-// Where an obstacle may start.
+// Where an obstacle may start. A look can reach 200 m, and an obstacle can be 50 m long.
 pub fn places(wall_length: WallLength) -> Span {
-  Span { from: -margin, to: wall_length + margin + 1 }
+  Span { from: -25_000, to: wall_length + 20_000 + 1 }
 }
 
-// Moves it along the street and out from the wall, but not out of the stage's reach.
+// Moves it along the street and out from the wall, but no farther out of the stage's reach.
 pub fn Obstacle.moved(self, along: Int, out: Int, wall_length: WallLength) -> Obstacle {
-  left = max(min(@left + along, wall_length + margin - @length), -margin)
+  (first, last) = (min(-margin, @left), max(wall_length + margin - @length, @left))
+  left = (@left + along).clamp(first, last)
   Obstacle { ..self, left, near: (@near + out).clamp(10, 5000) }
 }
 

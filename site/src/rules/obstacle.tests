@@ -26,3 +26,10 @@ test "whatever a sight line can touch can be entered, and is drawn for the trave
 test "the form offers no place that an obstacle can't hold" (length: WallLength) {
   expect Place.of(places(length).from) is not none and Place.of(places(length).to - 1) is not none
 }
+
+test "an obstacle that reaches past the stage's edge isn't pulled in by a small move" {
+  expect [-100, 100].map(along => Obstacle(:truck, -1500).moved(along, 0, 6000).left)
+    == [-1500, -1400]
+  expect [-100, 100].map(along => Obstacle(:truck, 6900).moved(along, 0, 6000).left) == [6800, 6900]
+  expect [-9000, 9000].map(along => Obstacle(:truck, 0).moved(along, 0, 6000).left) == [-1000, 6200]
+}
