@@ -16,22 +16,26 @@ pub data Band { bottom: Cm, top: Cm } where bottom < top
 // Each strip's milliseconds for one pass, and what a strip would get in an empty street.
 pub type Profile {
   pub readonly pass: Pass,
+  pub readonly length: WallLength,
   pub readonly times: List<Int>,
   pub readonly open_time: Int,
 }
+  claim @times.size == @length.ceil_div(50)
   claim @open_time >= 0 and every time in @times { 0 <= time <= @open_time }
 
-// The half meter of wall that has this index.
-spec fn half_meter(index: Int, band: Band) -> Patch {
+// The half meter of wall that has this index. The last one ends where the wall does.
+spec fn half_meter(index: Int, length: WallLength, band: Band) -> Patch {
   require 0 <= index < 2000
+  claim result.right <= length and result.right - result.left == 50
 
-  Patch { left: index * 50, right: index * 50 + 50, bottom: band.bottom, top: band.top }
+  right = min(index * 50 + 50, length)
+  Patch { left: right - 50, right, bottom: band.bottom, top: band.top }
 }
 
 spec fn Profile.measures(self, obstacles: [Obstacle], band: Band) -> Bool {
-  0 < @times.size <= 2000 and every index, time in @times {
-    time == stopwatch(@pass, half_meter(index, band), obstacles)
-      and @open_time == stopwatch(@pass, half_meter(index, band), [])
+  every index, time in @times {
+    time == stopwatch(@pass, half_meter(index, @length, band), obstacles)
+      and @open_time == stopwatch(@pass, half_meter(index, @length, band), [])
   }
 }
 
@@ -39,23 +43,30 @@ pub fn profiles(scene: Scene, length: WallLength, band: Band) -> List<Profile> {
   claim result.size == scene.passes.size
   claim every row, profile in result {
     profile.pass == scene.passes[row]
-      and profile.times.size == length.ceil_div(50)
+      and profile.length == length
       and profile.measures(scene.obstacles, band)
   }
 
   strips = List.filled_by(length.ceil_div(strip_width), index => strip(index, band))
-  scene.passes.map(pass => measure(pass, strips, scene.obstacles, band))
+  scene.passes.map(pass => measure(pass, length, strips, scene.obstacles, band))
 }
 
-fn measure(pass: Pass, strips: [Patch], obstacles: [Obstacle], band: Band) -> Profile {
-  proved require 0 < strips.size <= 2000
-  proved require every index, patch in strips { patch == half_meter(index, band) }
-  claim result.pass == pass and result.times.size == strips.size
+fn measure(
+  pass: Pass,
+  length: WallLength,
+  strips: [Patch],
+  obstacles: [Obstacle],
+  band: Band,
+) -> Profile {
+  proved require strips.size == length.ceil_div(50)
+  proved require every index, patch in strips { patch == half_meter(index, length, band) }
+  claim result.pass == pass and result.length == length
   claim result.measures(obstacles, band)
 
-  proof empty_street_is_best(pass, obstacles, band)
+  proof empty_street_is_best(pass, length, obstacles, band)
   Profile {
     pass,
+    length,
     times: strips.map(patch => whole_time(pass, patch, obstacles)),
     open_time: whole_time(pass, strips[0], []),
   }
@@ -71,9 +82,9 @@ fn strip(index: Int, band: Band) -> Patch {
 }
 
 pub fn Profile.time_at(self, position: Int) -> Int? {
-  claim (result is none) == not (0 <= position < @times.size * 50)
+  claim (result is none) == not (0 <= position < @length)
   claim every index, time in @times {
-    if index * 50 <= position < index * 50 + 50 { result == time }
+    if index * 50 <= position < min(index * 50 + 50, @length) { result == time }
   }
 
   if position < 0 { return none }

@@ -3,12 +3,13 @@ part of profile
 
 // In an empty street every strip gets the same time as the first, and obstacles only take from
 // that.
-proof fn empty_street_is_best(pass: Pass, obstacles: [Obstacle], band: Band) {
+proof fn empty_street_is_best(pass: Pass, length: WallLength, obstacles: [Obstacle], band: Band) {
   claim every index in 0..2000 {
-    stopwatch(pass, half_meter(index, band), []) == stopwatch(pass, half_meter(0, band), [])
+    stopwatch(pass, half_meter(index, length, band), [])
+        == stopwatch(pass, half_meter(0, length, band), [])
       and 0
-        <= stopwatch(pass, half_meter(index, band), obstacles)
-        <= stopwatch(pass, half_meter(0, band), [])
+        <= stopwatch(pass, half_meter(index, length, band), obstacles)
+        <= stopwatch(pass, half_meter(0, length, band), [])
   }
 }
 
@@ -21,13 +22,13 @@ proof fn row_never_rises(
 ) {
   require every obstacle in fewer { more.has(obstacle) }
   require now.pass == was.pass
-    and now.times.size == was.times.size
+    and now.length == was.length
     and now.measures(more, band)
     and was.measures(fewer, band)
   claim now.open_time == was.open_time and is_nowhere_above(now.times, was.times)
 
   prove every index in 0..now.times.size { now.times[index] <= was.times[index] } by {
-    viewing.stopwatch_never_gains(now.pass, half_meter(index, band), fewer, more)
+    viewing.stopwatch_never_gains(now.pass, half_meter(index, now.length, band), fewer, more)
   }
 }
 
