@@ -48,7 +48,7 @@ The brief leaves these open. The numbers for travelers and readers are guesses, 
 - **The average and the share of readers** weigh each lane by its people an hour.
 - **A stretch is better** if more people can read it, or as many can and it's visible for 0.2 s longer. The page tries every half meter, and each place that's flush with a door, a panel or an end.
 - **A door or a panel takes its stretch for the wall's whole height,** so nothing goes above either. Two doors may overlap each other.
-- **The chart is in whole half meters,** so its last strip can reach a little past the wall's end.
+- **The chart is in whole half meters,** so if the wall ends partway through one, the last strip is for the half meter up to that end.
 - **Passing traffic, crowds and attention aren't counted.** The seconds are chances to see.
 
 A street holds up to 1 km of wall, 8 lanes and 400 obstacles. At those limits, a change to the street takes about a second to redraw.

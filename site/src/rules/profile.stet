@@ -47,7 +47,7 @@ pub fn profiles(scene: Scene, length: WallLength, band: Band) -> List<Profile> {
       and profile.measures(scene.obstacles, band)
   }
 
-  strips = List.filled_by(length.ceil_div(strip_width), index => strip(index, band))
+  strips = List.filled_by(length.ceil_div(strip_width), index => strip(index, length, band))
   scene.passes.map(pass => measure(pass, length, strips, scene.obstacles, band))
 }
 
@@ -72,13 +72,9 @@ fn measure(
   }
 }
 
-fn strip(index: Int, band: Band) -> Patch {
-  Patch {
-    left: index * strip_width,
-    right: (index + 1) * strip_width,
-    bottom: band.bottom,
-    top: band.top,
-  }
+fn strip(index: Int, length: WallLength, band: Band) -> Patch {
+  left = min(index * strip_width, length - strip_width)
+  Patch { left, right: left + strip_width, bottom: band.bottom, top: band.top }
 }
 
 pub fn Profile.time_at(self, position: Int) -> Int? {
@@ -87,8 +83,8 @@ pub fn Profile.time_at(self, position: Int) -> Int? {
     if index * 50 <= position < min(index * 50 + 50, @length) { result == time }
   }
 
-  if position < 0 { return none }
-  @times.get(position / strip_width)
+  if not (0 <= position < @length) { return none }
+  @times[position / strip_width]
 }
 
 // The time that everyone, between them, has a strip in view, and would have in an empty street.

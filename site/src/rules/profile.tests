@@ -13,9 +13,9 @@ test "a street with nobody in it has no profile" {
   expect openness(profiles(street.Street { ..plain_street(), lanes: [] }.scene(), 6000, band)) == []
 }
 
-test "a wall that ends partway through a strip gets that whole strip" {
+test "a wall that ends partway through a strip has a time up to its end, and no farther" {
   profile = profiles(plain_street().scene(), 1001, band)[0]
-  expect [-1, 0, 1049, 1050].map(at => profile.time_at(at)) == [none, some(9500), some(9500), none]
+  expect [-1, 0, 1000, 1001].map(at => profile.time_at(at)) == [none, some(9500), some(9500), none]
 }
 
 test "no obstacle that's added raises a strip of the chart or of the band" (seed: u32) {

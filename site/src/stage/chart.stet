@@ -3,7 +3,7 @@ import ../rules/profile { Profile, strip_width }
 import ../state/plan
 import ../state/readings
 import ../state/scroll
-import ../units { meters, seconds }
+import ../units { decimal, meters, seconds }
 
 const row_height = 31.0
 const bar_height = 17.0
@@ -41,7 +41,7 @@ pub view Chart(pointer: Int?) {
 
 // Each row has its own scale, since a walker has many times as long as a bus rider.
 view Row(profile: Profile, pointer: Int?) {
-  live outline = steps(profile.times)
+  live outline = steps(profile.times, profile.length)
 
   lane = plan.lane_of(profile.pass)
   frame = scroll.frame
@@ -49,7 +49,7 @@ view Row(profile: Profile, pointer: Int?) {
 
   <g class="profile mode-{lane.mode.name}">
     <g transform="translate({frame.x(0)} 0) scale({frame.pixels(strip_width)} {-up})">
-      <rect class="lost" width={profile.times.size} height={profile.open_time}/>
+      <rect class="lost" width={in_strips(profile.length)} height={profile.open_time}/>
       <path d={@outline}/>
     </g>
     <text class="name" x="10" y={-bar_height - 3.0}>
@@ -68,15 +68,18 @@ view Row(profile: Profile, pointer: Int?) {
   </g>
 }
 
-// The outline of bars that are each one unit wide.
-pub fn steps(heights: [Int]) -> Text {
+fn in_strips(length: Int) -> Text { decimal(length * 100 / strip_width, places: 2) }
+
+// The outline of bars that are each one unit wide, but for the last, which ends with the wall.
+pub fn steps(heights: [Int], wall_length: Int) -> Text {
   var path = "M0 0", level = 0
   for index, height in heights {
     if height != level { path.add("H{index}V{height}") }
     level = height
   }
 
-  "{path}H{heights.size}V0Z"
+  "{path}H{in_strips(wall_length)}V0Z"
 }
 
-expect steps([5, 5, 0, 2]) == "M0 0H0V5H2V0H3V2H4V0Z"
+expect steps([5, 5, 0, 2], 200) == "M0 0H0V5H2V0H3V2H4V0Z"
+expect steps([5, 2], 70) == "M0 0H0V5H1V2H1.4V0Z"

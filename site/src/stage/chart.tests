@@ -71,13 +71,14 @@ test "the overview's band runs the length of the wall, and stands on its foot" {
 }
 
 // The kiosk stands just past the wall's end, so it hides none of it from those who go to the right.
+// The others clear its far corner, 10 cm along and 1.1 m out, when they're 91 cm from the end.
 test "the chart ends where the wall does, and its last strip measures nothing beyond that" {
   var street = plain_street([Obstacle { ..kiosk, left: 6030, near: 10 }])
   street.wall.resize(6020, 500)
   tab = open_street(street)
   tab.click("Show all")
   point_along(tab, ".chart", 60.1, 50.0)
-  expect tab.texts(css(".chart .reading")) == ["9.5 s", "0.0 s", "1.9 s"]
+  expect tab.texts(css(".chart .reading")) == ["9.5 s", "0.9 s", "1.9 s"]
   point_along(tab, ".chart", 60.4, 50.0)
   expect tab.texts(css(".chart .reading")) == []
   expect drawn_between(tab, ".mode-bus path, .mode-bus .lost") == ["0.0 to 60.2", "0.0 to 60.2"]

@@ -12,7 +12,7 @@ const height = 44.0
 
 pub view Overview() {
   var is_held = false
-  live outline = steps(openness(readings.profiles))
+  live outline = steps(openness(readings.profiles), plan.wall.length)
   live length = plan.wall.length
   live frame = Frame {
     viewport: Viewport { left: -F64(margin), span: full_span(@length) },
