@@ -102,7 +102,7 @@ spec fn Lane.carries(self, heading: Heading) -> Bool {
 }
 
 // Whether the pass has this lane's travelers, in the middle of it and going a way that it flows.
-spec fn Pass.is_of(self, lane: Lane) -> Bool {
+pub spec fn Pass.is_of(self, lane: Lane) -> Bool {
   lane.carries(@heading)
     and @track.distance == lane.near + lane.width / 2
     and @track.height == lane.eye_height
@@ -114,7 +114,7 @@ spec fn count_going(passes: [Pass], lane: Int, heading: Heading) -> Int {
   passes.count(pass => pass.lane == lane and pass.heading == heading)
 }
 
-spec fn has_each_once(passes: [Pass], lanes: [Lane]) -> Bool {
+pub spec fn has_each_once(passes: [Pass], lanes: [Lane]) -> Bool {
   every index, lane in lanes {
     every heading: Heading {
       count_going(passes, index, heading) == if lane.carries(heading) { 1 } else { 0 }

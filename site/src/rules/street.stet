@@ -29,6 +29,8 @@ pub data Score { readers: Int, time: Int }
 
 pub fn Street.scene(self) -> Scene {
   claim result.obstacles == @obstacles and result.reader == @reader
+  claim every pass in result.passes { pass.lane < @lanes.size and pass.is_of(@lanes[pass.lane]) }
+  claim lane.has_each_once(result.passes, @lanes)
 
   Scene { passes: lane.passes(@lanes, @eyesight), obstacles: @obstacles, reader: @reader }
 }
