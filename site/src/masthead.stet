@@ -87,7 +87,9 @@ view FileButtons() {
       "The example street"
     </menus.MenuItem>
     for i, street in files.replaced key i {
-      <menus.MenuItem on.click={files.switch_to(street)}>{describe(street)}</menus.MenuItem>
+      <menus.MenuItem class="replaced" on.click={files.switch_to(street)}>
+        {describe(street)}
+      </menus.MenuItem>
     }
   </menus.Menu>
   <uploads.FileButton

@@ -68,6 +68,18 @@ test "however a street is replaced, and whatever replaces that, it can be had ba
   expect saved_street(later) == plain_street([kiosk])
 }
 
+test "a replaced street's long name fits a phone's menu" {
+  tab = open_street(Street {
+    ..plain_street(),
+    name: "Calzada de los Fresnos, esquina con Insurgentes",
+  })
+
+  replace_street(tab, :bare)
+  tab.resize(360, 740)
+  tab.click("New street")
+  expect not tab.overflows_horizontally(role(:menu))
+}
+
 test "saved text that can't be read is owned up to" {
   tab = open_tab("/")
   tab.store(:local, "street", "[1, 2")

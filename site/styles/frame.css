@@ -9,6 +9,7 @@ html, body { background: var(--paper) }
 .masthead p { margin: 0; color: var(--muted-foreground); overflow-wrap: anywhere }
 
 .masthead .row { --gap: 0.2rem }
+.replaced { height: auto; white-space: normal; overflow-wrap: anywhere }
 .app > .alert { margin-bottom: 1rem }
 
 .help { width: min(40rem, 100% - 2rem); max-width: none }
