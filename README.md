@@ -9,6 +9,13 @@ It's written in Stet, whose pages are experimental. It has no server, and has be
     stet prove          # proves the claims
     stet release        # writes the site to site/dist
 
+## Open questions
+
+- **Should the search try every centimeter?** It tries every half meter and the flush places, so it can miss a gap between obstacles that the panel only just fits. Trying them all would be up to 50 times the work at each move of a cursor.
+- **Should letters that don't fit count as readable?** Today they get a warning in the Panel tab and are still measured, so "Can be read by" can rest on letters that can't be painted. The fit is only an estimate, from the stand-in layout.
+- **Should a door be refused where it overlaps another?** Today it's taken. That changes no figure, and each can still be removed, but a rule against it would make some saved streets unreadable.
+- **Should the street outlast a browser that's killed?** That can lose the last minute of changes. Stet's `:unsent` storage wouldn't, but the streets that are already saved would have to be moved to it.
+
 ## Using it
 
 - **Enter the street** in the Wall, Lanes and Obstacles tabs, or begin with the example. Obstacles can be dragged on the map, which ends 10 m beyond the wall. One that's farther off can still hide it, so type its place.
@@ -26,7 +33,7 @@ Lengths are whole centimeters, and the sight lines use exact fractions. The proo
 |-|-|-|
 | A panel is wholly visible only while no obstacle hides any of it | A centimeter of the way counts just if both ends of the panel are in view, and no sight line from there to any point of it touches an obstacle's boxes. So nothing hidden is counted, and nothing is called hidden when it isn't. The boxes have the measurements that were entered, and the time is exactly what you'd get by checking each centimeter by itself. | How far ahead and behind a traveler can see, which comes from angles in floats. The trip's "Seen whole for … so far" |
 | Words need one unbroken look | A lane can read a panel just if one unbroken clear look, from near enough, lasts the time that's needed. Each other verdict gives the true reason, and the longest look is the longest. | How near is near enough, and counting the words |
-| The figures add up | Each lane counts once for each way that it flows. "Can be read by" is the people of the lanes that can read it, and the average weighs each lane by its people. Each strip of the chart is that half meter's whole time, and never more than an empty street's. The overview's band is the share of that which is left. | Rounding them down to show them |
+| The figures add up | Each lane counts once for each way that it flows. "Can be read by" is the people of the lanes that can read it, and the average weighs each lane by its people. Each strip of the chart is the whole time of a half meter that's on the wall, and never more than an empty street's. The overview's band is the share of that which is left. | Rounding them down to show them |
 | Adding an obstacle never increases viewing time | That holds for each lane and direction's whole time, longest look and time to read, for the average, for "Can be read by", and for every strip of the chart and the overview's band. | The trip's time so far |
 | A suggestion keeps the panel's exact width, and never overlaps a door or another panel | It has the same width and heights, is on the wall and within the radius, and shares no centimeter with a door or any other panel. Its figures are those of that stretch, and beat the present ones unless the present place is taken. There are three at most, which are separate, with the best first. | |
 | No stretch that's tried is passed over, and "no room" is true | No stretch that's tried beats the first suggestion, or the present free place if there's none. One that would be an improvement is left out only if it overlaps a suggestion that's as good, or there are three that are. "No room", for a panel or a new door, means none at any centimeter. | That a new door goes at the nearest free meter |
@@ -36,7 +43,7 @@ Lengths are whole centimeters, and the sight lines use exact fractions. The proo
 
 A file or a saved street is checked against the wall's rules as it's read, and refused if it breaks one. That's a check at run time, as are the limits on each number, and that the chart's rows are equally long.
 
-The drawings and all the controls are only tested. The page tests compare figures and shapes with answers that were worked out by hand, for the plain street in site/src/helpers.tests. On generated streets, the clear runs are also compared with rays cast in floats, and the suggestions with a look at every centimeter for room.
+Saving, the replaced streets, Undo, two tabs, the drawings and all the controls are only tested. The page tests compare figures and shapes with answers that were worked out by hand, for the plain street in site/src/helpers.tests. On generated streets, the clear runs are also compared with rays cast in floats, and the suggestions with a look at every centimeter for room.
 
 ## What the page assumes
 

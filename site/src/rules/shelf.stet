@@ -12,7 +12,7 @@ pub Shelf is Json
 pub fn Shelf.put(edit self, street: Street) {
   claim @streets.first() == street
 
-  // Only the oldest can be pushed off, and only by ten others.
+  // Only the tenth can be pushed off.
   claim every index, kept in old @streets { index >= 9 or @streets.has(kept) }
 
   if @streets.find(street) is some(index) { _ = @streets.remove(index) }
