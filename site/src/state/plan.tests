@@ -1,5 +1,5 @@
 import json
-import test_tabs { BrowserTab, css, role }
+import test_tabs { BrowserTab, css, open_tab, role }
 import ../helpers { enter, kiosk, open_street, plain_street, point_along, saved_street }
 import ../rules/lane { Lane }
 import ../rules/obstacle { Obstacle }
@@ -136,4 +136,12 @@ test "a form stays on its own obstacle or lane through Undo and Redo" {
       if sheet == "Lanes" { tab.click(chosen) }
     }
   }
+}
+
+test "saved text that can't be read doesn't stop a change, and is set aside" {
+  tab = open_tab("/")
+  tab.store(:local, "street", "[1, 2")
+  tab.reload()
+  tab.click("Remove panel")
+  expect saved_street(tab).wall.panels.size == 5 and tab.stored(:local, "street.unread") == "[1, 2"
 }
