@@ -100,6 +100,13 @@ pub fn open_street(street: Street) -> BrowserTab {
   tab
 }
 
+pub fn choose_in_example(panel_name: Str, width: Int = 1440) -> BrowserTab {
+  tab = open_tab("/")
+  tab.resize(width, 1000)
+  tab.click(panel_name)
+  tab
+}
+
 // The meter that's at the stage's left edge, and how many pixels each meter takes.
 fn scale(tab: BrowserTab) -> (F64, F64) {
   shown = tab.attribute(css(".overview"), "aria-valuetext") else panic("there's no overview")

@@ -1,5 +1,5 @@
-import test_tabs { css }
-import ../helpers { cursor_places, kiosk, open_street, plain_street }
+import test_tabs { css, role }
+import ../helpers { choose_in_example, cursor_places, enter, kiosk, open_street, plain_street }
 
 with test_tabs
 
@@ -12,4 +12,11 @@ test "every panel is listed with its own figures, and its name brings the cursor
 
   // Sol's readers are still for its own words.
   expect tab.texts(css(".panels td"))[4] == "40%"
+}
+
+test "a panel whose words don't fit is sorted as if it said 0%" {
+  tab = choose_in_example("Maíz")
+  enter(tab, "Letter height", "100")
+  tab.click(role(:button, "Read by"))
+  expect tab.texts(css(".panels td:last-child")) == ["Doesn't fit", "9%", "25%", "67%", "100%", "–"]
 }
