@@ -4,7 +4,7 @@ import random
 import test_tabs { BrowserTab, css, open_tab }
 import ./rules/lane { Eyesight, Flow, Lane, Mode }
 import ./rules/obstacle { Kind, Obstacle }
-import ./rules/reading { Lettering }
+import ./rules/reading { LetterHeight, Lettering }
 import ./rules/sight { Cm, Patch }
 import ./rules/street { Street }
 import ./rules/wall { Design, Door, Panel, Wall }
@@ -34,6 +34,10 @@ fn panel(name: Str, words: Str, left: Cm) -> Panel {
     patch: Patch { left, right: left + 400, bottom: 100, top: 300 },
     design: Design { name, picture: :sun, lettering: Lettering { words, height: 30 } },
   }
+}
+
+pub fn plain_design(words: Str, height: LetterHeight) -> Design {
+  Design { name: "", picture: :plain, lettering: Lettering { words, height } }
 }
 
 // It stands from 25 m to 27 m, 4 m to 5 m out, and is too tall to see over. It hides Sol's left

@@ -22,7 +22,7 @@ const columns = [
 
 fn listed(id: Id, panel: Panel) -> Listed {
   lettering = panel.design.lettering
-  score = plan.scene.score(panel.patch, lettering)
+  score = plan.scene.score(panel.patch, panel.design)
   readers = if lettering.word_count() > 0 { some(score.readers) } else { none }
   Listed {
     id,

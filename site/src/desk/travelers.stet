@@ -28,7 +28,7 @@ fn sighting(pass: Pass) -> Sighting {
     whole: viewing.whole_time(pass, patch, obstacles),
     longest: viewing.longest_look(pass, patch, obstacles),
     legible: reader.time_given(pass, patch, lettering, obstacles),
-    verdict: reader.verdict(pass, patch, lettering, obstacles),
+    verdict: reader.verdict(pass, patch, cursors.design, obstacles),
   }
 }
 

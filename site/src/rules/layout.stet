@@ -8,6 +8,9 @@ const padding = 15
 // The picture is a square in the left `picture_width` of the panel, and the lines fill the rest.
 pub data Layout { picture_width: Int, lines: List<Text>, fits: Bool }
 
+// Whether a panel has words, and room for them. Only those that fit can have readers.
+pub type Fit = wordless | too_big | fits
+
 // Sign painters' capitals are about three quarters as wide as they're tall, with their spacing.
 pub fn line_width(line: Str, letter_height: Int) -> Int {
   unicode.grapheme_count(line) * letter_height * 3 / 4
@@ -28,6 +31,14 @@ pub fn lay_out(design: Design, patch: Patch) -> Layout {
   fits = lines.all(line => line_width(line, letter_height) <= room)
     and lines.size * line_pitch(letter_height) <= height
   Layout { picture_width, lines, fits }
+}
+
+pub fn fit_of(design: Design, patch: Patch) -> Fit {
+  claim (result == :wordless) == (design.lettering.word_count() == 0)
+  claim result == :wordless or (result == :fits) == lay_out(design, patch).fits
+
+  if design.lettering.word_count() == 0 { return :wordless }
+  if lay_out(design, patch).fits { :fits } else { :too_big }
 }
 
 fn wrap(words: Str, letter_height: Int, room: Int) -> List<Text> {

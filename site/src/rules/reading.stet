@@ -1,10 +1,12 @@
 // Whether a panel's words can be read in passing. Times are in milliseconds.
 import unicode
 import ./lane { Pass, along_at_range }
+import ./layout { fit_of }
 import ./obstacle { Obstacle }
 import ./sight { Patch }
 import ./span { Span }
 import ./viewing { duration, is_unbroken, longest_look }
+import ./wall { Design }
 
 pub type LetterHeight = Int where 5 <= it <= 500
 pub type Pace = Int where 30 <= it <= 600         // In words a minute.
@@ -106,22 +108,25 @@ pub fn Reader.verdict(
   self,
   pass: Pass,
   patch: Patch,
-  lettering: Lettering,
+  design: Design,
   obstacles: [Obstacle],
 ) -> Verdict {
-  claim (result == :readable) == @can_read(pass, patch, lettering, obstacles)
+  claim (result == :readable)
+    == (fit_of(design, patch) == :fits and @can_read(pass, patch, design.lettering, obstacles))
 
   // Each of the other verdicts gives the true reason.
   claim match result {
     :readable => true
     :unseen => longest_look(pass, patch, obstacles) == 0
-    :wordless => lettering.word_count() == 0 and longest_look(pass, patch, obstacles) > 0
-    :too_brief => lettering.word_count() > 0
+    :wordless => design.lettering.word_count() == 0 and longest_look(pass, patch, obstacles) > 0
+    :too_brief => fit_of(design, patch) == :fits
       and longest_look(pass, patch, obstacles) > 0
-      and not @has_time(pass, patch, lettering, obstacles)
-    :too_small => @has_time(pass, patch, lettering, obstacles)
+      and not @has_time(pass, patch, design.lettering, obstacles)
+    :too_small =>
+      fit_of(design, patch) == :fits and @has_time(pass, patch, design.lettering, obstacles)
   }
 
+  lettering = design.lettering
   if @can_read(pass, patch, lettering, obstacles) { return :readable }
   look = longest_look(pass, patch, obstacles)
   if look == 0 { return :unseen }

@@ -1,3 +1,4 @@
+import ../helpers { plain_design }
 import ./sight { Track }
 
 const panel = Patch { left: 10_000, right: 10_400, bottom: 100, top: 300 }
@@ -16,6 +17,9 @@ const riders = Pass {
 
 fn lettering(words: Str, height: LetterHeight = 100) -> Lettering { Lettering { words, height } }
 
+// Letters of 60 cm carry for the riders' whole look, and eight one-letter words fit the panel.
+fn design(words: Str, height: LetterHeight = 60) -> Design { plain_design(words, height) }
+
 expect lettering("  ¡Tierra  y libertad! — 1910 ").word_count() == 4
 expect lettering("É ñ").word_count() == 2
 expect lettering(" … ").word_count() == 0
@@ -23,31 +27,31 @@ expect reader.time_needed(lettering("Tierra y libertad")) == 2000
 expect reader.time_needed(lettering("Tierra")) == 1400
 
 test "seven words fit in the time, and eight don't" {
-  expect reader.verdict(riders, panel, lettering("a b c d e f g"), []) == :readable
-  expect reader.verdict(riders, panel, lettering("a b c d e f g h"), []) == :too_brief
+  expect reader.verdict(riders, panel, design("a b c d e f g"), []) == :readable
+  expect reader.verdict(riders, panel, design("a b c d e f g h"), []) == :too_brief
 }
 
 test "just enough time is enough" {
-  expect Reader { notice: 26 }.verdict(riders, panel, lettering("a b c"), []) == :readable
-  expect Reader { notice: 27 }.verdict(riders, panel, lettering("a b c"), []) == :too_brief
+  expect Reader { notice: 26 }.verdict(riders, panel, design("a b c"), []) == :readable
+  expect Reader { notice: 27 }.verdict(riders, panel, design("a b c"), []) == :too_brief
 }
 
 // Letters of 10 cm carry 30 m head on, and so √(30 × 10 − 10²) = 14.14 m along the wall.
 test "small letters can only be read from close by" {
   expect reader.time_given(riders, panel, lettering("a b c", height: 10), []) == 1014
-  expect reader.verdict(riders, panel, lettering("a b c", height: 10), []) == :too_small
+  expect reader.verdict(riders, panel, design("a b c", height: 10), []) == :too_small
 }
 
 test "two short glimpses don't add up to a reading" {
   pole = Obstacle(:pole, 9000)
   expect viewing.whole_time(riders, panel, [pole]) > 3000
-  expect reader.verdict(riders, panel, lettering("a b c"), [pole]) == :too_brief
+  expect reader.verdict(riders, panel, design("a b c"), [pole]) == :too_brief
 }
 
 test "a panel that's hidden all the way is never seen, and one with no words is never read" {
   hoarding = Obstacle { ..Obstacle(:truck, 7000), length: 5000 }
-  expect reader.verdict(riders, panel, lettering("a"), [hoarding]) == :unseen
-  expect reader.verdict(riders, panel, lettering(""), []) == :wordless
+  expect reader.verdict(riders, panel, design("a"), [hoarding]) == :unseen
+  expect reader.verdict(riders, panel, design(""), []) == :wordless
 }
 
 // A letter's range is worked out in floats, so it's checked here in whole numbers. A sight line of
@@ -73,15 +77,14 @@ test "letters carry to within a centimeter of where they look as small as at the
 }
 
 test "the verdict tells letters that are too small from a look that's too brief, at the very limit" {
-  expect Reader { notice: 26 }.verdict(riders, panel, lettering("a b c", height: 10), [])
-    == :too_small
-  expect Reader { notice: 27 }.verdict(riders, panel, lettering("a b c", height: 10), [])
-    == :too_brief
+  expect Reader { notice: 26 }.verdict(riders, panel, design("a b c", height: 10), []) == :too_small
+  expect Reader { notice: 27 }.verdict(riders, panel, design("a b c", height: 10), []) == :too_brief
 }
 
 // Text that's pasted from a web page or a word processor often has these.
 test "any kind of space comes between two words" {
   space = each("\u{a0}", "\u{2009}", "\u{202f}", "\u{3000}")
-  eight = lettering(["a", "b", "c", "d", "e", "f", "g", "h"].join(space))
-  expect eight.word_count() == 8 and reader.verdict(riders, panel, eight, []) == :too_brief
+  eight = design(["a", "b", "c", "d", "e", "f", "g", "h"].join(space))
+  expect eight.lettering.word_count() == 8
+    and reader.verdict(riders, panel, eight, []) == :too_brief
 }

@@ -1,11 +1,12 @@
 // Everything that the painters enter, which is what's saved, and what they learn from it.
 import json { Json }
 import ./lane { Eyesight, Lane, Pass }
+import ./layout { fit_of }
 import ./obstacle { Obstacle }
-import ./reading { Lettering, Reader }
+import ./reading { Reader }
 import ./sight { Patch }
 import ./viewing { stopwatch }
-import ./wall { Wall }
+import ./wall { Design, Wall }
 
 pub const most_lanes = 8
 pub const most_obstacles = 400
@@ -46,24 +47,31 @@ pub fn Scene.crowd(self) -> Int {
   viewing.crowd(@passes)
 }
 
-spec fn Scene.readers_in(self, pass: Pass, patch: Patch, lettering: Lettering) -> Int {
-  if @reader.reads(pass, patch, lettering, @obstacles) { pass.people } else { 0 }
+spec fn Scene.readers_in(self, pass: Pass, patch: Patch, design: Design) -> Int {
+  if fit_of(design, patch) == :fits and @reader.reads(pass, patch, design.lettering, @obstacles) {
+    pass.people
+  } else {
+    0
+  }
 }
 
-pub fn Scene.score(self, patch: Patch, lettering: Lettering) -> Score {
-  claim result.readers == @passes.sum(pass => @readers_in(pass, patch, lettering))
+pub fn Scene.score(self, patch: Patch, design: Design) -> Score {
+  claim result.readers == @passes.sum(pass => @readers_in(pass, patch, design))
   claim result.time
     == @passes.sum(pass => pass.people * stopwatch(pass, patch, @obstacles)) / max(@everyone(), 1)
+
+  // Nobody is counted as reading lettering that can't be painted there.
+  claim layout.lay_out(design, patch).fits or result.readers == 0
 
   // No more people read it than pass it, and if all of them do then no lane is left out.
   claim 0 <= result.readers <= @everyone()
   claim if result.readers == @everyone() {
-    every pass in @passes { @reader.reads(pass, patch, lettering, @obstacles) }
+    every pass in @passes { @reader.reads(pass, patch, design.lettering, @obstacles) }
   }
 
   var readers = 0
   for pass in @passes {
-    if @reader.can_read(pass, patch, lettering, @obstacles) { readers += pass.people }
+    if @reader.can_read(pass, patch, design.lettering, @obstacles) { readers += pass.people }
   }
 
   Score { readers, time: viewing.average_time(@passes, patch, @obstacles) }
@@ -80,12 +88,12 @@ pub proof fn obstacles_never_raise_the_score(
   before: Street,
   after: Street,
   patch: Patch,
-  lettering: Lettering,
+  design: Design,
 ) {
   require after.adds_obstacles_to(before)
 
-  claim if before.scene().score(patch, lettering) returns was
-      and after.scene().score(patch, lettering) returns now {
+  claim if before.scene().score(patch, design) returns was
+      and after.scene().score(patch, design) returns now {
     now.readers <= was.readers and now.time <= was.time
   }
 
@@ -93,13 +101,13 @@ pub proof fn obstacles_never_raise_the_score(
 
   (fewer, more) = (before.scene(), after.scene())
   prove every pass in fewer.passes {
-    more.readers_in(pass, patch, lettering) <= fewer.readers_in(pass, patch, lettering)
+    more.readers_in(pass, patch, design) <= fewer.readers_in(pass, patch, design)
   }
 
   sum_le(
     fewer.passes,
-    pass => more.readers_in(pass, patch, lettering),
-    pass => fewer.readers_in(pass, patch, lettering),
+    pass => more.readers_in(pass, patch, design),
+    pass => fewer.readers_in(pass, patch, design),
   )
   viewing.average_never_grows(fewer.passes, patch, before.obstacles, after.obstacles)
 }

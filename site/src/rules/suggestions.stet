@@ -1,8 +1,8 @@
 // Better places nearby for a panel.
-import ./reading { Lettering }
+import ./layout { lay_out }
 import ./sight { Patch }
 import ./street { Scene, Score }
-import ./wall { Id, Wall, are_apart }
+import ./wall { Design, Id, Wall, are_apart }
 
 part proofs/suggestions
 
@@ -15,7 +15,7 @@ const least_gain = 200
 pub type Radius = Int where 0 <= it <= 10_000
 
 // `moving` is the panel that would move, if it's on the wall already. It isn't in its own way.
-pub data Search { patch: Patch, lettering: Lettering, moving: Id?, radius: Radius }
+pub data Search { patch: Patch, design: Design, moving: Id?, radius: Radius }
 
 pub data Suggestion { patch: Patch, score: Score }
 
@@ -76,19 +76,23 @@ spec fn accounts_for(listed: [Suggestion], other: Suggestion, origin: Int) -> Bo
 // any free stretch is an improvement.
 pub fn suggest(search: Search, wall: Wall, scene: Scene) -> List<Suggestion> {
   claim every found in result { is_allowed(found.patch, search, wall) }
-  claim every found in result { found.score == scene.score(found.patch, search.lettering) }
+  claim every found in result { found.score == scene.score(found.patch, search.design) }
   claim if wall.is_free(search.patch, search.moving) {
     every found in result {
-      is_better(found.score, scene.score(search.patch, search.lettering))
+      is_better(found.score, scene.score(search.patch, search.design))
     }
   }
 
   claim result.size <= 3 and are_separate_and_in_order(result, search.patch.left)
 
+  // Words that don't fit where they are aren't promised readers anywhere else.
+  claim lay_out(search.design, search.patch).fits
+    or every found in result { found.score.readers == 0 }
+
   // Nothing that's tried and is worth moving to is passed over.
   claim every patch: Patch {
-    if is_tried(patch, search, wall) and scene.score(patch, search.lettering) returns score {
-      if is_better(score, scene.score(search.patch, search.lettering))
+    if is_tried(patch, search, wall) and scene.score(patch, search.design) returns score {
+      if is_better(score, scene.score(search.patch, search.design))
           or not wall.is_free(search.patch, search.moving) {
         accounts_for(result, Suggestion { patch, score }, search.patch.left)
       }
@@ -98,8 +102,8 @@ pub fn suggest(search: Search, wall: Wall, scene: Scene) -> List<Suggestion> {
   // Painters who take the first suggestion, or stay put when there's none, miss nothing that's
   // tried.
   claim every patch: Patch {
-    if is_tried(patch, search, wall) and scene.score(patch, search.lettering) returns score {
-      not is_better(score, result.first()?.score else scene.score(search.patch, search.lettering))
+    if is_tried(patch, search, wall) and scene.score(patch, search.design) returns score {
+      not is_better(score, result.first()?.score else scene.score(search.patch, search.design))
     }
   }
 
@@ -108,7 +112,7 @@ pub fn suggest(search: Search, wall: Wall, scene: Scene) -> List<Suggestion> {
     result.is_empty() == not any patch: Patch { is_allowed(patch, search, wall) }
   }
 
-  present = scene.score(search.patch, search.lettering)
+  present = scene.score(search.patch, search.design)
   must_move = wall.conflict(search.patch, search.moving) is not none
   var found = List<Suggestion>()
   starts = starts_to_try(search, wall)
@@ -116,14 +120,14 @@ pub fn suggest(search: Search, wall: Wall, scene: Scene) -> List<Suggestion> {
     invariant every patch: Patch {
       if is_allowed(patch, search, wall) and starts[..done].has(patch.left) {
         (not must_move or found.size > 0)
-          and if scene.score(patch, search.lettering) returns score {
+          and if scene.score(patch, search.design) returns score {
             if must_move or is_better(score, present) { found.has(Suggestion { patch, score }) }
           }
       }
     }
 
     patch = slide(search, left, wall) else continue
-    score = scene.score(patch, search.lettering)
+    score = scene.score(patch, search.design)
     if must_move or is_better(score, present) { found.push(Suggestion { patch, score }) }
   }
 

@@ -1,11 +1,11 @@
 import ../helpers { seeded_street }
 import ./lane { Pass }
 import ./obstacle { Obstacle }
-import ./reading { Reader }
+import ./reading { Lettering, Reader }
 import ./sight { Cm, Track }
-import ./wall { Design, Door, Panel }
+import ./wall { Door, Panel, Picture }
 
-const words = Lettering { words: "Viva", height: 50 }
+const words = Design { name: "", picture: :sun, lettering: Lettering { words: "Viva", height: 50 } }
 
 // They're 10 m out, and see a 4 m panel from 6 m before it until they reach it, which takes 6 s.
 const walkers = Pass {
@@ -25,16 +25,14 @@ const scene = Scene { passes: [walkers], obstacles: [hoarding], reader: Reader {
 fn patch(left: Cm) -> Patch { Patch { left, right: left + 400, bottom: 100, top: 300 } }
 
 fn search(left: Cm, radius: Radius = 2000, moving: Id? = none) -> Search {
-  Search { patch: patch(left), lettering: words, moving, radius }
+  Search { patch: patch(left), design: words, moving, radius }
 }
 
 fn starts(search: Search, wall: Wall) -> List<Int> {
   suggest(search, wall, scene).map(found => Int(found.patch.left))
 }
 
-fn panel(left: Cm) -> Panel {
-  Panel { patch: patch(left), design: Design { name: "", picture: :sun, lettering: words } }
-}
+fn panel(left: Cm) -> Panel { Panel { patch: patch(left), design: words } }
 
 test "a hidden panel is sent to the nearest stretches that are in the clear" {
   expect starts(search(2200), Wall(6000, 500)) == [1600, 3050, 1200]
@@ -130,4 +128,22 @@ test "on a busy street, the list is empty only if it should be, and its first ca
   for index, next in found { painted.put_panel(100 + index, panel(next.patch.left)) }
 
   expect found.size <= 3
+}
+
+type Tall = Int where 20 <= it <= 120
+
+// On these panels of 4 m by 2 m, the words fit up to 42 cm beside a picture, and 72 cm without one.
+test "words that don't fit get the suggestions and the time of no words" (
+  seed: u32,
+  picture: Picture,
+  height: Tall,
+) {
+  street = seeded_street(seed)
+  (wall, busy, start) = (street.wall, street.scene(), street.wall.panels[0].patch)
+  design = Design { name: "", picture, lettering: Lettering { words: "Tierra y agua", height } }
+  blank = Design { ..design, lettering: Lettering { words: "", height } }
+  expect busy.score(start, design).time == busy.score(start, blank).time
+  if lay_out(design, start).fits { return }
+  expect suggest(Search { patch: start, design, moving: 0, radius: 1000 }, wall, busy)
+    == suggest(Search { patch: start, design: blank, moving: 0, radius: 1000 }, wall, busy)
 }

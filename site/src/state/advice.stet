@@ -9,7 +9,7 @@ pub var radius: Radius = 2500
 
 live search = Search {
   patch: cursors.patch,
-  lettering: cursors.design.lettering,
+  design: cursors.design,
   moving: cursors.picked_id,
   radius: @radius,
 }

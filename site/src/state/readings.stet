@@ -5,4 +5,4 @@ import ./plan
 
 pub live band = Band { bottom: cursors.patch.bottom, top: cursors.patch.top }
 pub live profiles = profile.profiles(plan.scene, plan.wall.length, @band)
-pub live score = plan.scene.score(cursors.patch, cursors.design.lettering)
+pub live score = plan.scene.score(cursors.patch, cursors.design)
