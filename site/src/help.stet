@@ -31,7 +31,7 @@ pub view Help(on.close) {
     <p>
       "It "
       <strong>"can be read"</strong>
-      " if one unbroken look, from near enough to make out the letters, lasts long enough to notice it and read every word."
+      " if one unbroken look, from near enough to make out the letters, lasts long enough to notice it and read every word. Nobody reads letters that don't fit the panel."
     </p>
     <p>
       "These are chances to see. Passing traffic, crowds, phones and which side of the bus someone sits on aren't counted."

@@ -3,6 +3,7 @@ import ../rules/suggestions { Suggestion }
 import ../state/advice
 import ../state/cursors
 import ../state/plan
+import ../state/readings
 import ../units { meters, percent, seconds }
 
 pub view Nearby() {
@@ -49,9 +50,7 @@ view Choice(number: Int, suggestion: Suggestion) {
       </strong>
       <small>
         "Wholly visible for {seconds(score.time)}"
-        if cursors.design.lettering.word_count() > 0 {
-          ", read by {percent(score.readers, plan.scene.crowd())}"
-        }
+        if readings.fit == :fits { ", read by {percent(score.readers, plan.scene.crowd())}" }
       </small>
     </div>
     <button class="small" aria-label="Try stretch {number}" on.click={advice.try_out(patch)}>

@@ -1,11 +1,11 @@
 // The words and the size of the panel that's between the cursors.
-import ../rules/layout { lay_out }
 import ../rules/placing { narrowest }
 import ../rules/reading { Lettering }
 import ../rules/sight { Patch }
 import ../rules/wall { Design, Picture }
 import ../state/cursors
 import ../state/plan
+import ../state/readings
 import ../state/scroll
 import ../units { seconds }
 import ./nearby { Nearby }
@@ -34,7 +34,7 @@ view DesignFields(design: Design) {
       value={@lettering.words}
       on.input={cursors.set_lettering(Lettering { ..@lettering, words: value }, field: "words")}
     />
-    if not lay_out(design, cursors.patch).fits {
+    if readings.fit == :too_big {
       <small class="warning">"At this height, the letters won't fit on the panel."</small>
     } else if @words > 0 {
       <small>

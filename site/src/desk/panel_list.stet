@@ -1,6 +1,7 @@
 // Every panel on the wall with its figures, to find the ones that are badly placed.
 import fields
 import extra/data_table { column }
+import ../rules/layout { Fit, fit_of }
 import ../rules/wall { Id, Panel }
 import ../state/cursors
 import ../state/plan
@@ -9,7 +10,7 @@ import ../state/sheets
 import ../units { meters, percent, seconds }
 
 // `readers` is none for a panel that has no words.
-pub data Listed { id: Id, name: Text, left: Int, width: Int, time: Int, readers: Int? }
+pub data Listed { id: Id, name: Text, left: Int, width: Int, time: Int, readers: Int?, fit: Fit }
 pub Listed is fields.Fields
 
 const columns = [
@@ -21,9 +22,9 @@ const columns = [
 ]
 
 fn listed(id: Id, panel: Panel) -> Listed {
-  lettering = panel.design.lettering
+  fit = fit_of(panel.design, panel.patch)
   score = plan.scene.score(panel.patch, panel.design)
-  readers = if lettering.word_count() > 0 { some(score.readers) } else { none }
+  readers = if fit == :wordless { none } else { some(score.readers) }
   Listed {
     id,
     name: panel.design.title(),
@@ -31,6 +32,7 @@ fn listed(id: Id, panel: Panel) -> Listed {
     width: panel.patch.width(),
     time: score.time,
     readers,
+    fit,
   }
 }
 
@@ -58,7 +60,9 @@ pub view PanelList() {
         "left" => "{meters(row.left)}"
         "width" => "{meters(row.width)} wide"
         "time" => "{seconds(row.time)}"
-        else => if row.readers is some(readers) {
+        else => if row.fit == :too_big {
+          "Doesn't fit"
+        } else if row.readers is some(readers) {
           "{percent(readers, plan.scene.crowd())}"
         } else {
           "–"

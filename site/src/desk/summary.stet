@@ -5,7 +5,6 @@ import ../state/readings
 import ../units { meters, percent, seconds }
 
 pub view Summary() {
-  live words = cursors.design.lettering.word_count()
   live crowd = plan.scene.crowd()
 
   <section class="summary" aria-label="What the cursors measure">
@@ -21,12 +20,16 @@ pub view Summary() {
       </div>
       <div>
         <dt>"Can be read by"</dt>
-        if @words == 0 {
+        if readings.fit == :wordless {
           <dd>"–"</dd>
           <dd>"It has no words"</dd>
         } else {
           <dd>{percent(readings.score.readers, @crowd)}</dd>
-          <dd>"{readings.score.readers.with_commas()} of {@crowd.with_commas()} an hour"</dd>
+          if readings.fit == :too_big {
+            <dd>"The letters don't fit"</dd>
+          } else {
+            <dd>"{readings.score.readers.with_commas()} of {@crowd.with_commas()} an hour"</dd>
+          }
         }
       </div>
     </dl>
@@ -37,8 +40,10 @@ pub view Summary() {
 pub view Readout() {
   <p class="readout" aria-hidden="true">
     "Wholly visible for " <strong>{seconds(readings.score.time)}</strong>
-    if cursors.design.lettering.word_count() > 0 {
+    if readings.fit == :fits {
       ", read by " <strong>{percent(readings.score.readers, plan.scene.crowd())}</strong>
+    } else if readings.fit == :too_big {
+      ". " <strong>"Doesn't fit"</strong>
     }
   </p>
 }

@@ -8,7 +8,8 @@ import ../state/cursors
 import ../state/plan
 import ../units { seconds }
 
-pub data Sighting { id: Text, who: Text, whole: Int, longest: Int, legible: Int, verdict: Verdict }
+// `legible` is none where the verdict is that there's nothing to read.
+pub data Sighting { id: Text, who: Text, whole: Int, longest: Int, legible: Int?, verdict: Verdict }
 pub Sighting is fields.Fields
 
 const columns = [
@@ -20,22 +21,26 @@ const columns = [
 ]
 
 fn sighting(pass: Pass) -> Sighting {
-  (patch, lettering) = (cursors.patch, cursors.design.lettering)
+  (patch, design) = (cursors.patch, cursors.design)
   (reader, obstacles) = (plan.scene.reader, plan.scene.obstacles)
+  verdict = reader.verdict(pass, patch, design, obstacles)
   Sighting {
     id: "{pass.lane} {pass.heading.name}",
     who: plan.name_of(pass),
     whole: viewing.whole_time(pass, patch, obstacles),
     longest: viewing.longest_look(pass, patch, obstacles),
-    legible: reader.time_given(pass, patch, lettering, obstacles),
-    verdict: reader.verdict(pass, patch, cursors.design, obstacles),
+    legible: match verdict {
+      :wordless | :too_big => none
+      else => some(reader.time_given(pass, patch, design.lettering, obstacles))
+    },
+    verdict,
   }
 }
 
 table tone(verdict: Verdict) -> Literal {
   :readable                => "status success"
   :too_small or :too_brief => "status warning"
-  :unseen                  => "status danger"
+  :too_big or :unseen      => "status danger"
   :wordless                => "status"
 }
 
@@ -54,7 +59,7 @@ pub view Travelers() {
         "who" => "{row.who}"
         "whole" => "{seconds(row.whole)}"
         "longest" => "{seconds(row.longest)}"
-        "legible" => if row.verdict == :wordless { "–" } else { "{seconds(row.legible)}" }
+        "legible" => if row.legible is some(time) { "{seconds(time)}" } else { "–" }
         else => <span class={tone(row.verdict)}>{row.verdict.label}</span>
       }
     }

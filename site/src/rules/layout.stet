@@ -53,3 +53,11 @@ fn wrap(words: Str, letter_height: Int, room: Int) -> List<Text> {
 
   lines
 }
+
+// Sliding a panel along the wall doesn't make its words fit, or stop them fitting.
+pub proof fn only_the_size_matters(design: Design, here: Patch, there: Patch) {
+  require here.width() == there.width() and here.top - here.bottom == there.top - there.bottom
+  claim if lay_out(design, here) returns was and lay_out(design, there) returns now {
+    was.fits == now.fits
+  }
+}

@@ -23,6 +23,7 @@ pub table Verdict | label: Str {
   readable        | "Can read it"
   too_small       | "Letters too small"
   too_brief       | "Too brief"
+  too_big         | "Letters don't fit"
   unseen          | "Never sees it whole"
   wordless        | "No words"
 }
@@ -88,6 +89,7 @@ pub spec fn Reader.reads(
   @has_time(@limit(pass, lettering), patch, lettering, obstacles)
 }
 
+// This takes the letters as painted. A verdict or a score also asks whether they fit.
 pub fn Reader.can_read(
   self,
   pass: Pass,
@@ -119,6 +121,7 @@ pub fn Reader.verdict(
     :readable => true
     :unseen => longest_look(pass, patch, obstacles) == 0
     :wordless => design.lettering.word_count() == 0 and longest_look(pass, patch, obstacles) > 0
+    :too_big => fit_of(design, patch) == :too_big and longest_look(pass, patch, obstacles) > 0
     :too_brief => fit_of(design, patch) == :fits
       and longest_look(pass, patch, obstacles) > 0
       and not @has_time(pass, patch, design.lettering, obstacles)
@@ -126,11 +129,12 @@ pub fn Reader.verdict(
       fit_of(design, patch) == :fits and @has_time(pass, patch, design.lettering, obstacles)
   }
 
-  lettering = design.lettering
-  if @can_read(pass, patch, lettering, obstacles) { return :readable }
+  (lettering, fit) = (design.lettering, fit_of(design, patch))
+  if fit == :fits and @can_read(pass, patch, lettering, obstacles) { return :readable }
   look = longest_look(pass, patch, obstacles)
   if look == 0 { return :unseen }
-  if lettering.word_count() == 0 { return :wordless }
+  if fit == :wordless { return :wordless }
+  if fit == :too_big { return :too_big }
   if look < @time_needed(lettering) { :too_brief } else { :too_small }
 }
 

@@ -3,7 +3,7 @@ import json { Json }
 import ./lane { Eyesight, Lane, Pass }
 import ./layout { fit_of }
 import ./obstacle { Obstacle }
-import ./reading { Reader }
+import ./reading { Lettering, Reader }
 import ./sight { Patch }
 import ./viewing { stopwatch }
 import ./wall { Design, Wall }
@@ -47,16 +47,18 @@ pub fn Scene.crowd(self) -> Int {
   viewing.crowd(@passes)
 }
 
-spec fn Scene.readers_in(self, pass: Pass, patch: Patch, design: Design) -> Int {
-  if fit_of(design, patch) == :fits and @reader.reads(pass, patch, design.lettering, @obstacles) {
-    pass.people
-  } else {
-    0
-  }
+spec fn Scene.readers_in(self, pass: Pass, patch: Patch, lettering: Lettering) -> Int {
+  if @reader.reads(pass, patch, lettering, @obstacles) { pass.people } else { 0 }
 }
 
 pub fn Scene.score(self, patch: Patch, design: Design) -> Score {
-  claim result.readers == @passes.sum(pass => @readers_in(pass, patch, design))
+  claim result.readers
+    == if fit_of(design, patch) == :fits {
+      @passes.sum(pass => @readers_in(pass, patch, design.lettering))
+    } else {
+      0
+    }
+
   claim result.time
     == @passes.sum(pass => pass.people * stopwatch(pass, patch, @obstacles)) / max(@everyone(), 1)
 
@@ -69,12 +71,15 @@ pub fn Scene.score(self, patch: Patch, design: Design) -> Score {
     every pass in @passes { @reader.reads(pass, patch, design.lettering, @obstacles) }
   }
 
+  time = viewing.average_time(@passes, patch, @obstacles)
+  if fit_of(design, patch) != :fits { return Score { readers: 0, time } }
+
   var readers = 0
   for pass in @passes {
     if @reader.can_read(pass, patch, design.lettering, @obstacles) { readers += pass.people }
   }
 
-  Score { readers, time: viewing.average_time(@passes, patch, @obstacles) }
+  Score { readers, time }
 }
 
 // Whether this is the `other` street, with obstacles added anywhere in its list.
@@ -101,13 +106,14 @@ pub proof fn obstacles_never_raise_the_score(
 
   (fewer, more) = (before.scene(), after.scene())
   prove every pass in fewer.passes {
-    more.readers_in(pass, patch, design) <= fewer.readers_in(pass, patch, design)
+    more.readers_in(pass, patch, design.lettering)
+      <= fewer.readers_in(pass, patch, design.lettering)
   }
 
   sum_le(
     fewer.passes,
-    pass => more.readers_in(pass, patch, design),
-    pass => fewer.readers_in(pass, patch, design),
+    pass => more.readers_in(pass, patch, design.lettering),
+    pass => fewer.readers_in(pass, patch, design.lettering),
   )
   viewing.average_never_grows(fewer.passes, patch, before.obstacles, after.obstacles)
 }

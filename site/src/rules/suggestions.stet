@@ -127,6 +127,7 @@ pub fn suggest(search: Search, wall: Wall, scene: Scene) -> List<Suggestion> {
     }
 
     patch = slide(search, left, wall) else continue
+    proof layout.only_the_size_matters(search.design, search.patch, patch)
     score = scene.score(patch, search.design)
     if must_move or is_better(score, present) { found.push(Suggestion { patch, score }) }
   }
