@@ -32,7 +32,7 @@ Lengths are whole centimeters, and the sight lines use exact fractions. The proo
 |-|-|-|
 | A panel is wholly visible only while no obstacle hides any of it | A centimeter of the way counts just if both ends of the panel are in view, and no sight line from there to any point of it touches an obstacle's boxes. So nothing hidden is counted, and nothing is called hidden when it isn't. The boxes have the measurements that were entered, and the time is exactly what you'd get by checking each centimeter by itself. | How far ahead and behind a traveler can see, which comes from angles in floats. The trip's "Seen whole for … so far" |
 | Words need one unbroken look | A lane can read a panel just if its words fit, and one unbroken clear look, from near enough, lasts the time that's needed. Each other verdict gives the true reason, and the longest look is the longest. | How near is near enough, and counting the words |
-| Nobody reads letters that don't fit | If the layout says that the words don't fit, "Can be read by" has nobody, no lane's verdict is "Can read it", and no suggestion has a reader. A lane says "Letters don't fit" just if there are such words and it ever sees the panel whole. The time for which a panel is wholly visible doesn't depend on its design. | The layout's measurements and wrapping. That the suggestions are just those of a panel with no words |
+| Nobody reads letters that don't fit | If the layout says that the words don't fit, "Can be read by" has nobody, no lane's verdict is "Can read it", and no suggestion has a reader. A lane says "Letters don't fit" just if there are such words and it ever sees the panel whole. The time for which a panel is wholly visible doesn't depend on its design. The height that the warning offers fits, and no taller one up to 5 m does. It offers none only if nothing from 5 cm up fits. | The layout's measurements and wrapping. That the suggestions are just those of a panel with no words |
 | The figures add up | Each lane counts once for each way that it flows. "Can be read by" is the people of the lanes that can read it, and the average weighs each lane by its people. Each strip of the chart is the whole time of a half meter that's on the wall, and never more than an empty street's. The overview's band is the share of that which is left. | Rounding them down to show them |
 | Adding an obstacle never increases viewing time | That holds for each lane and direction's whole time, longest look and time to read, for the average, for "Can be read by", and for every strip of the chart and the overview's band. | The trip's time so far |
 | A suggestion keeps the panel's exact width, and never overlaps a door or another panel | It has the same width and heights, is on the wall and within the radius, and shares no centimeter with a door or any other panel. Its figures are those of that stretch, and beat the present ones unless the present place is taken. There are three at most, which are separate, with the best first. | |
@@ -52,8 +52,8 @@ The brief leaves these open. The numbers for travelers and readers are guesses, 
 - **Obstacles are solid boxes,** and a tree is a crown on a trunk. Heights count, so a bus rider sees over a car and a walker under a crown. Grazing a box counts as hidden.
 - **Travelers keep to the middle of their lane** at a steady speed. They see the wall up to 50 m off, at 15° or more, and as far round as their head turns. A panel has to be in view at both ends, so a very wide one is never whole from the near sidewalk.
 - **Words need one unbroken look** of a second, plus a third of a second for each. Only spaces come between words, so "pan,tierra" is one. A letter carries 3 m for each centimeter of its height, and less from the side.
-- **Whether letters fit is an estimate, by one rule.** The words are set in capitals, and wrap only at spaces. Each letter, mark or space is three quarters as wide as the letters are tall, and each line takes 1.4 times their height. The picture takes 45% of the panel's width, or as much as the panel's height if that's less, and "Lettering only" leaves the words the whole panel. They fit if every line leaves 15 cm on each side, and the lines together are no taller than the panel.
-- **Words that don't fit have no readers.** The panel says so wherever its readers would show, sorts as 0%, and gets the suggestions of a panel with no words. It can still be placed and saved, and nothing shrinks its letters. Text with no words in it, such as a lone dash, is just "No words".
+- **Whether letters fit is an estimate, by one rule.** The words are set in capitals, and wrap only at spaces. Each letter, mark or space is three quarters as wide as the letters are tall, and each line takes 1.4 times their height. The picture takes 45% of the panel's width, or as much as the panel's height if that's less, and "Lettering only" leaves the words the whole panel. They fit if every line leaves 15 cm on each side, and the lines together are no taller than the panel. Each of these lengths is rounded down to a centimeter.
+- **Words that don't fit have no readers.** The panel says so wherever its readers would show, sorts as 0%, and gets the suggestions of a panel with no words. It can still be placed and saved. A warning offers the tallest letters that fit, but nothing shrinks them unasked. Text with no words in it, such as a lone dash, is just "No words".
 - **The average and the share of readers** weigh each lane by its people an hour.
 - **A stretch is better** if more people can read it, or as many can and it's visible for 0.2 s longer. The page tries every half meter, and each place that's flush with a door, a panel or an end.
 - **A door or a panel takes its stretch for the wall's whole height,** so nothing goes above either. Two doors may overlap each other.

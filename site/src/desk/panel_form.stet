@@ -1,4 +1,5 @@
 // The words and the size of the panel that's between the cursors.
+import ../rules/layout { tallest_letters }
 import ../rules/placing { narrowest }
 import ../rules/reading { Lettering }
 import ../rules/sight { Patch }
@@ -35,7 +36,13 @@ view DesignFields(design: Design) {
       on.input={cursors.set_lettering(Lettering { ..@lettering, words: value }, field: "words")}
     />
     if readings.fit == :too_big {
-      <small class="warning">"At this height, the letters won't fit on the panel."</small>
+      <small class="warning">
+        if tallest_letters(design, cursors.patch) is some(height) {
+          "The tallest letters that fit are {height} cm."
+        } else {
+          "These words don't fit at any height."
+        }
+      </small>
     } else if @words > 0 {
       <small>
         "Reading {@words.with_noun("word", "words")} takes an unbroken look of {seconds(plan.street.reader.time_needed(@lettering))}."

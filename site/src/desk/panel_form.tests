@@ -1,5 +1,7 @@
 import test_tabs { css, wait }
-import ../helpers { cursor_places, enter, figures, kiosk, open_street, plain_street }
+import ../helpers {
+  choose_in_example, cursor_places, enter, figures, kiosk, open_street, plain_street,
+}
 import ../rules/obstacle { Obstacle }
 
 with test_tabs
@@ -40,9 +42,11 @@ test "small letters shorten the time to read, and large ones don't fit" {
   tab.type("Words", "one two three four five six seven")
   expect tab.texts(css(".travelers td"))[..5]
     == ["Sidewalk →", "6.0 s", "6.0 s", "3.0 s", "Letters too small"]
-  expect not tab.is_visible("At this height, the letters won't fit on the panel.")
+  expect tab.count(css("small.warning")) == 0
   enter(tab, "Letter height", "100")
-  expect tab.is_visible("At this height, the letters won't fit on the panel.")
+
+  // The picture leaves 1.9 m, which takes eight letters of 29 cm. That makes five lines of 40 cm.
+  expect tab.texts(css("small.warning")) == ["The tallest letters that fit are 29 cm."]
 }
 
 test "a new start slides both cursors, and a wider panel is whole for less time" {
@@ -81,4 +85,15 @@ test "an interrupted view has a longest look that's less than its whole time" {
   ]))
   expect tab.texts(css(".travelers td"))[10..]
     == ["Bus lane →", "1.5 s", "0.9 s", "0.9 s", "Too brief"]
+}
+
+test "the warning offers the tallest letters that fit, if any do" {
+  tab = choose_in_example("Semillas")
+  enter(tab, "Width", "2")
+  expect tab.texts(css("small.warning")) == ["The tallest letters that fit are 18 cm."]
+  enter(tab, "Width", "0.5")
+  expect tab.texts(css("small.warning")) == ["These words don't fit at any height."]
+  tab.click("Jaguar")
+  enter(tab, "Letter height", "60")
+  expect tab.texts(css("small.warning")) == ["The tallest letters that fit are 59 cm."]
 }

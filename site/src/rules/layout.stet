@@ -1,5 +1,6 @@
 // Where a panel's picture and lines of lettering go. Lengths are in centimeters.
 import unicode
+import ./reading { LetterHeight, Lettering }
 import ./sight { Patch }
 import ./wall { Design }
 
@@ -39,6 +40,24 @@ pub fn fit_of(design: Design, patch: Patch) -> Fit {
 
   if design.lettering.word_count() == 0 { return :wordless }
   if lay_out(design, patch).fits { :fits } else { :too_big }
+}
+
+fn fits_at(design: Design, patch: Patch, height: LetterHeight) -> Bool {
+  lay_out(Design { ..design, lettering: Lettering { ..design.lettering, height } }, patch).fits
+}
+
+// It's none if the words don't fit at any height that can be entered.
+pub fn tallest_letters(design: Design, patch: Patch) -> LetterHeight? {
+  claim if result is some(tallest) { fits_at(design, patch, tallest) }
+  claim every height: LetterHeight {
+    if height > (result else 0) { not fits_at(design, patch, height) }
+  }
+
+  for height in reverse 5..=500 {
+    if fits_at(design, patch, height) { return height }
+  }
+
+  none
 }
 
 fn wrap(words: Str, letter_height: Int, room: Int) -> List<Text> {
