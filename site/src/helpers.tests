@@ -1,7 +1,7 @@
 // Streets for tests: one with round numbers, for answers worked out by hand, and generated ones.
 import json
 import random
-import test_tabs { BrowserTab, css, open_tab }
+import test_tabs { BoundingBox, BrowserTab, css, open_tab }
 import ./rules/lane { Eyesight, Flow, Lane, Mode }
 import ./rules/obstacle { Kind, Obstacle }
 import ./rules/reading { LetterHeight, Lettering }
@@ -132,6 +132,11 @@ pub fn drawn_between(tab: BrowserTab, shapes: Str) -> List<Text> {
     left = first + (box.x - edge) / pixels
     "{left.to_fixed(1)} to {(left + box.width / pixels).to_fixed(1)}"
   })
+}
+
+pub fn contains(outer: BoundingBox, inner: BoundingBox) -> Bool {
+  outer.x <= inner.x and inner.x + inner.width <= outer.x + outer.width
+    and outer.y <= inner.y and inner.y + inner.height <= outer.y + outer.height
 }
 
 pub fn click_along(tab: BrowserTab, drawing: Str, meters: F64, y: F64) {

@@ -83,7 +83,7 @@ view Painted(panel: Panel, ...g) {
 view Suggested(number: Int, patch: Patch) {
   <g class="suggested" on.pointerdown={hand.aim(:suggestion(patch))}>
     <Upright left={patch.left} right={patch.right} bottom={patch.bottom} top={patch.top}/>
-    <g transform="translate({scroll.frame.x(patch.middle())} {y(patch.top) - 12.0})">
+    <g class="number" transform="translate({scroll.frame.x(patch.middle())} {y(patch.top) - 12.0})">
       <circle r="10"/>
       <text y="4">{number}</text>
     </g>

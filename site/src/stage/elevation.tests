@@ -1,0 +1,25 @@
+import test_tabs { BrowserTab, css }
+import ../helpers { choose_in_example, contains }
+
+with test_tabs
+
+fn expect_readable_numbers(tab: BrowserTab) {
+  expect tab.count(css(".number")) == tab.count(css(".nearby li"))
+  if tab.count(css(".number")) == 0 { return }
+  (wall, numbers) = (tab.bounding_box(css(".elevation")), tab.bounding_boxes(css(".number")))
+  covers = tab.bounding_boxes(css(".hint, .zoom button"))
+  for index, number in numbers {
+    expect contains(wall, number)
+    expect not (numbers[..index] + covers).any(other => other.overlaps(number))
+  }
+
+  // What comes later in a drawing is in front.
+  expect tab.count(css(":is(.number, :has(> .number)) ~ :is(.silhouette, .panel, .tried)")) == 0
+}
+
+test "every suggestion's number shows, with an arrow if it's off the view" {
+  width = each(390, 1440)
+  tab = choose_in_example("Jaguar", width: width)
+  expect_readable_numbers(tab)
+  expect tab.texts(css(".number text")) == ["1 →", "2", if width == 390 { "3 →" } else { "3" }]
+}
