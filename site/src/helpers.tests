@@ -159,6 +159,26 @@ pub fn enter(tab: BrowserTab, field: Str, text: Str) {
   tab.press("enter")
 }
 
+// Changes what the example's stage shows in many ways, and calls `check` after each. The hint shows
+// for the first half, and then a click puts it away.
+pub fn tour_stage(seed: Int, check: fn(BrowserTab)) {
+  tab = choose_in_example("Jaguar")
+  var rng = random.new(seed)
+  for step in 0..48 {
+    if step == 24 { tab.click(css(".ruler")) }
+    match step % 6 {
+      0 => tab.resize([320, 390, 768, 1024, 1440, 1920][rng.below(6)], 1000)
+      1 => tab.click(["Maíz", "Doña Chelo", "Jaguar", "Ofrenda", "Semillas"][rng.below(5)])
+      2 => tab.press_in(css(".overview"), ["+", "+", "+", "-", "0"][rng.below(5)])
+      3 => enter(tab, "Width", "{1 + rng.below(12)}.{rng.below(100)}")
+      4 => enter(tab, "Starts at", "{135 + rng.below(20)}.{rng.below(100)}")
+      else => tab.scroll_by(css(".chart"), F64(rng.below(600) - 300), 0.0)
+    }
+
+    check(tab)
+  }
+}
+
 // The seconds for which the panel is wholly visible, and the share of people who can read it.
 pub fn figures(tab: BrowserTab) -> List<Text> { tab.texts(css(".figures dt + dd")) }
 

@@ -1,5 +1,5 @@
 import test_tabs { BrowserTab, css }
-import ../helpers { choose_in_example, contains }
+import ../helpers { choose_in_example, contains, tour_stage }
 
 with test_tabs
 
@@ -22,4 +22,9 @@ test "every suggestion's number shows, with an arrow if it's off the view" {
   tab = choose_in_example("Jaguar", width: width)
   expect_readable_numbers(tab)
   expect tab.texts(css(".number text")) == ["1 →", "2", if width == 390 { "3 →" } else { "3" }]
+}
+
+test "the numbers are whole and clear of each other, however the stage is moved" {
+  set_time_limit(180s)
+  tour_stage(1, tab => expect_readable_numbers(tab))
 }
