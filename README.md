@@ -19,7 +19,7 @@ It's written in Stet, whose pages are experimental. It has no server, and has be
 
 - **Enter the street** in the Wall, Lanes and Obstacles tabs, or begin with the example. Obstacles can be dragged on the map, which ends 10 m beyond the wall. One that's farther off can still hide it, so type its place.
 - **Drag the wall** to pan it, and zoom with the buttons, a pinch, or Ctrl and the wheel. Point at the chart to read its seconds.
-- **Measure** by clicking a panel or dragging the two cursors. The page says how long that stretch is wholly visible and who can read its words, and outlines up to three better stretches nearby. A panel moves only when you press "Move it here". A new panel's design is kept until it's added to the wall, and "New" goes back to it.
+- **Measure** by clicking a panel or dragging the two cursors. The page says how long that stretch is wholly visible and who can read its words, and outlines up to three better stretches nearby. One that's off the view has its number at that edge, with an arrow, and a click there goes to it. A panel moves only when you press "Move it here". A new panel's design is kept until it's added to the wall, and "New" goes back to it.
 - **Go past it** with any traveler, in real time and through their eyes.
 
 The street is saved in the browser, and can be downloaded or opened as a file. The last 200 changes can be undone, until the page is reloaded or another tab changes the street. When a new street or a file takes a street's place, it's kept in the "New street" menu, which holds the last ten. A tab that has missed another's change catches up, and doesn't make its own.

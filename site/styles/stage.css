@@ -80,11 +80,11 @@
 .tried.unplaced { opacity: 0.85 }
 .tried.unplaced > rect { stroke: var(--foreground); stroke-width: 1.5; stroke-dasharray: 5 4 }
 
-.suggested { cursor: pointer }
+.suggested, .number { cursor: pointer }
 .suggested rect { fill: #1a8a4a; fill-opacity: 0.1; stroke: #1a8a4a; stroke-width: 1.5; stroke-dasharray: 5 4 }
 .suggested:hover rect { fill-opacity: 0.25 }
-.suggested circle { fill: #177a42 }
-.suggested text { fill: white; font-size: 12px; font-weight: 700; text-anchor: middle }
+.number rect { fill: #177a42 }
+.number text { fill: white; font-size: 12px; font-weight: 700; text-anchor: middle }
 .footprint { cursor: move; touch-action: none }
 .footprint .reach { fill: none; stroke: transparent; stroke-width: 14 }
 .footprint.chosen .body { stroke: var(--foreground); stroke-width: 2.5 }

@@ -1,4 +1,5 @@
 // The wall as it's seen from the street, with the obstacles faintly in front of it.
+import page { Rect }
 import ../art/painting { Painting }
 import ../rules/obstacle { Obstacle }
 import ../rules/sight { Patch }
@@ -9,8 +10,9 @@ import ../state/cursors
 import ../state/hand
 import ../state/plan
 import ../state/scroll
+import ./badges { Badge }
 
-pub const height = 176.0
+pub const height = 176
 const ground = 170.0
 
 // Pixels to the centimeter, upward. It's the same as across until the wall would outgrow the
@@ -19,8 +21,16 @@ pub live rise = min(scroll.frame.scale(), (ground - 26.0) / F64(plan.wall.height
 
 pub fn y(level: Int) -> F64 { ground - F64(level) * @rise }
 
-pub view Elevation() {
+// `covers` are the parts of the picture that the stage puts something over.
+pub view Elevation(covers: List<Rect>) {
   live frame = scroll.frame
+  live numbers = badges.arrange(
+    advice.found.map(it => @frame.x(it.patch.middle())),
+    y(cursors.patch.top) - 12.0,
+    @frame.width,
+    height,
+    covers,
+  )
 
   <svg
     class="elevation"
@@ -38,11 +48,11 @@ pub view Elevation() {
       bottom={plan.wall.height - 14}
       top={plan.wall.height}
     />
-    <rect class="pavement" y={ground} width={@frame.width} height={height - ground}/>
+    <rect class="pavement" y={ground} width={@frame.width} height={F64(height) - ground}/>
     for id, door in plan.wall.doors key id {
       <Upright class="door" left={door.left} right={door.right} bottom={0} top={door_height}/>
     }
-    for i, suggestion in advice.found key i { <Suggested number={i + 1} patch={suggestion.patch}/> }
+    for i, suggestion in advice.found key i { <Suggested patch={suggestion.patch}/> }
     for id, panel in plan.wall.panels key id {
       is_under_cursors = cursors.is_placed and cursors.picked_id == id
       if @frame.shows(panel.patch.left, panel.patch.right) and not is_under_cursors {
@@ -65,6 +75,9 @@ pub view Elevation() {
         <Silhouette obstacle={obstacle} frame={@frame}/>
       }
     }
+    for i, badge in @numbers key i {
+      <Number number={i + 1} badge={badge} patch={advice.found[i].patch}/>
+    }
   </svg>
 }
 
@@ -80,13 +93,30 @@ view Painted(panel: Panel, ...g) {
   </g>
 }
 
-view Suggested(number: Int, patch: Patch) {
+view Suggested(patch: Patch) {
   <g class="suggested" on.pointerdown={hand.aim(:suggestion(patch))}>
     <Upright left={patch.left} right={patch.right} bottom={patch.bottom} top={patch.top}/>
-    <g class="number" transform="translate({scroll.frame.x(patch.middle())} {y(patch.top) - 12.0})">
-      <circle r="10"/>
-      <text y="4">{number}</text>
-    </g>
+  </g>
+}
+
+view Number(number: Int, badge: Badge, patch: Patch) {
+  box = badge.box
+
+  <g
+    class="number"
+    transform="translate({box.x} {box.y})"
+    on.pointerdown={hand.aim(
+      if badge.edge is none { :suggestion(patch) } else { :far_suggestion(patch) }
+    )}
+  >
+    <rect width={box.width} height={box.height} rx={box.height / 2.0}/>
+    <text x={box.width / 2.0} y="14">
+      match badge.edge {
+        none => "{number}"
+        some(:left) => "← {number}"
+        some(:right) => "{number} →"
+      }
+    </text>
   </g>
 }
 

@@ -1,5 +1,5 @@
 import test_tabs { BrowserTab, css }
-import ../helpers { choose_in_example, contains, tour_stage }
+import ../helpers { choose_in_example, contains, cursor_places, tour_stage }
 
 with test_tabs
 
@@ -27,4 +27,17 @@ test "every suggestion's number shows, with an arrow if it's off the view" {
 test "the numbers are whole and clear of each other, however the stage is moved" {
   set_time_limit(180s)
   tour_stage(1, tab => expect_readable_numbers(tab))
+}
+
+test "a number at the edge takes the cursors to its stretch, and the view follows" {
+  tab = choose_in_example("Jaguar", width: 390)
+  tab.click(css(".number", text: "1 →"))
+  expect cursor_places(tab) == ["165 m", "172 m"]
+  expect contains(tab.bounding_box(css(".elevation")), tab.bounding_box(css(".tried > rect")))
+}
+
+test "a suggestion that's off to the left has its arrow on that side" {
+  tab = choose_in_example("Jaguar")
+  tab.scroll_by(css(".chart"), 1200.0, 0.0)
+  expect tab.texts(css(".number text")) == ["← 1", "← 2", "← 3"]
 }

@@ -1,6 +1,6 @@
 // The drawings that share one scale along the wall, and are panned and zoomed together.
 import browser
-import page
+import page { Rect }
 import extra/gestures
 import extra/zoomable/buttons
 import ../state/hand
@@ -16,10 +16,21 @@ import ./sight_lines { SightLines }
 
 pub view Stage() {
   var hover_x: F64? = none
+  var hint: Rect? = none
+  var zoom: Rect? = none
+
+  // The hint and the zoom buttons are over the top corners of the wall's view.
+  live covers = [
+    @hint.map(it => Rect { x: 0.0, y: 0.0, width: it.width + 10.0, height: it.height + 10.0 }),
+    @zoom.map(it => Rect { ..it, x: scroll.frame.width - it.width, y: 0.0 }),
+  ].filter_map(it => it)
 
   task measure {
     await page.watch_rect(".scroll", box => if box is some(found) { scroll.set_width(found.width) })
   }
+
+  task measure_hint { await page.watch_rect(".hint", box => @hint = box) }
+  task measure_zoom { await page.watch_rect(".zoom", box => @zoom = box) }
 
   fn move(event: PointerEvent) {
     @hover_x = event.x
@@ -47,7 +58,7 @@ pub view Stage() {
       on.wheel={turn_wheel(event)}
     >
       <div class="measured" on.pointerdown={hand.aim(:wall)}>
-        <Elevation/>
+        <Elevation covers={@covers}/>
         <Ruler/>
         <Chart pointer={@hover_x.map(x => scroll.frame.position(x))}/>
         <Calipers/>

@@ -5,6 +5,7 @@ import ../rules/placing { Grip, snapped }
 import ../rules/sight { Patch }
 import ../rules/viewport { to_cm }
 import ../rules/wall { Id }
+import ./advice
 import ./cursors
 import ./obstacles
 import ./plan
@@ -17,6 +18,7 @@ pub type Target =
   | wall
   | panel(Id)
   | suggestion(Patch)
+  | far_suggestion(Patch)
   | cursor(Grip)
   | obstacle(index: Size, was: Obstacle, squeeze: F64)
 
@@ -88,6 +90,7 @@ fn tap(tapped: Press) {
     :wall => cursors.move(:both, snapped(tapped.position - cursors.patch.middle()))
     :panel(id) => cursors.pick(id)
     :suggestion(patch) => cursors.set_patch(patch)
+    :far_suggestion(patch) => advice.try_out(patch)
     :cursor(_) => {}
     :street | :obstacle(_, _, _) => return
   }
