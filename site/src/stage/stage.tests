@@ -1,5 +1,5 @@
-import test_tabs { css, open_tab }
-import ../helpers { drawn_between, open_street, plain_street }
+import test_tabs { BrowserTab, css, open_tab }
+import ../helpers { choose_in_example, contains, drawn_between, open_street, plain_street }
 
 with test_tabs
 
@@ -74,4 +74,21 @@ test "the wall's doors and panels are drawn to scale" {
   expect drawn_between(tab, ".calipers") == ["30.0 to 34.0"]
   panel = tab.bounding_box(css(".tried > rect"))
   expect (panel.width / panel.height).to_fixed(2) == "2.00"
+}
+
+fn expect_whole_ruler_labels(tab: BrowserTab) {
+  if tab.count(css(".ruler text")) == 0 { return }
+  ruler = tab.bounding_box(css(".ruler"))
+  covers = tab.bounding_boxes(css(".handle span, .grip-both"))
+  for label in tab.bounding_boxes(css(".ruler text")) {
+    expect contains(ruler, label) and not covers.any(cover => cover.overlaps(label))
+  }
+}
+
+test "the ruler leaves out the labels that the cursors' would cover, and keeps the rest" {
+  width = each(390, 1440)
+  tab = choose_in_example("Jaguar", width: width)
+  expect_whole_ruler_labels(tab)
+  expect tab.texts(css(".ruler text")).join(", ")
+    == if width == 390 { "135 m" } else { "120 m, 125 m, 130 m, 135 m, 155 m, 160 m, 165 m" }
 }
