@@ -1,5 +1,7 @@
 import test_tabs { BrowserTab, css, open_tab }
-import ../helpers { choose_in_example, contains, drawn_between, open_street, plain_street }
+import ../helpers {
+  choose_in_example, contains, drawn_between, open_street, plain_street, tour_stage,
+}
 
 with test_tabs
 
@@ -91,4 +93,9 @@ test "the ruler leaves out the labels that the cursors' would cover, and keeps t
   expect_whole_ruler_labels(tab)
   expect tab.texts(css(".ruler text")).join(", ")
     == if width == 390 { "135 m" } else { "120 m, 125 m, 130 m, 135 m, 155 m, 160 m, 165 m" }
+}
+
+test "each ruler label is whole or absent, however the stage is moved" {
+  set_time_limit(180s)
+  tour_stage(2, tab => expect_whole_ruler_labels(tab))
 }
