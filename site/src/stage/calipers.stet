@@ -6,6 +6,19 @@ import ../state/plan
 import ../state/scroll
 import ../units { meters }
 
+// What a cursor's label adds to its text, in pixels.
+const padding = 14.0
+
+// No less than the pixels that a figure takes on the ruler, even in a wide and bold font.
+pub fn text_width(text: Str) -> F64 { F64(text.char_count()) * 8.0 }
+
+// Whether the ruler is free of the cursors' labels and their bar, between these pixels.
+pub fn leaves_clear(from: F64, to: F64) -> Bool {
+  (left, right) = (cursors.patch.left, cursors.patch.right)
+  to <= scroll.frame.x(left) - text_width(meters(left)) - padding
+    or scroll.frame.x(right) + text_width(meters(right)) + padding <= from
+}
+
 pub view Calipers() {
   live patch = cursors.patch
 

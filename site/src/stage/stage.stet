@@ -87,12 +87,16 @@ fn end_entries_at_press(stage: HTMLElement) {
   )
 }
 
+// A label that would be cut short is left out, since "150 m" could read as "0 m".
 view Ruler() {
   <svg class="ruler" viewBox="0 0 {scroll.frame.width} 26" height="26" aria-hidden="true">
     for tick in scroll.frame.ticks(plan.wall.length) {
-      x = scroll.frame.x(tick)
+      (x, label) = (scroll.frame.x(tick), meters(tick))
+      half = calipers.text_width(label) / 2.0
       <line x1={x} x2={x} y2="6"/>
-      <text x={x} y="18">{meters(tick)}</text>
+      if half <= x <= scroll.frame.width - half and calipers.leaves_clear(x - half, x + half) {
+        <text x={x} y="18">{label}</text>
+      }
     }
   </svg>
 }
