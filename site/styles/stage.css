@@ -66,8 +66,11 @@
 
 /* A cursor is a thin line in a wider strip that's easy to catch, mostly outside the panel. */
 .grip-left, .grip-right { inset-block: 0; width: 14px; cursor: ew-resize }
-.grip-left { right: calc(100% - 4px); background: linear-gradient(to left, transparent 4px, var(--primary) 4px 6px, transparent 6px) }
-.grip-right { left: calc(100% - 4px); background: linear-gradient(to right, transparent 4px, var(--primary) 4px 6px, transparent 6px) }
+.grip-left { right: calc(100% - 4px) }
+.grip-right { left: calc(100% - 4px) }
+.cursor-line { position: absolute; inset-block: 0; width: 2px; background: var(--primary) }
+.grip-left .cursor-line { right: 4px }
+.grip-right .cursor-line { left: 4px }
 .handle span { position: absolute; top: 179px; padding-inline: 7px; background: var(--primary) }
 .grip-left span { right: 4px; border-radius: 10px 0 0 10px }
 .grip-right span { left: 4px; border-radius: 0 10px 10px 0 }

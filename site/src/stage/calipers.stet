@@ -58,6 +58,7 @@ view Handle(grip: Grip, label: Str, position: Int) {
     on.keydown={nudge(event)}
   >
     if grip != :both {
+      <i class="cursor-line"></i>
       <span>{meters(position)}</span>
     } else if scroll.frame.pixels(cursors.patch.width()) > 60.0 {
       "↔ {meters(cursors.patch.width())}"

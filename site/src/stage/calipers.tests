@@ -1,5 +1,7 @@
-import test_tabs { css }
-import ../helpers { click_along, cursor_places, open_street, plain_street, pull_along }
+import test_tabs { BrowserTab, css }
+import ../helpers {
+  choose_in_example, click_along, cursor_places, open_street, plain_street, pull_along,
+}
 
 with test_tabs
 
@@ -56,4 +58,19 @@ test "the arrow keys move a cursor by 10 cm, or a meter with Shift" {
   tab.press_in("Left cursor", "left")
   tab.press_in("Both cursors", "shift+right")
   expect cursor_places(tab) == ["30.9 m", "35 m"]
+}
+
+// The measured panel's own words are left out, since they're clipped to between the lines.
+fn expect_no_line_through_text(tab: BrowserTab) {
+  texts = tab.bounding_boxes(css(".stage :is(text:not(.tried *), .caption, .hint)"))
+  for line in tab.bounding_boxes(css(".cursor-line")) {
+    expect not texts.any(text => text.overlaps(line))
+  }
+
+  expect not tab.overflows_horizontally(css(".grip-both"))
+}
+
+test "the cursors' lines cross no text" {
+  tab = choose_in_example("Jaguar", width: each(390, 1440))
+  expect_no_line_through_text(tab)
 }
