@@ -1,6 +1,6 @@
 import test_tabs { BrowserTab, css }
 import ../helpers {
-  choose_in_example, click_along, cursor_places, open_street, plain_street, pull_along,
+  choose_in_example, click_along, cursor_places, open_street, plain_street, pull_along, tour_stage,
 }
 
 with test_tabs
@@ -73,4 +73,9 @@ fn expect_no_line_through_text(tab: BrowserTab) {
 test "the cursors' lines cross no text" {
   tab = choose_in_example("Jaguar", width: each(390, 1440))
   expect_no_line_through_text(tab)
+}
+
+test "the lines cross no text, however the stage is moved" {
+  set_time_limit(180s)
+  tour_stage(3, tab => expect_no_line_through_text(tab))
 }
