@@ -68,12 +68,15 @@
 .grip-left, .grip-right { inset-block: 0; width: 14px; cursor: ew-resize }
 .grip-left { right: calc(100% - 4px) }
 .grip-right { left: calc(100% - 4px) }
-.cursor-line { position: absolute; inset-block: 0; width: 2px; background: var(--primary) }
-.grip-left .cursor-line { right: 4px }
-.grip-right .cursor-line { left: 4px }
+.cursor-line { fill: var(--primary); pointer-events: none }
 .handle span { position: absolute; top: 179px; padding-inline: 7px; background: var(--primary) }
 .grip-left span { right: 4px; border-radius: 10px 0 0 10px }
 .grip-right span { left: 4px; border-radius: 0 10px 10px 0 }
+
+/* A ring round the whole strip would cross the chart's text, so the focus shows on the label. */
+.grip-left:focus-visible, .grip-right:focus-visible { outline: none }
+.handle:focus-visible span { outline: 2px solid var(--foreground) }
+
 .grip-both { top: 179px; inset-inline: 0; height: 20px; background: var(--selected); color: var(--primary-text); text-align: center; cursor: move }
 
 .panel { cursor: pointer }

@@ -1,10 +1,14 @@
 // The two cursors, which reach down through the wall and the chart, and the bar between them.
+import page { Rect }
 import ../rules/placing { Grip }
+import ../rules/span { Span, open_runs }
 import ../state/cursors
 import ../state/hand
 import ../state/plan
 import ../state/scroll
 import ../units { meters }
+
+const line_width = 2.0
 
 // What a cursor's label adds to its text, in pixels.
 const padding = 14.0
@@ -33,7 +37,26 @@ pub view Calipers() {
   </div>
 }
 
+// Each drawing has its own part of the cursors' lines, so that they can stay out of its text. They
+// run down between these pixels, just outside the panel, and break for whatever is in `avoid`.
+pub view CursorLines(from: Int, to: Int, avoid: List<Rect> = []) {
+  patch = cursors.patch
+
+  for side, x in [scroll.frame.x(patch.left) - line_width, scroll.frame.x(patch.right)] key side {
+    line = Rect { x, y: F64(from), width: line_width, height: F64(to - from) }
+    breaks = avoid.filter(box => box.overlaps(line)).map(box => Span {
+      from: box.y.floor().to_int_clamped(from, to),
+      to: (box.y + box.height).ceil().to_int_clamped(from, to),
+    })
+    for i, run in open_runs(Span { from, to }, breaks) key i {
+      <rect class="cursor-line" x={x} width={line_width} y={run.from} height={run.size()}/>
+    }
+  }
+}
+
 view Handle(grip: Grip, label: Str, position: Int) {
+  live width_label = "↔ {meters(cursors.patch.width())}"
+
   fn nudge(event: KeyEvent) {
     step = if event.shift { 100 } else { 10 }
     match event.key {
@@ -58,10 +81,9 @@ view Handle(grip: Grip, label: Str, position: Int) {
     on.keydown={nudge(event)}
   >
     if grip != :both {
-      <i class="cursor-line"></i>
       <span>{meters(position)}</span>
-    } else if scroll.frame.pixels(cursors.patch.width()) > 60.0 {
-      "↔ {meters(cursors.patch.width())}"
+    } else if scroll.frame.pixels(cursors.patch.width()) > max(60.0, text_width(@width_label)) {
+      {@width_label}
     }
   </div>
 }

@@ -1,6 +1,7 @@
 import test_tabs { BrowserTab, css }
 import ../helpers {
-  choose_in_example, click_along, cursor_places, open_street, plain_street, pull_along, tour_stage,
+  choose_in_example, click_along, cursor_places, drawn_between, enter, open_street, plain_street,
+  pull_along, tour_stage,
 }
 
 with test_tabs
@@ -78,4 +79,23 @@ test "the cursors' lines cross no text" {
 test "the lines cross no text, however the stage is moved" {
   set_time_limit(180s)
   tour_stage(3, tab => expect_no_line_through_text(tab))
+}
+
+fn line_lengths(tab: BrowserTab, drawing: Str) -> List<F64> {
+  tab.bounding_boxes(css("{drawing} .cursor-line")).map(box => box.height.round())
+}
+
+// The click puts the hint away. From 28 m, the left line meets the number of the stretch from 26 m,
+// and the right one meets Sol, which is from 110 to just past 150 pixels down.
+test "each line runs down the wall, the ruler and every bar, and breaks for words" {
+  tab = open_street(plain_street())
+  click_along(tab, ".scroll", 20.0, 100.0)
+  expect drawn_between(tab, ".ruler .cursor-line") == ["17.9 to 18.0", "22.0 to 22.1"]
+  expect line_lengths(tab, ".chart") == List.filled(6, 17.0)
+  tab.click("Luna")
+  enter(tab, "Starts at", "40")
+  expect line_lengths(tab, ".elevation") == [176.0, 176.0]
+  enter(tab, "Starts at", "28")
+  expect line_lengths(tab, ".elevation") == [88.0, 68.0, 110.0, 25.0]
+  expect_no_line_through_text(tab)
 }

@@ -4,9 +4,10 @@ import ../state/plan
 import ../state/readings
 import ../state/scroll
 import ../units { decimal, meters, seconds }
+import ./calipers { CursorLines }
 
 const row_height = 31.0
-const bar_height = 17.0
+const bar_height = 17
 
 // `pointer` is the position along the wall that's being pointed at, whose seconds are shown.
 pub view Chart(pointer: Int?) {
@@ -28,14 +29,6 @@ pub view Chart(pointer: Int?) {
         <Row profile={profile} pointer={pointer}/>
       </g>
     }
-    if pointer is some(position) {
-      <line
-        class="hairline"
-        x1={scroll.frame.x(position)}
-        x2={scroll.frame.x(position)}
-        y2={@height}
-      />
-    }
   </svg>
 }
 
@@ -45,14 +38,18 @@ view Row(profile: Profile, pointer: Int?) {
 
   lane = plan.lane_of(profile.pass)
   frame = scroll.frame
-  up = bar_height / F64(max(profile.open_time, 1))
+  up = F64(bar_height) / F64(max(profile.open_time, 1))
 
   <g class="profile mode-{lane.mode.name}">
     <g transform="translate({frame.x(0)} 0) scale({frame.pixels(strip_width)} {-up})">
       <rect class="lost" width={in_strips(profile.length)} height={profile.open_time}/>
       <path d={@outline}/>
     </g>
-    <text class="name" x="10" y={-bar_height - 3.0}>
+    if pointer is some(position) {
+      <line class="hairline" x1={frame.x(position)} x2={frame.x(position)} y2={-bar_height}/>
+    }
+    <CursorLines from={-bar_height} to={0}/>
+    <text class="name" x="10" y={-bar_height - 3}>
       "{plan.name_of(profile.pass)}"
       <tspan dx="6">"up to {seconds(profile.open_time)}"</tspan>
     </text>
@@ -60,7 +57,7 @@ view Row(profile: Profile, pointer: Int?) {
       <text
         class="reading"
         x={min(frame.x(position) + 6.0, frame.width - 44.0)}
-        y={-bar_height - 3.0}
+        y={-bar_height - 3}
       >
         {seconds(time)}
       </text>

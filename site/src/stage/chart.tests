@@ -83,3 +83,10 @@ test "the chart ends where the wall does, and its last strip measures nothing be
   expect tab.texts(css(".chart .reading")) == []
   expect drawn_between(tab, ".mode-bus path, .mode-bus .lost") == ["0.0 to 60.2", "0.0 to 60.2"]
 }
+
+test "the pointer's line is drawn over the bars, and not through their labels" {
+  tab = open_street(plain_street())
+  tab.point_at(css(".chart"), 40.0, 50.0)
+  expect tab.bounding_boxes(css(".hairline")).map(box => (box.y.round(), box.height.round()))
+    == tab.bounding_boxes(css(".lost")).map(box => (box.y.round(), box.height.round()))
+}

@@ -11,6 +11,7 @@ import ../state/hand
 import ../state/plan
 import ../state/scroll
 import ./badges { Badge }
+import ./calipers { CursorLines }
 
 pub const height = 176
 const ground = 170.0
@@ -20,6 +21,15 @@ const ground = 170.0
 pub live rise = min(scroll.frame.scale(), (ground - 26.0) / F64(plan.wall.height))
 
 pub fn y(level: Int) -> F64 { ground - F64(level) * @rise }
+
+fn box_of(patch: Patch) -> Rect {
+  Rect {
+    x: scroll.frame.x(patch.left),
+    y: y(patch.top),
+    width: scroll.frame.pixels(patch.width()),
+    height: y(patch.bottom) - y(patch.top),
+  }
+}
 
 // `covers` are the parts of the picture that the stage puts something over.
 pub view Elevation(covers: List<Rect>) {
@@ -31,6 +41,10 @@ pub view Elevation(covers: List<Rect>) {
     height,
     covers,
   )
+
+  live lettered = plan.wall.panels.values()
+    .filter(it => not it.design.lettering.words.is_blank())
+    .map(it => box_of(it.patch))
 
   <svg
     class="elevation"
@@ -75,6 +89,7 @@ pub view Elevation(covers: List<Rect>) {
         <Silhouette obstacle={obstacle} frame={@frame}/>
       }
     }
+    <CursorLines from={0} to={height} avoid={covers + @lettered + @numbers.map(it => it.box)}/>
     for i, badge in @numbers key i {
       <Number number={i + 1} badge={badge} patch={advice.found[i].patch}/>
     }
@@ -82,14 +97,10 @@ pub view Elevation(covers: List<Rect>) {
 }
 
 view Painted(panel: Panel, ...g) {
-  patch = panel.patch
+  box = box_of(panel.patch)
 
-  <g transform="translate({scroll.frame.x(patch.left)} {y(patch.top)})" ...>
-    <Painting
-      panel={panel}
-      width={scroll.frame.pixels(patch.width())}
-      height={y(patch.bottom) - y(patch.top)}
-    />
+  <g transform="translate({box.x} {box.y})" ...>
+    <Painting panel={panel} width={box.width} height={box.height}/>
   </g>
 }
 

@@ -7,7 +7,7 @@ import ../state/hand
 import ../state/plan
 import ../state/scroll
 import ../units { meters }
-import ./calipers { Calipers }
+import ./calipers { Calipers, CursorLines }
 import ./chart { Chart }
 import ./elevation { Elevation }
 import ./map { StreetMap }
@@ -98,5 +98,6 @@ view Ruler() {
         <text x={x} y="18">{label}</text>
       }
     }
+    <CursorLines from={0} to={26}/>
   </svg>
 }
