@@ -9,12 +9,6 @@ It's written in Stet, whose pages are experimental. It has no server, and has be
     stet prove          # proves the claims
     stet release        # writes the site to site/dist
 
-## Open questions
-
-- **Should the search try every centimeter?** It tries every half meter and the flush places, so it can miss a gap between obstacles that the panel only just fits. Trying them all would be up to 50 times the work at each move of a cursor.
-- **Should a door be refused where it overlaps another?** Today it's taken. That changes no figure, and each can still be removed, but a rule against it would make some saved streets unreadable.
-- **Should the street outlast a browser that's killed?** That can lose the last minute of changes. Stet's `:unsent` storage wouldn't, but the streets that are already saved would have to be moved to it.
-
 ## Using it
 
 - **Enter the street** in the Wall, Lanes and Obstacles tabs, or begin with the example. Obstacles can be dragged on the map, which ends 10 m beyond the wall. One that's farther off can still hide it, so type its place.
@@ -39,11 +33,9 @@ Lengths are whole centimeters, and the sight lines use exact fractions. The proo
 | No stretch that's tried is passed over, and "no room" is true | No stretch that's tried beats the first suggestion, or the present free place if there's none. One that would be an improvement is left out only if it overlaps a suggestion that's as good, or there are three that are. "No room", for a panel or a new door, means none at any centimeter. | That a new door goes at the nearest free meter |
 | No panel on the wall overlaps a door or another panel | Every change to the wall keeps this. A panel, a door or a new size is refused just if it would break that or leave something off the wall, and then nothing changes. No change touches the other doors and panels. | What's blamed when a door or a size is refused |
 
-**A better stretch can be missed.** Only every half meter and the flush places are tried, so a gap between obstacles that the panel only just fits can fall between them. The page says so when it finds nothing.
-
 A file or a saved street is checked against the wall's rules as it's read, and refused if it breaks one. That's a check at run time, as are the limits on each number, and that the chart's rows are equally long.
 
-Saving, the replaced streets, Undo, two tabs, the drawings and all the controls are only tested. The page tests compare figures and shapes with answers that were worked out by hand, for the plain street in site/src/helpers.tests. On generated streets, the clear runs are also compared with rays cast in floats, and the suggestions with a look at every centimeter for room.
+Saving, the replaced streets, Undo, two tabs, the drawings and all the controls are only tested. The page tests compare figures and shapes with answers that were worked out by hand, for the plain street in site/src/helpers.tests. On generated streets, the clear runs are also compared with rays cast in floats, and the suggestions with a look at every centimeter for room. On tours of the example at many widths and zooms, tests check that no cursor's line crosses text, that each ruler label is whole or left out, and that the suggestions' numbers are whole and clear of each other.
 
 ## What the page assumes
 
@@ -56,11 +48,16 @@ The brief leaves these open. The numbers for travelers and readers are guesses, 
 - **Words that don't fit have no readers.** The panel says so wherever its readers would show, sorts as 0%, and gets the suggestions of a panel with no words. It can still be placed and saved. A warning offers the tallest letters that fit, but nothing shrinks them unasked. Text with no words in it, such as a lone dash, is just "No words".
 - **The average and the share of readers** weigh each lane by its people an hour.
 - **A stretch is better** if more people can read it, or as many can and it's visible for 0.2 s longer. The page tries every half meter, and each place that's flush with a door, a panel or an end.
-- **A door or a panel takes its stretch for the wall's whole height,** so nothing goes above either. Two doors may overlap each other.
+- **A door or a panel takes its stretch for the wall's whole height,** so nothing goes above either.
 - **The chart is in whole half meters,** so if the wall ends partway through one, the last strip is for the half meter up to that end.
 - **Passing traffic, crowds and attention aren't counted.** The seconds are chances to see.
 
-A street holds up to 1 km of wall, 8 lanes and 400 obstacles. At those limits, a change to the street takes about a second to redraw.
+## Limits
+
+- **A better stretch can be missed.** The search keeps to half meters and flush places, since no street is measured more finely. So a gap between obstacles that the panel only just fits can fall between them. The page says so when it finds nothing.
+- **Two doors may overlap.** That changes no figure, and each can still be removed.
+- **A browser that's killed can lose the last minute of changes,** since it writes what's saved to disk in its own time.
+- **A street holds up to 1 km of wall, 8 lanes and 400 obstacles.** At those limits, a change to the street takes about a second to redraw.
 
 ## The code
 
