@@ -135,8 +135,10 @@ pub fn drawn_between(tab: BrowserTab, shapes: Str) -> List<Text> {
 }
 
 pub fn contains(outer: BoundingBox, inner: BoundingBox) -> Bool {
-  outer.x <= inner.x and inner.x + inner.width <= outer.x + outer.width
-    and outer.y <= inner.y and inner.y + inner.height <= outer.y + outer.height
+  outer.x <= inner.x
+    and inner.x + inner.width <= outer.x + outer.width
+    and outer.y <= inner.y
+    and inner.y + inner.height <= outer.y + outer.height
 }
 
 pub fn click_along(tab: BrowserTab, drawing: Str, meters: F64, y: F64) {
