@@ -37,6 +37,21 @@ A file or a saved street is checked against the wall's rules as it's read, and r
 
 Saving, the replaced streets, Undo, two tabs, the drawings and all the controls are only tested. The page tests compare figures and shapes with answers that were worked out by hand, for the plain street in site/src/helpers.tests. On generated streets, the clear runs are also compared with rays cast in floats, and the suggestions with a look at every centimeter for room. On tours of the example at many widths and zooms, tests check that no cursor's line crosses text, that each ruler label is whole or left out, and that the suggestions' numbers are whole and clear of each other.
 
+## The picture's box and the words' box
+
+"Mark the picture and words" gives a panel a box for each, and it's then painted and judged by them. It's off until it's switched on. Switching it off keeps the boxes, which are saved, downloaded and undone with the design.
+
+- **The boxes start** at full height, the picture's as the share that the fit rule gives it, and the words' as the rest. Each starts as the whole panel if the other holds nothing. That happens once, when the panel is first marked, so words that are added to a picture later overlap it until a box is changed.
+- **A box that holds nothing is kept,** but isn't shown, measured or in the other's way. That's the picture's with "Lettering only", and the words' with no words, as with a lone dash.
+- **A box keeps its distance from the panel's left edge, and its heights from the ground.** One that no longer lies within the panel slides in, and shrinks only if it must. It returns once there's room, unless it was edited meanwhile.
+- **The chosen panel's boxes can be typed, or dragged** in steps of 10 cm. A "From left" that leaves too little room narrows the box. A box that fills its panel has nowhere to go, so a drag there moves the cursors.
+- **Boxes may overlap,** which gets a warning and changes no figure. Two that only touch don't overlap.
+- **A box is seen as a panel is,** with all of it in view and none hidden.
+- **Reading needs one unbroken look at the words' box alone,** and the words must fit it as they would a "Lettering only" panel of its size. That decides the readers, the tallest letters, "Longest legible" and the verdicts. A lane that never has the box whole says "Never sees the words whole", and with no words every lane says "No words".
+- **"Picture seen for"** is the time of the picture's box, averaged like the panel's. Suggestions carry the boxes along, and go by that time in place of the panel's. Readers still come first.
+- **"Wholly visible", "Longest look", the chart, the map and the trip measure the whole panel.** While that isn't whole, the trip also says whether the words or the picture are.
+- **Each box offers its best height,** and moves only when that's pressed. The page tries every 10 cm up and down from where it is, and flush with the panel's top and bottom, but nowhere that overlaps the other box. The words must gain readers, and the picture 0.2 s. Of those that do, it takes the most readers or tenths of a second, then the nearest, then the higher.
+
 ## What the page assumes
 
 The brief leaves these open. The numbers for travelers and readers are guesses, which can be changed in the Lanes and Wall tabs.
