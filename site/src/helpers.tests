@@ -2,6 +2,7 @@
 import json
 import random
 import test_tabs { BoundingBox, BrowserTab, css, open_tab }
+import ./rules/boxes { Part }
 import ./rules/lane { Eyesight, Flow, Lane, Mode }
 import ./rules/obstacle { Kind, Obstacle }
 import ./rules/reading { LetterHeight, Lettering }
@@ -108,6 +109,37 @@ pub fn choose_in_example(panel_name: Str, width: Int = 1440) -> BrowserTab {
   tab = open_tab("/")
   tab.resize(width, 1000)
   tab.click(panel_name)
+  tab
+}
+
+pub const marking = "Mark the picture and words"
+
+pub fn mark_in_example(panel_name: Str, width: Int = 1440) -> BrowserTab {
+  tab = choose_in_example(panel_name, width: width)
+  tab.click(marking)
+  tab
+}
+
+const box_fields: List<Text> = ["From left", "Width", "Bottom", "Top"]
+
+// A box is written as its four fields, with commas between them.
+pub fn box_shown(tab: BrowserTab, part: Part) -> Text {
+  box_fields.map(field => tab.value("{part.title}: {field}")).join(", ")
+}
+
+pub fn enter_box(tab: BrowserTab, part: Part, box: Str) {
+  for index, text in box.split_text(", ").list() {
+    enter(tab, "{part.title}: {box_fields[index]}", text)
+  }
+
+  expect box_shown(tab, part) == box
+}
+
+// Jaguar, with boxes that leave room to move.
+pub fn with_small_boxes(width: Int = 1440) -> BrowserTab {
+  tab = mark_in_example("Jaguar", width: width)
+  enter_box(tab, :picture, "0.5, 2, 2.5, 4.5")
+  enter_box(tab, :words, "3.15, 3.85, 2, 3.5")
   tab
 }
 

@@ -21,6 +21,11 @@
 .standing.danger { color: var(--destructive); font-weight: 600 }
 .desk small.warning { color: var(--warning); font-weight: 600 }
 
+.boxes { display: grid; gap: 0.4rem; padding-top: 0.75rem; border-top: 1px solid var(--border) }
+.boxes small { color: var(--muted-foreground) }
+.boxes fieldset { gap: 0.3rem }
+.boxes legend { margin-bottom: 0.2rem }
+
 .nearby { display: grid; gap: 0.5rem; padding-top: 0.75rem; border-top: 1px solid var(--border); outline: none }
 .nearby header { display: flex; align-items: center; justify-content: space-between }
 .nearby :is(h3, p) { margin: 0 }

@@ -14,6 +14,7 @@ pub table Unit | symbol: Str | places: Int {
   pace         | "a minute"  | 0
 }
 
+// `group` tells it from others that have the same label.
 pub view NumberField(
   label: Str,
   number: Int,
@@ -21,6 +22,7 @@ pub view NumberField(
   high: Int,
   on.enter: Int,
   unit: Unit = :meters,
+  group: Str = "",
 ) {
   // The complaint is a toast, since one in the form would move the button that's being clicked.
   fn enter(text: Str) {
@@ -37,7 +39,7 @@ pub view NumberField(
     <span class="label">{label}</span>
     <span class="input">
       <input
-        aria-label={label}
+        aria-label={if group == "" { label } else { "{group}: {label}" }}
         inputmode={if low < 0 { "text" } else { "decimal" }}
         value={decimal(number, unit.places)}
         on.change={enter(value)}

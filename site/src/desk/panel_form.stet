@@ -9,6 +9,7 @@ import ../state/plan
 import ../state/readings
 import ../state/scroll
 import ../units { seconds }
+import ./box_form { BoxForm }
 import ./nearby { Nearby }
 import ./number_field { NumberField }
 import ./placement { Placement }
@@ -18,6 +19,7 @@ pub view PanelForm() {
     <DesignFields design={cursors.design}/>
     <PlaceFields patch={cursors.patch}/>
     <Placement/>
+    <BoxForm design={cursors.design} panel={cursors.patch}/>
     <Nearby/>
   </div>
 }

@@ -19,6 +19,9 @@ pub fn line_width(line: Str, letter_height: Int) -> Int {
 
 pub fn line_pitch(letter_height: Int) -> Int { letter_height * 7 / 5 }
 
+// How much of a panel's width its picture takes, beside words.
+pub fn picture_share(patch: Patch) -> Int { min(patch.height(), patch.width() * 9 / 20) }
+
 pub fn lay_out(design: Design, patch: Patch) -> Layout {
   (width, height) = (patch.width(), patch.top - patch.bottom)
   letter_height = design.lettering.height
@@ -26,7 +29,7 @@ pub fn lay_out(design: Design, patch: Patch) -> Layout {
     return Layout { picture_width: width, lines: [], fits: true }
   }
 
-  picture_width = if design.picture == :plain { 0 } else { min(height, width * 9 / 20) }
+  picture_width = if design.picture == :plain { 0 } else { picture_share(patch) }
   room = width - picture_width - 2 * padding
   lines = wrap(unicode.upper(design.lettering.words), letter_height, room)
   fits = lines.all(line => line_width(line, letter_height) <= room)

@@ -30,6 +30,8 @@ data Slice { first: Share, last: Share }
 
 pub fn Patch.width(self) -> Int { @right - @left }
 
+pub fn Patch.height(self) -> Int { @top - @bottom }
+
 pub fn Patch.middle(self) -> Int { (@left + @right) / 2 }
 
 fn Share.is_at_most(self, other: Share) -> Bool { @part * other.whole <= other.part * @whole }

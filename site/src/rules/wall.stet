@@ -1,5 +1,6 @@
 // The wall, with its doors and painted panels. Each panel has a stretch of the wall to itself.
 import json { Json }
+import ./boxes { Marks }
 import ./reading { Lettering }
 import ./sight { Cm, Patch }
 
@@ -23,7 +24,7 @@ pub table Picture | label: Str {
   plain           | "Lettering only"
 }
 
-pub data Design { name: Text, picture: Picture, lettering: Lettering }
+pub data Design { name: Text, picture: Picture, lettering: Lettering, marks: Marks? = none }
 pub data Panel { patch: Patch, design: Design }
 pub data Door { left: Cm, right: Cm } where left < right
 

@@ -2,6 +2,7 @@
 // wall doesn't change until a panel is placed.
 import json { Json }
 import storage
+import ../rules/boxes { Part, with_box }
 import ../rules/placing { Grip }
 import ../rules/reading { Lettering }
 import ../rules/sight { Patch }
@@ -86,6 +87,8 @@ pub fn set_design(next: Design, field: Str? = none) {
 pub fn set_lettering(lettering: Lettering, field: Str? = none) {
   set_design(Design { ..@design, lettering }, field: field)
 }
+
+pub fn set_box(part: Part, box: Patch) { set_design(with_box(@design, part, box, @patch)) }
 
 // Moves the picked panel to the cursors, or adds a new one there.
 pub fn place() {

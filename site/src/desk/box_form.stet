@@ -1,0 +1,81 @@
+// The switch that gives the panel between the cursors its boxes, and their measurements.
+import ../rules/boxes { Part, box_for, is_marked, switched, words_overlap_picture }
+import ../rules/sight { Patch }
+import ../rules/wall { Design }
+import ../state/cursors
+import ./number_field { NumberField }
+
+pub view BoxForm(design: Design, panel: Patch) {
+  <section class="boxes">
+    <label>
+      <input
+        type="checkbox"
+        role="switch"
+        checked={is_marked(design)}
+        on.change={cursors.set_design(switched(cursors.design, checked, cursors.patch))}
+      />
+      "Mark the picture and words"
+    </label>
+
+    // The line is always there, so that nothing moves as a field is left.
+    if is_marked(design) {
+      <p role="status">
+        if words_overlap_picture(design, panel) {
+          <small class="warning">"The words overlap the picture."</small>
+        } else {
+          <small>"Each is painted and judged in its own box."</small>
+        }
+      </p>
+    }
+    for part in Part.all {
+      if box_for(part, design, panel) is some(box) {
+        <BoxFields part={part} box={box} panel={panel}/>
+      }
+    }
+  </section>
+}
+
+view BoxFields(part: Part, box: Patch, panel: Patch) {
+  // A box can start as wide as its panel, so it's narrowed if that's the only way to move it.
+  fn start_at(left: Int) {
+    cursors.set_box(part, Patch { ..box, left, right: min(left + box.width(), panel.right) })
+  }
+
+  <fieldset class="box-{part.name}">
+    <legend>{part.title}</legend>
+    <div class="fields four">
+      <NumberField
+        label="From left"
+        group={part.title}
+        number={box.left - panel.left}
+        low={0}
+        high={panel.width() - 1}
+        on.enter={start_at(panel.left + value)}
+      />
+      <NumberField
+        label="Width"
+        group={part.title}
+        number={box.width()}
+        low={1}
+        high={panel.right - box.left}
+        on.enter={cursors.set_box(part, Patch { ..box, right: box.left + value })}
+      />
+      <NumberField
+        label="Bottom"
+        group={part.title}
+        number={box.bottom}
+        low={panel.bottom}
+        high={box.top - 1}
+        on.enter={cursors.set_box(part, Patch { ..box, bottom: value })}
+      />
+      <NumberField
+        label="Top"
+        group={part.title}
+        number={box.top}
+        low={box.bottom + 1}
+        high={panel.top}
+        on.enter={cursors.set_box(part, Patch { ..box, top: value })}
+      />
+    </div>
+  </fieldset>
+}

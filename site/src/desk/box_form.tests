@@ -1,0 +1,104 @@
+import test_tabs { css, open_tab }
+import ../helpers {
+  box_shown, choose_in_example, enter, enter_box, mark_in_example, marking, saved_street,
+  with_small_boxes,
+}
+
+with test_tabs
+
+const overlap_warning = "The words overlap the picture."
+
+test "marking is off at first, and starts the boxes where the picture and words are" {
+  tab = choose_in_example("Jaguar")
+  expect not tab.is_checked(marking) and tab.count(css(".boxes fieldset")) == 0
+  tab.click(marking)
+  expect box_shown(tab, :picture) == "0, 3.15, 0.7, 4.5"
+  expect box_shown(tab, :words) == "3.15, 3.85, 0.7, 4.5"
+  tab.click("New panel")
+  expect not tab.is_checked(marking)
+}
+
+test "a box slides in and shrinks with its panel, and returns once there's room" {
+  tab = with_small_boxes()
+  enter(tab, "Width", "5")
+  expect box_shown(tab, :words) == "1.15, 3.85, 2, 3.5" and tab.is_visible(overlap_warning)
+  enter(tab, "Width", "3")
+  expect box_shown(tab, :words) == "0, 3, 2, 3.5"
+  tab.click("Move it here")
+  enter(tab, "Width", "7")
+  expect box_shown(tab, :words) == "3.15, 3.85, 2, 3.5" and not tab.is_visible(overlap_warning)
+}
+
+test "a box that's edited while it's squeezed stays there, and the other still returns" {
+  tab = with_small_boxes()
+  enter(tab, "Width", "2")
+  enter(tab, "Words' box: Top", "3")
+  enter(tab, "Width", "7")
+  enter(tab, "Starts at", "160")
+  expect box_shown(tab, :words) == "0, 2, 2, 3" and box_shown(tab, :picture) == "0.5, 2, 2.5, 4.5"
+}
+
+test "a box can't be typed out of its panel" {
+  tab = with_small_boxes()
+  for (field, text, limits) in [
+    ("From left", "7", "0 to 6.99"),
+    ("Width", "3.86", "0.01 to 3.85"),
+    ("Bottom", "0.69", "0.7 to 3.49"),
+    ("Top", "4.51", "2.01 to 4.5"),
+  ] {
+    enter(tab, "Words' box: {field}", text)
+    expect tab.is_visible("“{field}” takes {limits}, in steps of 0.01.")
+    expect box_shown(tab, :words) == "3.15, 3.85, 2, 3.5"
+  }
+
+  enter(tab, "Words' box: From left", "5")
+  expect box_shown(tab, :words) == "5, 2, 2, 3.5"
+}
+
+test "a box that holds nothing is kept, but isn't shown or warned of" {
+  tab = with_small_boxes()
+  enter_box(tab, :words, "0, 7, 2, 3.5")
+  expect tab.is_visible(overlap_warning)
+  tab.type("Picture", "Lettering only")
+  expect tab.texts(css(".boxes legend")) == ["Words' box"] and not tab.is_visible(overlap_warning)
+  tab.type("Picture", "Sun")
+  tab.type("Words", "")
+  expect tab.texts(css(".boxes legend")) == ["Picture's box"]
+  tab.type("Words", "Sol")
+  expect box_shown(tab, :picture) == "0.5, 2, 2.5, 4.5" and box_shown(tab, :words) == "0, 7, 2, 3.5"
+}
+
+test "marking and each edit of a box are undone one at a time" {
+  tab = mark_in_example("Jaguar")
+  enter(tab, "Words' box: Top", "3")
+  tab.click("Undo")
+  expect box_shown(tab, :words) == "3.15, 3.85, 0.7, 4.5"
+  tab.click("Undo")
+  expect not tab.is_checked(marking) and tab.is_disabled("Undo")
+}
+
+test "a new panel's boxes are kept with its draft, and go on the wall with it" {
+  tab = choose_in_example("Jaguar")
+  tab.click("New panel")
+  tab.type("Name", "Río")
+  tab.click(marking)
+  enter_box(tab, :picture, "1, 2, 1, 3")
+  tab.reload()
+  tab.click("New panel")
+  enter(tab, "Starts at", "160")
+  tab.click("Add it to the wall")
+  expect box_shown(tab, :picture) == "1, 2, 1, 3"
+  expect saved_street(tab).wall.panels.count((_, it) => it.design.marks is not none) == 1
+  tab.click("New panel")
+  expect not tab.is_checked(marking)
+}
+
+// The page wrote this before it had boxes.
+const old_street = `{"name":"Vieja","wall":{"length":6000,"height":500,"doors":[],"panels":[[0,{"patch":{"left":3000,"right":3400,"bottom":100,"top":300},"design":{"name":"Sol","picture":"sun","lettering":{"words":"Viva","height":30}}}]]},"lanes":[],"obstacles":[],"eyesight":{"slant":15,"range":5000},"reader":{"pace":180,"notice":10,"legibility":300}}`
+
+test "a street that was saved before there were boxes opens with no panel marked" {
+  tab = open_tab("/")
+  tab.store(:local, "street", old_street)
+  tab.reload()
+  expect tab.value("Name") == "Sol" and not tab.is_checked(marking)
+}
