@@ -1,6 +1,7 @@
 import test_tabs { css, wait }
 import ../helpers {
-  choose_in_example, cursor_places, enter, figures, kiosk, open_street, plain_street,
+  choose_in_example, cursor_places, enter, enter_box, figures, kiosk, marking, open_street,
+  plain_street,
 }
 import ../rules/obstacle { Obstacle }
 
@@ -96,4 +97,18 @@ test "the warning offers the tallest letters that fit, if any do" {
   tab.click("Jaguar")
   enter(tab, "Letter height", "60")
   expect tab.texts(css("small.warning")) == ["The tallest letters that fit are 59 cm."]
+}
+
+// The words are from 32 m to 34 m, which is past where the kiosk hides the wall from the bus. So
+// the walkers have them for 8 m, and the bus for 18 m.
+test "a lane's legible look is at the words' box, and its other times are still the panel's" {
+  tab = open_street(plain_street([kiosk]))
+  tab.type("Picture", "Lettering only")
+  tab.click(marking)
+  enter_box(tab, :words, "2, 2, 1, 3")
+  expect tab.texts(css(".travelers td")) == [
+    "Sidewalk →", "5.9 s", "5.9 s", "8.0 s", "Can read it",
+    "Sidewalk ←", "6.0 s", "6.0 s", "8.0 s", "Can read it",
+    "Bus lane →", "1.1 s", "1.1 s", "1.8 s", "Too brief",
+  ]
 }

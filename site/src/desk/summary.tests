@@ -1,5 +1,7 @@
 import test_tabs { css }
-import ../helpers { choose_in_example, enter, figures }
+import ../helpers {
+  choose_in_example, enter, enter_box, figures, mark_in_example, marking, with_small_boxes,
+}
 
 with test_tabs
 
@@ -84,4 +86,44 @@ test "a lone dash is no words, however tall it is" {
   expect figures(tab) == ["6.4 s", "–"] and tab.is_visible("It has no words")
   expect verdicts(tab) == List.filled(6, "No words")
   expect tab.count(css("small.warning")) == 0
+}
+
+test "a tree before the picture doesn't count against the words" {
+  tab = mark_in_example("Jaguar")
+  expect figures(tab) == ["0.9 s", "62%"] and tab.is_visible("1,170 of 1,860 an hour")
+  expect tab.texts(css(".travelers td"))[25..27] == ["Far sidewalk ←", "0.0 s"]
+  expect verdicts(tab)[5] == "Can read it" and verdicts(tab)[3] == "Never sees the words whole"
+}
+
+test "the words must fit their box, which a narrower panel squeezes" {
+  tab = with_small_boxes()
+  expect figures(tab)[1] == "62%"
+  enter(tab, "Letter height", "55")
+  expect figures(tab)[1] == "0%"
+  expect tab.texts(css("small.warning")) == ["The tallest letters that fit are 54 cm."]
+  enter(tab, "Letter height", "50")
+  enter(tab, "Width", "5")
+  expect figures(tab)[1] == "35%"
+  enter(tab, "Width", "3")
+  expect tab.is_visible("The tallest letters that fit are 45 cm.")
+}
+
+test "a panel that's too wide to see whole from near by can be read in a small box" {
+  tab = choose_in_example("Semillas")
+  tab.type("Words", "Somos semillas")
+  enter(tab, "Width", "12")
+  tab.click("Move it here")
+  expect figures(tab) == ["4.0 s", "74%"]
+  times = tab.texts(css(".travelers td:not(:last-child), .panels td, .nearby li"))
+  tab.click(marking)
+  expect figures(tab) == ["4.0 s", "74%"] and tab.texts(css(".boxes legend")) == ["Words' box"]
+  expect tab.texts(css(".travelers td:not(:last-child), .panels td, .nearby li")) == times
+  enter_box(tab, :words, "4, 4, 1.5, 3")
+  expect figures(tab) == ["4.0 s", "100%"] and tab.count(css(".nearby li")) == 0
+}
+
+test "every lane says that a marked panel has no words, even if it never sees the panel whole" {
+  tab = mark_in_example("Jaguar")
+  tab.type("Words", "")
+  expect verdicts(tab) == List.filled(6, "No words")
 }

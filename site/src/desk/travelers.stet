@@ -1,6 +1,7 @@
 // How each lane's travelers, going each way, see what's between the cursors.
 import fields
 import extra/data_table { column }
+import ../rules/boxes { words_area }
 import ../rules/lane { Pass }
 import ../rules/reading { Verdict }
 import ../rules/viewing
@@ -31,7 +32,7 @@ fn sighting(pass: Pass) -> Sighting {
     longest: viewing.longest_look(pass, patch, obstacles),
     legible: match verdict {
       :wordless | :too_big => none
-      else => some(reader.time_given(pass, patch, design.lettering, obstacles))
+      else => some(reader.time_given(pass, words_area(design, patch), design.lettering, obstacles))
     },
     verdict,
   }
@@ -40,7 +41,7 @@ fn sighting(pass: Pass) -> Sighting {
 table tone(verdict: Verdict) -> Literal {
   :readable                => "status success"
   :too_small or :too_brief => "status warning"
-  :too_big or :unseen      => "status danger"
+  :too_big or :unseen or :words_unseen => "status danger"
   :wordless                => "status"
 }
 

@@ -89,6 +89,9 @@ pub fn box_for(part: Part, design: Design, panel: Patch) -> Patch? {
   marks.get(part).within(panel)
 }
 
+// What has to hold the words, and be seen whole for them to be read.
+pub fn words_area(design: Design, panel: Patch) -> Patch { box_for(:words, design, panel) else panel }
+
 // Switches marking on or off. The boxes are only laid out the first time.
 pub fn switched(design: Design, is_on: Bool, panel: Patch) -> Design {
   claim is_marked(result) == is_on and result == Design { ..design, marks: result.marks }

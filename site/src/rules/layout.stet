@@ -1,5 +1,6 @@
 // Where a panel's picture and lines of lettering go. Lengths are in centimeters.
 import unicode
+import ./boxes { box_for, is_marked, words_area }
 import ./reading { LetterHeight, Lettering }
 import ./sight { Patch }
 import ./wall { Design }
@@ -7,6 +8,7 @@ import ./wall { Design }
 const padding = 15
 
 // The picture is a square in the left `picture_width` of the panel, and the lines fill the rest.
+// For a marked panel, this is the layout of the words' box.
 pub data Layout { picture_width: Int, lines: List<Text>, fits: Bool }
 
 // Whether a panel has words, and room for them. Only those that fit can have readers.
@@ -23,13 +25,19 @@ pub fn line_pitch(letter_height: Int) -> Int { letter_height * 7 / 5 }
 pub fn picture_share(patch: Patch) -> Int { min(patch.height(), patch.width() * 9 / 20) }
 
 pub fn lay_out(design: Design, patch: Patch) -> Layout {
-  (width, height) = (patch.width(), patch.top - patch.bottom)
+  area = words_area(design, patch)
+  (width, height) = (area.width(), area.height())
   letter_height = design.lettering.height
   if design.lettering.words.is_blank() {
     return Layout { picture_width: width, lines: [], fits: true }
   }
 
-  picture_width = if design.picture == :plain { 0 } else { picture_share(patch) }
+  picture_width = if design.picture == :plain or is_marked(design) {
+    0
+  } else {
+    picture_share(patch)
+  }
+
   room = width - picture_width - 2 * padding
   lines = wrap(unicode.upper(design.lettering.words), letter_height, room)
   fits = lines.all(line => line_width(line, letter_height) <= room)
@@ -81,5 +89,14 @@ pub proof fn only_the_size_matters(design: Design, here: Patch, there: Patch) {
   require here.width() == there.width() and here.top - here.bottom == there.top - there.bottom
   claim if lay_out(design, here) returns was and lay_out(design, there) returns now {
     was.fits == now.fits
+  }
+}
+
+// Words fit their box just as they would a "Lettering only" panel of its size.
+pub proof fn a_box_is_lettered_as_a_panel(design: Design, patch: Patch) {
+  claim if box_for(:words, design, patch) returns some(box)
+      and lay_out(design, patch) returns in_box
+      and lay_out(Design { ..design, picture: :plain, marks: none }, box) returns alone {
+    in_box == alone
   }
 }

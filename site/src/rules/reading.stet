@@ -1,5 +1,6 @@
 // Whether a panel's words can be read in passing. Times are in milliseconds.
 import unicode
+import ./boxes { is_marked, words_area }
 import ./lane { Pass, along_at_range }
 import ./layout { fit_of }
 import ./obstacle { Obstacle }
@@ -25,6 +26,7 @@ pub table Verdict | label: Str {
   too_brief       | "Too brief"
   too_big         | "Letters don't fit"
   unseen          | "Never sees it whole"
+  words_unseen    | "Never sees the words whole"
   wordless        | "No words"
 }
 
@@ -54,7 +56,7 @@ fn Reader.limit(self, pass: Pass, lettering: Lettering) -> Pass {
   pass.within(along_at_range(pass.track, F64(head_on * pass.track.distance).sqrt()))
 }
 
-// The longest unbroken look at the whole panel from near enough to make out its letters.
+// The longest unbroken look at the whole patch from near enough to make out its letters.
 pub fn Reader.time_given(
   self,
   pass: Pass,
@@ -113,26 +115,35 @@ pub fn Reader.verdict(
   design: Design,
   obstacles: [Obstacle],
 ) -> Verdict {
+  spec words = words_area(design, patch)
+  spec is_seen = longest_look(pass, words, obstacles) > 0
   claim (result == :readable)
-    == (fit_of(design, patch) == :fits and @can_read(pass, patch, design.lettering, obstacles))
+    == (fit_of(design, patch) == :fits and @can_read(pass, words, design.lettering, obstacles))
 
   // Each of the other verdicts gives the true reason.
   claim match result {
     :readable => true
-    :unseen => longest_look(pass, patch, obstacles) == 0
-    :wordless => design.lettering.word_count() == 0 and longest_look(pass, patch, obstacles) > 0
-    :too_big => fit_of(design, patch) == :too_big and longest_look(pass, patch, obstacles) > 0
+    :unseen => not is_seen and not is_marked(design)
+    :words_unseen => not is_seen and is_marked(design) and design.lettering.word_count() > 0
+    :wordless => design.lettering.word_count() == 0 and (is_seen or is_marked(design))
+    :too_big => fit_of(design, patch) == :too_big and is_seen
     :too_brief => fit_of(design, patch) == :fits
-      and longest_look(pass, patch, obstacles) > 0
-      and not @has_time(pass, patch, design.lettering, obstacles)
+      and is_seen
+      and not @has_time(pass, words, design.lettering, obstacles)
     :too_small =>
-      fit_of(design, patch) == :fits and @has_time(pass, patch, design.lettering, obstacles)
+      fit_of(design, patch) == :fits and @has_time(pass, words, design.lettering, obstacles)
   }
 
-  (lettering, fit) = (design.lettering, fit_of(design, patch))
-  if fit == :fits and @can_read(pass, patch, lettering, obstacles) { return :readable }
-  look = longest_look(pass, patch, obstacles)
-  if look == 0 { return :unseen }
+  (lettering, fit, area) = (design.lettering, fit_of(design, patch), words_area(design, patch))
+  if fit == :fits and @can_read(pass, area, lettering, obstacles) { return :readable }
+
+  // An empty box isn't measured.
+  if fit == :wordless and is_marked(design) { return :wordless }
+  look = longest_look(pass, area, obstacles)
+  if look == 0 {
+    return if is_marked(design) { :words_unseen } else { :unseen }
+  }
+
   if fit == :wordless { return :wordless }
   if fit == :too_big { return :too_big }
   if look < @time_needed(lettering) { :too_brief } else { :too_small }

@@ -1,5 +1,6 @@
 // Everything that the painters enter, which is what's saved, and what they learn from it.
 import json { Json }
+import ./boxes { words_area }
 import ./lane { Eyesight, Lane, Pass }
 import ./layout { fit_of }
 import ./obstacle { Obstacle }
@@ -52,9 +53,10 @@ spec fn Scene.readers_in(self, pass: Pass, patch: Patch, lettering: Lettering) -
 }
 
 pub fn Scene.score(self, patch: Patch, design: Design) -> Score {
+  spec words = words_area(design, patch)
   claim result.readers
     == if fit_of(design, patch) == :fits {
-      @passes.sum(pass => @readers_in(pass, patch, design.lettering))
+      @passes.sum(pass => @readers_in(pass, words, design.lettering))
     } else {
       0
     }
@@ -68,15 +70,16 @@ pub fn Scene.score(self, patch: Patch, design: Design) -> Score {
   // No more people read it than pass it, and if all of them do then no lane is left out.
   claim 0 <= result.readers <= @everyone()
   claim if result.readers == @everyone() {
-    every pass in @passes { @reader.reads(pass, patch, design.lettering, @obstacles) }
+    every pass in @passes { @reader.reads(pass, words, design.lettering, @obstacles) }
   }
 
   time = viewing.average_time(@passes, patch, @obstacles)
   if fit_of(design, patch) != :fits { return Score { readers: 0, time } }
 
+  area = words_area(design, patch)
   var readers = 0
   for pass in @passes {
-    if @reader.can_read(pass, patch, design.lettering, @obstacles) { readers += pass.people }
+    if @reader.can_read(pass, area, design.lettering, @obstacles) { readers += pass.people }
   }
 
   Score { readers, time }
@@ -105,15 +108,16 @@ pub proof fn obstacles_never_raise_the_score(
   claim after.scene().crowd() == before.scene().crowd()
 
   (fewer, more) = (before.scene(), after.scene())
+  words = words_area(design, patch)
   prove every pass in fewer.passes {
-    more.readers_in(pass, patch, design.lettering)
-      <= fewer.readers_in(pass, patch, design.lettering)
+    more.readers_in(pass, words, design.lettering)
+      <= fewer.readers_in(pass, words, design.lettering)
   }
 
   sum_le(
     fewer.passes,
-    pass => more.readers_in(pass, patch, design.lettering),
-    pass => fewer.readers_in(pass, patch, design.lettering),
+    pass => more.readers_in(pass, words, design.lettering),
+    pass => fewer.readers_in(pass, words, design.lettering),
   )
   viewing.average_never_grows(fewer.passes, patch, before.obstacles, after.obstacles)
 }
