@@ -1,6 +1,7 @@
 // The wall as it's seen from the street, with the obstacles faintly in front of it.
 import page { Rect }
 import ../art/painting { Painting }
+import ../rules/boxes { Part, box_for }
 import ../rules/obstacle { Obstacle }
 import ../rules/sight { Patch }
 import ../rules/viewport { Frame }
@@ -89,6 +90,7 @@ pub view Elevation(covers: List<Rect>) {
         <Silhouette obstacle={obstacle} frame={@frame}/>
       }
     }
+    <Boxes/>
     <CursorLines from={0} to={height} avoid={covers + @lettered + @numbers.map(it => it.box)}/>
     for i, badge in @numbers key i {
       <Number number={i + 1} badge={badge} patch={advice.found[i].patch}/>
@@ -102,6 +104,20 @@ view Painted(panel: Panel, ...g) {
   <g transform="translate({box.x} {box.y})" ...>
     <Painting panel={panel} width={box.width} height={box.height}/>
   </g>
+}
+
+// The outlines are in front of the obstacles, so that a box can be found behind a tree.
+view Boxes() {
+  for part in Part.all {
+    box = box_for(part, cursors.design, cursors.patch) else continue
+    <Upright
+      class="box part-{part.name}"
+      left={box.left}
+      right={box.right}
+      bottom={box.bottom}
+      top={box.top}
+    />
+  }
 }
 
 view Suggested(patch: Patch) {
