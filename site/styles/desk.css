@@ -9,6 +9,8 @@
 .figures > div { display: block; padding: 0.6rem 0.75rem; border-radius: 8px; background: var(--paper) }
 .figures dt, .figures dd { margin: 0; color: var(--muted-foreground); font-size: 0.78rem }
 .figures dt + dd { color: var(--primary-text); font: 700 1.9rem / 1.2 var(--font-heading) }
+.figures > .picture-time { display: flex; grid-column: 1 / -1; align-items: baseline; justify-content: space-between; padding-block: 0.25rem }
+.figures .picture-time dd { font-size: 1.3rem }
 
 .fields { display: grid; grid-template-columns: repeat(2, minmax(0, 1fr)); align-items: start; gap: 0.6rem }
 .fields.four { grid-template-columns: repeat(4, minmax(0, 1fr)); gap: 0.4rem }

@@ -38,6 +38,9 @@ html, body { background: var(--paper) }
 .readout { display: none; margin: 0 0 0.4rem }
 .readout strong { color: var(--primary-text); font: 700 1.15rem var(--font-heading) }
 
+/* It has its own row, or a change of figures could wrap it and move the wall under a drag. */
+.readout span { display: block }
+
 @media (width < 62rem) {
   .readout { display: block }
   .app { padding-inline: 0.6rem }

@@ -1,6 +1,6 @@
 import test_tabs { css, open_tab }
 import ../helpers {
-  box_shown, choose_in_example, enter, enter_box, mark_in_example, marking, saved_street,
+  box_shown, choose_in_example, enter, enter_box, figures, mark_in_example, marking, saved_street,
   with_small_boxes,
 }
 
@@ -91,6 +91,27 @@ test "a new panel's boxes are kept with its draft, and go on the wall with it" {
   expect saved_street(tab).wall.panels.count((_, it) => it.design.marks is not none) == 1
   tab.click("New panel")
   expect not tab.is_checked(marking)
+}
+
+test "the boxes outlast being switched off, a reload and a download" {
+  tab = with_small_boxes()
+  tab.click(marking)
+  tab.reload()
+  tab.click("Jaguar")
+  expect figures(tab) == ["0.9 s", "25%"]
+  expect tab.texts(css(".panels td"))[18..24]
+    == ["Jaguar", "140 m", "7 m wide", "0.9 s", "–", "25%"]
+  tab.click(marking)
+  tab.click("Download")
+  other = open_tab("/", browser: "another")
+  other.add_file("street.json", "application/json", tab.downloads()[0].body)
+  other.type(css("input[type=file]"), "street.json")
+  other.click("Jaguar")
+  for shown in [tab, other] {
+    expect box_shown(shown, :picture) == "0.5, 2, 2.5, 4.5"
+    expect box_shown(shown, :words) == "3.15, 3.85, 2, 3.5"
+    expect figures(shown) == ["0.9 s", "62%", "2.8 s"]
+  }
 }
 
 // The page wrote this before it had boxes.

@@ -112,3 +112,17 @@ test "a lane's legible look is at the words' box, and its other times are still 
     "Bus lane →", "1.1 s", "1.1 s", "1.8 s", "Too brief",
   ]
 }
+
+// The picture is from 30 m to 31.8 m, so the walkers have it in view for 8.2 m and the bus for 18.2
+// m. The average is (100 × 8.2 + 100 × 8.2 + 300 × 1.82) / 500.
+test "each lane has its own time for the picture, while that has a box" {
+  tab = open_street(plain_street())
+  tab.click(marking)
+  expect tab.texts(css(".travelers td:nth-child(4)")) == ["8.2 s", "8.2 s", "1.8 s"]
+  expect figures(tab)[2] == "4.3 s"
+  tab.click(css(".travelers th button", text: "Picture seen for"))
+  expect tab.texts(css(".travelers td:first-child"))[0] == "Bus lane →"
+  tab.click(marking)
+  expect tab.texts(css(".travelers td:nth-child(4)")) == ["6.0 s", "6.0 s", "1.6 s"]
+  expect tab.count(css(".travelers th")) == 5
+}

@@ -9,8 +9,18 @@ import ../state/scroll
 import ../state/sheets
 import ../units { meters, percent, seconds }
 
-// `readers` is none for a panel that has no words.
-pub data Listed { id: Id, name: Text, left: Int, width: Int, time: Int, readers: Int?, fit: Fit }
+// `readers` is none for a panel that has no words, and `picture` for one with no picture's box.
+pub data Listed {
+  id: Id,
+  name: Text,
+  left: Int,
+  width: Int,
+  time: Int,
+  picture: Int?,
+  readers: Int?,
+  fit: Fit,
+}
+
 pub Listed is fields.Fields
 
 const columns = [
@@ -18,6 +28,7 @@ const columns = [
   column("left", "Place", numeric: true),
   column("width", "Size", numeric: true),
   column("time", "Average view", numeric: true),
+  column("picture", "Picture seen for", numeric: true),
   column("readers", "Read by", numeric: true),
 ]
 
@@ -31,6 +42,7 @@ fn listed(id: Id, panel: Panel) -> Listed {
     left: panel.patch.left,
     width: panel.patch.width(),
     time: score.time,
+    picture: score.picture,
     readers,
     fit,
   }
@@ -60,6 +72,7 @@ pub view PanelList() {
         "left" => "{meters(row.left)}"
         "width" => "{meters(row.width)} wide"
         "time" => "{seconds(row.time)}"
+        "picture" => if row.picture is some(time) { "{seconds(time)}" } else { "–" }
         else => if row.fit == :too_big {
           "Doesn't fit"
         } else if row.readers is some(readers) {

@@ -1,4 +1,4 @@
-// The two figures that matter most about what's between the cursors.
+// The figures that matter most about what's between the cursors.
 import ../state/cursors
 import ../state/plan
 import ../state/readings
@@ -32,6 +32,9 @@ pub view Summary() {
           }
         }
       </div>
+      if readings.score.picture is some(time) {
+        <div class="picture-time"><dt>"Picture seen for"</dt><dd>{seconds(time)}</dd></div>
+      }
     </dl>
   </section>
 }
@@ -44,6 +47,9 @@ pub view Readout() {
       ", read by " <strong>{percent(readings.score.readers, plan.scene.crowd())}</strong>
     } else if readings.fit == :too_big {
       ". " <strong>"Doesn't fit"</strong>
+    }
+    if readings.score.picture is some(time) {
+      ". " <span>"Picture seen for " <strong>{seconds(time)}</strong></span>
     }
   </p>
 }

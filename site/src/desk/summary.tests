@@ -1,6 +1,7 @@
 import test_tabs { css }
 import ../helpers {
-  choose_in_example, enter, enter_box, figures, mark_in_example, marking, with_small_boxes,
+  box_shown, choose_in_example, enter, enter_box, figures, mark_in_example, marking,
+  with_small_boxes,
 }
 
 with test_tabs
@@ -31,8 +32,8 @@ test "a panel whose words don't fit is placed and saved as it is, and the list s
   enter(tab, "Width", "2")
   tab.click("Move it here")
   tab.reload()
-  expect tab.texts(css(".panels td"))[25..]
-    == ["Semillas", "262 m", "2 m wide", "7.5 s", "Doesn't fit"]
+  expect tab.texts(css(".panels td"))[30..]
+    == ["Semillas", "262 m", "2 m wide", "7.5 s", "–", "Doesn't fit"]
   tab.click("Semillas")
   expect tab.value("Letter height") == "50"
 }
@@ -90,16 +91,19 @@ test "a lone dash is no words, however tall it is" {
 
 test "a tree before the picture doesn't count against the words" {
   tab = mark_in_example("Jaguar")
-  expect figures(tab) == ["0.9 s", "62%"] and tab.is_visible("1,170 of 1,860 an hour")
-  expect tab.texts(css(".travelers td"))[25..27] == ["Far sidewalk ←", "0.0 s"]
+  expect figures(tab) == ["0.9 s", "62%", "2.1 s"] and tab.is_visible("1,170 of 1,860 an hour")
+  expect tab.texts(css(".travelers td"))[30..32] == ["Far sidewalk ←", "0.0 s"]
   expect verdicts(tab)[5] == "Can read it" and verdicts(tab)[3] == "Never sees the words whole"
+  tab.resize(390, 800)
+  expect tab.texts(css(".readout"))
+    == ["Wholly visible for 0.9 s, read by 62%. Picture seen for 2.1 s"]
 }
 
 test "the words must fit their box, which a narrower panel squeezes" {
   tab = with_small_boxes()
-  expect figures(tab)[1] == "62%"
+  expect figures(tab) == ["0.9 s", "62%", "2.8 s"]
   enter(tab, "Letter height", "55")
-  expect figures(tab)[1] == "0%"
+  expect figures(tab) == ["0.9 s", "0%", "2.8 s"]
   expect tab.texts(css("small.warning")) == ["The tallest letters that fit are 54 cm."]
   enter(tab, "Letter height", "50")
   enter(tab, "Width", "5")
@@ -126,4 +130,12 @@ test "every lane says that a marked panel has no words, even if it never sees th
   tab = mark_in_example("Jaguar")
   tab.type("Words", "")
   expect verdicts(tab) == List.filled(6, "No words")
+}
+
+test "a picture with no words has the only box, and a smaller one is seen for longer" {
+  tab = mark_in_example("Quinto sol")
+  expect tab.texts(css(".boxes legend")) == ["Picture's box"]
+  expect box_shown(tab, :picture) == "0, 6, 0.7, 4.5" and figures(tab) == ["6.4 s", "–", "6.4 s"]
+  enter_box(tab, :picture, "2, 2, 2.5, 4.5")
+  expect figures(tab) == ["6.4 s", "–", "9.1 s"] and tab.is_visible("It has no words")
 }

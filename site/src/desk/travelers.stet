@@ -1,22 +1,24 @@
 // How each lane's travelers, going each way, see what's between the cursors.
 import fields
 import extra/data_table { column }
-import ../rules/boxes { words_area }
+import ../rules/boxes { box_for, words_area }
 import ../rules/lane { Pass }
 import ../rules/reading { Verdict }
 import ../rules/viewing
 import ../state/cursors
 import ../state/plan
+import ../state/readings
 import ../units { seconds }
 
 // `legible` is none where the verdict is that there's nothing to read.
-pub data Sighting { id: Text, who: Text, whole: Int, longest: Int, legible: Int?, verdict: Verdict }
+pub data Sighting { id: Text, who: Text, whole: Int, longest: Int, picture: Int?, legible: Int?, verdict: Verdict }
 pub Sighting is fields.Fields
 
 const columns = [
   column("who", "Lane"),
   column("whole", "Wholly visible", numeric: true),
   column("longest", "Longest look", numeric: true),
+  column("picture", "Picture seen for", numeric: true),
   column("legible", "Longest legible", numeric: true),
   column("verdict", "Verdict"),
 ]
@@ -30,6 +32,7 @@ fn sighting(pass: Pass) -> Sighting {
     who: plan.name_of(pass),
     whole: viewing.whole_time(pass, patch, obstacles),
     longest: viewing.longest_look(pass, patch, obstacles),
+    picture: box_for(:picture, design, patch).map(box => viewing.whole_time(pass, box, obstacles)),
     legible: match verdict {
       :wordless | :too_big => none
       else => some(reader.time_given(pass, words_area(design, patch), design.lettering, obstacles))
@@ -47,7 +50,9 @@ table tone(verdict: Verdict) -> Literal {
 
 pub view Travelers() {
   live rows = plan.scene.passes.map(pass => sighting(pass))
-  live table = data_table.table(@rows, row => row.id, columns, is_paged: false)
+  live has_picture = readings.score.picture is not none
+  live shown = columns.filter(it => it.field != "picture" or @has_picture)
+  live table = data_table.table(@rows, row => row.id, @shown, is_paged: false)
 
   <data_table.Table
     table={@table}
@@ -60,6 +65,7 @@ pub view Travelers() {
         "who" => "{row.who}"
         "whole" => "{seconds(row.whole)}"
         "longest" => "{seconds(row.longest)}"
+        "picture" => if row.picture is some(time) { "{seconds(time)}" }
         "legible" => if row.legible is some(time) { "{seconds(time)}" } else { "–" }
         else => <span class={tone(row.verdict)}>{row.verdict.label}</span>
       }

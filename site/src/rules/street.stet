@@ -1,6 +1,6 @@
 // Everything that the painters enter, which is what's saved, and what they learn from it.
 import json { Json }
-import ./boxes { words_area }
+import ./boxes { box_for, words_area }
 import ./lane { Eyesight, Lane, Pass }
 import ./layout { fit_of }
 import ./obstacle { Obstacle }
@@ -27,7 +27,8 @@ pub Street is Json
 pub data Scene { passes: List<Pass>, obstacles: List<Obstacle>, reader: Reader }
 
 // How many people an hour can read a panel, and the average time for which it's wholly visible.
-pub data Score { readers: Int, time: Int }
+// `picture` is the same average for its picture's box, if it has one.
+pub data Score { readers: Int, time: Int, picture: Int? = none }
 
 pub fn Street.scene(self) -> Scene {
   claim result.obstacles == @obstacles and result.reader == @reader
@@ -52,6 +53,10 @@ spec fn Scene.readers_in(self, pass: Pass, patch: Patch, lettering: Lettering) -
   if @reader.reads(pass, patch, lettering, @obstacles) { pass.people } else { 0 }
 }
 
+pub spec fn Scene.average(self, patch: Patch) -> Int {
+  @passes.sum(pass => pass.people * stopwatch(pass, patch, @obstacles)) / max(@everyone(), 1)
+}
+
 pub fn Scene.score(self, patch: Patch, design: Design) -> Score {
   spec words = words_area(design, patch)
   claim result.readers
@@ -61,8 +66,12 @@ pub fn Scene.score(self, patch: Patch, design: Design) -> Score {
       0
     }
 
-  claim result.time
-    == @passes.sum(pass => pass.people * stopwatch(pass, patch, @obstacles)) / max(@everyone(), 1)
+  claim result.time == @average(patch)
+  claim if box_for(:picture, design, patch) is some(box) {
+    result.picture == @average(box)
+  } else {
+    result.picture is none
+  }
 
   // Nobody is counted as reading lettering that can't be painted there.
   claim layout.lay_out(design, patch).fits or result.readers == 0
@@ -74,7 +83,9 @@ pub fn Scene.score(self, patch: Patch, design: Design) -> Score {
   }
 
   time = viewing.average_time(@passes, patch, @obstacles)
-  if fit_of(design, patch) != :fits { return Score { readers: 0, time } }
+  picture =
+    box_for(:picture, design, patch).map(box => viewing.average_time(@passes, box, @obstacles))
+  if fit_of(design, patch) != :fits { return Score { readers: 0, time, picture } }
 
   area = words_area(design, patch)
   var readers = 0
@@ -82,7 +93,7 @@ pub fn Scene.score(self, patch: Patch, design: Design) -> Score {
     if @reader.can_read(pass, area, design.lettering, @obstacles) { readers += pass.people }
   }
 
-  Score { readers, time }
+  Score { readers, time, picture }
 }
 
 // Whether this is the `other` street, with obstacles added anywhere in its list.
@@ -91,7 +102,8 @@ pub spec fn Street.adds_obstacles_to(self, other: Street) -> Bool {
     and every obstacle in other.obstacles { @obstacles.has(obstacle) }
 }
 
-// Adding obstacles never raises "Wholly visible for" or "Can be read by", for any panel.
+// Adding obstacles never raises "Wholly visible for", "Can be read by" or "Picture seen for", for
+// any panel.
 pub proof fn obstacles_never_raise_the_score(
   before: Street,
   after: Street,
@@ -102,7 +114,9 @@ pub proof fn obstacles_never_raise_the_score(
 
   claim if before.scene().score(patch, design) returns was
       and after.scene().score(patch, design) returns now {
-    now.readers <= was.readers and now.time <= was.time
+    now.readers <= was.readers
+      and now.time <= was.time
+      and (now.picture else 0) <= (was.picture else 0)
   }
 
   claim after.scene().crowd() == before.scene().crowd()
@@ -120,4 +134,7 @@ pub proof fn obstacles_never_raise_the_score(
     pass => fewer.readers_in(pass, words, design.lettering),
   )
   viewing.average_never_grows(fewer.passes, patch, before.obstacles, after.obstacles)
+  if box_for(:picture, design, patch) is some(box) {
+    viewing.average_never_grows(fewer.passes, box, before.obstacles, after.obstacles)
+  }
 }
