@@ -216,6 +216,10 @@ pub fn tour_stage(seed: Int, check: fn(BrowserTab)) {
 // The seconds for which the panel is wholly visible, and the share of people who can read it.
 pub fn figures(tab: BrowserTab) -> List<Text> { tab.texts(css(".figures dt + dd")) }
 
+pub fn suggested_starts(tab: BrowserTab) -> List<Text> {
+  tab.texts(css(".nearby li strong")).map(line => line.cut_text(", from ").1 else panic("it has no start"))
+}
+
 pub fn saved_street(tab: BrowserTab) -> Street {
   json.decode<Street>(tab.stored(:local, "street") else panic("nothing is saved"))
 }

@@ -1,7 +1,7 @@
 import test_tabs { css }
 import ../helpers {
-  click_along, cursor_places, drawn_between, enter, figures, kiosk, open_street, plain_street,
-  saved_panels,
+  click_along, cursor_places, drawn_between, enter, enter_box, figures, kiosk, mark_in_example,
+  open_street, plain_street, saved_panels, suggested_starts, with_small_boxes,
 }
 import ../rules/obstacle { Obstacle }
 
@@ -68,4 +68,30 @@ test "a suggestion's readers are for the words between the cursors, at the place
   expect figures(tab) == ["3.1 s", "40%"]
   expect tab.texts(css(".nearby li strong"))[0] == "4 m to the right, from 34 m"
   expect tab.texts(css(".nearby li small"))[0] == "Wholly visible for 3.3 s, read by 100%"
+}
+
+test "a marked panel's stretches go by readers, and then by the picture's time" {
+  tab = mark_in_example("Jaguar")
+  expect suggested_starts(tab) == ["165 m", "158 m", "147 m"]
+  expect tab.texts(css(".nearby li small")).map(line => line.cut_text(", ").1 else "") == [
+    "picture seen for 6.7 s, read by 100%",
+    "picture seen for 2.7 s, read by 100%",
+    "picture seen for 3.3 s, read by 67%",
+  ]
+  tab.click("Try stretch 3")
+  expect figures(tab)[1..] == ["67%", "3.3 s"]
+}
+
+test "words that don't fit their box leave the stretches to the picture" {
+  tab = with_small_boxes()
+  enter(tab, "Letter height", "55")
+  expect suggested_starts(tab) == ["165 m", "120 m", "158 m"]
+  expect tab.texts(css(".nearby li small")).all(line => not line.contains("read by"))
+}
+
+test "a picture can gain from a stretch where its panel wouldn't" {
+  tab = mark_in_example("Quinto sol")
+  enter_box(tab, :picture, "2, 2, 2.5, 4.5")
+  expect suggested_starts(tab) == ["103.5 m"]
+  expect tab.texts(css(".nearby li small"))[0].ends_with("picture seen for 9.5 s")
 }

@@ -10,7 +10,7 @@ const step = 50
 const most_suggestions = 3
 
 // Less than this many milliseconds isn't worth moving for.
-const least_gain = 200
+pub const least_gain = 200
 
 pub type Radius = Int where 0 <= it <= 10_000
 
@@ -19,13 +19,22 @@ pub data Search { patch: Patch, design: Design, moving: Id?, radius: Radius }
 
 pub data Suggestion { patch: Patch, score: Score }
 
+// The time that stretches are compared by, which is the picture's if that has a box.
+fn ranking_time(score: Score) -> Int {
+  claim if score.picture is some(time) { result == time } else { result == score.time }
+
+  score.picture else score.time
+}
+
 // More readers come first, and then more time.
 pub fn is_better(score: Score, than: Score) -> Bool {
   claim if score.readers != than.readers { result == (score.readers > than.readers) }
-  claim if score.readers == than.readers { result == (score.time - than.time >= 200) }
+  claim if score.readers == than.readers {
+    result == (ranking_time(score) - ranking_time(than) >= 200)
+  }
 
   score.readers > than.readers
-    or (score.readers == than.readers and score.time >= than.time + least_gain)
+    or (score.readers == than.readers and ranking_time(score) >= ranking_time(than) + least_gain)
 }
 
 // The same panel, slid along to a free stretch within the radius.
@@ -51,7 +60,8 @@ spec fn share_a_centimeter(a: Patch, b: Patch) -> Bool {
 // Whether `a` may be listed before `b`: by readers, then tenths of a second, and then nearness.
 spec fn may_precede(a: Suggestion, b: Suggestion, origin: Int) -> Bool {
   if a.score.readers != b.score.readers { return a.score.readers > b.score.readers }
-  if a.score.time / 100 != b.score.time / 100 { return a.score.time > b.score.time }
+  (a_time, b_time) = (ranking_time(a.score), ranking_time(b.score))
+  if a_time / 100 != b_time / 100 { return a_time > b_time }
   (a.patch.left - origin).abs() <= (b.patch.left - origin).abs()
 }
 
@@ -174,7 +184,9 @@ fn best_few(take found: List<Suggestion>, origin: Int) -> List<Suggestion> {
   claim result.size <= 3 and are_separate_and_in_order(result, origin)
   claim every other in old found { accounts_for(result, other, origin) }
 
-  found.sort_by(it => (-it.score.readers, -(it.score.time / 100), (it.patch.left - origin).abs()))
+  found.sort_by(
+    it => (-it.score.readers, -(ranking_time(it.score) / 100), (it.patch.left - origin).abs())
+  )
   var best = List<Suggestion>()
   for done, next in found {
     invariant best.size <= 3 and are_separate_and_in_order(best, origin)

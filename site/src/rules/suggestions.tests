@@ -76,6 +76,13 @@ test "readers count for more than time" {
   expect is_better(Score { readers: 1, time: 1200 }, Score { readers: 1, time: 1000 })
 }
 
+test "the picture's time takes the place of the panel's" {
+  present = Score { readers: 1, time: 1000, picture: 3000 }
+  expect is_better(Score { readers: 1, time: 0, picture: 3200 }, present)
+  expect not is_better(Score { readers: 1, time: 3100, picture: 3199 }, present)
+  expect is_better(Score { readers: 2, time: 0, picture: 0 }, present)
+}
+
 type Spot = Int where 0 <= it <= 5000
 
 test "no free half-meter step beats the first suggestion" (
