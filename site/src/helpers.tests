@@ -2,7 +2,7 @@
 import json
 import random
 import test_tabs { BoundingBox, BrowserTab, css, open_tab }
-import ./rules/boxes { Part }
+import ./rules/boxes { Mark, Marks, Part }
 import ./rules/lane { Eyesight, Flow, Lane, Mode }
 import ./rules/obstacle { Kind, Obstacle }
 import ./rules/reading { LetterHeight, Lettering }
@@ -95,6 +95,16 @@ pub fn seeded_obstacle(edit rng: random.Rng) -> Obstacle {
     height,
     clearance: rng.below(height),
   }
+}
+
+// Boxes that often overlap, and often stick out of a seeded panel.
+pub fn seeded_marks(edit rng: random.Rng) -> Marks {
+  Marks { is_on: true, picture: seeded_mark(edit rng), words: seeded_mark(edit rng) }
+}
+
+fn seeded_mark(edit rng: random.Rng) -> Mark {
+  bottom = rng.below(400)
+  Mark { from_left: rng.below(300), width: 100 + rng.below(250), bottom, top: bottom + 50 + rng.below(150) }
 }
 
 pub fn open_street(street: Street) -> BrowserTab {

@@ -1,8 +1,11 @@
 // The switch that gives the panel between the cursors its boxes, and their measurements.
 import ../rules/boxes { Part, box_for, is_marked, switched, words_overlap_picture }
+import ../rules/heights { better_height }
 import ../rules/sight { Patch }
 import ../rules/wall { Design }
 import ../state/cursors
+import ../state/plan
+import ../units { meters, percent, seconds }
 import ./number_field { NumberField }
 
 pub view BoxForm(design: Design, panel: Patch) {
@@ -41,7 +44,7 @@ view BoxFields(part: Part, box: Patch, panel: Patch) {
     cursors.set_box(part, Patch { ..box, left, right: min(left + box.width(), panel.right) })
   }
 
-  <fieldset class="box-{part.name}">
+  <fieldset>
     <legend>{part.title}</legend>
     <div class="fields four">
       <NumberField
@@ -77,5 +80,26 @@ view BoxFields(part: Part, box: Patch, panel: Patch) {
         on.enter={cursors.set_box(part, Patch { ..box, top: value })}
       />
     </div>
+    <BetterHeight part={part} box={box}/>
   </fieldset>
+}
+
+// It takes the same room with no offer, so that nothing moves as a field is left.
+view BetterHeight(part: Part, box: Patch) {
+  live offer = better_height(part, cursors.design, cursors.patch, plan.scene)
+
+  <div class="offer">
+    if @offer is some(offer) {
+      way = if offer.box.bottom < box.bottom { "down" } else { "up" }
+      <button class="small" on.click={cursors.set_box(part, offer.box)}>
+        "Move the {part.noun} {way} to {meters(offer.box.bottom)}: "
+        match part {
+          :picture => "seen for {seconds(offer.figure)}"
+          :words => "read by {percent(offer.figure, plan.scene.crowd())}"
+        }
+      </button>
+    } else {
+      <small>"No better height was found."</small>
+    }
+  </div>
 }

@@ -1,8 +1,9 @@
-import test_tabs { css, open_tab }
+import test_tabs { BrowserTab, css, open_tab }
 import ../helpers {
-  box_shown, choose_in_example, enter, enter_box, figures, mark_in_example, marking, saved_street,
-  with_small_boxes,
+  box_shown, choose_in_example, enter, enter_box, figures, mark_in_example, marking, open_street,
+  plain_street, saved_street, suggested_starts, with_small_boxes,
 }
+import ../rules/obstacle { Obstacle }
 
 with test_tabs
 
@@ -122,4 +123,48 @@ test "a street that was saved before there were boxes opens with no panel marked
   tab.store(:local, "street", old_street)
   tab.reload()
   expect tab.value("Name") == "Sol" and not tab.is_checked(marking)
+}
+
+fn offers(tab: BrowserTab) -> List<Text> { tab.texts(css(".offer button")) }
+
+const picture_offer = "Move the picture down to 0.7 m: seen for 6.6 s"
+const words_offer = "Move the words down to 1.3 m: read by 67%"
+
+test "each box offers its best height, which does as it says and is undone by itself" {
+  tab = with_small_boxes()
+  expect offers(tab) == [picture_offer, words_offer] and figures(tab) == ["0.9 s", "62%", "2.8 s"]
+  tab.click(words_offer)
+  tab.click(picture_offer)
+  expect offers(tab) == [] and figures(tab) == ["0.9 s", "67%", "6.6 s"]
+  expect box_shown(tab, :picture) == "0.5, 2, 0.7, 2.7"
+  expect suggested_starts(tab) == ["164.5 m", "157.5 m", "120 m"]
+  tab.click("Undo")
+  expect box_shown(tab, :picture) == "0.5, 2, 2.5, 4.5"
+  expect box_shown(tab, :words) == "3.15, 3.85, 1.3, 2.8"
+}
+
+test "words that don't fit are offered no height, and the picture keeps its offer" {
+  tab = with_small_boxes()
+  enter(tab, "Letter height", "55")
+  expect offers(tab) == [picture_offer]
+}
+
+test "no height is offered without room, or where the other box is, unless that's empty" {
+  tab = mark_in_example("Jaguar")
+  expect offers(tab) == []
+  enter_box(tab, :picture, "0.5, 2, 2.5, 4.5")
+  enter_box(tab, :words, "0, 7, 0.7, 1.5")
+  expect offers(tab) == [] and figures(tab) == ["0.9 s", "67%", "2.8 s"]
+  tab.type("Words", "")
+  expect offers(tab) == [picture_offer]
+}
+
+test "a box behind a parked car is offered a height above it" {
+  tab = open_street(plain_street([Obstacle(:car, 2700)]))
+  tab.type("Words", "")
+  tab.click(marking)
+  enter_box(tab, :picture, "0, 4, 1, 2")
+
+  // The car is 1.45 m tall, and its near side is 53% of the way to the walkers' eyes at 1.55 m.
+  expect offers(tab) == ["Move the picture up to 1.4 m: seen for 3.3 s"]
 }

@@ -53,6 +53,18 @@ spec fn Scene.readers_in(self, pass: Pass, patch: Patch, lettering: Lettering) -
   if @reader.reads(pass, patch, lettering, @obstacles) { pass.people } else { 0 }
 }
 
+// This takes the letters as painted on this patch. A score also asks whether they fit.
+pub fn Scene.readers(self, patch: Patch, lettering: Lettering) -> Int {
+  claim result == @passes.sum(pass => @readers_in(pass, patch, lettering))
+
+  var readers = 0
+  for pass in @passes {
+    if @reader.can_read(pass, patch, lettering, @obstacles) { readers += pass.people }
+  }
+
+  readers
+}
+
 pub spec fn Scene.average(self, patch: Patch) -> Int {
   @passes.sum(pass => pass.people * stopwatch(pass, patch, @obstacles)) / max(@everyone(), 1)
 }
@@ -87,13 +99,7 @@ pub fn Scene.score(self, patch: Patch, design: Design) -> Score {
     box_for(:picture, design, patch).map(box => viewing.average_time(@passes, box, @obstacles))
   if fit_of(design, patch) != :fits { return Score { readers: 0, time, picture } }
 
-  area = words_area(design, patch)
-  var readers = 0
-  for pass in @passes {
-    if @reader.can_read(pass, area, design.lettering, @obstacles) { readers += pass.people }
-  }
-
-  Score { readers, time, picture }
+  Score { readers: @readers(words_area(design, patch), design.lettering), time, picture }
 }
 
 // Whether this is the `other` street, with obstacles added anywhere in its list.
