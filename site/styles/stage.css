@@ -85,7 +85,9 @@
 .tried { cursor: move }
 .tried.unplaced { opacity: 0.85 }
 .tried.unplaced > rect { stroke: var(--foreground); stroke-width: 1.5; stroke-dasharray: 5 4 }
-.box { fill: none; stroke: #fff4dc; stroke-width: 1.5; stroke-dasharray: 4 2; filter: drop-shadow(0 0 1px black) }
+
+/* Chromium ignores `touch-action` on a shape that's inline. */
+.box { display: block; cursor: move; touch-action: none; fill: transparent; stroke: #fff4dc; stroke-width: 1.5; stroke-dasharray: 4 2; filter: drop-shadow(0 0 1px black) }
 
 .suggested, .number { cursor: pointer }
 .suggested rect { fill: #1a8a4a; fill-opacity: 0.1; stroke: #1a8a4a; stroke-width: 1.5; stroke-dasharray: 5 4 }

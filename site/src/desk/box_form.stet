@@ -26,7 +26,7 @@ pub view BoxForm(design: Design, panel: Patch) {
         if words_overlap_picture(design, panel) {
           <small class="warning">"The words overlap the picture."</small>
         } else {
-          <small>"Each is painted and judged in its own box."</small>
+          <small>"Drag a box on the wall, or type its place."</small>
         }
       </p>
     }

@@ -135,6 +135,14 @@ pub fn with_box(design: Design, part: Part, box: Patch, panel: Patch) -> Design 
   }
 }
 
+// Moves a box along and up, or as far as it can go.
+pub fn shifted(box: Patch, along: Int, up: Int, panel: Patch) -> Patch {
+  claim is_inside(result, panel)
+  claim if is_inside(box, panel) { result.width() == box.width() and result.height() == box.height() }
+
+  slid_into(panel, box.left + along, box.width(), box.bottom + up, box.height())
+}
+
 // Two boxes that only touch don't overlap.
 pub fn overlap(a: Patch, b: Patch) -> Bool {
   claim result

@@ -108,14 +108,21 @@ view Painted(panel: Panel, ...g) {
 
 // The outlines are in front of the obstacles, so that a box can be found behind a tree.
 view Boxes() {
-  for part in Part.all {
-    box = box_for(part, cursors.design, cursors.patch) else continue
+  // The smaller is in front, so that both can be picked up.
+  live shown = Part.all
+    .filter_map(part => box_for(part, cursors.design, cursors.patch).map(box => (part, box)))
+    .sorted_by(((_, box)) => -box.width() * box.height())
+
+  for (part, box) in @shown key part {
     <Upright
       class="box part-{part.name}"
       left={box.left}
       right={box.right}
       bottom={box.bottom}
       top={box.top}
+      on.pointerdown={hand.aim(
+        if box == cursors.patch { :cursor(:both) } else { :box(part, cursors.design, @rise) }
+      )}
     />
   }
 }

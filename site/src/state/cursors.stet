@@ -33,6 +33,10 @@ Draft is Json
 
 live draft = storage.slot("draft", Draft {})
 
+// How the design would be if the drag of a box ended now. It lapses if another tab changes it.
+data Trial { from: Design, to: Design }
+var trial: Trial? = none
+
 pub live picked = if @last_picked is some(id) { plan.wall.panels.get(id) } else { none }
 pub live picked_id = if @picked is none { none } else { @last_picked }
 
@@ -43,8 +47,10 @@ live moved_to = if @last_move is some(made) and made.from == @picked?.patch {
   none
 }
 
+live kept_design = @picked?.design else @draft.value.design else @stand_in.design
+
 pub live patch = placing.fitted(@moved_to else @picked?.patch else @stand_in.patch, plan.wall)
-pub live design = @picked?.design else @draft.value.design else @stand_in.design
+pub live design = if @trial is some(tried) and tried.from == @kept_design { tried.to } else { @kept_design }
 pub live is_placed = @picked?.patch == @patch
 pub live conflict = plan.wall.conflict(@patch, @picked_id)
 
@@ -89,6 +95,16 @@ pub fn set_lettering(lettering: Lettering, field: Str? = none) {
 }
 
 pub fn set_box(part: Part, box: Patch) { set_design(with_box(@design, part, box, @patch)) }
+
+pub fn try_design(from: Design, to: Design) { @trial = Trial { from, to } }
+
+pub fn keep_trial() {
+  tried = copy @design
+  drop_trial()
+  if tried != @design { set_design(tried) }
+}
+
+pub fn drop_trial() { @trial = none }
 
 // Moves the picked panel to the cursors, or adds a new one there.
 pub fn place() {

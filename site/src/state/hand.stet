@@ -1,10 +1,11 @@
 // What the pointer is doing on the stage: panning it, tapping something, or dragging something.
 import extra/gestures
+import ../rules/boxes { Part, box_for, shifted, with_box }
 import ../rules/obstacle { Obstacle }
 import ../rules/placing { Grip, snapped }
 import ../rules/sight { Patch }
 import ../rules/viewport { to_cm }
-import ../rules/wall { Id }
+import ../rules/wall { Design, Id }
 import ./advice
 import ./cursors
 import ./obstacles
@@ -12,7 +13,8 @@ import ./plan
 import ./scroll
 import ./sheets
 
-// An obstacle comes with the map's pixels to the centimeter, out from the wall.
+// An obstacle comes with the map's pixels to the centimeter, out from the wall, and a box with
+// the wall's pixels to the centimeter, upward.
 pub type Target =
   | street
   | wall
@@ -20,6 +22,7 @@ pub type Target =
   | suggestion(Patch)
   | far_suggestion(Patch)
   | cursor(Grip)
+  | box(part: Part, was: Design, rise: F64)
   | obstacle(index: Size, was: Obstacle, squeeze: F64)
 
 // A press that's under way, with the place that it began at and where the cursors were then.
@@ -63,10 +66,20 @@ pub fn move(event: PointerEvent) {
     :cursor(grip) => cursors.set_patch(
       placing.moved(placing.fitted(began.patch, plan.wall), grip, along, plan.wall)
     )
+    :box(part, was, rise) =>
+      drag_box(part, was, began.patch, along, snapped(to_cm((began.y - event.y) / rise)))
     :obstacle(index, was, squeeze) =>
       drag_obstacle(index, was, along, snapped(to_cm((event.y - began.y) / squeeze)))
     else => scroll.follow(motion)
   }
+}
+
+fn drag_box(part: Part, was: Design, panel: Patch, along: Int, up: Int) {
+  box = box_for(part, was, panel) else return
+  moved = shifted(box, along, up, panel)
+
+  // A box that hasn't moved hasn't been edited, so it can still return to where it was squeezed from.
+  cursors.try_design(was, if moved == box { was } else { with_box(was, part, moved, panel) })
 }
 
 fn drag_obstacle(index: Size, was: Obstacle, along: Int, out: Int) {
@@ -82,6 +95,7 @@ pub fn lift(event: PointerEvent) {
   is_tap = @pointers.lift(event)
   began = @held.take() else return
   plan.keep_trial()
+  cursors.keep_trial()
   if is_tap { tap(began) }
 }
 
@@ -91,7 +105,7 @@ fn tap(tapped: Press) {
     :panel(id) => cursors.pick(id)
     :suggestion(patch) => cursors.set_patch(patch)
     :far_suggestion(patch) => advice.try_out(patch)
-    :cursor(_) => {}
+    :cursor(_) | :box(_, _, _) => {}
     :street | :obstacle(_, _, _) => return
   }
 
@@ -107,5 +121,6 @@ pub fn cancel(event: PointerEvent) {
 pub fn abandon() {
   began = @held.take() else return
   plan.drop_trial()
+  cursors.drop_trial()
   if began.target is :cursor(_) { cursors.set_patch(began.patch) }
 }
