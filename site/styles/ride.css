@@ -19,6 +19,7 @@
 
 .glimpse { font-size: 1.05rem; font-weight: 600 }
 .glimpse::before { content: ""; display: inline-block; width: 0.7em; height: 0.7em; margin-inline-end: 0.5em; border-radius: 50%; background: var(--glimpse) }
+.box-glimpse { min-height: 1lh }
 
 .timeline { display: grid; gap: 0.15rem }
 .timeline svg { width: calc(100% - 16px); height: 14px; margin-inline: 8px; border-radius: 4px; background: var(--accent) }

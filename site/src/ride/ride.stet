@@ -1,7 +1,9 @@
 // The controls for going past the panel with one traveler, and what that traveler has seen so far.
 import icons { Icon }
+import ../rules/boxes { box_for }
 import ../rules/span { Span }
 import ../rules/trip { Glimpse, Trip }
+import ../state/cursors
 import ../state/journey
 import ../state/plan
 import ../units { meters, seconds }
@@ -24,6 +26,19 @@ fn describe(glimpse: Glimpse) -> Text {
   }
 }
 
+// Each is whether that box is whole, or none if there's no such box.
+table describe_boxes(words: Bool?, picture: Bool?) -> Str {
+  some(true)  | some(true)  => "The words and the picture are whole"
+  some(true)  | some(false) => "The words are whole, but the picture isn't"
+  some(false) | some(true)  => "The picture is whole, but the words aren't"
+  some(false) | some(false) => "Neither the words nor the picture is whole"
+  some(true)  | none        => "The words are whole"
+  some(false) | none        => "The words aren't whole"
+  none        | some(true)  => "The picture is whole"
+  none        | some(false) => "The picture isn't whole"
+  none        | none        => ""
+}
+
 pub table tone(glimpse: Glimpse) -> Literal {
   :whole       => "is-whole"
   :hidden(_)   => "is-hidden"
@@ -33,6 +48,8 @@ pub table tone(glimpse: Glimpse) -> Literal {
 view Controls(followed: Trip) {
   live at = followed.position(journey.progress)
   live glimpse = followed.glimpse(@at, plan.scene.obstacles)
+  live words = box_for(:words, cursors.design, followed.patch)
+  live picture = box_for(:picture, cursors.design, followed.patch)
 
   <div class="controls">
     <div class="row">
@@ -56,6 +73,20 @@ view Controls(followed: Trip) {
       </button>
     </div>
     <p class="glimpse {tone(@glimpse)}">{describe(@glimpse)}</p>
+
+    // The line keeps its room while it's empty, so that the slider doesn't move under the pointer.
+    if @words is not none or @picture is not none {
+      <p class="box-glimpse">
+        if @glimpse is not :whole {
+          {
+            describe_boxes(
+              @words.map(box => followed.sees_box(box, @at, plan.scene.obstacles)),
+              @picture.map(box => followed.sees_box(box, @at, plan.scene.obstacles)),
+            )
+          }
+        }
+      </p>
+    }
     <div class="timeline">
       <Timeline followed={followed}/>
       <input

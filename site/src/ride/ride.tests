@@ -1,5 +1,5 @@
 import test_tabs { css, role, wait }
-import ../helpers { drawn_between, kiosk, open_street, plain_street }
+import ../helpers { drawn_between, enter_box, kiosk, marking, open_street, plain_street }
 import ../rules/lane { Eyesight, Lane }
 import ../rules/obstacle { Obstacle }
 import ../rules/street { Street }
@@ -89,4 +89,46 @@ test "what's said to be in the way is drawn, however far off it is" {
   tab.type("How far along", "0.1")
   expect tab.texts(css(".glimpse")) == ["The kiosk at 29 m is in the way"]
   expect tab.count(css(".solid")) == 1
+}
+
+// The bus's trip is from 12.4 m to 31.6 m. It has the picture, from 30 m to 31.8 m, in view from
+// 11.8 m to 30 m, and behind the kiosk until 18 m. It has the words, from 31.8 m to 34 m, from 14
+// m.
+test "while the panel isn't whole, the trip says whether its words or its picture are" {
+  tab = open_street(plain_street([kiosk]))
+  tab.click(marking)
+  for (progress, panel, boxes) in [
+    ("0", "It isn't all in their field of view", "Neither the words nor the picture is whole"),
+    ("0.25", "The kiosk at 25 m is in the way", "The words are whole, but the picture isn't"),
+    ("0.5", "The whole panel is in view", ""),
+  ] {
+    tab.type("How far along", progress)
+    expect tab.texts(css(".glimpse")) == [panel]
+      and tab.texts(css(".box-glimpse")).join("") == boxes
+  }
+
+  expect tab.texts(css(".stopwatch strong")) == ["0.3 s"]
+  tab.type("How far along", "0.25")
+  enter_box(tab, :picture, "3, 1, 1, 3")
+  expect tab.is_visible("The words and the picture are whole")
+  enter_box(tab, :words, "0, 2, 1, 3")
+  expect tab.is_visible("The picture is whole, but the words aren't")
+}
+
+test "the trip speaks only of boxes that hold something" {
+  tab = open_street(plain_street([kiosk]))
+  tab.click(marking)
+  (field, text, sentences) = each(
+    ("Words", "", ["The picture isn't whole", "The picture is whole"]),
+    ("Picture", "Lettering only", ["The words aren't whole", "The words are whole"]),
+  )
+
+  enter_box(tab, :picture, "2, 2, 1, 3")
+  tab.type(field, text)
+  tab.type("How far along", "0")
+  expect tab.texts(css(".box-glimpse")) == [sentences[0]]
+  tab.type("How far along", "1")
+  expect tab.texts(css(".box-glimpse")) == [sentences[1]]
+  tab.click(marking)
+  expect tab.count(css(".box-glimpse")) == 0
 }

@@ -59,3 +59,10 @@ pub fn Trip.glimpse(self, at: Int, obstacles: [Obstacle]) -> Glimpse {
     obstacles.first_where(obstacle => hides(obstacle, @pass.track, @patch, at)) else return :whole
   :hidden(culprit)
 }
+
+// Whether a box on the panel is whole from this position, even if the panel isn't.
+pub fn Trip.sees_box(self, box: Patch, at: Int, obstacles: [Obstacle]) -> Bool {
+  claim result == (@pass.window(box).has(at) and is_clear(obstacles, @pass.track, box, at))
+
+  Trip { ..self, patch: box }.glimpse(at, obstacles) is :whole
+}
