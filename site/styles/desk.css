@@ -17,7 +17,13 @@
 .fields input, .fields select { width: 100%; min-width: 0 }
 .fields .input { white-space: nowrap }
 .fields .input input { padding-inline-end: 0 }
-.fields.design { grid-template-columns: minmax(0, 1.15fr) minmax(0, 0.9fr) minmax(0, 1.1fr); gap: 0.4rem }
+.fields.design { grid-template-columns: minmax(0, 1.15fr) minmax(0, 1fr) max-content; gap: 0.4rem }
+
+@media (width < 24rem) {
+  .fields.design { grid-template-columns: minmax(0, 1fr) max-content }
+  .fields.design > :first-child { grid-column: 1 / -1 }
+}
+
 .placers { --gap: 0.3rem }
 .standing { overflow: hidden; color: var(--muted-foreground); font-size: 0.85rem; text-overflow: ellipsis; white-space: nowrap }
 .standing.danger { color: var(--destructive); font-weight: 600 }

@@ -126,3 +126,11 @@ test "each lane has its own time for the picture, while that has a box" {
   expect tab.texts(css(".travelers td:nth-child(4)")) == ["6.0 s", "6.0 s", "1.6 s"]
   expect tab.count(css(".travelers th")) == 5
 }
+
+// A test can't see a choice that's cut short. These words take 124 pixels with the field's arrow.
+test "the Picture field has room for Lettering only, and the fields beside it stay in line" {
+  tab = choose_in_example("Semillas", width: each(320, 390, 1024, 1440))
+  (picture, letters) = (tab.bounding_box("Picture"), tab.bounding_box(css(".design .input")))
+  expect picture.width >= 124.0 and (picture.y - letters.y).abs() < 2.0
+  expect tab.bounding_box("Name").width > 100.0 and not tab.overflows_horizontally(css("html"))
+}
