@@ -56,6 +56,7 @@
 .lane.mode-walk rect { fill: var(--pavement) }
 .lane line { stroke: var(--mode); stroke-dasharray: 6 6; opacity: 0.6 }
 .map .lane-name { fill: var(--foreground); opacity: 0.75; pointer-events: none }
+.lane-name.at-end { text-anchor: end }
 
 .footprint { fill: var(--kind); fill-opacity: 0.8; stroke: var(--kind); stroke-width: 1.5 }
 .footprint .trunk { stroke: #6e4a2f }

@@ -1,5 +1,6 @@
 // The street from above, with the wall along the top. Its depth is squeezed to fit, which leaves
 // straight sight lines straight.
+import page { Rect }
 import ../rules/lane { Lane }
 import ../rules/obstacle { Obstacle }
 import ../rules/sight { Block }
@@ -7,17 +8,19 @@ import ../state/hand
 import ../state/obstacles
 import ../state/plan
 import ../state/scroll
+import ./calipers { text_width }
 
 const height = 176.0
 const wall_y = 7.0
+const name_height = 14.0
 
 // Pixels to the centimeter, out from the wall.
 pub live squeeze = (height - wall_y) / F64(plan.street.depth())
 
 pub fn y(distance: Int) -> F64 { wall_y + F64(distance) * @squeeze }
 
-// `children` are drawn over the obstacles.
-pub view StreetMap(children: view()) {
+// `children` are drawn over the obstacles, and the lanes' names keep clear of their `traveler`.
+pub view StreetMap(traveler: Rect?, children: view()) {
   live frame = scroll.frame
 
   <p class="caption">
@@ -57,12 +60,41 @@ pub view StreetMap(children: view()) {
       }
     }
     children()
-    for i, lane in plan.street.lanes key i {
-      <text class="lane-name" x="10" y={y(lane.track().distance) - 6.0}>
-        "{lane.title()} {lane.headings().map(heading => heading.arrow).join(" ")}"
-      </text>
-    }
+    for i, lane in plan.street.lanes key i { <LaneName lane={lane} traveler={traveler}/> }
   </svg>
+}
+
+// A name makes way by going to the map's other end. If it's too long for that, it steps over the
+// traveler, or else under.
+view LaneName(lane: Lane, traveler: Rect?) {
+  name = "{lane.title()} {lane.headings().map(heading => heading.arrow).join(" ")}"
+  usual = Rect {
+    x: 10.0,
+    y: y(lane.track().distance) - 17.0,
+    width: text_width(name),
+    height: name_height,
+  }
+
+  far_end = Rect { ..usual, x: scroll.frame.width - 10.0 - usual.width }
+  (is_at_end, top) = match traveler {
+    some(disc) if disc.overlaps(usual) => if not disc.overlaps(far_end) {
+      (true, usual.y)
+    } else if disc.y >= name_height {
+      (false, disc.y - name_height)
+    } else {
+      (false, disc.y + disc.height)
+    }
+    else => (false, usual.y)
+  }
+
+  <text
+    class="lane-name"
+    class.at-end={is_at_end}
+    x={if is_at_end { far_end.x + far_end.width } else { usual.x }}
+    y={top + 11.0}
+  >
+    {name}
+  </text>
 }
 
 view Strip(lane: Lane) {

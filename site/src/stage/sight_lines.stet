@@ -1,4 +1,5 @@
 // What's drawn over the map: where each pass has the whole panel in view, and one traveler's sight.
+import page { Rect }
 import ../ride/ride { tone }
 import ../rules/lane { Pass }
 import ../rules/span { Span }
@@ -12,6 +13,16 @@ import ./map
 
 // The fan of sight lines is cast to this many points across the panel.
 const rays = 7
+
+const radius = 9.0
+
+// The pixels of the map that the traveler takes up, with their white rim.
+pub live traveler = journey.current.map(followed => Rect {
+  x: scroll.frame.x(followed.position(journey.progress)) - radius - 1.0,
+  y: map.y(followed.pass.track.distance) - radius - 1.0,
+  width: 2.0 * radius + 2.0,
+  height: 2.0 * radius + 2.0,
+})
 
 pub view SightLines() {
   <g class="sight-lines">
@@ -62,7 +73,7 @@ view Fan(followed: Trip) {
         y2={map.y(0)}
       />
     }
-    <circle cx={x} cy={y} r="9"/>
+    <circle cx={x} cy={y} r={radius}/>
     <text x={x} y={y + 4.0}>{followed.pass.heading.arrow}</text>
   </g>
 }

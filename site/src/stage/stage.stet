@@ -63,7 +63,7 @@ pub view Stage() {
         <Chart pointer={@hover_x.map(x => scroll.frame.position(x))}/>
         <Calipers/>
       </div>
-      <StreetMap><SightLines/></StreetMap>
+      <StreetMap traveler={sight_lines.traveler}><SightLines/></StreetMap>
     </div>
     if not hand.has_touched {
       <p class="hint">"Drag the wall to scroll it. Drag the pink cursors to measure."</p>
