@@ -1,5 +1,5 @@
 import test_tabs { css, open_tab, role }
-import ./helpers { open_street, plain_street }
+import ./helpers { contains, mark_in_example, open_street, plain_street }
 import ./rules/lane { Eyesight, Lane }
 import ./rules/obstacle { Obstacle }
 import ./rules/street { most_lanes, most_obstacles }
@@ -16,6 +16,17 @@ test "every form fits a phone, where the wall opens closer in" {
     tab.click(role(:tab, sheet))
     expect not tab.overflows_horizontally(css("html"))
   }
+}
+
+test "a marked panel's fields, tables and verdicts are whole at any width" {
+  set_time_limit(120s)
+  tab = mark_in_example("Jaguar", width: each(320, 390, 768, 1024, 1440))
+  expect tab.is_visible("Never sees the words whole")
+  for part in ["html", ".travelers", ".panels"] { expect not tab.overflows_horizontally(css(part)) }
+
+  expect not tab.overflows_horizontally("Words' box: From left")
+  table = tab.bounding_box(css(".travelers"))
+  expect tab.bounding_boxes(css(".travelers .status")).all(verdict => contains(table, verdict))
 }
 
 test "nothing breaks under random clicks and typing" {

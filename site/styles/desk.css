@@ -20,6 +20,7 @@
 .fields.design { grid-template-columns: minmax(0, 1.15fr) minmax(0, 1fr) max-content; gap: 0.4rem }
 
 @media (width < 24rem) {
+  .fields.four { grid-template-columns: repeat(2, minmax(0, 1fr)) }
   .fields.design { grid-template-columns: minmax(0, 1fr) max-content }
   .fields.design > :first-child { grid-column: 1 / -1 }
 }
@@ -31,7 +32,7 @@
 
 .boxes { display: grid; gap: 0.4rem; padding-top: 0.75rem; border-top: 1px solid var(--border) }
 .boxes small { color: var(--muted-foreground) }
-.boxes fieldset { gap: 0.3rem }
+.boxes fieldset { gap: 0.45rem }
 .boxes legend { margin-bottom: 0.2rem }
 .offer { display: grid; align-items: center; min-height: 2rem }
 .offer button { height: auto; min-height: 2rem; white-space: normal }
@@ -43,9 +44,20 @@
 .nearby ol { display: grid; gap: 0.55rem; margin: 0; padding: 0 }
 .nearby li { display: grid; grid-template-columns: auto 1fr auto; align-items: center; gap: 0.6rem; margin: 0 }
 .nearby small { display: block; color: var(--muted-foreground) }
+.nearby small span { white-space: nowrap }
 .rank { width: 1.4rem; border-radius: 50%; background: #177a42; color: white; font-size: 12px; font-weight: 700; line-height: 1.4rem; text-align: center }
 
-.results table { --row-background: var(--card) }
+/* Six even columns would cut the headings and the longest verdict short. */
+.results table { --row-background: var(--card); table-layout: auto; min-width: 0 }
+.results :is(th, th *, .status) { white-space: normal; overflow-wrap: normal }
+.results th button { height: auto }
+
+@media (width >= 48rem) {
+  .results td:first-child { max-width: 16vw }
+  .results :is(th, td) { padding-inline: 0.15rem }
+  .travelers :is(th, td):last-child { padding-inline-start: 1rem }
+}
+
 .results h2:not(:first-child) { margin-top: 1.5rem }
 
 .fields.three { grid-template-columns: repeat(3, minmax(0, 1fr)); gap: 0.5rem 0.4rem }

@@ -50,7 +50,7 @@ view Choice(number: Int, suggestion: Suggestion) {
       </strong>
       <small>
         "Wholly visible for {seconds(score.time)}"
-        if score.picture is some(time) { ", picture seen for {seconds(time)}" }
+        if score.picture is some(time) { ", " <span>"picture seen for {seconds(time)}"</span> }
         if readings.fit == :fits { ", read by {percent(score.readers, plan.scene.crowd())}" }
       </small>
     </div>
