@@ -104,7 +104,12 @@ pub fn seeded_marks(edit rng: random.Rng) -> Marks {
 
 fn seeded_mark(edit rng: random.Rng) -> Mark {
   bottom = rng.below(400)
-  Mark { from_left: rng.below(300), width: 100 + rng.below(250), bottom, top: bottom + 50 + rng.below(150) }
+  Mark {
+    from_left: rng.below(300),
+    width: 100 + rng.below(250),
+    bottom,
+    top: bottom + 50 + rng.below(150),
+  }
 }
 
 pub fn open_street(street: Street) -> BrowserTab {
@@ -227,7 +232,8 @@ pub fn tour_stage(seed: Int, check: fn(BrowserTab)) {
 pub fn figures(tab: BrowserTab) -> List<Text> { tab.texts(css(".figures dt + dd")) }
 
 pub fn suggested_starts(tab: BrowserTab) -> List<Text> {
-  tab.texts(css(".nearby li strong")).map(line => line.cut_text(", from ").1 else panic("it has no start"))
+  tab.texts(css(".nearby li strong"))
+    .map(line => line.cut_text(", from ").1 else panic("it has no start"))
 }
 
 pub fn saved_street(tab: BrowserTab) -> Street {

@@ -11,7 +11,16 @@ import ../state/readings
 import ../units { seconds }
 
 // `legible` is none where the verdict is that there's nothing to read.
-pub data Sighting { id: Text, who: Text, whole: Int, longest: Int, picture: Int?, legible: Int?, verdict: Verdict }
+pub data Sighting {
+  id: Text,
+  who: Text,
+  whole: Int,
+  longest: Int,
+  picture: Int?,
+  legible: Int?,
+  verdict: Verdict,
+}
+
 pub Sighting is fields.Fields
 
 const columns = [
@@ -42,10 +51,10 @@ fn sighting(pass: Pass) -> Sighting {
 }
 
 table tone(verdict: Verdict) -> Literal {
-  :readable                => "status success"
-  :too_small or :too_brief => "status warning"
+  :readable                            => "status success"
+  :too_small or :too_brief             => "status warning"
   :too_big or :unseen or :words_unseen => "status danger"
-  :wordless                => "status"
+  :wordless                            => "status"
 }
 
 pub view Travelers() {

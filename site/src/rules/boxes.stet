@@ -1,6 +1,6 @@
 // The boxes in which a marked panel's picture and words are painted.
 import ./layout { picture_share }
-import ./sight { Cm, Patch }
+import ./sight { Cm, Patch, is_inside }
 import ./wall { Design, are_apart }
 
 pub table Part | noun: Str | title: Str {
@@ -30,13 +30,6 @@ fn holds(design: Design, part: Part) -> Bool {
 
 fn Marks.get(self, part: Part) -> Mark {
   if part == :picture { @picture } else { @words }
-}
-
-pub spec fn is_inside(box: Patch, panel: Patch) -> Bool {
-  panel.left <= box.left
-    and box.right <= panel.right
-    and panel.bottom <= box.bottom
-    and box.top <= panel.top
 }
 
 // The place in the panel that's nearest to these measurements.
@@ -90,7 +83,9 @@ pub fn box_for(part: Part, design: Design, panel: Patch) -> Patch? {
 }
 
 // What has to hold the words, and be seen whole for them to be read.
-pub fn words_area(design: Design, panel: Patch) -> Patch { box_for(:words, design, panel) else panel }
+pub fn words_area(design: Design, panel: Patch) -> Patch {
+  box_for(:words, design, panel) else panel
+}
 
 // Switches marking on or off. The boxes are only laid out the first time.
 pub fn switched(design: Design, is_on: Bool, panel: Patch) -> Design {
@@ -138,7 +133,9 @@ pub fn with_box(design: Design, part: Part, box: Patch, panel: Patch) -> Design 
 // Moves a box along and up, or as far as it can go.
 pub fn shifted(box: Patch, along: Int, up: Int, panel: Patch) -> Patch {
   claim is_inside(result, panel)
-  claim if is_inside(box, panel) { result.width() == box.width() and result.height() == box.height() }
+  claim if is_inside(box, panel) {
+    result.width() == box.width() and result.height() == box.height()
+  }
 
   slid_into(panel, box.left + along, box.width(), box.bottom + up, box.height())
 }

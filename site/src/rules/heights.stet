@@ -1,7 +1,7 @@
 // A better height for a box, within its panel.
-import ./boxes { Part, box_for, is_inside, overlap, with_box, words_overlap_picture }
+import ./boxes { Part, box_for, overlap, with_box, words_overlap_picture }
 import ./layout { fit_of }
-import ./sight { Patch }
+import ./sight { Patch, is_inside }
 import ./street { Scene }
 import ./suggestions { least_gain }
 import ./viewing { average_time }
@@ -74,7 +74,24 @@ pub fn better_height(part: Part, design: Design, panel: Patch, scene: Scene) -> 
   other = box_for(part.other(), design, panel)
   enough = figure_at(box, part, design, scene) + if part == :words { 1 } else { least_gain }
   var found = List<Offer>()
-  for bottom in bottoms_to_try(box, panel) {
+  bottoms = bottoms_to_try(box, panel)
+  for done, bottom in bottoms {
+    invariant every offer in found {
+      is_allowed(offer.box, box, panel, other)
+        and is_tried(offer.box, box, panel)
+        and offer.figure == figure_at(offer.box, part, design, scene)
+        and offer.figure >= enough
+    }
+
+    invariant every moved: Patch {
+      if is_allowed(moved, box, panel, other)
+          and bottoms[..done].has(moved.bottom)
+          and figure_at(moved, part, design, scene) returns figure
+          and figure >= enough {
+        found.has(Offer { box: moved, figure })
+      }
+    }
+
     moved = lift(box, bottom, panel, other) else continue
     figure = figure_at(moved, part, design, scene)
     if figure >= enough { found.push(Offer { box: moved, figure }) }
@@ -91,8 +108,14 @@ fn bottoms_to_try(box: Patch, panel: Patch) -> List<Int> {
   }
 
   lowest = panel.bottom + (box.bottom - panel.bottom).floor_mod(step)
-  List.filled_by(panel.height().ceil_div(step), i => lowest + i * step)
-    + [Int(panel.bottom), panel.top - box.height()]
+  grid = List.filled_by(panel.height().ceil_div(step), i => lowest + i * step)
+  prove every moved: Patch {
+    if is_allowed(moved, box, panel, none) and (moved.bottom - box.bottom) % 10 == 0 {
+      grid[(moved.bottom - lowest) / 10] == moved.bottom
+    }
+  }
+
+  grid + [Int(panel.bottom), panel.top - box.height()]
 }
 
 fn lift(box: Patch, bottom: Int, panel: Patch, other: Patch?) -> Patch? {

@@ -34,6 +34,13 @@ pub fn Patch.height(self) -> Int { @top - @bottom }
 
 pub fn Patch.middle(self) -> Int { (@left + @right) / 2 }
 
+pub spec fn is_inside(box: Patch, panel: Patch) -> Bool {
+  panel.left <= box.left
+    and box.right <= panel.right
+    and panel.bottom <= box.bottom
+    and box.top <= panel.top
+}
+
 fn Share.is_at_most(self, other: Share) -> Bool { @part * other.whole <= other.part * @whole }
 
 // Keeps the shares of the slice for which `share * rise <= room`.
@@ -157,4 +164,16 @@ pub proof fn blind_spans_point_away(block: Block, track: Track, patch: Patch) {
     projection_magnifies(slice, patch.right - block.left)
     projection_magnifies(slice, block.right - patch.left)
   }
+}
+
+// A sight line to a box is one to its panel too.
+pub proof fn what_hides_a_box_hides_its_panel(
+  block: Block,
+  track: Track,
+  box: Patch,
+  panel: Patch,
+  at: Int,
+) {
+  require is_inside(box, panel)
+  claim if is_in_the_way(block, track, box, at) { is_in_the_way(block, track, panel, at) }
 }

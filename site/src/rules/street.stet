@@ -142,5 +142,6 @@ pub proof fn obstacles_never_raise_the_score(
   viewing.average_never_grows(fewer.passes, patch, before.obstacles, after.obstacles)
   if box_for(:picture, design, patch) is some(box) {
     viewing.average_never_grows(fewer.passes, box, before.obstacles, after.obstacles)
+    prove more.average(box) <= fewer.average(box)
   }
 }

@@ -1,7 +1,7 @@
 // How long a patch of wall is wholly visible to those who pass it. Times are in milliseconds.
 import ./lane { Pass }
 import ./obstacle { Obstacle }
-import ./sight { Block, Patch, Track, blind_span, is_in_the_way }
+import ./sight { Block, Patch, Track, blind_span, is_in_the_way, is_inside }
 import ./span { Span, is_open, open_runs }
 
 part proofs/viewing
@@ -187,4 +187,28 @@ pub proof fn obstacles_never_add_time(
   stopwatch_never_gains(pass, patch, fewer, more)
   longest_run_never_grows(pass, patch, fewer, more)
   average_never_grows(passes, patch, fewer, more)
+}
+
+// Each lane sees a box for at least as long as its whole panel, in all and at one look.
+pub proof fn a_box_is_seen_as_long_as_its_panel(
+  pass: Pass,
+  box: Patch,
+  panel: Patch,
+  obstacles: [Obstacle],
+) {
+  require is_inside(box, panel)
+  claim whole_time(pass, box, obstacles) >= whole_time(pass, panel, obstacles)
+  claim longest_look(pass, box, obstacles) >= longest_look(pass, panel, obstacles)
+
+  a_clear_panel_has_clear_boxes(pass.track, box, panel, obstacles)
+  (wide, narrow) = (pass.window(box), pass.window(panel))
+  count_at_most(
+    range_list(narrow.from, narrow.to),
+    at => is_clear(obstacles, pass.track, panel, at),
+    at => is_clear(obstacles, pass.track, box, at),
+  )
+  if narrow.from < narrow.to {
+    range_list_join(wide.from, narrow.from, narrow.to)
+    range_list_join(wide.from, narrow.to, wide.to)
+  }
 }

@@ -50,7 +50,13 @@ live moved_to = if @last_move is some(made) and made.from == @picked?.patch {
 live kept_design = @picked?.design else @draft.value.design else @stand_in.design
 
 pub live patch = placing.fitted(@moved_to else @picked?.patch else @stand_in.patch, plan.wall)
-pub live design = if @trial is some(tried) and tried.from == @kept_design { tried.to } else { @kept_design }
+
+pub live design = if @trial is some(tried) and tried.from == @kept_design {
+  tried.to
+} else {
+  @kept_design
+}
+
 pub live is_placed = @picked?.patch == @patch
 pub live conflict = plan.wall.conflict(@patch, @picked_id)
 

@@ -78,7 +78,8 @@ fn drag_box(part: Part, was: Design, panel: Patch, along: Int, up: Int) {
   box = box_for(part, was, panel) else return
   moved = shifted(box, along, up, panel)
 
-  // A box that hasn't moved hasn't been edited, so it can still return to where it was squeezed from.
+  // A box that hasn't moved hasn't been edited, so it can still return to where it was squeezed
+  // from.
   cursors.try_design(was, if moved == box { was } else { with_box(was, part, moved, panel) })
 }
 

@@ -80,3 +80,22 @@ proof fn longest_run_never_grows(pass: Pass, patch: Patch, fewer: [Obstacle], mo
     prove is_clear(fewer, pass.track, patch, inner.from)
   }
 }
+
+proof fn a_clear_panel_has_clear_boxes(
+  track: Track,
+  box: Patch,
+  panel: Patch,
+  obstacles: [Obstacle],
+) {
+  require is_inside(box, panel)
+  claim every at: Int {
+    if is_clear(obstacles, track, panel, at) { is_clear(obstacles, track, box, at) }
+  } by {
+    prove every obstacle in obstacles {
+      if is_hidden_by(obstacle, track, box, at) { is_hidden_by(obstacle, track, panel, at) }
+    } by {
+      sight.what_hides_a_box_hides_its_panel(obstacle.body(), track, box, panel, at)
+      sight.what_hides_a_box_hides_its_panel(obstacle.trunk(), track, box, panel, at)
+    }
+  }
+}
