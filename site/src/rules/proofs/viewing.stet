@@ -95,6 +95,8 @@ proof fn a_clear_panel_has_clear_boxes(
       if is_hidden_by(obstacle, track, box, at) { is_hidden_by(obstacle, track, panel, at) }
     } by {
       sight.what_hides_a_box_hides_its_panel(obstacle.body(), track, box, panel, at)
+
+      // A tree's trunk can hide a box too.
       sight.what_hides_a_box_hides_its_panel(obstacle.trunk(), track, box, panel, at)
     }
   }
