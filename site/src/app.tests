@@ -1,5 +1,7 @@
 import test_tabs { css, open_tab, role }
-import ./helpers { contains, mark_in_example, open_street, plain_street }
+import ./helpers {
+  contains, enter, enter_box, mark_in_example, marking, open_street, plain_street, with_small_boxes,
+}
 import ./rules/lane { Eyesight, Lane }
 import ./rules/obstacle { Obstacle }
 import ./rules/street { most_lanes, most_obstacles }
@@ -35,6 +37,11 @@ test "nothing breaks under random clicks and typing" {
   tab.run_random_steps(120)
 }
 
+test "nor does anything break on a marked panel" {
+  set_time_limit(300s)
+  with_small_boxes().run_random_steps(80)
+}
+
 test "the largest street that can be entered is measured" {
   set_time_limit(120s)
   var street = plain_street(List.filled_by(most_obstacles, i => Obstacle(:tree, i * 250)))
@@ -43,6 +50,11 @@ test "the largest street that can be entered is measured" {
     List.filled_by(most_lanes, i => Lane("Lane {i}", :walk, :both, i * 700, 700, 100_000))
   street.eyesight = Eyesight { slant: 5, range: 20_000 }
   tab = open_street(street)
+  enter(tab, "Top", "20")
+  tab.click(marking)
+  enter_box(tab, :picture, "0, 1, 3, 4")
+  enter_box(tab, :words, "1.8, 2.2, 3, 4")
+  expect tab.texts(css(".offer button")).size == 2
   tab.click("Show all")
   expect tab.count(css(".chart .profile")) == 16 and tab.count(css(".footprint")) == 400
   tab.click(role(:tab, "Obstacles"))

@@ -46,3 +46,11 @@ test "boxes overlap only if they share a square centimeter" {
   expect not overlap(box, Patch { ..box, left: 200, right: 300 })
   expect not overlap(box, Patch { ..box, bottom: 0, top: 100 })
 }
+
+test "any marks that a file can hold are shown inside any panel" (marks: Marks, patch: Patch) {
+  design = Design { ..marked(:sun, "Viva"), marks: Marks { ..marks, is_on: true } }
+  for box in shown(design, patch: patch) {
+    expect patch.left <= box.left and box.right <= patch.right
+    expect patch.bottom <= box.bottom and box.top <= patch.top
+  }
+}
