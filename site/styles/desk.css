@@ -34,7 +34,7 @@
 .boxes small { color: var(--muted-foreground) }
 .boxes fieldset { gap: 0.45rem }
 .boxes legend { margin-bottom: 0.2rem }
-.offer { display: grid; align-items: center; min-height: 2rem }
+.offer { display: grid; align-items: center; min-height: 2rem; outline: none }
 .offer button { height: auto; min-height: 2rem; white-space: normal }
 
 .nearby { display: grid; gap: 0.5rem; padding-top: 0.75rem; border-top: 1px solid var(--border); outline: none }

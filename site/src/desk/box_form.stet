@@ -88,7 +88,7 @@ view BoxFields(part: Part, box: Patch, panel: Patch) {
 view BetterHeight(part: Part, box: Patch) {
   live offer = better_height(part, cursors.design, cursors.patch, plan.scene)
 
-  <div class="offer">
+  <div class="offer" tabindex="-1">
     if @offer is some(offer) {
       way = if offer.box.bottom < box.bottom { "down" } else { "up" }
       <button class="small" on.click={cursors.set_box(part, offer.box)}>

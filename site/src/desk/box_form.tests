@@ -168,3 +168,10 @@ test "a box behind a parked car is offered a height above it" {
   // The car is 1.45 m tall, and its near side is 53% of the way to the walkers' eyes at 1.55 m.
   expect offers(tab) == ["Move the picture up to 1.4 m: seen for 3.3 s"]
 }
+
+test "the keyboard stays in the form when an offer is pressed and goes" {
+  tab = with_small_boxes()
+  tab.press_in(picture_offer, "enter")
+  tab.press("tab")
+  expect tab.is_focused("Words' box: From left")
+}
