@@ -14,6 +14,7 @@ It's written in Stet, whose pages are experimental. It has no server, and has be
 - **Enter the street** in the Wall, Lanes and Obstacles tabs, or begin with the example. Obstacles can be dragged on the map, which ends 10 m beyond the wall. One that's farther off can still hide it, so type its place.
 - **Drag the wall** to pan it, and zoom with the buttons, a pinch, or Ctrl and the wheel. Point at the chart to read its seconds.
 - **Measure** by clicking a panel or dragging the two cursors. The page says how long that stretch is wholly visible and who can read its words, and outlines up to three better stretches nearby. One that's off the view has its number at that edge, with an arrow, and a click there goes to it. A panel moves only when you press "Move it here". A new panel's design is kept until it's added to the wall, and "New" goes back to it.
+- **Mark the picture and words** to give each a box of its own, and have them judged where they're painted. Each box offers a better height, if there is one.
 - **Go past it** with any traveler, in real time and through their eyes.
 
 The street is saved in the browser, and can be downloaded or opened as a file. The last 200 changes can be undone, until the page is reloaded or another tab changes the street. When a new street or a file takes a street's place, it's kept in the "New street" menu, which holds the last ten. A tab that has missed another's change catches up, and doesn't make its own.
@@ -25,17 +26,20 @@ Lengths are whole centimeters, and the sight lines use exact fractions. The proo
 | Rule | What's proved | What's only tested |
 |-|-|-|
 | A panel is wholly visible only while no obstacle hides any of it | A centimeter of the way counts just if both ends of the panel are in view, and no sight line from there to any point of it touches an obstacle's boxes. So nothing hidden is counted, and nothing is called hidden when it isn't. The boxes have the measurements that were entered, and the time is exactly what you'd get by checking each centimeter by itself. | How far ahead and behind a traveler can see, which comes from angles in floats. The trip's "Seen whole for … so far" |
-| Words need one unbroken look | A lane can read a panel just if its words fit, and one unbroken clear look, from near enough, lasts the time that's needed. Each other verdict gives the true reason, and the longest look is the longest. | How near is near enough, and counting the words |
-| Nobody reads letters that don't fit | If the layout says that the words don't fit, "Can be read by" has nobody, no lane's verdict is "Can read it", and no suggestion has a reader. A lane says "Letters don't fit" just if there are such words and it ever sees the panel whole. The time for which a panel is wholly visible doesn't depend on its design. The height that the warning offers fits, and no taller one up to 5 m does. It offers none only if nothing from 5 cm up fits. | The layout's measurements and wrapping. That the suggestions are just those of a panel with no words |
-| The figures add up | Each lane counts once for each way that it flows. "Can be read by" is the people of the lanes that can read it, and the average weighs each lane by its people. Each strip of the chart is the whole time of a half meter that's on the wall, and never more than an empty street's. The overview's band is the share of that which is left. | Rounding them down to show them |
-| Adding an obstacle never increases viewing time | That holds for each lane and direction's whole time, longest look and time to read, for the average, for "Can be read by", and for every strip of the chart and the overview's band. | The trip's time so far |
+| Words need one unbroken look | A lane can read a panel just if its words fit, and one unbroken clear look at it, or at the words' box if it's marked, from near enough, lasts the time that's needed. Each other verdict gives the true reason, and the longest look is the longest. | How near is near enough, and counting the words |
+| Nobody reads letters that don't fit | If the layout says that the words don't fit, "Can be read by" has nobody, no lane's verdict is "Can read it", and no suggestion has a reader. A lane says "Letters don't fit" just if there are such words and it ever sees the panel whole, or their box if it's marked. Words fit their box just as they would a "Lettering only" panel of its size. The time for which a panel is wholly visible doesn't depend on its design or its boxes. The height that the warning offers fits, and no taller one up to 5 m does. It offers none only if nothing from 5 cm up fits. | The layout's measurements and wrapping. That the suggestions are just those of a panel with no words |
+| The figures add up | Each lane counts once for each way that it flows. "Can be read by" is the people of the lanes that can read it, and the averages, of the panel and of its picture's box, weigh each lane by its people. Each strip of the chart is the whole time of a half meter that's on the wall, and never more than an empty street's. The overview's band is the share of that which is left. | Rounding them down to show them |
+| Adding an obstacle never increases viewing time | That holds for each lane and direction's whole time, longest look and time to read, of a panel or a box, for the average, for "Picture seen for", for "Can be read by", and for every strip of the chart and the overview's band. | The trip's time so far |
 | A suggestion keeps the panel's exact width, and never overlaps a door or another panel | It has the same width and heights, is on the wall and within the radius, and shares no centimeter with a door or any other panel. Its figures are those of that stretch, and beat the present ones unless the present place is taken. There are three at most, which are separate, with the best first. | |
 | No stretch that's tried is passed over, and "no room" is true | No stretch that's tried beats the first suggestion, or the present free place if there's none. One that would be an improvement is left out only if it overlaps a suggestion that's as good, or there are three that are. "No room", for a panel or a new door, means none at any centimeter. | That a new door goes at the nearest free meter |
+| A box is always inside its panel | Whatever size the panel has, and whatever was saved. It shrinks only if it must, slides no farther than it must, and is where it was left whenever there's room. Editing one box doesn't change the other, and the switch changes neither. | Where the boxes start, the overlap warning, and that the page keeps a squeezed box's old place until it's edited |
+| Each lane sees a box for at least as long as the whole panel | That holds for its whole time and its longest look. The trip calls a box whole just if it's in view and nothing hides any of it. | |
+| An offered height does as it says | Once it's pressed, the score has just the figure that was offered, which is more readers or at least 0.2 s more. The box keeps its size and its place along the panel, and doesn't overlap the other. No height that's tried and is a gain beats it, by the figure, then nearness, then height. There's an offer just if there's such a height, and words that don't fit get none. | That the button shows that offer and makes that move |
 | No panel on the wall overlaps a door or another panel | Every change to the wall keeps this. A panel, a door or a new size is refused just if it would break that or leave something off the wall, and then nothing changes. No change touches the other doors and panels. | What's blamed when a door or a size is refused |
 
 A file or a saved street is checked against the wall's rules as it's read, and refused if it breaks one. That's a check at run time, as are the limits on each number, and that the chart's rows are equally long.
 
-Saving, the replaced streets, Undo, two tabs, the drawings and all the controls are only tested. The page tests compare figures and shapes with answers that were worked out by hand, for the plain street in site/src/helpers.tests. On generated streets, the clear runs are also compared with rays cast in floats, and the suggestions with a look at every centimeter for room. On tours of the example at many widths and zooms, tests check that no cursor's line crosses text, that each ruler label is whole or left out, and that the suggestions' numbers are whole and clear of each other.
+Saving, the replaced streets, Undo, two tabs, the drawings and all the controls are only tested. The page tests compare figures and shapes with answers that were worked out by hand, for the plain street in site/src/helpers.tests. On generated streets, the clear runs are also compared with rays cast in floats, the suggestions with a look at every centimeter for room, and the offered heights with moving the box and reading its figure. On tours of the example at many widths and zooms, tests check that no cursor's line crosses text, that each ruler label is whole or left out, and that the suggestions' numbers are whole and clear of each other.
 
 ## The picture's box and the words' box
 
@@ -59,10 +63,10 @@ The brief leaves these open. The numbers for travelers and readers are guesses, 
 - **Obstacles are solid boxes,** and a tree is a crown on a trunk. Heights count, so a bus rider sees over a car and a walker under a crown. Grazing a box counts as hidden.
 - **Travelers keep to the middle of their lane** at a steady speed. They see the wall up to 50 m off, at 15° or more, and as far round as their head turns. A panel has to be in view at both ends, so a very wide one is never whole from the near sidewalk.
 - **Words need one unbroken look** of a second, plus a third of a second for each. Only spaces come between words, so "pan,tierra" is one. A letter carries 3 m for each centimeter of its height, and less from the side.
-- **Whether letters fit is an estimate, by one rule.** The words are set in capitals, and wrap only at spaces. Each letter, mark or space is three quarters as wide as the letters are tall, and each line takes 1.4 times their height. The picture takes 45% of the panel's width, or as much as the panel's height if that's less, and "Lettering only" leaves the words the whole panel. They fit if every line leaves 15 cm on each side, and the lines together are no taller than the panel. Each of these lengths is rounded down to a centimeter.
+- **Whether letters fit is an estimate, by one rule.** The words are set in capitals, and wrap only at spaces. Each letter, mark or space is three quarters as wide as the letters are tall, and each line takes 1.4 times their height. Unless the panel is marked, the picture takes 45% of its width, or as much as the panel's height if that's less, and "Lettering only" leaves the words the whole panel. They fit if every line leaves 15 cm on each side, and the lines together are no taller than the panel. Each of these lengths is rounded down to a centimeter.
 - **Words that don't fit have no readers.** The panel says so wherever its readers would show, sorts as 0%, and gets the suggestions of a panel with no words. It can still be placed and saved. A warning offers the tallest letters that fit, but nothing shrinks them unasked. Text with no words in it, such as a lone dash, is just "No words".
 - **The average and the share of readers** weigh each lane by its people an hour.
-- **A stretch is better** if more people can read it, or as many can and it's visible for 0.2 s longer. The page tries every half meter, and each place that's flush with a door, a panel or an end.
+- **A stretch is better** if more people can read it, or as many can and it's visible for 0.2 s longer, or its picture is if that has a box. The page tries every half meter, and each place that's flush with a door, a panel or an end.
 - **A door or a panel takes its stretch for the wall's whole height,** so nothing goes above either.
 - **The chart is in whole half meters,** so if the wall ends partway through one, the last strip is for the half meter up to that end.
 - **Passing traffic, crowds and attention aren't counted.** The seconds are chances to see.
@@ -70,9 +74,10 @@ The brief leaves these open. The numbers for travelers and readers are guesses, 
 ## Limits
 
 - **A better stretch can be missed.** The search keeps to half meters and flush places, since no street is measured more finely. So a gap between obstacles that the panel only just fits can fall between them. The page says so when it finds nothing.
+- **A box is only offered heights,** and each is found with the other box where it is. So two that could swap places aren't told so.
 - **Two doors may overlap.** That changes no figure, and each can still be removed.
 - **A browser that's killed can lose the last minute of changes,** since it writes what's saved to disk in its own time.
-- **A street holds up to 1 km of wall, 8 lanes and 400 obstacles.** At those limits, a change to the street takes about a second to redraw.
+- **A street holds up to 1 km of wall, 8 lanes and 400 obstacles.** At those limits, a change to the street takes about a second to redraw, and a step of the cursors on a marked panel that's 20 m tall takes about 0.3 s.
 
 ## The code
 

@@ -21,6 +21,10 @@ pub view Help(on.close) {
         <strong>"Try a better place. "</strong>
         "The numbered outlines are free stretches nearby with more readers, or as many and a longer view. Moving the cursors never moves a panel until you say so."
       </li>
+      <li>
+        <strong>"Mark the picture and words. "</strong>
+        "That switch gives each a box of its own, to drag or type within the panel. A box offers a better height if there is one."
+      </li>
     </ol>
     <h3>"What the figures mean"</h3>
     <p>
@@ -32,6 +36,11 @@ pub view Help(on.close) {
       "It "
       <strong>"can be read"</strong>
       " if one unbroken look, from near enough to make out the letters, lasts long enough to notice it and read every word. Nobody reads letters that don't fit the panel."
+    </p>
+    <p>
+      "On a marked panel, only the words' box has to be seen for it to be read, and the letters have to fit that box. "
+      <strong>"Picture seen for"</strong>
+      " is the time that the picture's box is wholly visible, and suggestions go by that in place of the panel's."
     </p>
     <p>
       "These are chances to see. Passing traffic, crowds, phones and which side of the bus someone sits on aren't counted."
