@@ -22,7 +22,8 @@ fn expect_painted_in_boxes(tab: BrowserTab) {
 // Close up, the wall is stretched more along than upward.
 test "the picture and the words are painted in their outlines, at any zoom" {
   tab = with_small_boxes()
-  expect drawn_between(tab, ".box") == ["140.5 to 142.5", "143.2 to 147.0"]
+  expect drawn_between(tab, ".part-picture") == ["140.5 to 142.5"]
+  expect drawn_between(tab, ".part-words") == ["143.2 to 147.0"]
   expect_painted_in_boxes(tab)
   for _ in 0..2 { tab.click("Zoom in") }
 
