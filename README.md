@@ -32,7 +32,7 @@ Lengths are whole centimeters, and the sight lines use exact fractions. The proo
 | Adding an obstacle never increases viewing time | That holds for each lane and direction's whole time, longest look and time to read, of a panel or a box, for the average, for "Picture seen for", for "Can be read by", and for every strip of the chart and the overview's band. | The trip's time so far |
 | A suggestion keeps the panel's exact width, and never overlaps a door or another panel | It has the same width and heights, is on the wall and within the radius, and shares no centimeter with a door or any other panel. Its figures are those of that stretch, and beat the present ones unless the present place is taken. There are three at most, which are separate, with the best first. | |
 | No stretch that's tried is passed over, and "no room" is true | No stretch that's tried beats the first suggestion, or the present free place if there's none. One that would be an improvement is left out only if it overlaps a suggestion that's as good, or there are three that are. "No room", for a panel or a new door, means none at any centimeter. | That a new door goes at the nearest free meter |
-| A box is always inside its panel | Whatever size the panel has, and whatever was saved. It shrinks only if it must, slides no farther than it must, and is where it was left whenever there's room. Editing one box doesn't change the other, and the switch changes neither. | Where the boxes start, the overlap warning, and that the page keeps a squeezed box's old place until it's edited |
+| A box is always inside its panel | Whatever size the panel has, and whatever was saved. It shrinks only if it must, slides no farther than it must, and is where it was left whenever there's room. Editing one box doesn't change the other, and the switch changes neither. | Where the boxes start, which of them are shown, the overlap warning, and that the page keeps a squeezed box's old place until it's edited |
 | Each lane sees a box for at least as long as the whole panel | That holds for its whole time and its longest look. The trip calls a box whole just if it's in view and nothing hides any of it. | |
 | An offered height does as it says | Once it's pressed, the score has just the figure that was offered, which is more readers or at least 0.2 s more. The box keeps its size and its place along the panel, and doesn't overlap the other. No height that's tried and is a gain beats it, by the figure, then nearness, then height. There's an offer just if there's such a height, and words that don't fit get none. | That the button shows that offer and makes that move |
 | No panel on the wall overlaps a door or another panel | Every change to the wall keeps this. A panel, a door or a new size is refused just if it would break that or leave something off the wall, and then nothing changes. No change touches the other doors and panels. | What's blamed when a door or a size is refused |

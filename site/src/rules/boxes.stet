@@ -84,6 +84,12 @@ pub fn box_for(part: Part, design: Design, panel: Patch) -> Patch? {
 
 // What has to hold the words, and be seen whole for them to be read.
 pub fn words_area(design: Design, panel: Patch) -> Patch {
+  claim if is_marked(design) and design.lettering.word_count() > 0 {
+    design.marks is some(marks) and result == marks.words.within(panel)
+  } else {
+    result == panel
+  }
+
   box_for(:words, design, panel) else panel
 }
 
