@@ -11,10 +11,11 @@ It's written in Stet, whose pages are experimental. It has no server, and has be
 
 ## Using it
 
-- **Enter the street** in the Wall, Lanes and Obstacles tabs, or begin with the example. Obstacles can be dragged on the map, which ends 10 m beyond the wall. One that's farther off can still hide it, so type its place.
+- **Enter the street** in the Wall, Lanes and Obstacles tabs, or begin with the example. Obstacles can be dragged any way on the map, with a mouse or a finger. It ends 10 m beyond the wall. One that's farther off can still hide it, so type its place.
 - **Drag the wall** to pan it, and zoom with the buttons, a pinch, or Ctrl and the wheel. Point at the chart to read its seconds.
-- **Measure** by clicking a panel or dragging the two cursors. The page says how long that stretch is wholly visible and who can read its words, and outlines up to three better stretches nearby. One that's off the view has its number at that edge, with an arrow, and a click there goes to it. A panel moves only when you press "Move it here". A new panel's design is kept until it's added to the wall, and "New" goes back to it.
+- **Measure** by clicking a panel or dragging the two cursors. The page says how long that stretch is wholly visible and who can read its words, and outlines up to three better stretches nearby. One that's off the view has its number at that edge, with an arrow, and a click there goes to it. A panel moves only when you press "Move it here" or "Swap". A new panel's design is kept until it's added to the wall, and "New" goes back to it.
 - **Mark the picture and words** to give each a box of its own, and have them judged where they're painted. Each box offers a better height, if there is one.
+- **Swap two panels** by choosing one, and pressing "Swap" in the other's row of "All the panels".
 - **Go past it** with any traveler, in real time and through their eyes.
 
 The street is saved in the browser, and can be downloaded or opened as a file. The last 200 changes can be undone, until the page is reloaded or another tab changes the street. When a new street or a file takes a street's place, it's kept in the "New street" menu, which holds the last ten. A tab that has missed another's change catches up, and doesn't make its own.
@@ -55,6 +56,15 @@ Saving, the replaced streets, Undo, two tabs, the drawings and all the controls 
 - **"Picture seen for"** is the time of the picture's box, averaged like the panel's. Suggestions carry the boxes along, and go by that time in place of the panel's. Readers still come first.
 - **"Wholly visible", "Longest look", the chart, the map and the trip measure the whole panel.** While that isn't whole, the trip also says whether the words or the picture are.
 - **Each box offers its best height,** and moves only when that's pressed. The page tries every 10 cm up and down from where it is, and flush with the panel's top and bottom, but nowhere that overlaps the other box. The words must gain readers, and the picture 0.2 s. Of those that do, it takes the most readers or tenths of a second, then the nearest, then the higher.
+
+## Swapping two panels
+
+In "All the panels", the chosen panel's row says "Chosen" and every other has "Swap". They have neither while a new panel is being drafted.
+
+- **Each starts where the other started,** and keeps its width, heights, design and boxes. It's one change to save and to undo, and swapping the same two again puts the wall back.
+- **The chosen panel is swapped as it is on the wall,** so a place or size that was only being tried is dropped. It stays chosen, and the page goes to it as it does when its name is clicked.
+- **A swap that doesn't fit is refused.** The wider of the two may run into a door, a third panel, the wall's end or the narrower one's new place. The ticket doesn't say what happens then, and no panel may overlap a door or another. So a message says what's in the way, and the wall and the cursors stay as they were. Nothing is nudged or trimmed to fit.
+- **A screen reader hears both names on each button,** and where that row's panel starts, since two may have the same name.
 
 ## What the page assumes
 
