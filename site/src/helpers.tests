@@ -1,7 +1,7 @@
 // Streets for tests: one with round numbers, for answers worked out by hand, and generated ones.
 import json
 import random
-import test_tabs { BoundingBox, BrowserTab, css, open_tab }
+import test_tabs { BoundingBox, BrowserTab, css, open_blank_tab, open_tab }
 import ./rules/boxes { Mark, Marks, Part }
 import ./rules/lane { Eyesight, Flow, Lane, Mode }
 import ./rules/obstacle { Kind, Obstacle }
@@ -117,6 +117,14 @@ pub fn open_street(street: Street) -> BrowserTab {
   tab.store(:local, "street", json.encode(street))
   tab.reload()
   tab.resize(1440, 1000)
+  tab
+}
+
+pub fn open_on_phone() -> BrowserTab {
+  tab = open_blank_tab()
+  tab.add_touch_screen()
+  tab.visit("/")
+  tab.resize(390, 800)
   tab
 }
 

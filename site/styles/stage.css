@@ -88,14 +88,14 @@
 .tried.unplaced > rect { stroke: var(--foreground); stroke-width: 1.5; stroke-dasharray: 5 4 }
 
 /* Chromium ignores `touch-action` on a shape that's inline. */
-.box { display: block; cursor: move; touch-action: none; fill: transparent; stroke: #fff4dc; stroke-width: 1.5; stroke-dasharray: 4 2; filter: drop-shadow(0 0 1px black) }
+.box, .footprint { display: block; cursor: move; touch-action: none }
+.box { fill: transparent; stroke: #fff4dc; stroke-width: 1.5; stroke-dasharray: 4 2; filter: drop-shadow(0 0 1px black) }
 
 .suggested, .number { cursor: pointer }
 .suggested rect { fill: #1a8a4a; fill-opacity: 0.1; stroke: #1a8a4a; stroke-width: 1.5; stroke-dasharray: 5 4 }
 .suggested:hover rect { fill-opacity: 0.25 }
 .number rect { fill: #177a42 }
 .number text { fill: white; font-size: 12px; font-weight: 700; text-anchor: middle }
-.footprint { cursor: move; touch-action: none }
 .footprint .reach { fill: none; stroke: transparent; stroke-width: 14 }
 .footprint.chosen .body { stroke: var(--foreground); stroke-width: 2.5 }
 

@@ -1,7 +1,7 @@
-import test_tabs { BrowserTab, css, open_blank_tab, open_tab }
+import test_tabs { BrowserTab, css, open_tab }
 import ../helpers {
   box_shown, choose_in_example, contains, cursor_places, enter, enter_box, figures, marking,
-  saved_street, tour_stage, with_small_boxes,
+  open_on_phone, saved_street, tour_stage, with_small_boxes,
 }
 import ../rules/boxes { Part }
 
@@ -123,10 +123,7 @@ test "a drag doesn't write over what another tab does to the panel meanwhile" {
 }
 
 test "a finger drags a new panel's box down, without scrolling the page" {
-  tab = open_blank_tab()
-  tab.add_touch_screen()
-  tab.visit("/")
-  tab.resize(390, 800)
+  tab = open_on_phone()
   tab.click("New panel")
   tab.click(marking)
   enter_box(tab, :picture, "1, 3, 2.5, 4.5")

@@ -1,5 +1,7 @@
-import test_tabs { BrowserTab, css }
-import ../helpers { choose_in_example, contains, kiosk, open_street, plain_street }
+import test_tabs { BrowserTab, css, open_tab, role }
+import ../helpers {
+  choose_in_example, contains, kiosk, open_on_phone, open_street, plain_street, saved_street,
+}
 import ../rules/example { example_street }
 
 with test_tabs
@@ -49,4 +51,47 @@ test "every lane's name is whole all through a trip, even if it leaves no room b
       expect_whole_names(tab)
     }
   }
+}
+
+// The middle of the truck at 69 m, in the map's pixels. It's left unchosen.
+fn find_truck(tab: BrowserTab) -> (F64, F64) {
+  tab.click(role(:tab, "Obstacles"))
+  tab.click("Truck at 69 m")
+  expect tab.value("From the wall") == "5.1"
+  (street, truck) = (tab.bounding_box(css(".map")), tab.bounding_box(css(".chosen .body")))
+  tab.click(role(:tab, "Panel"))
+  tab.hover(css(".overview"))
+  (truck.x + truck.width / 2.0 - street.x, truck.y + truck.height / 2.0 - street.y)
+}
+
+fn page_top(tab: BrowserTab) -> F64 { tab.bounding_box(css("html")).y }
+
+// The map's 169 pixels go 18 m out, so 40 of them are 4.3 m.
+test "a finger drags an obstacle any way that a mouse does, without scrolling the page" {
+  set_time_limit(120s)
+  (along, down, distance) = each((0.0, 40.0, "9.4"), (0.0, -40.0, "0.8"), (20.0, 40.0, "9.4"))
+  (touched, clicked) = (open_on_phone(), open_tab("/", browser: "mouse"))
+  (x, y) = find_truck(touched)
+  touched.finger_down(css(".map"), x, y)
+  top = page_top(touched)
+  touched.finger_move(css(".map"), x + along, y + down)
+  touched.finger_up()
+  expect touched.value("From the wall") == distance and page_top(touched) == top
+
+  clicked.resize(390, 800)
+  expect find_truck(clicked) == (x, y)
+  clicked.point_at(css(".map"), x, y)
+  clicked.pointer_down()
+  clicked.point_at(css(".map"), x + along, y + down)
+  clicked.pointer_up()
+  expect saved_street(touched) == saved_street(clicked)
+}
+
+test "a finger on the bare map scrolls the page" {
+  tab = open_on_phone()
+  tab.finger_down(css(".map"), 300.0, 120.0)
+  top = page_top(tab)
+  tab.finger_move(css(".map"), 300.0, 20.0)
+  tab.finger_up()
+  expect page_top(tab) < top - 50.0 and tab.is_disabled("Undo")
 }
