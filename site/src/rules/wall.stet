@@ -31,6 +31,9 @@ pub data Door { left: Cm, right: Cm } where left < right
 // Why something can't go where it was put.
 pub type Conflict = off_the_wall | on_door(Door) | on_panel(Panel)
 
+// Which of two panels can't start where the other does, and why.
+pub data Blocked { panel: Panel, conflict: Conflict }
+
 pub fn Design.title(self) -> Text {
   if @name.is_blank() { "Untitled" } else { @name.trim() }
 }
@@ -128,6 +131,27 @@ pub fn Wall.put_panel(edit self, id: Id, panel: Panel) {
 
   if @conflict(panel.patch, id) is some(conflict) { fail conflict }
   @panels[id] = panel
+}
+
+fn Panel.starting_at(self, left: Cm) -> Panel {
+  Panel { ..self, patch: Patch { ..@patch, left, right: left + @patch.width() } }
+}
+
+// Has each of two panels start where the other did.
+pub fn Wall.swap_panels(edit self, first: Id, second: Id) {
+  require first != second and @panels.has(first) and @panels.has(second)
+
+  one = @panels[first].starting_at(@panels[second].patch.left)
+  other = @panels[second].starting_at(@panels[first].patch.left)
+
+  // It's tried on a copy, since taking panels off the wall changes the order that they're saved in.
+  var trial = copy self
+  trial.remove_panel(first)
+  trial.remove_panel(second)
+  trial.put_panel(first, one) catch conflict { fail Blocked { panel: one, conflict } }
+  trial.put_panel(second, other) catch conflict { fail Blocked { panel: other, conflict } }
+  @panels[first] = one
+  @panels[second] = other
 }
 
 // Adds the door, or replaces the one that has this id.

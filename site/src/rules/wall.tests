@@ -90,3 +90,49 @@ test "a new door finds a gap that holds no whole meter, unless it's a centimeter
   wall.put_panel(1, panel(529, 1000))
   expect wall.room_for_door(0) is none
 }
+
+// The first panel is 5 m wide and the second 2 m, so the first needs 3 m more than it's left.
+fn with_narrow_panel_at(left: Cm) -> Wall {
+  var wall = small_wall()
+  wall.put_panel(1, panel(left, left + 200))
+  wall
+}
+
+test "a swap may leave a panel touching a door, the wall's end or the other panel" {
+  left = each(500, 2500)
+  var wall = with_narrow_panel_at(left)
+  wall.swap_panels(0, 1)
+  expect wall.panels.values() == [panel(left, left + 500), panel(2000, 2200)]
+
+  wall = with_narrow_panel_at(1500)
+  wall.swap_panels(1, 0)
+  expect wall.panels.values() == [panel(1500, 2000), panel(2000, 2200)]
+}
+
+test "a swap that's a centimeter short of room is refused, and says what's in the way" {
+  (first, second) = each((0, 1), (1, 0))
+  var wall = with_narrow_panel_at(501)
+  expect wall.swap_panels(first, second) fails Blocked { conflict: :on_door(_), .. }
+  expect wall == with_narrow_panel_at(501)
+
+  wall = with_narrow_panel_at(2501)
+  expect wall.swap_panels(first, second) fails Blocked { conflict: :off_the_wall, .. }
+
+  wall = with_narrow_panel_at(1501)
+  expect wall.swap_panels(first, second) fails Blocked { conflict: :on_panel(_), .. }
+
+  wall = with_narrow_panel_at(0)
+  wall.put_panel(2, panel(499, 600))
+  expect wall.swap_panels(first, second) fails Blocked { conflict: :on_panel(_), .. }
+}
+
+test "swapping twice saves the very same text, whichever two are swapped" {
+  var wall = with_narrow_panel_at(0)
+  wall.put_panel(2, panel(1300, 1600))
+  before = json.encode(wall)
+  (first, second) = each((0, 1), (0, 2), (2, 1))
+  wall.swap_panels(first, second)
+  expect json.encode(wall) != before
+  wall.swap_panels(first, second)
+  expect json.encode(wall) == before
+}
