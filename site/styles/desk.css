@@ -56,7 +56,10 @@
   .results td:first-child { max-width: 16vw }
   .results :is(th, td) { padding-inline: 0.15rem }
   .travelers :is(th, td):last-child { padding-inline-start: 1rem }
+  .panels td + td { padding-inline-start: 0.6rem }
 }
+
+.panels .chosen { color: var(--primary-text); font-weight: 600 }
 
 .results h2:not(:first-child) { margin-top: 1.5rem }
 

@@ -100,8 +100,8 @@ test "the boxes outlast being switched off, a reload and a download" {
   tab.reload()
   tab.click("Jaguar")
   expect figures(tab) == ["0.9 s", "25%"]
-  expect tab.texts(css(".panels td"))[18..24]
-    == ["Jaguar", "140 m", "7 m wide", "0.9 s", "–", "25%"]
+  expect tab.texts(css(".panels td"))[21..28]
+    == ["Jaguar", "140 m", "7 m wide", "0.9 s", "–", "25%", "Chosen"]
   tab.click(marking)
   tab.click("Download")
   other = open_tab("/", browser: "another")

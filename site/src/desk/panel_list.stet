@@ -1,6 +1,7 @@
 // Every panel on the wall with its figures, to find the ones that are badly placed.
 import fields
-import extra/data_table { column }
+import extra/data_table { actions_column, column }
+import widgets/toasts
 import ../rules/layout { Fit, fit_of }
 import ../rules/wall { Id, Panel }
 import ../state/cursors
@@ -8,6 +9,7 @@ import ../state/plan
 import ../state/scroll
 import ../state/sheets
 import ../units { meters, percent, seconds }
+import ./placement { describe }
 
 // `readers` is none for a panel that has no words, and `picture` for one with no picture's box.
 pub data Listed {
@@ -30,6 +32,7 @@ const columns = [
   column("time", "Average view", numeric: true),
   column("picture", "Picture seen for", numeric: true),
   column("readers", "Read by", numeric: true),
+  actions_column("Swap with the chosen panel"),
 ]
 
 fn listed(id: Id, panel: Panel) -> Listed {
@@ -55,6 +58,19 @@ fn measure(id: Id) {
   Window.scroll_into_view("stage")
 }
 
+fn swap_with(row: Listed) {
+  id = cursors.picked_id else return
+  names = "“{cursors.design.title()}” and “{row.name}”"
+  is_done = plan.change(it => it.wall.swap_panels(id, row.id)) catch blocked {
+    reason = "“{blocked.panel.design.title()}” would run into {describe(blocked.conflict)}"
+    return toasts.show("Can't swap {names}: {reason}.", kind: :error)
+  }
+
+  if not is_done { return }
+  measure(id)
+  toasts.show("Swapped {names}")
+}
+
 pub view PanelList() {
   live rows = plan.wall.panels.map((id, panel) => listed(id, panel))
   live table =
@@ -73,6 +89,7 @@ pub view PanelList() {
         "width" => "{meters(row.width)} wide"
         "time" => "{seconds(row.time)}"
         "picture" => if row.picture is some(time) { "{seconds(time)}" } else { "–" }
+        "actions" => <Swap row={row}/>
         else => if row.fit == :too_big {
           "Doesn't fit"
         } else if row.readers is some(readers) {
@@ -83,4 +100,21 @@ pub view PanelList() {
       }
     }
   </data_table.Table>
+}
+
+// The label has the row's place, since two panels may have the same name.
+view Swap(row: Listed) {
+  chosen = cursors.picked else return
+
+  if cursors.picked_id == row.id {
+    <span class="chosen">"Chosen"</span>
+  } else {
+    <button
+      class="small"
+      aria-label="Swap “{chosen.design.title()}” and “{row.name}” at {meters(row.left)}"
+      on.click={swap_with(row)}
+    >
+      "Swap"
+    </button>
+  }
 }

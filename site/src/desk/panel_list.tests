@@ -1,15 +1,18 @@
-import test_tabs { css, role }
+import json
+import test_tabs { BrowserTab, css, in_row, role }
 import ../helpers {
-  choose_in_example, cursor_places, enter, kiosk, mark_in_example, marking, open_street,
-  plain_street,
+  choose_in_example, cursor_places, enter, kiosk, mark_in_example, marking, open_street, box_shown,
+  plain_street, saved_street, suggested_starts, figures, with_small_boxes,
 }
+import ../rules/example { example_street }
 
 with test_tabs
 
 test "every panel is listed with its own figures, and its name brings the cursors to it" {
   tab = open_street(plain_street([kiosk]))
   expect tab.texts(css(".panels td")) == [
-    "Sol", "30 m", "4 m wide", "3.1 s", "–", "40%", "Luna", "50 m", "4 m wide", "3.3 s", "–", "–",
+    "Sol", "30 m", "4 m wide", "3.1 s", "–", "40%", "Chosen",
+    "Luna", "50 m", "4 m wide", "3.3 s", "–", "–", "Swap",
   ]
   tab.click("Luna")
   expect cursor_places(tab) == ["50 m", "54 m"]
@@ -22,7 +25,8 @@ test "a panel whose words don't fit is sorted as if it said 0%" {
   tab = choose_in_example("Maíz")
   enter(tab, "Letter height", "100")
   tab.click(role(:button, "Read by"))
-  expect tab.texts(css(".panels td:last-child")) == ["Doesn't fit", "9%", "25%", "67%", "100%", "–"]
+  expect tab.texts(css(".panels td:nth-child(6)"))
+    == ["Doesn't fit", "9%", "25%", "67%", "100%", "–"]
 }
 
 test "the list sorts by the picture's time, with the panels that have no box last" {
@@ -33,4 +37,112 @@ test "the list sorts by the picture's time, with the panels that have no box las
   expect tab.texts(css(".panels td:nth-child(5)")) == ["2.1 s", "6.4 s", "–", "–", "–", "–"]
   tab.click(css(".panels th button", text: "Picture seen for"))
   expect tab.texts(css(".panels td:nth-child(5)")) == ["6.4 s", "2.1 s", "–", "–", "–", "–"]
+}
+
+fn press_swap(tab: BrowserTab, name: Str) { tab.click(in_row(name, css("button", text: "Swap"))) }
+
+// A row's place, size, time, picture's time and readers.
+fn row_of(tab: BrowserTab, name: Str) -> Text {
+  cells = tab.texts(css(".panels td"))
+  start = cells.find(name) else panic("it isn't listed")
+  cells[start + 1..start + 6].join(", ")
+}
+
+fn last_column(tab: BrowserTab) -> List<Text> { tab.texts(css(".panels td:last-child")) }
+
+fn expect_jaguar_swapped(tab: BrowserTab) {
+  expect row_of(tab, "Jaguar") == "107 m, 7 m wide, 5.7 s, –, 100%"
+  expect row_of(tab, "Quinto sol") == "140 m, 6 m wide, 1.1 s, –, –"
+}
+
+test "Jaguar trades places with Quinto sol, and is measured where it lands" {
+  tab = choose_in_example("Jaguar")
+  expect last_column(tab) == ["Swap", "Swap", "Swap", "Chosen", "Swap", "Swap"]
+  tab.click("Swap “Jaguar” and “Quinto sol” at 107 m")
+  expect cursor_places(tab) == ["107 m", "114 m"] and figures(tab) == ["5.7 s", "100%"]
+  expect suggested_starts(tab) == ["99 m", "92 m", "106 m"]
+  expect_jaguar_swapped(tab)
+  expect last_column(tab) == ["Swap", "Swap", "Chosen", "Swap", "Swap", "Swap"]
+  expect tab.is_visible("Swapped “Jaguar” and “Quinto sol”")
+}
+
+test "a swap is one change to undo and save, and a second gives back the example" {
+  tab = choose_in_example("Jaguar")
+  press_swap(tab, "Quinto sol")
+  tab.click("Undo")
+  expect row_of(tab, "Jaguar") == "140 m, 7 m wide, 0.9 s, –, 25%" and tab.is_disabled("Undo")
+  expect row_of(tab, "Quinto sol") == "107 m, 6 m wide, 6.4 s, –, –"
+  tab.click("Redo")
+  tab.reload()
+  expect_jaguar_swapped(tab)
+  tab.click("Quinto sol")
+  press_swap(tab, "Jaguar")
+  expect tab.is_visible("Swapped “Quinto sol” and “Jaguar”")
+  tab.click("Download")
+  expect tab.downloads()[0].text() == json.encode(example_street())
+}
+
+test "a marked panel's boxes go along with it" {
+  tab = with_small_boxes()
+  press_swap(tab, "Maíz")
+  expect box_shown(tab, :picture) == "0.5, 2, 2.5, 4.5"
+  expect box_shown(tab, :words) == "3.15, 3.85, 2, 3.5"
+  expect figures(tab)[1..] == ["100%", "9.0 s"]
+  expect row_of(tab, "Maíz") == "140 m, 7 m wide, 0.9 s, –, 25%"
+  tab.click("Maíz")
+  expect not tab.is_checked(marking)
+}
+
+fn heights(tab: BrowserTab) -> List<Text> { [tab.value("Bottom"), tab.value("Top")] }
+
+test "each keeps its own width and heights" {
+  tab = choose_in_example("Quinto sol")
+  enter(tab, "Top", "5")
+  enter(tab, "Bottom", "2")
+  tab.click("Move it here")
+  press_swap(tab, "Ofrenda")
+  expect cursor_places(tab) == ["192 m", "198 m"] and heights(tab) == ["2", "5"]
+  expect figures(tab)[0] == "8.1 s"
+  tab.click("Ofrenda")
+  expect cursor_places(tab) == ["107 m", "114 m"] and heights(tab) == ["0.7", "4.5"]
+  expect figures(tab) == ["5.7 s", "100%"]
+}
+
+test "a place and a size that were only tried are dropped, and Undo doesn't bring them back" {
+  tab = choose_in_example("Jaguar")
+  enter(tab, "Starts at", "165")
+  enter(tab, "Width", "5")
+  press_swap(tab, "Ofrenda")
+  expect cursor_places(tab) == ["192 m", "199 m"] and figures(tab) == ["6.5 s", "100%"]
+  expect tab.is_visible("It's on the wall here.")
+  expect row_of(tab, "Ofrenda") == "140 m, 7 m wide, 0.9 s, –, 25%"
+  tab.click("Undo")
+  expect cursor_places(tab) == ["140 m", "147 m"]
+}
+
+test "no row offers a swap while a new panel is being drafted" {
+  tab = choose_in_example("Jaguar")
+  tab.click("New panel")
+  expect last_column(tab).all(cell => cell == "")
+  tab.click("Maíz")
+  expect last_column(tab) == ["Chosen", "Swap", "Swap", "Swap", "Swap", "Swap"]
+}
+
+// Quinto sol starts 9 m before a door, so Jaguar fits there until it's wider than that.
+test "a swap that doesn't fit says why, and changes neither the wall nor the cursors" {
+  (chosen, other) = each(("Jaguar", "Quinto sol"), ("Quinto sol", "Jaguar"))
+  tab = choose_in_example("Jaguar")
+  enter(tab, "Width", "9.01")
+  tab.click("Move it here")
+  before = saved_street(tab)
+  tab.click(chosen)
+  enter(tab, "Starts at", "165")
+  press_swap(tab, other)
+  expect tab.is_visible(
+    "Can't swap “{chosen}” and “{other}”: “Jaguar” would run into the door at 116 m."
+  )
+  expect saved_street(tab) == before and cursor_places(tab)[0] == "165 m"
+  expect not tab.has_text(css("body"), "Swapped")
+  tab.click("Undo")
+  expect saved_street(tab) == example_street()
 }

@@ -32,8 +32,8 @@ test "a panel whose words don't fit is placed and saved as it is, and the list s
   enter(tab, "Width", "2")
   tab.click("Move it here")
   tab.reload()
-  expect tab.texts(css(".panels td"))[30..]
-    == ["Semillas", "262 m", "2 m wide", "7.5 s", "–", "Doesn't fit"]
+  expect tab.texts(css(".panels td"))[35..]
+    == ["Semillas", "262 m", "2 m wide", "7.5 s", "–", "Doesn't fit", "Swap"]
   tab.click("Semillas")
   expect tab.value("Letter height") == "50"
 }

@@ -25,6 +25,7 @@ type Step =
   | reword
   | add_panel
   | remove_panel
+  | swap_panels
   | add_obstacle
   | drag_obstacle
   | resize_obstacle
@@ -44,6 +45,7 @@ fn take_step(tab: BrowserTab, step: Step) {
       tab.click("Add it to the wall")
     }
     :remove_panel => tab.click("Remove panel")
+    :swap_panels => tab.click("Swap “Sol” and “Luna” at 50 m")
     :add_obstacle => {
       tab.click(role(:tab, "Obstacles"))
       tab.click("Add a tree")
@@ -92,6 +94,7 @@ test "whatever a tab that's behind is asked to do, it shows the newer street and
   expect saved_street(tab) == theirs
   expect tab.texts(css(".masthead hgroup p")) == ["Calle Dos"]
   expect tab.is_visible("Another tab had changed the street, so that wasn't done. Here it is now.")
+  expect not tab.has_text(css("body"), "Swapped")
   expect tab.is_disabled("Undo") and tab.is_disabled("Redo")
 }
 
