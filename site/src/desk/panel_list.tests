@@ -1,8 +1,8 @@
 import json
-import test_tabs { BrowserTab, css, in_row, role }
+import test_tabs { BrowserTab, css, in_row, open_tab, role }
 import ../helpers {
-  choose_in_example, cursor_places, enter, kiosk, mark_in_example, marking, open_street, box_shown,
-  plain_street, saved_street, suggested_starts, figures, with_small_boxes,
+  choose_in_example, contains, open_on_phone, cursor_places, enter, kiosk, mark_in_example, marking,
+  open_street, box_shown, plain_street, saved_street, suggested_starts, figures, with_small_boxes,
 }
 import ../rules/example { example_street }
 
@@ -145,4 +145,73 @@ test "a swap that doesn't fit says why, and changes neither the wall nor the cur
   expect not tab.has_text(css("body"), "Swapped")
   tab.click("Undo")
   expect saved_street(tab) == example_street()
+}
+
+fn expect_cursors_in_view(tab: BrowserTab) {
+  stage = tab.bounding_box(css(".scroll"))
+  for label in tab.bounding_boxes(css(".handle span")) {
+    expect contains(stage, label) and 0.0 <= label.y and label.y + label.height <= 800.0
+  }
+}
+
+fn press_tab_until(tab: BrowserTab, key: Str, target: Str) {
+  for _ in 0..100 {
+    if tab.is_focused(target) { return }
+    tab.press(key)
+  }
+
+  panic("the keyboard doesn't reach it")
+}
+
+test "two panels are swapped by the keyboard alone, which keeps its place as the rows move" {
+  set_time_limit(120s)
+  tab = open_tab("/")
+  tab.resize(1440, 800)
+  press_tab_until(tab, "shift+tab", "Semillas")
+  tab.press("enter")
+  press_tab_until(tab, "shift+tab", "Swap “Semillas” and “Maíz” at 34 m")
+  tab.press("enter")
+  expect row_of(tab, "Semillas") == "34 m, 7 m wide, 7.1 s, –, 41%"
+  expect row_of(tab, "Maíz") == "262 m, 7 m wide, 5.7 s, –, 100%"
+  expect cursor_places(tab) == ["34 m", "41 m"]
+  expect_cursors_in_view(tab)
+
+  expect tab.is_focused("Swap “Semillas” and “Maíz” at 262 m")
+  tab.press("space")
+  expect saved_street(tab) == example_street()
+  expect tab.is_focused("Swap “Semillas” and “Maíz” at 34 m")
+  expect_cursors_in_view(tab)
+}
+
+test "a finger swaps two panels on a phone, even with a width half typed" {
+  tab = open_on_phone()
+  tab.tap("Jaguar")
+  enter(tab, "Starts at", "165")
+  tab.type("Width", "5")
+  tab.tap("Swap “Jaguar” and “Ofrenda” at 192 m")
+  expect cursor_places(tab) == ["192 m", "199 m"]
+  expect_cursors_in_view(tab)
+}
+
+// At 1024 pixels, the verdicts above the list take fewer lines for 165 m than for 140 m.
+test "a click on Swap isn't lost to a field that it leaves" {
+  set_time_limit(120s)
+  tab = choose_in_example("Jaguar", width: each(390, 768, 1024, 1440))
+  tab.type("Starts at", "165")
+  press_swap(tab, "Ofrenda")
+  expect cursor_places(tab) == ["192 m", "199 m"]
+}
+
+test "a number that's still being typed is entered before the swap, and not after it" {
+  tab = choose_in_example("Jaguar")
+  tab.type("Letter height", "45")
+  press_swap(tab, "Ofrenda")
+  expect saved_street(tab).wall.panels[3].design.lettering.height == 45
+  tab.type("Width", "5")
+  press_swap(tab, "Ofrenda")
+  tab.click("Words")
+  expect tab.value("Width") == "7" and cursor_places(tab) == ["140 m", "147 m"]
+  tab.click("Undo")
+  tab.click("Undo")
+  expect tab.value("Letter height") == "45" and cursor_places(tab) == ["140 m", "147 m"]
 }
