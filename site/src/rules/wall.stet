@@ -137,9 +137,56 @@ fn Panel.starting_at(self, left: Cm) -> Panel {
   Panel { ..self, patch: Patch { ..@patch, left, right: left + @patch.width() } }
 }
 
+// Where a panel would start if these two were swapped.
+spec fn Wall.swapped_start(self, id: Id, first: Id, second: Id) -> Int {
+  require @panels.has(id) and @panels.has(first) and @panels.has(second)
+
+  @panels[if id == first { second } else if id == second { first } else { id }].patch.left
+}
+
+// Whether this one would then be on the wall, and share no centimeter with a door or another panel.
+spec fn Wall.fits_after_swap(self, id: Id, first: Id, second: Id) -> Bool {
+  require @panels.has(id) and @panels.has(first) and @panels.has(second)
+
+  left = @swapped_start(id, first, second)
+  right = left + @panels[id].patch.right - @panels[id].patch.left
+  right <= @length
+    and (every _, door in @doors { max(left, door.left) >= min(right, door.right) })
+    and (every other_id, other in @panels {
+      start = @swapped_start(other_id, first, second)
+      other_id == id or max(left, start) >= min(right, start + other.patch.right - other.patch.left)
+    })
+}
+
+spec fn Wall.has_room_to_swap(self, first: Id, second: Id) -> Bool {
+  require @panels.has(first) and @panels.has(second)
+
+  @fits_after_swap(first, first, second) and @fits_after_swap(second, first, second)
+}
+
+// Whether the two have traded starts and nothing else has changed, not even the panels' order.
+spec fn Wall.is_swap_of(self, before: Wall, first: Id, second: Id) -> Bool {
+  require before.panels.has(first) and before.panels.has(second)
+
+  @length == before.length
+    and @height == before.height
+    and identical(@doors, before.doors)
+    and @panels.keys() == before.panels.keys()
+    and (every id, was in before.panels {
+      @panels.get(id) is some(now)
+        and now.patch.left == before.swapped_start(id, first, second)
+        and now.patch.right - now.patch.left == was.patch.right - was.patch.left
+        and now.patch.bottom == was.patch.bottom
+        and now.patch.top == was.patch.top
+        and identical(now.design, was.design)
+    })
+}
+
 // Has each of two panels start where the other did.
 pub fn Wall.swap_panels(edit self, first: Id, second: Id) {
   require first != second and @panels.has(first) and @panels.has(second)
+  claim succeeds == (old self).has_room_to_swap(first, second)
+  claim if fails { identical(self, old self) } else { @is_swap_of(old self, first, second) }
 
   one = @panels[first].starting_at(@panels[second].patch.left)
   other = @panels[second].starting_at(@panels[first].patch.left)
@@ -149,9 +196,26 @@ pub fn Wall.swap_panels(edit self, first: Id, second: Id) {
   trial.remove_panel(first)
   trial.remove_panel(second)
   trial.put_panel(first, one) catch conflict { fail Blocked { panel: one, conflict } }
+  prove every id: Id {
+    trial.panels.get(id)
+      == if id == first { some(one) } else if id == second { none } else { @panels.get(id) }
+  }
+
+  prove if @fits_after_swap(second, first, second) { trial.is_free(other.patch, second) }
   trial.put_panel(second, other) catch conflict { fail Blocked { panel: other, conflict } }
   @panels[first] = one
   @panels[second] = other
+}
+
+// A swap can always be made again, with either panel chosen, and that puts the wall back.
+pub proof fn swapping_again_restores(wall: Wall, once: Wall, twice: Wall, first: Id, second: Id) {
+  require wall.panels.has(first)
+    and wall.panels.has(second)
+    and once.is_swap_of(wall, first, second)
+  claim once.has_room_to_swap(first, second) and once.has_room_to_swap(second, first)
+  claim if twice.is_swap_of(once, first, second) or twice.is_swap_of(once, second, first) {
+    twice == wall and twice.panels.keys() == wall.panels.keys()
+  }
 }
 
 // Adds the door, or replaces the one that has this id.
