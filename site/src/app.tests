@@ -1,11 +1,13 @@
 import test_tabs { css, open_tab, role }
 import ./helpers {
-  contains, enter, enter_box, mark_in_example, marking, open_street, plain_street, with_small_boxes,
+  contains, cursor_places, enter, enter_box, mark_in_example, marking, open_street, plain_street,
+  with_small_boxes,
 }
 import ./rules/lane { Eyesight, Lane }
 import ./rules/obstacle { Obstacle }
-import ./rules/street { most_lanes, most_obstacles }
-import ./rules/wall { longest_wall, tallest_wall }
+import ./rules/sight { Patch }
+import ./rules/street { Street, most_lanes, most_obstacles }
+import ./rules/wall { Design, Panel, Wall, longest_wall, tallest_wall }
 
 with test_tabs
 
@@ -42,14 +44,18 @@ test "nor does anything break on a marked panel" {
   with_small_boxes().run_random_steps(80)
 }
 
-test "the largest street that can be entered is measured" {
-  set_time_limit(120s)
+fn largest_street() -> Street {
   var street = plain_street(List.filled_by(most_obstacles, i => Obstacle(:tree, i * 250)))
   street.wall.resize(longest_wall, tallest_wall)
   street.lanes =
     List.filled_by(most_lanes, i => Lane("Lane {i}", :walk, :both, i * 700, 700, 100_000))
   street.eyesight = Eyesight { slant: 5, range: 20_000 }
-  tab = open_street(street)
+  street
+}
+
+test "the largest street that can be entered is measured" {
+  set_time_limit(120s)
+  tab = open_street(largest_street())
   enter(tab, "Top", "20")
   tab.click(marking)
   enter_box(tab, :picture, "0, 1, 3, 4")
@@ -59,4 +65,21 @@ test "the largest street that can be entered is measured" {
   expect tab.count(css(".chart .profile")) == 16 and tab.count(css(".footprint")) == 400
   tab.click(role(:tab, "Obstacles"))
   expect tab.is_disabled("Add a tree")
+}
+
+test "two panels are swapped on the largest street, where the wall has no spare stretch" {
+  set_time_limit(120s)
+  var street = largest_street()
+  design = copy street.wall.panels[0].design
+  street.wall = Wall(longest_wall, tallest_wall)
+  for id in 0..200 {
+    patch = Patch { left: id * 500, right: id * 500 + 500, bottom: 100, top: 300 }
+    street.wall.put_panel(id, Panel { patch, design: Design { ..design, name: "No. {id}" } })
+  }
+
+  tab = open_street(street)
+  tab.scroll_by(css(".travelers"), 0.0, 20_000.0)
+  tab.press_in("Swap “No. 0” and “No. 199” at 995 m", "enter")
+  expect cursor_places(tab) == ["995 m", "1000 m"]
+  expect tab.is_focused("Swap “No. 0” and “No. 199” at 0 m")
 }
