@@ -56,7 +56,9 @@
   .results td:first-child { max-width: 16vw }
   .results :is(th, td) { padding-inline: 0.15rem }
   .travelers :is(th, td):last-child { padding-inline-start: 1rem }
-  .panels td + td { padding-inline-start: 0.6rem }
+  .panels .link { min-width: 5rem; justify-content: start; overflow-wrap: anywhere }
+  .panels td + td { padding-inline-start: 0.4rem }
+  .panels td:last-child { padding-inline-end: 0.3rem }
 }
 
 .panels .chosen { color: var(--primary-text); font-weight: 600 }

@@ -33,7 +33,7 @@ const columns = [
   column("time", "Average view", numeric: true),
   column("picture", "Picture seen for", numeric: true),
   column("readers", "Read by", numeric: true),
-  actions_column("Swap with the chosen panel"),
+  actions_column("Swap with the chosen panel", width: 72),
 ]
 
 fn listed(id: Id, panel: Panel) -> Listed {

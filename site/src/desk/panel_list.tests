@@ -215,3 +215,22 @@ test "a number that's still being typed is entered before the swap, and not afte
   tab.click("Undo")
   expect tab.value("Letter height") == "45" and cursor_places(tab) == ["140 m", "147 m"]
 }
+
+test "the last column is whole at any width, beside a long name and long figures" {
+  set_time_limit(120s)
+  tab = choose_in_example("Semillas")
+  tab.type("Name", "Huitzilopochtli y Coyolxauhqui")
+  for (field, text) in [("Letter height", "150"), ("Width", "12.35"), ("Starts at", "261.75")] {
+    enter(tab, field, text)
+  }
+
+  tab.click("Move it here")
+  for width in [320, 390, 768, 992, 1024, 1440] {
+    tab.resize(width, 1000)
+    expect not tab.overflows_horizontally(css(".panels"))
+    contents = tab.bounding_boxes(css(".panels td:last-child :is(button, .chosen)"))
+    for index, cell in tab.bounding_boxes(css(".panels td:last-child")) {
+      expect contains(cell, contents[index])
+    }
+  }
+}
