@@ -37,6 +37,8 @@ Lengths are whole centimeters, and the sight lines use exact fractions. The proo
 | Each lane sees a box for at least as long as the whole panel | That holds for its whole time and its longest look. The trip calls a box whole just if it's in view and nothing hides any of it. | |
 | An offered height does as it says | Once it's pressed, the score has just the figure that was offered, which is more readers or at least 0.2 s more. The box keeps its size and its place along the panel, and doesn't overlap the other. No height that's tried and is a gain beats it, by the figure, then nearness, then height. There's an offer just if there's such a height, and words that don't fit get none. | That the button shows that offer and makes that move |
 | No panel on the wall overlaps a door or another panel | Every change to the wall keeps this. A panel, a door or a new size is refused just if it would break that or leave something off the wall, and then nothing changes. No change touches the other doors and panels. | What's blamed when a door or a size is refused |
+| A swap changes nothing but where those two panels start | Each starts where the other did, with its own width, heights, design and boxes. The wall's size, its doors, its other panels and the order that they're saved in stay as they were. It's refused just if either would leave the wall, or share a centimeter with a door, a third panel or the other's new place, and then nothing changes. | What's blamed when it's refused. That the button swaps its row with the chosen panel, and where the cursors go |
+| Swapping the same two again puts the wall back | After a swap there's always room to swap them again, whichever is chosen, and that gives the same wall with its panels in the same order. | That the downloaded file is the same text |
 
 A file or a saved street is checked against the wall's rules as it's read, and refused if it breaks one. That's a check at run time, as are the limits on each number, and that the chart's rows are equally long.
 

@@ -22,6 +22,10 @@ pub view Help(on.close) {
         "The numbered outlines are free stretches nearby with more readers, or as many and a longer view. Moving the cursors never moves a panel until you say so."
       </li>
       <li>
+        <strong>"Swap two panels. "</strong>
+        "Choose one, and press “Swap” in the other's row of “All the panels”. Each starts where the other did, if there's room."
+      </li>
+      <li>
         <strong>"Mark the picture and words. "</strong>
         "That switch gives each a box of its own, to drag or type within the panel. A box offers a better height if there is one."
       </li>
