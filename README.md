@@ -22,27 +22,54 @@ The street is saved in the browser, and can be downloaded or opened as a file. T
 
 ## The rules
 
-Lengths are whole centimeters, and the sight lines use exact fractions. The proofs are about the functions in site/src/rules, for calls that return. That the page gives them the right street and shows their answers is only tested.
+These are proved for every street, apart from what's listed under "What's only tested". The proofs are about the calculations in site/src/rules, whenever they give an answer. Lengths are whole centimeters, and the sight lines use exact fractions. The terms are explained in the sections after this one.
 
-| Rule | What's proved | What's only tested |
-|-|-|-|
-| A panel is wholly visible only while no obstacle hides any of it | A centimeter of the way counts just if both ends of the panel are in view, and no sight line from there to any point of it touches an obstacle's boxes. So nothing hidden is counted, and nothing is called hidden when it isn't. The boxes have the measurements that were entered, and the time is exactly what you'd get by checking each centimeter by itself. | How far ahead and behind a traveler can see, which comes from angles in floats. The trip's "Seen whole for … so far" |
-| Words need one unbroken look | A lane can read a panel just if its words fit, and one unbroken clear look at it, or at the words' box if it's marked, from near enough, lasts the time that's needed. Each other verdict gives the true reason, and the longest look is the longest. | How near is near enough, and counting the words |
-| Nobody reads letters that don't fit | If the layout says that the words don't fit, "Can be read by" has nobody, no lane's verdict is "Can read it", and no suggestion has a reader. A lane says "Letters don't fit" just if there are such words and it ever sees the panel whole, or their box if it's marked. Words fit their box just as they would a "Lettering only" panel of its size. The time for which a panel is wholly visible doesn't depend on its design or its boxes. The height that the warning offers fits, and no taller one up to 5 m does. It offers none only if nothing from 5 cm up fits. | The layout's measurements and wrapping. That the suggestions are just those of a panel with no words |
-| The figures add up | Each lane counts once for each way that it flows. "Can be read by" is the people of the lanes that can read it, and the averages, of the panel and of its picture's box, weigh each lane by its people. Each strip of the chart is the whole time of a half meter that's on the wall, and never more than an empty street's. The overview's band is the share of that which is left. | Rounding them down to show them |
-| Adding an obstacle never increases viewing time | That holds for each lane and direction's whole time, longest look and time to read, of a panel or a box, for the average, for "Picture seen for", for "Can be read by", and for every strip of the chart and the overview's band. | The trip's time so far |
-| A suggestion keeps the panel's exact width, and never overlaps a door or another panel | It has the same width and heights, is on the wall and within the radius, and shares no centimeter with a door or any other panel. Its figures are those of that stretch, and beat the present ones unless the present place is taken. There are three at most, which are separate, with the best first. | |
-| No stretch that's tried is passed over, and "no room" is true | No stretch that's tried beats the first suggestion, or the present free place if there's none. One that would be an improvement is left out only if it overlaps a suggestion that's as good, or there are three that are. "No room", for a panel or a new door, means none at any centimeter. | That a new door goes at the nearest free meter |
-| A box is always inside its panel | Whatever size the panel has, and whatever was saved. It shrinks only if it must, slides no farther than it must, and is where it was left whenever there's room. Editing one box doesn't change the other, and the switch changes neither. | Where the boxes start, which of them are shown, the overlap warning, and that the page keeps a squeezed box's old place until it's edited |
-| Each lane sees a box for at least as long as the whole panel | That holds for its whole time and its longest look. The trip calls a box whole just if it's in view and nothing hides any of it. | |
-| An offered height does as it says | Once it's pressed, the score has just the figure that was offered, which is more readers or at least 0.2 s more. The box keeps its size and its place along the panel, and doesn't overlap the other. No height that's tried and is a gain beats it, by the figure, then nearness, then height. There's an offer just if there's such a height, and words that don't fit get none. | That the button shows that offer and makes that move |
-| No panel on the wall overlaps a door or another panel | Every change to the wall keeps this. A panel, a door or a new size is refused just if it would break that or leave something off the wall, and then nothing changes. No change touches the other doors and panels. | What's blamed when a door or a size is refused |
-| A swap changes nothing but where those two panels start | Each starts where the other did, with its own width, heights, design and boxes. The wall's size, its doors, its other panels and the order that they're saved in stay as they were. It's refused just if either would leave the wall, or share a centimeter with a door, a third panel or the other's new place, and then nothing changes. | What's blamed when it's refused. That the button swaps its row with the chosen panel, and where the cursors go |
-| Swapping the same two again puts the wall back | After a swap there's always room to swap them again, whichever is chosen, and that gives the same wall with its panels in the same order. | That the downloaded file is the same text |
+### Seeing and reading
 
-A file or a saved street is checked against the wall's rules as it's read, and refused if it breaks one. That's a check at run time, as are the limits on each number, and that the chart's rows are equally long.
+- **A panel is wholly visible only while no obstacle hides any of it.** Its time is what you'd get by checking each centimeter of the traveler's way. A centimeter counts exactly when both ends of the panel are in view, and no sight line to any point of it touches an obstacle, at the size that was entered. "Longest look" is the longest unbroken part of that time. Neither depends on the panel's design.
+- **Adding an obstacle never increases viewing time.** It raises no time in "Who sees it", no average, no share of readers, and no part of the chart or of the gold band above the wall.
+- **Words need one unbroken look.** A lane can read them exactly when they fit, and one clear look from near enough lasts the time that they need. That's a look at the whole panel, or at the words' box if it's marked. Every other verdict gives a true reason.
+- **Nobody reads letters that don't fit,** in any figure, verdict or suggestion. Each lane that ever sees the panel whole, or the words' box if it's marked, says "Letters don't fit". The warning offers the tallest letters that fit, from 5 cm to 5 m, if any do.
+- **The figures add up.** Each lane counts once for each way that it flows. "Can be read by" is the people of the lanes that can read it, and the averages weigh each lane by its people.
+- **The chart shows how long each half meter of wall is wholly visible,** which is never longer than in an empty street. The gold band is the share of an empty street's time that the obstacles leave.
 
-Saving, the replaced streets, Undo, two tabs, the drawings and all the controls are only tested. The page tests compare figures and shapes with answers that were worked out by hand, for the plain street in site/src/helpers.tests. On generated streets, the clear runs are also compared with rays cast in floats, the suggestions with a look at every centimeter for room, and the offered heights with moving the box and reading its figure. On tours of the example at many widths and zooms, tests check that no cursor's line crosses text, that each ruler label is whole or left out, and that the suggestions' numbers are whole and clear of each other.
+### Placing panels
+
+- **No panel on the wall overlaps a door or another panel.** A panel, a door or a new size of wall is refused exactly when it would break that rule, or leave something off the wall. Then nothing changes. Placing or removing one thing leaves the others alone.
+- **A suggestion keeps the panel's exact width and heights, and never overlaps a door or another panel.** It's on the wall and within the chosen distance, and shows that stretch's own figures. It's better than the present place, unless that place is taken. There are three at most, with the best first, and they don't overlap.
+- **No better stretch is missed, among those that are tried.** The page tries every half meter, and each place that's flush with a door, a panel or an end. A better one is left out only if it overlaps a suggestion that's at least as good, or there are three that are.
+- **"No room" is true to the centimeter,** for a panel within the chosen distance, and for a new door anywhere on the wall.
+- **A swap changes nothing but where those two panels start.** Each starts where the other did. It's refused exactly when either would then leave the wall, or overlap a door or any panel, and then nothing changes.
+- **Swapping the same two again puts the wall back.** There's always room for that, whichever of them is chosen.
+
+### The boxes of a marked panel
+
+- **A box is always inside its panel.** It shrinks or slides only as far as it must, and is where it was left whenever there's room. Editing one box doesn't change the other, and switching them off and on changes neither.
+- **Each lane sees a box for at least as long as the whole panel,** in all and at one look.
+- **"Go past it" calls a panel or a box whole** exactly when it's in view and nothing hides any of it.
+- **Words fit their box** just as they would a "Lettering only" panel of its size.
+- **An offered height does as it says.** Pressing it gives just the figure that was offered, which is more readers for the words, or at least 0.2 s more for the picture. The box keeps its size and its place along the panel, and doesn't overlap the other. Words that don't fit get no offer.
+- **The offer is the best of the heights that are tried,** and there's one whenever any of them is a gain. The figures for the heights that aren't offered are only tested.
+
+### What's only tested
+
+Several rules rest on these, and the proofs take them as given:
+
+- **How far travelers can see, and how far letters carry.** Both are measured along the ground, so a panel that's high up counts as no farther off.
+- **How many words there are, and whether letters of a given height fit.**
+- **That the page gives the calculations the right street and panel, and shows their answers,** rounded down. That takes in all the drawings and controls.
+
+These are only tested too:
+
+- Saving, downloading, the replaced streets, a new panel's design, Undo and two tabs.
+- "Seen whole for … so far", in "Go past it".
+- What a message blames when a door, a wall's size or a swap is refused, and that a new door goes at the nearest free meter.
+- Where the boxes start, which of them are shown, the warning that they overlap, and that a squeezed box's old place is kept until it's edited.
+- That words which don't fit get the same suggestions as no words.
+
+A file or a saved street is checked as it's read, and refused if it breaks one of the wall's rules. That's a check at run time, as are the limits on each number, and that the chart's rows are equally long.
+
+The page tests compare figures and shapes with answers that were worked out by hand, for the plain street in site/src/helpers.tests. On generated streets, the clear runs are also compared with rays cast in floats, the suggestions with a look at every centimeter for room, and the offered heights with moving the box and reading its figure. On tours of the example at many widths and zooms, tests check that no cursor's line crosses text, that each ruler label is whole or left out, and that the suggestions' numbers are whole and clear of each other.
 
 ## The picture's box and the words' box
 
