@@ -37,3 +37,37 @@ Each starts from the example street.
 - **Should words that are joined by marks count as one?** README.md says that they do. So "ni-una-menos" needs a look of 1.4 s where three words need 2.0 s, which can overstate its readers.
 - **Should a tab that's behind be kept from saving over a new panel's design?** It does so without a word if it never heard of the other tab's design, though the street is guarded against that. I only saw it by writing to storage unheard. A frozen tab and the Back button both caught up in Chromium.
 - **The limits that README.md lists are as it says.** A browser that was killed a second after a change hadn't written it to disk, and two doors can be put in the same place. On the example, a search every 10 cm found no more readers than the half meters do, and at most 0.03 s more.
+
+## 2027-01-09, a second look, at c48c4c4
+
+I drove the built page in Chromium, from 320 to 1440 px wide, and looked where the review above didn't. The code hasn't changed since, so its four bugs are still open, and these are numbered on from them.
+
+- **Boxes, the chart and the trip.** On 60 generated streets with a marked panel, 164 rows of "Who sees it", 820 strips of the chart, 656 readings of "Go past it" and 120 searches for a better height (38 with an offer) agreed with a separate model. "Play" keeps real time. I also looked at the traveler's view of a full wall.
+- **Typing.** Ctrl+Z inside fields, going back to an earlier entry, a dead key's accent, and a number that's still being typed as a tab or a button is pressed.
+- **Other controls.** Sorting the tables, double clicks, a pinch that begins as a drag, and a drag that's let go off the stage. About 5,000 random clicks, drags, keys and reloads in two tabs, by mouse and emulated touch, gave no panic, and the list of panels always matched what was saved.
+- **Saving.** Storage that's blocked, a saved street that can't be read (a copy stays in storage), a file with a byte order mark, and a full "New street" menu.
+- **The limits.** With "Farthest look" at 200 m and "Shallowest angle" at 5°, as well as 8 lanes and 400 obstacles, a change took under 2 s.
+
+### Bugs, worst first
+
+Each starts from the example street.
+
+5. **Ctrl+Z in a field writes one panel's words on another.**
+   - Input: choose Jaguar, select all of its words, and press Backspace. Choose Ofrenda, click in "Words" or "Letter height", and press Ctrl+Z.
+   - Right: Jaguar gets its words back, or nothing happens. Ofrenda was never edited, so there's nothing to undo on it.
+   - Seen: Ofrenda's words become "Viven en la memoriaAquí seguimos", and its readers go from 100% to 0%. That's saved, and Jaguar stays blank. Clearing Jaguar's name in the same way gives a panel called "OfrendaJaguar".
+6. **One Undo takes back two separate edits, and the wording between them is lost.**
+   - Input: choose Jaguar, and change its words to "Ni una menos". Choose Ofrenda, choose Jaguar again, and change its words to "Ya basta". Press the Undo button.
+   - Right: "Ni una menos". That edit was finished and saved before another panel was chosen, and README.md says that the last 200 changes can be undone.
+   - Seen: "Aquí seguimos", with Undo disabled. Redo gives "Ya basta", so neither reaches "Ni una menos". The street's name does the same across two visits to the Wall tab.
+7. **The traveler sees bare wall where the next panel is.**
+   - Input: move Jaguar to 99.5 m, so that it ends half a meter before Quinto sol. Choose Quinto sol, and in "Go past it" choose "Near sidewalk →". Press "Play", or put the slider halfway.
+   - Right: Jaguar fills the left of the picture, since the walker is right beside it. README.md says that the trip is seen through their eyes.
+   - Seen: that part of the wall is blank for the first 87% of the trip, and then Jaguar appears all at once. On a full wall it happens both ways along the near sidewalk. No figure is affected.
+
+### For the owner to decide
+
+- **Should a height that's offered for a place that's only being tried change the panel on the wall?** Mark Jaguar, and enter a letter height of 30 cm and a top of 2 m for the words' box, which gives 67%. Try a start of 150 m, press "Move the words up to 2.4 m: read by 87%", and then "Go back". Jaguar is still at 140 m, but now has 25%.
+- **Should looking through a full "New street" menu cost a street?** With ten kept and an edited street open, open the oldest, press Undo and reload. The oldest is gone for good, and the menu has a copy of the open street in its place. Versions that differ only in words or places all have the same label, so opening them is the only way to tell them apart.
+- **Should a new panel keep its size as well as its design?** Press "New", type some words, and enter a start of 176 m and a width of 14 m. Choose Quinto sol, and press "New". The words are back, but on a panel that's 6 m wide.
+- **Should a tap on the chart show its seconds?** On a phone, a tap moves the cursors, and a still finger shows nothing. The seconds show only while a finger is panning the wall.
