@@ -216,6 +216,11 @@ pub fn enter(tab: BrowserTab, field: Str, text: Str) {
   tab.press("enter")
 }
 
+pub fn clear(tab: BrowserTab, field: Str) {
+  tab.press_in(field, "ctrl+a")
+  tab.press("backspace")
+}
+
 // Changes what the example's stage shows in many ways, and calls `check` after each. The hint shows
 // for the first half, and then a click puts it away.
 pub fn tour_stage(seed: Int, check: fn(BrowserTab)) {

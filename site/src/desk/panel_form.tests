@@ -1,7 +1,7 @@
 import test_tabs { css, wait }
 import ../helpers {
-  choose_in_example, cursor_places, enter, enter_box, figures, kiosk, marking, open_street,
-  plain_street,
+  choose_in_example, clear, cursor_places, enter, enter_box, figures, kiosk, marking, open_street,
+  plain_street, saved_street,
 }
 import ../rules/obstacle { Obstacle }
 
@@ -133,4 +133,29 @@ test "the Picture field has room for Lettering only, and the fields beside it st
   (picture, letters) = (tab.bounding_box("Picture"), tab.bounding_box(css(".design .input")))
   expect picture.width >= 124.0 and (picture.y - letters.y).abs() < 2.0
   expect tab.bounding_box("Name").width > 100.0 and not tab.overflows_horizontally(css("html"))
+}
+
+test "Ctrl+Z doesn't write what was cleared from one panel on the next" {
+  set_time_limit(120s)
+  (cleared, undone_in) = each(("Words", "Words"), ("Words", "Letter height"), ("Name", "Name"))
+  tab = choose_in_example("Jaguar")
+  clear(tab, cleared)
+  tab.click("Ofrenda")
+  tab.click(undone_in)
+  tab.press("ctrl+z")
+  for _ in 0..2 {
+    expect tab.value("Words") == "Viven en la memoria" and tab.value("Name") == "Ofrenda"
+    expect figures(tab)[1] == "100%"
+    tab.reload()
+    tab.click("Ofrenda")
+  }
+}
+
+test "Ctrl+Z brings back words that have just been cleared, and they can be cleared again" {
+  tab = choose_in_example("Jaguar")
+  clear(tab, "Words")
+  tab.press("ctrl+z")
+  expect saved_street(tab).wall.panels[3].design.lettering.words == "Aquí seguimos"
+  tab.press("ctrl+shift+z")
+  expect saved_street(tab).wall.panels[3].design.lettering.words == ""
 }
