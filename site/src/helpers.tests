@@ -120,6 +120,11 @@ pub fn open_street(street: Street) -> BrowserTab {
   tab
 }
 
+pub fn open_as_file(tab: BrowserTab, street: Street) {
+  tab.add_file("street.json", "application/json", json.encode(street).bytes)
+  tab.type(css("input[type=file]"), "street.json")
+}
+
 pub fn open_on_phone() -> BrowserTab {
   tab = open_blank_tab()
   tab.add_touch_screen()

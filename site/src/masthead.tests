@@ -1,6 +1,6 @@
 import json
 import test_tabs { BrowserTab, css, open_tab, role }
-import ./helpers { cursor_places, figures, kiosk, open_street, plain_street, saved_street }
+import ./helpers { cursor_places, figures, kiosk, open_as_file, open_street, plain_street, saved_street }
 
 with test_tabs
 
@@ -47,9 +47,7 @@ type Replacement = bare | example | file
 
 fn replace_street(tab: BrowserTab, replacement: Replacement) {
   if replacement == :file {
-    theirs = Street { ..plain_street(), name: "Calle Dos" }
-    tab.add_file("street.json", "application/json", json.encode(theirs).bytes)
-    tab.type(css("input[type=file]"), "street.json")
+    open_as_file(tab, Street { ..plain_street(), name: "Calle Dos" })
   } else {
     tab.click("New street")
     tab.click(if replacement == :bare { "A bare wall" } else { "The example street" })
