@@ -20,6 +20,8 @@ It's written in Stet, whose pages are experimental. It has no server, and has be
 
 The street is saved in the browser, and can be downloaded or opened as a file. The last 200 changes can be undone, until the page is reloaded or another tab changes the street. When a new street or a file takes a street's place, it's kept in the "New street" menu, which holds the last ten. A tab that has missed another's change catches up, and doesn't make its own.
 
+Inside a field, Ctrl+Z and Ctrl+Shift+Z only undo and redo what was typed for the panel, obstacle, lane or street that's shown. That typing is forgotten when the form shows another, and after the page's Undo or Redo or another tab's change.
+
 ## The rules
 
 These are proved for every street, apart from what's listed under "What's only tested". The proofs are about the calculations in site/src/rules, whenever they give an answer. Lengths are whole centimeters, and the sight lines use exact fractions. The terms are explained in the sections after this one.
@@ -62,6 +64,7 @@ Several rules rest on these, and the proofs take them as given:
 These are only tested too:
 
 - Saving, downloading, the replaced streets, a new panel's design, Undo and two tabs.
+- That typing or undoing in one thing's fields never changes another.
 - "Seen whole for … so far", in "Go past it".
 - What a message blames when a door, a wall's size or a swap is refused, and that a new door goes at the nearest free meter.
 - Where the boxes start, which of them are shown, the warning that they overlap, and that a squeezed box's old place is kept until it's edited.

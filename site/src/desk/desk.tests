@@ -99,3 +99,13 @@ test "nor can it on the next new design, once another tab has added this one" {
   tab.store(:local, "draft", "\{}")
   expect_no_typing_to_undo(tab, :panel)
 }
+
+test "a field keeps the focus through another tab's change, and takes it from nothing else" {
+  tab = open_form(:panel)
+  tab.focus("Words")
+  tab.store(:local, "street", json.encode(plain_street()))
+  tab.press("!")
+  expect saved_street(tab).wall.panels[0].design.lettering.words == "Viva la vida!"
+  tab.press_in("Picture", "ctrl+z")
+  expect tab.value("Words") == "Viva la vida" and tab.is_focused("Picture")
+}

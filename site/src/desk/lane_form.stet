@@ -5,6 +5,7 @@ import ../rules/street { most_lanes }
 import ../state/bookmark { bookmark }
 import ../state/plan
 import ../units { meters }
+import ./field { Field }
 import ./number_field { NumberField }
 
 table lane_name(mode: Mode) -> Str {
@@ -76,7 +77,7 @@ view LaneFields(index: Size, shown: Lane, on.remove) {
     <div class="fields">
       <label>
         "Name"
-        <input
+        <Field
           maxlength="30"
           value={shown.name}
           on.input={update(Lane { ..shown, name: value }, field: "lane {index}")}

@@ -2,6 +2,7 @@
 // one.
 import widgets/toasts
 import ../units { decimal, read_decimal }
+import ./field { Field }
 
 // A number is held as a whole count of its smallest step, such as centimeters for meters.
 pub table Unit | symbol: Str | places: Int {
@@ -38,7 +39,7 @@ pub view NumberField(
   <label>
     <span class="label">{label}</span>
     <span class="input">
-      <input
+      <Field
         aria-label={if group == "" { label } else { "{group}: {label}" }}
         inputmode={if low < 0 { "text" } else { "decimal" }}
         value={decimal(number, unit.places)}

@@ -10,6 +10,7 @@ import ../state/readings
 import ../state/scroll
 import ../units { seconds }
 import ./box_form { BoxForm }
+import ./field { Field }
 import ./nearby { Nearby }
 import ./number_field { NumberField }
 import ./placement { Placement }
@@ -30,7 +31,7 @@ view DesignFields(design: Design) {
 
   <label>
     "Words"
-    <input
+    <Field
       aria-label="Words"
       maxlength="200"
       placeholder="What it says, if anything"
@@ -56,7 +57,7 @@ view DesignFields(design: Design) {
   <div class="fields design">
     <label>
       "Name"
-      <input
+      <Field
         maxlength="40"
         value={design.name}
         on.input={cursors.set_design(Design { ..design, name: value }, field: "name")}

@@ -5,6 +5,7 @@ import ../rules/wall { Door, Id, WallHeight, WallLength, longest_wall, tallest_w
 import ../state/plan
 import ../state/scroll
 import ../units { meters }
+import ./field { Field }
 import ./number_field { NumberField }
 import ./placement { describe }
 
@@ -32,7 +33,7 @@ pub view WallForm() {
   <div class="stack">
     <label>
       "Street"
-      <input
+      <Field
         maxlength="60"
         value={plan.street.name}
         on.input={plan.change(it => it.name = copy value, field: "street")}

@@ -31,7 +31,9 @@ var stand_in = Panel { patch: first_patch, design: new_design }
 data Draft { design: Design? = none }
 Draft is Json
 
-live draft = storage.slot("draft", Draft {})
+// Each design that another tab saves may be a different one.
+var drafts_heard = 0
+live draft = storage.slot("draft", Draft {}, on.outside_change: @drafts_heard += 1)
 
 // How the design would be if the drag of a box ended now. It lapses if another tab changes it.
 data Trial { from: Design, to: Design }
@@ -39,6 +41,9 @@ var trial: Trial? = none
 
 pub live picked = if @last_picked is some(id) { plan.wall.panels.get(id) } else { none }
 pub live picked_id = if @picked is none { none } else { @last_picked }
+
+// Tells the design that's shown from any other in this edition of the street.
+pub live subject = if @picked_id is some(id) { "panel {id}" } else { "draft {@drafts_heard}" }
 
 // The cursors are on the picked panel until they're moved, and again if it's changed under them.
 live moved_to = if @last_move is some(made) and made.from == @picked?.patch {

@@ -20,7 +20,7 @@ pub live replaced = @store.value.streets
 // There's no need to ask first, since the street that was here is kept.
 pub fn switch_to(next: Street) {
   before = copy plan.saved
-  if not plan.change(it => it = copy next) { return }
+  if not plan.replace_street(next) { return }
 
   // The menu offers these two anyway.
   if before != example.bare_street() and before != example.example_street() {

@@ -17,6 +17,10 @@ var typing_in: Text? = none
 // How the street would be if a drag that's under way ended now.
 var trial: Street? = none
 
+// This goes up whenever another street, or another version of it, is put in this one's place. The
+// same id or index may then stand for something else.
+pub var edition = 0
+
 pub live saved = @store.value
 pub live street = @trial else @saved
 pub live wall = @street.wall
@@ -41,6 +45,12 @@ pub fn change<E>(make_change: fn(edit Street) fails E, field: Text? = none) -> i
   if field is none or field != @typing_in { @history.record(before) }
   (@typing_in, @trial) = (field, none)
   true
+}
+
+pub fn replace_street(next: Street) -> Bool {
+  is_done = change(it => it = copy next)
+  @edition += 1
+  is_done
 }
 
 // Shows a change without saving it, in place of any other that's being tried.
@@ -68,6 +78,7 @@ pub fn go_forward() {
 
 fn restore(version: Street) {
   @typing_in = none
+  @edition += 1
   _ = save(version)
 }
 
@@ -95,5 +106,6 @@ fn save(next: Street) -> Bool {
 fn forget_history() {
   @typing_in = none
   @trial = none
+  @edition += 1
   @history.clear()
 }
