@@ -1,6 +1,7 @@
 import test_tabs { BrowserTab, css, open_tab }
 import ../helpers {
-  click_along, cursor_places, enter, open_street, plain_street, pull_along, saved_panels,
+  choose_in_example, click_along, cursor_places, enter, open_street, plain_street, pull_along,
+  saved_panels,
 }
 
 with test_tabs
@@ -149,4 +150,43 @@ test "undoing a change of street doesn't measure a panel at the size of the othe
   tab.press_in("Both cursors", "right")
   tab.click("Undo")
   expect tab.value("Name") == "Sol" and cursor_places(tab) == ["30 m", "34 m"]
+}
+
+fn add_zapata() -> BrowserTab {
+  tab = choose_in_example("Jaguar")
+  tab.click("New panel")
+  tab.type("Words", "Tierra y libertad")
+  tab.type("Name", "Zapata")
+  enter(tab, "Starts at", "160")
+  tab.click("Add it to the wall")
+  tab
+}
+
+test "a design whose adding is undone is still under New, after another change or a reload" {
+  set_time_limit(120s)
+  tab = add_zapata()
+  tab.click("Undo")
+  if each(false, true) {
+    tab.reload()
+  } else {
+    tab.click("Jaguar")
+    enter(tab, "Starts at", "152")
+    tab.click("Move it here")
+  }
+
+  tab.click("New panel")
+  expect design_shown(tab)[..2] == ["Tierra y libertad", "Zapata"] and saved_panels(tab).size == 6
+}
+
+test "Redo takes the design back to the wall, and Undo leaves one that's been begun since" {
+  tab = add_zapata()
+  tab.click("Undo")
+  tab.click("Redo")
+  tab.click("New panel")
+  expect design_shown(tab)[..2] == ["", "New panel"] and saved_panels(tab).size == 7
+  tab.type("Words", "Hola")
+  tab.click("Undo")
+  expect design_shown(tab)[..2] == ["Hola", "New panel"] and saved_panels(tab).size == 6
+  tab.click("Redo")
+  expect design_shown(tab)[..2] == ["Hola", "New panel"] and saved_panels(tab).size == 7
 }
