@@ -13,7 +13,7 @@ It's written in Stet, whose pages are experimental. It has no server, and has be
 
 - **Enter the street** in the Wall, Lanes and Obstacles tabs, or begin with the example. Obstacles can be dragged any way on the map, with a mouse or a finger. It ends 10 m beyond the wall. One that's farther off can still hide it, so type its place.
 - **Drag the wall** to pan it, and zoom with the buttons, a pinch, or Ctrl and the wheel. Point at the chart to read its seconds.
-- **Measure** by clicking a panel or dragging the two cursors. The page says how long that stretch is wholly visible and who can read its words, and outlines up to three better stretches nearby. One that's off the view has its number at that edge, with an arrow, and a click there goes to it. A panel moves only when you press "Move it here" or "Swap". A new panel's design is kept until it's added to the wall, and "New" goes back to it.
+- **Measure** by clicking a panel or dragging the two cursors. The page says how long that stretch is wholly visible and who can read its words, and outlines up to three better stretches nearby. One that's off the view has its number at that edge, with an arrow, and a click there goes to it. A panel moves only when you press "Move it here" or "Swap". A new panel's design is kept until it's added to the wall, and "New" goes back to it. If the adding is undone, the design is kept again, unless another has been begun, which stays instead. A blank one doesn't count as begun. Redo leaves "New" blank, unless the design that's waiting differs from that panel's.
 - **Mark the picture and words** to give each a box of its own, and have them judged where they're painted. Each box offers a better height, if there is one.
 - **Swap two panels** by choosing one, and pressing "Swap" in the other's row of "All the panels".
 - **Go past it** with any traveler, in real time and through their eyes.

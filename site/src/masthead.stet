@@ -23,8 +23,8 @@ pub fn run(chosen: Action) {
   hand.abandon()
   before = cursors.patch
   match chosen {
-    :undo => plan.go_back()
-    :redo => plan.go_forward()
+    :undo => cursors.undo()
+    :redo => cursors.redo()
   }
 
   if cursors.patch != before { scroll.show_cursors() }

@@ -122,12 +122,25 @@ pub fn place() {
   is_new = @picked is none
   id = @picked_id else unused_id(plan.wall.panels)
   panel = Panel { patch: @patch, design: @design }
+  added = if is_new { some(panel.design) } else { none }
 
   // The page is already showing what's in the way.
-  is_done = plan.change(it => it.wall.put_panel(id, panel)) catch _ { false }
+  is_done = plan.change(it => it.wall.put_panel(id, panel), added: added) catch _ { false }
   if not is_done { return }
   if is_new { @draft.set(Draft {}) }
   pick(id)
+}
+
+// A design that Undo takes off the wall is the draft again, unless another has been begun. A blank
+// one doesn't count as begun.
+pub fn undo() {
+  taken_back = plan.go_back() else return
+  @draft.change(it => if (it.design else new_design) == new_design { it.design = copy taken_back })
+}
+
+pub fn redo() {
+  added = plan.go_forward() else return
+  @draft.change(it => if it.design == added { it.design = none })
 }
 
 pub fn remove() {

@@ -17,7 +17,7 @@ fn Model.record(edit self, added: Text?) {
 
 fn press_new(tab: BrowserTab) {
   tab.click("Sol")
-  tab.click("New panel")
+  tab.click(css("[aria-label='New panel']"))
 }
 
 fn take_step(tab: BrowserTab, step: Step, number: Int, edit model: Model) {

@@ -5,11 +5,16 @@ import widgets/toasts
 import ../rules/example
 import ../rules/lane { Pass }
 import ../rules/street { Street }
+import ../rules/wall { Design }
 
 // An undo would erase what another tab has done, so the history ends when one saves.
 live store = storage.slot("street", example.example_street(), on.outside_change: forget_history())
 
-var history = undo.History<Street>.new(max_steps: 200)
+// `added` is the new design that this version put on the wall, if that's how it came about.
+data Version { street: Street, added: Design? }
+
+var history = undo.History<Version>.new(max_steps: 200)
+var last_added: Design? = none
 
 // The field that the latest change was typed in, if it was.
 var typing_in: Text? = none
@@ -35,15 +40,21 @@ pub fn name_of(pass: Pass) -> Text { "{lane_of(pass).title()} {pass.heading.arro
 
 // Makes a change as one step, or none of it if it fails. A run of typing in one field is one step.
 // Returns false if another tab got there first.
-pub fn change<E>(make_change: fn(edit Street) fails E, field: Text? = none) -> ignorable Bool
-    fails E {
+pub fn change<E>(
+  make_change: fn(edit Street) fails E,
+  field: Text? = none,
+  added: Design? = none,
+) -> ignorable Bool fails E {
   before = copy @store.value
   var next = copy before
   make_change(edit next)
   if next == before { return true }
   if not save(next) { return false }
-  if field is none or field != @typing_in { @history.record(before) }
-  (@typing_in, @trial) = (field, none)
+  if field is none or field != @typing_in {
+    @history.record(Version { street: before, added: @last_added })
+  }
+
+  (@typing_in, @trial, @last_added) = (field, none, added)
   true
 }
 
@@ -66,20 +77,23 @@ pub fn keep_trial() {
 
 pub fn drop_trial() { @trial = none }
 
-pub fn go_back() {
-  var earlier = copy @store.value
-  if @history.undo(edit earlier) { restore(earlier) }
+// Returns the design whose adding it has taken back, if any.
+pub fn go_back() -> Design? {
+  var version = Version { street: @store.value, added: @last_added }
+  taken_back = copy version.added
+  if @history.undo(edit version) and restore(version) { taken_back } else { none }
 }
 
-pub fn go_forward() {
-  var later = copy @store.value
-  if @history.redo(edit later) { restore(later) }
+// Returns the design that it has added again, if any.
+pub fn go_forward() -> Design? {
+  var version = Version { street: @store.value, added: @last_added }
+  if @history.redo(edit version) and restore(version) { version.added } else { none }
 }
 
-fn restore(version: Street) {
-  @typing_in = none
+fn restore(version: Version) -> Bool {
+  (@typing_in, @last_added) = (none, version.added)
   @edition += 1
-  _ = save(version)
+  save(version.street)
 }
 
 // A tab that was frozen hasn't heard what the others saved, so this only replaces the street that
