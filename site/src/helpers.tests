@@ -125,6 +125,18 @@ pub fn open_as_file(tab: BrowserTab, street: Street) {
   tab.type(css("input[type=file]"), "street.json")
 }
 
+// Fills Chromium's storage as another page on the same host could, but for about this many
+// characters. Stet keeps a note of its own there, of under 200, which a test can't see.
+pub fn fill_storage(tab: BrowserTab, free: Int) {
+  tab.store(:local, "filler", "")
+  used = all_stored(tab).sum(((key, text)) => key.utf16_size() + text.utf16_size())
+  tab.store(:local, "filler", "x".repeat(5 * 1024 * 1024 - 200 - used - free))
+}
+
+pub fn all_stored(tab: BrowserTab) -> List<(Text, Text)> {
+  tab.stored_keys(:local).map(key => (key, tab.stored(:local, key) else panic("it's listed")))
+}
+
 pub fn open_on_phone() -> BrowserTab {
   tab = open_blank_tab()
   tab.add_touch_screen()

@@ -1,6 +1,9 @@
 import json
 import test_tabs { BrowserTab, css, open_tab, role }
-import ./helpers { cursor_places, figures, kiosk, open_as_file, open_street, plain_street, saved_street }
+import ./helpers {
+  choose_in_example, cursor_places, figures, fill_storage, kiosk, open_as_file, open_street,
+  plain_street, saved_panels, saved_street,
+}
 
 with test_tabs
 
@@ -64,6 +67,27 @@ test "however a street is replaced, and whatever replaces that, it can be had ba
   later.click("New street")
   later.click("Calle Uno, with 2 panels and 1 obstacle")
   expect saved_street(later) == plain_street([kiosk])
+}
+
+test "with storage full, a saved street isn't replaced until there's room to keep it" {
+  set_time_limit(120s)
+  replacement = each(Replacement.bare, Replacement.file)
+  tab = choose_in_example("Jaguar")
+  tab.type("Name", "Tigre")
+  fill_storage(tab, 100)
+  replace_street(tab, replacement)
+  expect tab.value("Name") == "Tigre" and not tab.has_text(css("body"), "Opened")
+  expect tab.has_text(css("body"), "storage is full") and tab.has_text(css("body"), "“Download”")
+  tab.reload()
+  expect saved_panels(tab).has("Tigre 14000")
+
+  tab.store(:local, "filler", none)
+  replace_street(tab, replacement)
+  expect tab.has_text(css("body"), "Opened") and not saved_panels(tab).has("Tigre 14000")
+  tab.reload()
+  tab.click("New street")
+  tab.click("Calzada de los Fresnos, with 6 panels and 22 obstacles")
+  expect saved_panels(tab).has("Tigre 14000")
 }
 
 test "a replaced street's long name fits a phone's menu" {
