@@ -1,0 +1,90 @@
+import test_tabs { BrowserTab, css, open_tab, role }
+import ../helpers {
+  all_stored, fill_storage, kiosk, open_as_file, open_street, plain_street, saved_street,
+}
+
+with test_tabs
+
+const refusal = "This browser's storage is full, so your street couldn't be kept, and hasn't been replaced. “Download” makes a copy of it."
+
+type Source = bare | example | kept | file
+
+fn replace_from(tab: BrowserTab, source: Source) {
+  if source == :file {
+    return open_as_file(tab, Street { ..plain_street(), name: "Calle Dos" })
+  }
+
+  tab.click("New street")
+  tab.click(match source {
+    :bare => "A bare wall"
+    :example => "The example street"
+    else => css(".replaced")
+  })
+}
+
+fn shown_street(tab: BrowserTab) -> Street {
+  tab.click("Download")
+  json.decode<Street>(tab.downloads().reversed()[0].text())
+}
+
+fn menu(tab: BrowserTab) -> List<Text> {
+  tab.click("New street")
+  items = tab.texts(role(:menuitem))
+  tab.press("escape")
+  items
+}
+
+// The street takes about 1,000 characters, and the example 4,000. A long name only fits in storage
+// if there's some room.
+test "however little room there is, a street is either still saved or not replaced" {
+  set_time_limit(120s)
+  (source, free) = (each(Source.all), each(0, 600, 2000))
+  tab = open_street(Street { ..plain_street(), name: "Calle Cero" })
+  open_as_file(tab, plain_street([kiosk]))
+  fill_storage(tab, free)
+  tab.paste("Words", "Viva ".repeat(40))
+  (street, stored, offered) = (shown_street(tab), all_stored(tab), menu(tab))
+  expect (saved_street(tab) == street) == (free > 0)
+
+  replace_from(tab, source)
+  expect tab.is_visible(refusal) == (free < 1000)
+  if free < 1000 {
+    expect shown_street(tab) == street and menu(tab) == offered and all_stored(tab) == stored
+  } else {
+    expect shown_street(tab) != street
+    tab.reload()
+    tab.click("New street")
+    tab.click("Calle Uno, with 2 panels and 1 obstacle")
+    expect shown_street(tab) == street
+  }
+}
+
+test "with storage full, the example and the bare wall can be replaced until they're touched" {
+  tab = open_tab("/")
+  fill_storage(tab, 0)
+  replace_from(tab, :bare)
+  expect shown_street(tab) == example.bare_street()
+  replace_from(tab, :file)
+  expect shown_street(tab).name == "Calle Dos" and tab.stored(:local, "street") is none
+  replace_from(tab, :example)
+  expect shown_street(tab).name == "Calle Dos" and tab.is_visible(refusal)
+}
+
+test "a browser that allows no storage replaces any street, and has it in the menu" {
+  tab = open_tab("/")
+  tab.set_storage_full(true)
+  tab.type("Name", "Tigre")
+  street = shown_street(tab)
+  replace_from(tab, :bare)
+  expect shown_street(tab) == example.bare_street()
+  replace_from(tab, :kept)
+  expect shown_street(tab) == street
+}
+
+test "a tab that's behind puts nothing in the menu" {
+  tab = open_street(plain_street())
+  tab.store(:local, "street", json.encode(plain_street([kiosk])), is_heard: false)
+  stored = all_stored(tab)
+  replace_from(tab, :bare)
+  expect all_stored(tab) == stored and shown_street(tab) == plain_street([kiosk])
+}
