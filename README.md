@@ -18,7 +18,7 @@ It's written in Stet, whose pages are experimental. It has no server, and has be
 - **Swap two panels** by choosing one, and pressing "Swap" in the other's row of "All the panels".
 - **Go past it** with any traveler, in real time and through their eyes.
 
-The street is saved in the browser, and can be downloaded or opened as a file. The last 200 changes can be undone, until the page is reloaded or another tab changes the street. When a new street or a file takes a street's place, it's kept in the "New street" menu, which holds the last ten. A tab that has missed another's change catches up, and doesn't make its own.
+The street is saved in the browser, and can be downloaded or opened as a file. The last 200 changes can be undone, until the page is reloaded or another tab changes the street. When a new street or a file takes a street's place, it's kept in the "New street" menu, which holds the last ten. If storage is too full for that, it isn't replaced, and a message says so. The untouched example or bare wall can always be replaced, as can any street in a browser that allows no storage at all. A tab that has missed another's change catches up, and doesn't make its own.
 
 Inside a field, Ctrl+Z and Ctrl+Shift+Z only undo and redo what was typed for the panel, obstacle, lane or street that's shown. That typing is forgotten when the form shows another, and after the page's Undo or Redo or another tab's change.
 
@@ -63,7 +63,8 @@ Several rules rest on these, and the proofs take them as given:
 
 These are only tested too:
 
-- Saving, downloading, the replaced streets, a new panel's design, Undo and two tabs.
+- That a street is either still saved or not replaced.
+- Saving, downloading, the menu of replaced streets, a new panel's design, Undo and two tabs.
 - That typing or undoing in one thing's fields never changes another.
 - "Seen whole for … so far", in "Go past it".
 - What a message blames when a door, a wall's size or a swap is refused, and that a new door goes at the nearest free meter.

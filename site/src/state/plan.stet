@@ -96,6 +96,9 @@ fn restore(version: Version) -> Bool {
   save(version.street)
 }
 
+// If it isn't, the tab catches up and says so.
+pub fn is_up_to_date() -> Bool { save(copy @store.value) }
+
 // A tab that was frozen hasn't heard what the others saved, so this only replaces the street that
 // the tab is showing. Otherwise the tab catches up, and it returns false.
 fn save(next: Street) -> Bool {
