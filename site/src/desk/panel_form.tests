@@ -1,7 +1,7 @@
-import test_tabs { css, wait }
+import test_tabs { BrowserTab, css, role, wait }
 import ../helpers {
-  choose_in_example, clear, cursor_places, enter, enter_box, figures, kiosk, marking, open_street,
-  plain_street, saved_street,
+  choose_in_example, clear, cursor_places, enter, enter_box, figures, kiosk, mark_in_example,
+  marking, open_street, plain_street, saved_street,
 }
 import ../rules/obstacle { Obstacle }
 
@@ -158,4 +158,48 @@ test "Ctrl+Z brings back words that have just been cleared, and they can be clea
   expect saved_street(tab).wall.panels[3].design.lettering.words == "Aquí seguimos"
   tab.press("ctrl+shift+z")
   expect saved_street(tab).wall.panels[3].design.lettering.words == ""
+}
+
+fn ofrenda_in_small_letters() -> BrowserTab {
+  tab = choose_in_example("Ofrenda")
+  enter(tab, "Letter height", "5")
+  enter(tab, "Width", "3")
+  tab
+}
+
+test "small letters at the top of a tall wall are seen for as long, and read by nobody" {
+  tab = ofrenda_in_small_letters()
+  tab.click(role(:tab, "Wall"))
+  enter(tab, "Wall height", "20")
+  tab.click(role(:tab, "Panel"))
+  enter(tab, "Top", "20")
+  enter(tab, "Bottom", "19")
+  expect figures(tab) == ["9.1 s", "0%"]
+  expect tab.texts(css(".travelers td:nth-child(4)")) == List.filled(6, Text("0.0 s"))
+  expect tab.texts(css(".travelers .status")) == List.filled(6, Text("Letters too small"))
+
+  // They're too steeply above the near lanes.
+  enter(tab, "Letter height", "20")
+  expect figures(tab)[1] == "41%" and tab.is_visible("780 of 1,860 an hour")
+  expect tab.texts(css(".travelers .status")).map(verdict => verdict == "Can read it")
+    == [false, false, false, true, true, true]
+}
+
+// The top is 2.95 m above the eyes of walkers who are 2.5 m out, so letters that carry 15 m reach
+// √(15 × 2.5 − 2.5² − 2.95²) = 4.74 m ahead. With 1.44 m behind, that's 3.18 m at 1.25 m a second.
+test "letters are legible for as long as the panel's farthest corner is near enough" {
+  tab = ofrenda_in_small_letters()
+  expect figures(tab)[1] == "25%"
+  expect tab.texts(css(".travelers td:nth-child(4)"))[..2] == ["2.5 s", "2.5 s"]
+  expect tab.texts(css(".panels td:nth-child(6)")) == ["100%", "67%", "–", "25%", "100%", "9%"]
+}
+
+test "words that are too high to read are offered a lower place" {
+  tab = mark_in_example("Ofrenda")
+  enter(tab, "Letter height", "5")
+  enter(tab, "Words' box: Width", "3.5")
+  enter(tab, "Words' box: Bottom", "4")
+  expect figures(tab)[1] == "0%"
+  tab.click("Move the words down to 3.4 m: read by 25%")
+  expect figures(tab)[1] == "25%"
 }
