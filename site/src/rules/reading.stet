@@ -4,7 +4,7 @@ import ./boxes { is_marked, words_area }
 import ./lane { Pass, along_at_range }
 import ./layout { fit_of }
 import ./obstacle { Obstacle }
-import ./sight { Patch }
+import ./sight { Patch, Track }
 import ./span { Span }
 import ./viewing { duration, is_unbroken, longest_look }
 import ./wall { Design }
@@ -46,8 +46,37 @@ pub fn Reader.time_needed(self, lettering: Lettering) -> Int {
   (@notice + (lettering.word_count() * 600).ceil_div(@pace)) * 100
 }
 
-// Letters look narrower from the side, by the lane's distance over the sight line's length. So they
-// can be made out while that length, squared, is within the distance times their range head on.
+// The straight line from the eye of a traveler who is `at` this position to (x, z) on the wall.
+spec fn squared_length(track: Track, at: Int, x: Int, z: Int) -> Int {
+  (x - at) * (x - at) + track.distance * track.distance + (z - track.height) * (z - track.height)
+}
+
+// Letters look smaller from the side, above or below, by the lane's distance over the sight line's
+// length. So they can be made out while that length, squared, is within the distance times their
+// range head on, for each corner of the patch.
+spec fn Reader.makes_out(self, track: Track, patch: Patch, lettering: Lettering, at: Int) -> Bool {
+  most = lettering.height * @legibility * track.distance
+  squared_length(track, at, patch.left, patch.bottom) <= most
+    and squared_length(track, at, patch.left, patch.top) <= most
+    and squared_length(track, at, patch.right, patch.bottom) <= most
+    and squared_length(track, at, patch.right, patch.top) <= most
+}
+
+// Whether the look is unbroken, and the letters can be made out from both ends of each centimeter.
+spec fn Reader.is_legible(
+  self,
+  look: Span,
+  pass: Pass,
+  patch: Patch,
+  lettering: Lettering,
+  obstacles: [Obstacle],
+) -> Bool {
+  is_unbroken(look, pass, patch, obstacles) and every at in look.from..look.to {
+    @makes_out(pass.track, patch, lettering, at)
+      and @makes_out(pass.track, patch, lettering, at + 1)
+  }
+}
+
 fn Reader.limit(self, pass: Pass, lettering: Lettering) -> Pass {
   claim result == Pass { ..pass, ahead: result.ahead, behind: result.behind }
   claim result.ahead <= pass.ahead and result.behind <= pass.behind
@@ -64,6 +93,14 @@ pub fn Reader.time_given(
   lettering: Lettering,
   obstacles: [Obstacle],
 ) -> Int {
+  claim any look: Span {
+    @is_legible(look, pass, patch, lettering, obstacles) and duration(look, pass) == result
+  }
+
+  claim every look: Span {
+    if @is_legible(look, pass, patch, lettering, obstacles) { duration(look, pass) <= result }
+  }
+
   longest_look(@limit(pass, lettering), patch, obstacles)
 }
 
@@ -88,7 +125,10 @@ pub spec fn Reader.reads(
   lettering: Lettering,
   obstacles: [Obstacle],
 ) -> Bool {
-  @has_time(@limit(pass, lettering), patch, lettering, obstacles)
+  lettering.word_count() > 0 and any look: Span {
+    @is_legible(look, pass, patch, lettering, obstacles)
+      and duration(look, pass) >= @time_needed(lettering)
+  }
 }
 
 // This takes the letters as painted. A verdict or a score also asks whether they fit.
@@ -147,6 +187,31 @@ pub fn Reader.verdict(
   if fit == :wordless { return :wordless }
   if fit == :too_big { return :too_big }
   if look < @time_needed(lettering) { :too_brief } else { :too_small }
+}
+
+// Whoever reads the words has a long enough look, in which no point of the patch is farther from
+// their eye than the letters carry head on.
+pub proof fn nobody_reads_from_beyond_the_range(
+  reader: Reader,
+  pass: Pass,
+  patch: Patch,
+  lettering: Lettering,
+  obstacles: [Obstacle],
+  x: Int,
+  z: Int,
+) {
+  require patch.left <= x <= patch.right and patch.bottom <= z <= patch.top
+
+  spec range = lettering.height * reader.legibility
+  claim if reader.can_read(pass, patch, lettering, obstacles) {
+    any look: Span {
+      is_unbroken(look, pass, patch, obstacles)
+        and duration(look, pass) >= reader.time_needed(lettering)
+        and every at in look.from..=look.to {
+          squared_length(pass.track, at, x, z) <= range * range
+        }
+    }
+  }
 }
 
 // Nobody who couldn't read a panel is able to because something was put in the street.
