@@ -31,6 +31,7 @@ These are proved for every street, apart from what's listed under "What's only t
 - **A panel is wholly visible only while no obstacle hides any of it.** Its time is what you'd get by checking each centimeter of the traveler's way. A centimeter counts exactly when both ends of the panel are in view, and no sight line to any point of it touches an obstacle, at the size that was entered. "Longest look" is the longest unbroken part of that time. Neither depends on the panel's design.
 - **Adding an obstacle never increases viewing time.** It raises no time in "Who sees it", no average, no share of readers, and no part of the chart or of the gold band above the wall.
 - **Words need one unbroken look.** A lane can read them exactly when they fit, and one clear look from near enough lasts the time that they need. That's a look at the whole panel, or at the words' box if it's marked. Every other verdict gives a true reason.
+- **Nobody reads letters from farther than they carry, counting their height on the wall.** They're near enough exactly while the straight line from the eye to the farthest corner of the panel or the words' box, squared, is at most their head-on range times the traveler's distance from the wall. So no part of them is ever read from beyond that range. "Longest legible" is the longest clear look from near enough, and readers, verdicts, suggestions and offered heights all go by it.
 - **Nobody reads letters that don't fit,** in any figure, verdict or suggestion. Each lane that ever sees the panel whole, or the words' box if it's marked, says "Letters don't fit". The warning offers the tallest letters that fit, from 5 cm to 5 m, if any do.
 - **The figures add up.** Each lane counts once for each way that it flows. "Can be read by" is the people of the lanes that can read it, and the averages weigh each lane by its people.
 - **The chart shows how long each half meter of wall is wholly visible,** which is never longer than in an empty street. The gold band is the share of an empty street's time that the obstacles leave.
@@ -57,7 +58,7 @@ These are proved for every street, apart from what's listed under "What's only t
 
 Several rules rest on these, and the proofs take them as given:
 
-- **How far travelers can see, and how far letters carry.** Both are measured along the ground, so a panel that's high up counts as no farther off.
+- **How far travelers can see.** "Farthest look" and the angles are measured along the ground, so a panel that's high up is in view for as long as a low one.
 - **How many words there are, and whether letters of a given height fit.**
 - **That the page gives the calculations the right street and panel, and shows their answers,** rounded down. That takes in all the drawings and controls.
 
@@ -105,7 +106,7 @@ The brief leaves these open. The numbers for travelers and readers are guesses, 
 
 - **Obstacles are solid boxes,** and a tree is a crown on a trunk. Heights count, so a bus rider sees over a car and a walker under a crown. Grazing a box counts as hidden.
 - **Travelers keep to the middle of their lane** at a steady speed. They see the wall up to 50 m off, at 15° or more, and as far round as their head turns. A panel has to be in view at both ends, so a very wide one is never whole from the near sidewalk.
-- **Words need one unbroken look** of a second, plus a third of a second for each. Only spaces come between words, so "pan,tierra" is one. A letter carries 3 m for each centimeter of its height, and less from the side.
+- **Words need one unbroken look** of a second, plus a third of a second for each. Only spaces come between words, so "pan,tierra" is one. A letter carries 3 m for each centimeter of its height, and less from the side, from above or from below.
 - **Whether letters fit is an estimate, by one rule.** The words are set in capitals, and wrap only at spaces. Each letter, mark or space is three quarters as wide as the letters are tall, and each line takes 1.4 times their height. Unless the panel is marked, the picture takes 45% of its width, or as much as the panel's height if that's less, and "Lettering only" leaves the words the whole panel. They fit if every line leaves 15 cm on each side, and the lines together are no taller than the panel. Each of these lengths is rounded down to a centimeter.
 - **Words that don't fit have no readers.** The panel says so wherever its readers would show, sorts as 0%, and gets the suggestions of a panel with no words. It can still be placed and saved. A warning offers the tallest letters that fit, but nothing shrinks them unasked. Text with no words in it, such as a lone dash, is just "No words".
 - **The average and the share of readers** weigh each lane by its people an hour.

@@ -39,7 +39,7 @@ pub view Help(on.close) {
     <p>
       "It "
       <strong>"can be read"</strong>
-      " if one unbroken look, from near enough to make out the letters, lasts long enough to notice it and read every word. Nobody reads letters that don't fit the panel."
+      " if one unbroken look, from near enough to make out the letters, lasts long enough to notice it and read every word. Letters carry less far from the side, and when they're high above the eye. Nobody reads letters that don't fit the panel."
     </p>
     <p>
       "On a marked panel, only the words' box has to be seen for it to be read, and the letters have to fit that box. "

@@ -36,13 +36,14 @@ test "an obstacle can cost a lane its verdict" {
   expect tab.texts(css(".travelers .status")) == ["Can read it", "Can read it", "Too brief"]
 }
 
-// Letters of 5 cm carry 15 m head on, so √(15 × 10 − 10²) = 7.07 m along the wall for the walkers.
+// Letters of 5 cm carry 15 m head on. The panel's top is 1.45 m above the walkers' eyes, so they
+// carry √(15 × 10 − 10² − 1.45²) = 6.92 m along the wall.
 test "small letters shorten the time to read, and large ones don't fit" {
   tab = open_street(plain_street())
   enter(tab, "Letter height", "5")
   tab.type("Words", "one two three four five six seven")
   expect tab.texts(css(".travelers td"))[..5]
-    == ["Sidewalk →", "6.0 s", "6.0 s", "3.0 s", "Letters too small"]
+    == ["Sidewalk →", "6.0 s", "6.0 s", "2.9 s", "Letters too small"]
   expect tab.count(css("small.warning")) == 0
   enter(tab, "Letter height", "100")
 
@@ -191,7 +192,11 @@ test "letters are legible for as long as the panel's farthest corner is near eno
   tab = ofrenda_in_small_letters()
   expect figures(tab)[1] == "25%"
   expect tab.texts(css(".travelers td:nth-child(4)"))[..2] == ["2.5 s", "2.5 s"]
-  expect tab.texts(css(".panels td:nth-child(6)")) == ["100%", "67%", "–", "25%", "100%", "9%"]
+}
+
+test "the example's letters are large enough that their height costs no readers" {
+  expect choose_in_example("Ofrenda").texts(css(".panels td:nth-child(6)"))
+    == ["100%", "67%", "–", "25%", "100%", "9%"]
 }
 
 test "words that are too high to read are offered a lower place" {

@@ -164,7 +164,7 @@ fn along_at_angle(track: Track, degrees: Int) -> Reach {
 
 // How far ahead the wall is met by a sight line of this length, or 0 if it's too short to get
 // there.
-pub fn along_at_range(track: Track, range: F64) -> Reach {
+fn along_at_range(track: Track, range: F64) -> Reach {
   distance = F64(track.distance)
   to_reach(max(range * range - distance * distance, 0.0).sqrt())
 }

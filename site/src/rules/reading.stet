@@ -1,13 +1,15 @@
 // Whether a panel's words can be read in passing. Times are in milliseconds.
 import unicode
 import ./boxes { is_marked, words_area }
-import ./lane { Pass, along_at_range }
+import ./lane { Pass }
 import ./layout { fit_of }
 import ./obstacle { Obstacle }
-import ./sight { Patch, Track }
+import ./sight { Patch, Track, longest }
 import ./span { Span }
 import ./viewing { duration, is_unbroken, longest_look }
 import ./wall { Design }
+
+part proofs/reading
 
 pub type LetterHeight = Int where 5 <= it <= 500
 pub type Pace = Int where 30 <= it <= 600         // In words a minute.
@@ -77,12 +79,24 @@ spec fn Reader.is_legible(
   }
 }
 
-fn Reader.limit(self, pass: Pass, lettering: Lettering) -> Pass {
+// The same travelers, if they could see no farther along the wall than they can make out letters on
+// this patch.
+fn Reader.limit(self, pass: Pass, patch: Patch, lettering: Lettering) -> Pass {
   claim result == Pass { ..pass, ahead: result.ahead, behind: result.behind }
   claim result.ahead <= pass.ahead and result.behind <= pass.behind
+  claim every at: Int {
+    result.window(patch).has(at)
+      == (pass.window(patch).has(at)
+        and @makes_out(pass.track, patch, lettering, at)
+        and @makes_out(pass.track, patch, lettering, at + 1))
+  }
 
-  head_on = lettering.height * @legibility
-  pass.within(along_at_range(pass.track, F64(head_on * pass.track.distance).sqrt()))
+  (out, eye) = (pass.track.distance, pass.track.height)
+  rise = max(patch.top - eye, eye - patch.bottom)
+  spare = lettering.height * @legibility * out - out * out - rise * rise
+  reach = max(spare, 0).isqrt()
+  proof the_reach_is_exact(self, pass.track, patch, lettering, rise, reach)
+  pass.within(min(reach, longest))
 }
 
 // The longest unbroken look at the whole patch from near enough to make out its letters.
@@ -101,7 +115,7 @@ pub fn Reader.time_given(
     if @is_legible(look, pass, patch, lettering, obstacles) { duration(look, pass) <= result }
   }
 
-  longest_look(@limit(pass, lettering), patch, obstacles)
+  longest_look(@limit(pass, patch, lettering), patch, obstacles)
 }
 
 // Whether there are words, and some one unbroken look at the whole patch is long enough for them.
@@ -212,6 +226,14 @@ pub proof fn nobody_reads_from_beyond_the_range(
         }
     }
   }
+
+  prove every at: Int {
+    if reader.makes_out(pass.track, patch, lettering, at) {
+      squared_length(pass.track, at, x, z) <= range * range
+    }
+  } by {
+    what_is_made_out_is_in_range(reader, pass.track, patch, lettering, at, x, z)
+  }
 }
 
 // Nobody who couldn't read a panel is able to because something was put in the street.
@@ -230,5 +252,5 @@ pub proof fn obstacles_never_add_readers(
     reader.can_read(pass, patch, lettering, fewer)
   }
 
-  viewing.obstacles_never_add_time([], reader.limit(pass, lettering), patch, fewer, more)
+  viewing.obstacles_never_add_time([], reader.limit(pass, patch, lettering), patch, fewer, more)
 }

@@ -36,9 +36,10 @@ test "just enough time is enough" {
   expect Reader { notice: 27 }.verdict(riders, panel, design("a b c"), []) == :too_brief
 }
 
-// Letters of 10 cm carry 30 m head on, and so √(30 × 10 − 10²) = 14.14 m along the wall.
+// Letters of 10 cm carry 30 m head on. The panel's bottom is 1.3 m below the riders' eyes, so they
+// carry √(30 × 10 − 10² − 1.3²) = 14.08 m along the wall.
 test "small letters can only be read from close by" {
-  expect reader.time_given(riders, panel, lettering("a b c", height: 10), []) == 1014
+  expect reader.time_given(riders, panel, lettering("a b c", height: 10), []) == 1008
   expect reader.verdict(riders, panel, design("a b c", height: 10), []) == :too_small
 }
 
@@ -54,26 +55,29 @@ test "a panel that's hidden all the way is never seen, and one with no words is 
   expect reader.verdict(riders, panel, design(""), []) == :wordless
 }
 
-// A letter's range is worked out in floats, so it's checked here in whole numbers. A sight line of
-// length L sees it as if from L² / distance straight ahead.
-test "letters carry to within a centimeter of where they look as small as at their range" (
+// A sight line of length L sees a letter as if from L² / distance straight ahead.
+test "letters carry to the last centimeter where they look no smaller than at their range" (
   distance: lane.Setback,
+  eye: lane.EyeHeight,
+  top: wall.WallHeight,
   height: LetterHeight,
   legibility: Legibility,
 ) {
   out = distance + 25
   far_sighted = Pass {
     ..riders,
-    track: Track { distance: out, height: 150 },
+    track: Track { distance: out, height: eye },
     ahead: 200_000,
     behind: 200_000,
   }
 
-  near_enough = Reader { legibility }.limit(far_sighted, lettering("a", height: height))
+  patch = Patch { ..panel, top }
+  near_enough = Reader { legibility }.limit(far_sighted, patch, lettering("a", height: height))
   (reach, most) = (Int(near_enough.ahead), height * legibility * out)
+  across = out.pow(2) + max((top - eye).pow(2), (patch.bottom - eye).pow(2))
   expect near_enough.behind == reach
-  expect reach == 0 or (reach - 1).pow(2) + out.pow(2) <= most
-  expect (reach + 1).pow(2) + out.pow(2) > most
+  expect reach == 0 or reach.pow(2) + across <= most
+  expect (reach + 1).pow(2) + across > most
 }
 
 test "the verdict tells letters that are too small from a look that's too brief, at the very limit" {

@@ -1,0 +1,60 @@
+// The lemmas behind the claims about how far letters carry.
+part of reading
+
+proof fn squares_keep_order(a: Int, b: Int) { claim (a.abs() <= b.abs()) == (a * a <= b * b) }
+
+// `rise` is to the edge that's farther above or below the eye, and `reach` is the rounded root of
+// what that leaves for the way along the wall.
+proof fn the_reach_is_exact(
+  reader: Reader,
+  track: Track,
+  patch: Patch,
+  lettering: Lettering,
+  rise: Int,
+  reach: Int,
+) {
+  spec out = track.distance
+  spec spare = lettering.height * reader.legibility * out - out * out - rise * rise
+
+  require rise == max(patch.top - track.height, track.height - patch.bottom)
+  require 0 <= reach and reach * reach <= max(spare, 0) < (reach + 1) * (reach + 1)
+
+  claim every at: Int {
+    reader.makes_out(track, patch, lettering, at)
+      == ((patch.left - at).abs() <= reach and (patch.right - at).abs() <= reach)
+  } by {
+    squares_keep_order(patch.top - track.height, rise)
+    squares_keep_order(patch.bottom - track.height, rise)
+    squares_keep_order(patch.left - at, reach)
+    squares_keep_order(patch.right - at, reach)
+    squares_keep_order(reach + 1, patch.left - at)
+    squares_keep_order(reach + 1, patch.right - at)
+  }
+}
+
+// No point is farther off than every corner, and no corner is nearer than the wall itself.
+proof fn what_is_made_out_is_in_range(
+  reader: Reader,
+  track: Track,
+  patch: Patch,
+  lettering: Lettering,
+  at: Int,
+  x: Int,
+  z: Int,
+) {
+  require patch.left <= x <= patch.right and patch.bottom <= z <= patch.top
+
+  spec range = lettering.height * reader.legibility
+  claim if reader.makes_out(track, patch, lettering, at) {
+    squared_length(track, at, x, z) <= range * range
+  }
+
+  squares_keep_order(x - at, patch.left - at)
+  squares_keep_order(x - at, patch.right - at)
+  squares_keep_order(z - track.height, patch.bottom - track.height)
+  squares_keep_order(z - track.height, patch.top - track.height)
+  if reader.makes_out(track, patch, lettering, at) {
+    prove squared_length(track, at, x, z) <= range * track.distance
+    prove track.distance <= range
+  }
+}
