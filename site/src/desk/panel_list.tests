@@ -202,6 +202,14 @@ test "a click on Swap isn't lost to a field that it leaves" {
   expect cursor_places(tab) == ["192 m", "199 m"]
 }
 
+test "nor is a click on a panel's name" {
+  set_time_limit(120s)
+  tab = choose_in_example("Jaguar", width: each(1000, 1024))
+  tab.type("Starts at", "165")
+  tab.click("Ofrenda")
+  expect tab.value("Name") == "Ofrenda" and row_of(tab, "Jaguar").starts_with("140 m,")
+}
+
 test "a number that's still being typed is entered before the swap, and not after it" {
   tab = choose_in_example("Jaguar")
   tab.type("Letter height", "45")
