@@ -22,6 +22,8 @@ The street is saved in the browser, and can be downloaded or opened as a file. T
 
 Inside a field, Ctrl+Z and Ctrl+Shift+Z only undo and redo what was typed for the panel, obstacle, lane or street that's shown. That typing is forgotten when the form shows another, and after the page's Undo or Redo or another tab's change.
 
+One click or tap enters a number that's still being typed, and then acts on what was pressed. A suggestion or an offered height goes to the place that it showed, at the size that's now entered, so its figure may no longer hold. "Move it here" and "Go back" can be pressed as soon as a place is being typed.
+
 ## The rules
 
 These are proved for every street, apart from what's listed under "What's only tested". The proofs are about the calculations in site/src/rules, whenever they give an answer. Lengths are whole centimeters, and the sight lines use exact fractions. The terms are explained in the sections after this one.
@@ -67,6 +69,7 @@ These are only tested too:
 - That a street is either still saved or not replaced.
 - Saving, downloading, the menu of replaced streets, a new panel's design, Undo and two tabs.
 - That typing or undoing in one thing's fields never changes another.
+- That one press enters a number and then acts.
 - "Seen whole for … so far", in "Go past it".
 - What a message blames when a door, a wall's size or a swap is refused, and that a new door goes at the nearest free meter.
 - Where the boxes start, which of them are shown, the warning that they overlap, and that a squeezed box's old place is kept until it's edited.

@@ -1,4 +1,5 @@
 // A planner for a very long mural, which shows where on the wall people will really see it.
+import browser
 import widgets/shortcuts
 import widgets/toasts
 import widgets/tooltips
@@ -6,6 +7,7 @@ import ./desk/desk { Desk }
 import ./desk/panel_list { PanelList }
 import ./desk/summary { Readout }
 import ./desk/travelers { Travelers }
+import ./entries
 import ./masthead { Masthead }
 import ./ride/ride { Ride }
 import ./stage/stage { Stage }
@@ -19,7 +21,7 @@ view Page() {
     if @listener.press(event, masthead.commands) is some(chosen) { masthead.run(chosen) }
   }
 
-  <div class="app" on.keydown={hear(event)}>
+  <div class="app" on.mount={entries.end_at_click(element)} on.keydown={hear(event)}>
     <Masthead/>
     <Readout/>
     <main>

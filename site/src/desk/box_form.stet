@@ -1,5 +1,5 @@
 // The switch that gives the panel between the cursors its boxes, and their measurements.
-import ../rules/boxes { Part, box_for, is_marked, switched, words_overlap_picture }
+import ../rules/boxes { Part, box_for, is_marked, shifted, switched, words_overlap_picture }
 import ../rules/heights { better_height }
 import ../rules/sight { Patch }
 import ../rules/wall { Design }
@@ -88,10 +88,23 @@ view BoxFields(part: Part, box: Patch, panel: Patch) {
 view BetterHeight(part: Part, box: Patch) {
   live offer = better_height(part, cursors.design, cursors.patch, plan.scene)
 
+  // A number that the click enters can change the box, and what's offered for it.
+  var pressed_bottom: Int? = none
+
+  fn move_to(bottom: Int) {
+    now = box_for(part, cursors.design, cursors.patch) else return
+    cursors.set_box(part, shifted(now, 0, bottom - now.bottom, cursors.patch))
+  }
+
   <div class="offer" tabindex="-1">
     if @offer is some(offer) {
       way = if offer.box.bottom < box.bottom { "down" } else { "up" }
-      <button class="small" on.click={cursors.set_box(part, offer.box)}>
+      <button
+        class="small"
+        on.mousedown={@pressed_bottom = offer.box.bottom}
+        on.mouseleave={@pressed_bottom = none}
+        on.click={move_to(@pressed_bottom.take() else offer.box.bottom)}
+      >
         "Move the {part.noun} {way} to {meters(offer.box.bottom)}: "
         match part {
           :picture => "seen for {seconds(offer.figure)}"

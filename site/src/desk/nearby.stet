@@ -39,6 +39,9 @@ pub view Nearby() {
 }
 
 view Choice(number: Int, suggestion: Suggestion) {
+  // A number that the click enters can put another stretch here.
+  var pressed_start: Int? = none
+
   (patch, score) = (suggestion.patch, suggestion.score)
   shift = patch.left - cursors.patch.left
 
@@ -54,7 +57,13 @@ view Choice(number: Int, suggestion: Suggestion) {
         if readings.fit == :fits { ", read by {percent(score.readers, plan.scene.crowd())}" }
       </small>
     </div>
-    <button class="small" aria-label="Try stretch {number}" on.click={advice.try_out(patch)}>
+    <button
+      class="small"
+      aria-label="Try stretch {number}"
+      on.mousedown={@pressed_start = patch.left}
+      on.mouseleave={@pressed_start = none}
+      on.click={advice.try_out(@pressed_start.take() else patch.left)}
+    >
       "Try"
     </button>
   </li>

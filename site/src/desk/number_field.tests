@@ -61,7 +61,7 @@ fn entries() -> List<Entry> {
   lane: List<Text> = [role(:tab, "Lanes"), "Edit Near bus lane"]
   [
     Entry { before: jaguar, field: "Starts at", text: "165", pressed: "Ofrenda" },
-    Entry { before: jaguar, field: "Starts at", text: "165", pressed: role(:button, "Read by") },
+    Entry { before: jaguar, field: "Starts at", text: "165", pressed: "Go back" },
     Entry { before: jaguar, field: "Starts at", text: "165", pressed: css(".overview") },
     Entry { before: jaguar, field: "Width", text: "2", pressed: "Move it here" },
     Entry { before: jaguar, field: "Letter height", text: "90", pressed: marking },

@@ -16,10 +16,17 @@ import ./number_field { NumberField }
 import ./placement { Placement }
 
 pub view PanelForm() {
+  var is_typing_place = false
+
   <div class="stack">
     <DesignFields design={cursors.design}/>
-    <PlaceFields patch={cursors.patch}/>
-    <Placement/>
+    <PlaceFields
+      patch={cursors.patch}
+      on.input={@is_typing_place = true}
+      on.change={@is_typing_place = false}
+      on.focusout={@is_typing_place = false}
+    />
+    <Placement is_typing={@is_typing_place}/>
     <BoxForm design={cursors.design} panel={cursors.patch}/>
     <Nearby/>
   </div>
@@ -83,13 +90,13 @@ view DesignFields(design: Design) {
   </div>
 }
 
-view PlaceFields(patch: Patch) {
+view PlaceFields(patch: Patch, ...div) {
   fn place(next: Patch) {
     cursors.set_patch(next)
     scroll.show_cursors()
   }
 
-  <div class="fields four">
+  <div class="fields four" ...>
     <NumberField
       label="Starts at"
       number={patch.left}

@@ -113,17 +113,9 @@ view Swap(row: Listed) {
     <button
       class="small"
       aria-label="Swap “{chosen.design.title()}” and “{row.name}” at {meters(row.left)}"
-      on.mount={take_focus_at_click(element)}
       on.click={swap_with(row)}
     >
       "Swap"
     </button>
   }
-}
-
-// Leaving a field can rewrap the verdicts above the list, which would move the button from under a
-// press. So the field is left at the click, just before the swap.
-fn take_focus_at_click(button: HTMLElement) {
-  button.on_mousedown(press => press.prevent_default())
-  button.on_click(_ => button.focus(), capture: true)
 }

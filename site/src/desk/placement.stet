@@ -13,7 +13,8 @@ pub fn describe(conflict: Conflict) -> Text {
   }
 }
 
-pub view Placement() {
+// A place that's still being typed may be one to move to, and a disabled button can lose its click.
+pub view Placement(is_typing: Bool) {
   fn go_back() {
     cursors.pick(cursors.picked_id else return)
     scroll.show_cursors()
@@ -32,13 +33,13 @@ pub view Placement() {
   <div class="row placers">
     <button
       class="primary"
-      disabled={cursors.is_placed or cursors.conflict is not none}
+      disabled={not is_typing and (cursors.is_placed or cursors.conflict is not none)}
       on.click={cursors.place()}
     >
       if cursors.picked is none { "Add it to the wall" } else { "Move it here" }
     </button>
     if cursors.picked is not none {
-      <button disabled={cursors.is_placed} on.click={go_back()}>"Go back"</button>
+      <button disabled={not is_typing and cursors.is_placed} on.click={go_back()}>"Go back"</button>
       <button class="end" aria-label="New panel" on.click={cursors.let_go()}>
         <Icon name={icons.plus}/>"New"
       </button>

@@ -128,7 +128,7 @@ view Boxes() {
 }
 
 view Suggested(patch: Patch) {
-  <g class="suggested" on.pointerdown={hand.aim(:suggestion(patch))}>
+  <g class="suggested" on.pointerdown={hand.aim(:suggestion(patch.left))}>
     <Upright left={patch.left} right={patch.right} bottom={patch.bottom} top={patch.top}/>
   </g>
 }
@@ -140,7 +140,7 @@ view Number(number: Int, badge: Badge, patch: Patch) {
     class="number"
     transform="translate({box.x} {box.y})"
     on.pointerdown={hand.aim(
-      if badge.edge is none { :suggestion(patch) } else { :far_suggestion(patch) }
+      if badge.edge is none { :suggestion(patch.left) } else { :far_suggestion(patch.left) }
     )}
   >
     <rect width={box.width} height={box.height} rx={box.height / 2.0}/>

@@ -1,5 +1,7 @@
 // The whole wall in one strip, with a window round the part that's on the stage.
+import browser
 import extra/gestures
+import ../entries
 import ../rules/profile { openness, strip_width }
 import ../rules/viewport { Frame, Viewport, full_span, margin, to_cm }
 import ../state/plan
@@ -33,6 +35,7 @@ pub view Overview() {
     aria-label="The part of the wall that's shown"
     aria-valuenow={@from / 100}
     aria-valuetext="{meters(@from)} to {meters(@to)}"
+    on.mount={entries.end_at_press(element)}
     on.pointerdown={
       @is_held = true
       jump(event)

@@ -3,6 +3,7 @@ import browser
 import page { Rect }
 import extra/gestures
 import extra/zoomable/buttons
+import ../entries
 import ../state/hand
 import ../state/plan
 import ../state/scroll
@@ -49,7 +50,7 @@ pub view Stage() {
     <Overview/>
     <div
       class="scroll"
-      on.mount={end_entries_at_press(element)}
+      on.mount={entries.end_at_press(element)}
       on.pointerdown={hand.press(event)}
       on.pointermove={move(event)}
       on.pointerleave={@hover_x = none}
@@ -76,15 +77,6 @@ pub view Stage() {
       />
     </div>
   </section>
-}
-
-// A finger leaves the focus in a field until after the stage has changed what the form is about. So
-// the field is left first, which gives its number to what it was typed for.
-fn end_entries_at_press(stage: HTMLElement) {
-  stage.on_pointerdown(
-    _ => if document.active_element is some(field) and field.matches("input") { field.blur() },
-    capture: true,
-  )
 }
 
 // A label that would be cut short is left out, since "150 m" could read as "0 m".

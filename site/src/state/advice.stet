@@ -1,5 +1,4 @@
 // The better stretches that are near the cursors.
-import ../rules/sight { Patch }
 import ../rules/suggestions { Radius, Search, suggest }
 import ./cursors
 import ./plan
@@ -18,8 +17,8 @@ pub live found = suggest(@search, plan.wall, plan.scene)
 
 pub fn set_radius(next: Radius) { @radius = next }
 
-// Takes the cursors to a suggestion. It's then up to the painters to put the panel there.
-pub fn try_out(patch: Patch) {
-  cursors.set_patch(patch)
+// Takes the cursors to a suggestion's start. It's then up to the painters to put the panel there.
+pub fn try_out(left: Int) {
+  cursors.move_to(left)
   scroll.show_cursors()
 }

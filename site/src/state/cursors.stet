@@ -71,6 +71,8 @@ pub fn move(grip: Grip, distance: Int) {
   set_patch(placing.moved(@patch, grip, distance, plan.wall))
 }
 
+pub fn move_to(left: Int) { move(:both, left - @patch.left) }
+
 pub fn pick(id: Id) {
   panel = plan.wall.panels.get(id) else return
   (@last_picked, @last_move, @stand_in) = (id, none, panel)

@@ -19,8 +19,8 @@ pub type Target =
   | street
   | wall
   | panel(Id)
-  | suggestion(Patch)
-  | far_suggestion(Patch)
+  | suggestion(left: Int)
+  | far_suggestion(left: Int)
   | cursor(Grip)
   | box(part: Part, was: Design, rise: F64)
   | obstacle(index: Size, was: Obstacle, squeeze: F64)
@@ -104,8 +104,8 @@ fn tap(tapped: Press) {
   match tapped.target {
     :wall => cursors.move(:both, snapped(tapped.position - cursors.patch.middle()))
     :panel(id) => cursors.pick(id)
-    :suggestion(patch) => cursors.set_patch(patch)
-    :far_suggestion(patch) => advice.try_out(patch)
+    :suggestion(left) => cursors.move_to(left)
+    :far_suggestion(left) => advice.try_out(left)
     :cursor(_) | :box(_, _, _) => {}
     :street | :obstacle(_, _, _) => return
   }
