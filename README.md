@@ -18,7 +18,7 @@ It's written in Stet, whose pages are experimental. It has no server, and has be
 - **Swap two panels** by choosing one, and pressing "Swap" in the other's row of "All the panels".
 - **Go past it** with any traveler, in real time and through their eyes.
 
-The street is saved in the browser, and can be downloaded or opened as a file. The last 200 changes can be undone, until the page is reloaded or another tab changes the street. When a new street or a file takes a street's place, it's kept in the "New street" menu, which holds the last ten. If storage is too full for that, it isn't replaced, and a message says so. The untouched example or bare wall can always be replaced, as can any street in a browser that allows no storage at all. A tab that has missed another's change catches up, and doesn't make its own.
+The street is saved in the browser, and can be downloaded or opened as a file. The last 200 changes can be undone, until the page is reloaded or another tab changes the street. When a new street or a file takes a street's place, it's kept in the "New street" menu, which holds the last ten. If storage is too full for that, it isn't replaced, and a message says so. The untouched example or bare wall can always be replaced, as can any street in a browser that allows no storage at all. A tab that has missed another's change to the street catches up, and doesn't make its own.
 
 Inside a field, Ctrl+Z and Ctrl+Shift+Z only undo and redo what was typed for the panel, obstacle, lane or street that's shown. That typing is forgotten when the form shows another, and after the page's Undo or Redo or another tab's change.
 
@@ -123,12 +123,23 @@ The brief leaves these open. The numbers for travelers and readers are guesses, 
 - **A better stretch can be missed.** The search keeps to half meters and flush places, since no street is measured more finely. So a gap between obstacles that the panel only just fits can fall between them. The page says so when it finds nothing.
 - **A box is only offered heights,** and each is found with the other box where it is. So two that could swap places aren't told so.
 - **Two doors may overlap.** That changes no figure, and each can still be removed.
+- **Undo doesn't take back edits of a new panel's design.** It takes back the last change to the street, with no message, even if that's off the view.
+- **Two edits of one field can be one Undo step.** That happens to words and names if nothing else in the street was changed in between, even if another panel was chosen. Neither Undo nor Redo reaches the wording between them.
+- **A new panel keeps its design, but not its size.** "New" starts from wherever the cursors are.
+- **A tab that's behind can save over a new panel's design,** without a word. Only the street is guarded against that.
+- **Boxes are laid out for the size that's being tried,** if a panel is first marked then. They stay that way after "Go back", and switching them off and on doesn't lay them out again.
+- **A height that's offered for a place that's only being tried changes the panel on the wall,** where it may do worse. "Go back" doesn't take it back.
+- **Words that are joined by marks count as one,** so the readers of "ni-una-menos" can be overstated.
+- **Looking through a full "New street" menu can cost a street.** Opening the oldest pushes it out to make room for the present one, and Undo doesn't put it back. Versions that differ only in words or places have the same label.
+- **"Go past it" can leave out the neighboring panel,** and show bare wall there for most of the trip. No figure is affected.
+- **A tap on the chart shows no seconds.** It moves the cursors, and a finger only gets the seconds while it's panning the wall.
+- **Changes that don't fit in storage last only until a reload,** and the page says that they couldn't be saved. That includes adding a new panel, whose design has then left "New".
 - **A browser that's killed can lose the last minute of changes,** since it writes what's saved to disk in its own time.
 - **A street holds up to 1 km of wall, 8 lanes and 400 obstacles.** At those limits, a change to the street takes about a second to redraw, and a step of the cursors on a marked panel that's 20 m tall takes about 0.3 s.
 
 ## The code
 
-In site/src, rules/ has the geometry and the claims, with their lemmas in rules/proofs, and state/ has what the page remembers. The views are in stage/ (the wall, chart and map), desk/ (figures, forms and tables), ride/ (one traveler's trip) and art/ (the stand-in paintings).
+In site/src, rules/ has the geometry and the claims, with their lemmas in rules/proofs, and state/ has what the page remembers. Whatever is typed in is a `Field`, from desk/field.stet, and entries.stet decides when a press ends a number's entry. The views are in stage/ (the wall, chart and map), desk/ (figures, forms and tables), ride/ (one traveler's trip) and art/ (the stand-in paintings).
 
 It uses Stet's look, data tables, tabs, menus, dialog, toasts, tooltips, shortcuts, file button, icons, undo and gestures. These parts were left:
 - extra/zoomable scales one picture both ways, and here several drawings share a scale along the wall only. Its buttons are used.
