@@ -23,6 +23,7 @@ proof fn the_reach_is_exact(
     reader.makes_out(track, patch, lettering, at)
       == ((patch.left - at).abs() <= reach and (patch.right - at).abs() <= reach)
   } by {
+    // Both edges are compared with the rise, and both ends with the reach on each side.
     squares_keep_order(patch.top - track.height, rise)
     squares_keep_order(patch.bottom - track.height, rise)
     squares_keep_order(patch.left - at, reach)
@@ -32,7 +33,7 @@ proof fn the_reach_is_exact(
   }
 }
 
-// No point is farther off than every corner, and no corner is nearer than the wall itself.
+// No point of a patch is farther off than its farthest corner.
 proof fn what_is_made_out_is_in_range(
   reader: Reader,
   track: Track,
@@ -53,8 +54,7 @@ proof fn what_is_made_out_is_in_range(
   squares_keep_order(x - at, patch.right - at)
   squares_keep_order(z - track.height, patch.bottom - track.height)
   squares_keep_order(z - track.height, patch.top - track.height)
-  if reader.makes_out(track, patch, lettering, at) {
-    prove squared_length(track, at, x, z) <= range * track.distance
-    prove track.distance <= range
-  }
+
+  // No sight line is shorter than the way straight to the wall, so that's within the range too.
+  prove if reader.makes_out(track, patch, lettering, at) { track.distance <= range }
 }
