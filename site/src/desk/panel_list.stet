@@ -1,5 +1,4 @@
 // Every panel on the wall with its figures, to find the ones that are badly placed.
-import browser
 import fields
 import extra/data_table { actions_column, column }
 import widgets/toasts
