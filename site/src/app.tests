@@ -1,7 +1,7 @@
 import test_tabs { css, open_tab, role }
 import ./helpers {
-  contains, cursor_places, enter, enter_box, mark_in_example, marking, open_street, plain_street,
-  with_small_boxes,
+  contains, cursor_places, enter, enter_box, figures, mark_in_example, marking, open_street,
+  plain_street, saved_panels, with_small_boxes,
 }
 import ./rules/lane { Eyesight, Lane }
 import ./rules/obstacle { Obstacle }
@@ -10,6 +10,21 @@ import ./rules/street { Street, most_lanes, most_obstacles }
 import ./rules/wall { Design, Panel, Wall, longest_wall, tallest_wall }
 
 with test_tabs
+
+// This is the example in README.md.
+test "Jaguar is moved to its first better stretch, where everyone can read it" {
+  tab = open_tab("/")
+  tab.click("New street")
+  tab.click("The example street")
+  tab.click("Jaguar")
+  expect cursor_places(tab) == ["140 m", "147 m"] and figures(tab) == ["0.9 s", "25%"]
+  expect tab.texts(css(".nearby li strong"))[0] == "25 m to the right, from 165 m"
+  tab.click("Try stretch 1")
+  expect figures(tab) == ["5.2 s", "100%"] and tab.is_visible("This stretch is free.")
+  tab.click("Move it here")
+  expect saved_panels(tab).has("Jaguar 16500") and figures(tab) == ["5.2 s", "100%"]
+  expect tab.is_visible("It's on the wall here.")
+}
 
 test "every form fits a phone, where the wall opens closer in" {
   tab = open_tab("/")

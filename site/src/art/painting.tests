@@ -1,5 +1,7 @@
 import test_tabs { BoundingBox, BrowserTab, css }
-import ../helpers { contains, drawn_between, enter, enter_box, marking, with_small_boxes }
+import ../helpers {
+  choose_in_example, contains, drawn_between, enter, enter_box, figures, marking, with_small_boxes,
+}
 
 with test_tabs
 
@@ -55,4 +57,13 @@ test "switching off paints the panel as it was" {
   expect tab.count(css(".tried .painting")) == 2
   tab.click(marking)
   expect tab.count(css(".tried .painting")) == 1 and tab.count(css(".box")) == 0
+}
+
+test "a lone dash is painted though it's no word, until the panel is marked and it has no box" {
+  tab = choose_in_example("Quinto sol")
+  tab.type("Words", "—")
+  expect tab.texts(css(".tried text")) == ["—"] and figures(tab) == ["6.4 s", "–"]
+  tab.click(marking)
+  expect tab.count(css(".tried text")) == 0 and figures(tab) == ["6.4 s", "–", "6.4 s"]
+  expect tab.texts(css(".boxes legend")) == ["Picture's box"]
 }

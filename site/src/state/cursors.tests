@@ -1,6 +1,8 @@
 import random
 import test_tabs { BrowserTab, css, in_row }
-import ../helpers { enter, open_street, plain_street, saved_street }
+import ../helpers {
+  choose_in_example, enter, marking, open_street, plain_street, saved_panels, saved_street,
+}
 
 with test_tabs
 
@@ -69,4 +71,28 @@ test "New has the design that's waiting, through any run of adding, removing, Un
     press_new(tab)
     expect tab.value("Name") == (model.waiting else "New panel")
   }
+}
+
+test "only the Undo of its adding gives a design back, with its boxes, and it outlasts a reload" {
+  tab = choose_in_example("Jaguar")
+  tab.click("New panel")
+  tab.type("Words", "Agua")
+  tab.type("Name", "Río")
+  enter(tab, "Starts at", "160")
+  tab.click(marking)
+  enter(tab, "Words' box: Top", "3")
+  tab.click("Add it to the wall")
+  tab.click("Jaguar")
+  tab.click("Swap “Jaguar” and “Ofrenda” at 192 m")
+  tab.click("Undo")
+  tab.click("New panel")
+  expect tab.value("Name") == "New panel" and tab.value("Words") == ""
+  tab.click("Undo")
+  expect tab.value("Name") == "Río"
+
+  tab.reload()
+  expect saved_panels(tab).size == 6
+  tab.click("New panel")
+  expect tab.value("Name") == "Río" and tab.value("Words") == "Agua"
+  expect tab.is_checked(marking) and tab.value("Words' box: Top") == "3"
 }

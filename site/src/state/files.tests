@@ -1,6 +1,7 @@
 import test_tabs { BrowserTab, css, open_tab, role }
 import ../helpers {
-  all_stored, fill_storage, kiosk, open_as_file, open_street, plain_street, saved_street,
+  all_stored, choose_in_example, fill_storage, kiosk, open_as_file, open_street, plain_street,
+  saved_street,
 }
 
 with test_tabs
@@ -87,4 +88,23 @@ test "a tab that's behind puts nothing in the menu" {
   stored = all_stored(tab)
   replace_from(tab, :bare)
   expect all_stored(tab) == stored and shown_street(tab) == plain_street([kiosk])
+}
+
+fn open_padded(tab: BrowserTab, text: Str, size: Int) {
+  tab.add_file("street.json", "application/json", "{text}{" ".repeat(size - text.size)}".bytes)
+  tab.type(css("input[type=file]"), "street.json")
+}
+
+test "a file of a million bytes opens, and one of a byte more is refused" {
+  set_time_limit(120s)
+  tab = choose_in_example("Jaguar")
+  tab.type("Name", "Tigre")
+  tab.click("Download")
+  text = tab.downloads()[0].text()
+  tab.click("Undo")
+  open_padded(tab, text, 1_000_001)
+  expect tab.is_visible("That file isn't a street that this page can read.")
+  expect saved_street(tab).wall.panels[3].design.name == "Jaguar"
+  open_padded(tab, text, 1_000_000)
+  expect saved_street(tab).wall.panels[3].design.name == "Tigre"
 }

@@ -1,6 +1,8 @@
 import json
 import test_tabs { BrowserTab, css, open_tab, role }
-import ../helpers { enter, kiosk, open_street, plain_street, point_along, saved_street }
+import ../helpers {
+  choose_in_example, enter, kiosk, open_street, plain_street, point_along, saved_street,
+}
 import ../rules/lane { Lane }
 import ../rules/obstacle { Obstacle }
 import ../rules/wall { Wall }
@@ -147,4 +149,14 @@ test "saved text that can't be read doesn't stop a change, and is set aside" {
   tab.reload()
   tab.click("Remove panel")
   expect saved_street(tab).wall.panels.size == 5 and tab.stored(:local, "street.unread") == "[1, 2"
+}
+
+test "the last 200 changes can be undone, and no more" {
+  set_time_limit(300s)
+  tab = choose_in_example("Jaguar")
+  for height in 101..=305 { enter(tab, "Letter height", "{height}") }
+
+  for _ in 0..200 { tab.click("Undo") }
+
+  expect tab.is_disabled("Undo") and tab.value("Letter height") == "105"
 }
