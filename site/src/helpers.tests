@@ -183,6 +183,9 @@ pub fn with_small_boxes(width: Int = 1440) -> BrowserTab {
   tab
 }
 
+// How many pixels down the stage the plain street's panels are.
+pub const on_a_panel = 130.0
+
 // The meter that's at the stage's left edge, and how many pixels each meter takes.
 fn scale(tab: BrowserTab) -> (F64, F64) {
   shown = tab.attribute(css(".overview"), "aria-valuetext") else panic("there's no overview")

@@ -7,6 +7,7 @@ import ./help { Help }
 import ./rules/example
 import ./rules/street { Street }
 import ./state/cursors
+import ./state/draft
 import ./state/files
 import ./state/hand
 import ./state/plan
@@ -23,8 +24,8 @@ pub fn run(chosen: Action) {
   hand.abandon()
   before = cursors.patch
   match chosen {
-    :undo => cursors.undo()
-    :redo => cursors.redo()
+    :undo => if plan.undo() is some(step) { draft.after_undo(step) }
+    :redo => if plan.redo() is some(step) { draft.after_redo(step) }
   }
 
   if cursors.patch != before { scroll.show_cursors() }

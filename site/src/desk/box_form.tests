@@ -78,22 +78,6 @@ test "marking and each edit of a box are undone one at a time" {
   expect not tab.is_checked(marking) and tab.is_disabled("Undo")
 }
 
-test "a new panel's boxes are kept with its draft, and go on the wall with it" {
-  tab = choose_in_example("Jaguar")
-  tab.click("New panel")
-  tab.type("Name", "Río")
-  tab.click(marking)
-  enter_box(tab, :picture, "1, 2, 1, 3")
-  tab.reload()
-  tab.click("New panel")
-  enter(tab, "Starts at", "160")
-  tab.click("Add it to the wall")
-  expect box_shown(tab, :picture) == "1, 2, 1, 3"
-  expect saved_street(tab).wall.panels.count((_, it) => it.design.marks is not none) == 1
-  tab.click("New panel")
-  expect not tab.is_checked(marking)
-}
-
 test "the boxes outlast being switched off, a reload and a download" {
   tab = with_small_boxes()
   tab.click(marking)

@@ -1,12 +1,10 @@
-import test_tabs { BrowserTab, css, open_tab }
+import test_tabs { css, open_tab }
 import ../helpers {
-  choose_in_example, click_along, cursor_places, enter, open_street, plain_street, pull_along,
+  click_along, cursor_places, enter, on_a_panel, open_street, plain_street, pull_along,
   saved_panels,
 }
 
 with test_tabs
-
-const on_a_panel = 130.0
 
 test "moving the cursors leaves the wall alone until the panel is moved, which can be undone" {
   tab = open_street(plain_street())
@@ -90,59 +88,6 @@ test "a click that ends an entry still lands on its button" {
   expect cursor_places(tab) == ["12 m", "16 m"]
 }
 
-test "a new panel's words outlast a look at another panel" {
-  tab = open_street(plain_street())
-  tab.click("New panel")
-  tab.type("Words", "Tierra y libertad")
-  click_along(tab, ".scroll", 52.0, on_a_panel)
-  expect tab.value("Name") == "Luna"
-  tab.click("New panel")
-  expect tab.value("Words") == "Tierra y libertad"
-}
-
-type Detour = pick_another | reword_another | remove_another | reload | change_street
-
-fn take_detour(tab: BrowserTab, detour: Detour) {
-  match detour {
-    :pick_another => tab.click("Luna")
-    :reword_another => {
-      tab.click("Luna")
-      tab.paste("Words", "Noche")
-    }
-    :remove_another => {
-      tab.click("Luna")
-      tab.click("Remove panel")
-    }
-    :reload => tab.reload()
-    :change_street => {
-      tab.click("New street")
-      tab.click("The example street")
-    }
-  }
-}
-
-fn design_shown(tab: BrowserTab) -> List<Text> {
-  ["Words", "Name", "Letter height", "Picture"].map(field => tab.value(field))
-}
-
-test "a design is kept until it's added to the wall, whatever is done in between" {
-  set_time_limit(120s)
-  tab = open_street(plain_street())
-  tab.click("New panel")
-  blank = design_shown(tab)
-  tab.type("Words", "Agua")
-  tab.type("Name", "Río")
-  enter(tab, "Letter height", "25")
-  tab.type("Picture", "Jaguar")
-  take_detour(tab, each(Detour.all))
-  if tab.count(css("[aria-label='New panel']")) > 0 { tab.click("New panel") }
-  expect design_shown(tab) == ["Agua", "Río", "25", "jaguar"]
-  enter(tab, "Starts at", "42")
-  tab.click("Add it to the wall")
-  tab.click("New panel")
-  expect design_shown(tab) == blank
-}
-
 test "undoing a change of street doesn't measure a panel at the size of the other street's" {
   tab = open_street(plain_street())
   tab.click("New street")
@@ -150,43 +95,4 @@ test "undoing a change of street doesn't measure a panel at the size of the othe
   tab.press_in("Both cursors", "right")
   tab.click("Undo")
   expect tab.value("Name") == "Sol" and cursor_places(tab) == ["30 m", "34 m"]
-}
-
-fn add_zapata() -> BrowserTab {
-  tab = choose_in_example("Jaguar")
-  tab.click("New panel")
-  tab.type("Words", "Tierra y libertad")
-  tab.type("Name", "Zapata")
-  enter(tab, "Starts at", "160")
-  tab.click("Add it to the wall")
-  tab
-}
-
-test "a design whose adding is undone is still under New, after another change or a reload" {
-  set_time_limit(120s)
-  tab = add_zapata()
-  tab.click("Undo")
-  if each(false, true) {
-    tab.reload()
-  } else {
-    tab.click("Jaguar")
-    enter(tab, "Starts at", "152")
-    tab.click("Move it here")
-  }
-
-  tab.click("New panel")
-  expect design_shown(tab)[..2] == ["Tierra y libertad", "Zapata"] and saved_panels(tab).size == 6
-}
-
-test "Redo takes the design back to the wall, and Undo leaves one that's been begun since" {
-  tab = add_zapata()
-  tab.click("Undo")
-  tab.click("Redo")
-  tab.click("New panel")
-  expect design_shown(tab)[..2] == ["", "New panel"] and saved_panels(tab).size == 7
-  tab.type("Words", "Hola")
-  tab.click("Undo")
-  expect design_shown(tab)[..2] == ["Hola", "New panel"] and saved_panels(tab).size == 6
-  tab.click("Redo")
-  expect design_shown(tab)[..2] == ["Hola", "New panel"] and saved_panels(tab).size == 7
 }

@@ -1,19 +1,12 @@
 // The two cursors, and the panel that's between them. Moving the cursors only measures, and the
 // wall doesn't change until a panel is placed.
-import json { Json }
-import storage
 import ../rules/boxes { Part, with_box }
 import ../rules/placing { Grip }
 import ../rules/reading { Lettering }
 import ../rules/sight { Patch }
 import ../rules/wall { Design, Id, Panel, unused_id }
+import ./draft
 import ./plan
-
-const new_design = Design {
-  name: "New panel",
-  picture: :face,
-  lettering: Lettering { words: "", height: 40 },
-}
 
 const first_patch = Patch { left: 1000, right: 1600, bottom: 70, top: 400 }
 
@@ -24,16 +17,8 @@ var last_picked: Id? = plan.wall.panels.keys().min()
 data Move { from: Patch?, to: Patch }
 var last_move: Move? = none
 
-// What's measured while no panel is picked.
-var stand_in = Panel { patch: first_patch, design: new_design }
-
-// A design that the painters have begun, which is kept until they add it to the wall.
-data Draft { design: Design? = none }
-Draft is Json
-
-// Each design that another tab saves may be a different one.
-var drafts_heard = 0
-live draft = storage.slot("draft", Draft {}, on.outside_change: @drafts_heard += 1)
+// Where they rest while no panel is picked.
+var resting = first_patch
 
 // How the design would be if the drag of a box ended now. It lapses if another tab changes it.
 data Trial { from: Design, to: Design }
@@ -43,7 +28,7 @@ pub live picked = if @last_picked is some(id) { plan.wall.panels.get(id) } else 
 pub live picked_id = if @picked is none { none } else { @last_picked }
 
 // Tells the design that's shown from any other in this edition of the street.
-pub live subject = if @picked_id is some(id) { "panel {id}" } else { "draft {@drafts_heard}" }
+pub live subject = if @picked_id is some(id) { "panel {id}" } else { "draft {draft.edition}" }
 
 // The cursors are on the picked panel until they're moved, and again if it's changed under them.
 live moved_to = if @last_move is some(made) and made.from == @picked?.patch {
@@ -52,9 +37,9 @@ live moved_to = if @last_move is some(made) and made.from == @picked?.patch {
   none
 }
 
-live kept_design = @picked?.design else @draft.value.design else @stand_in.design
+live kept_design = @picked?.design else draft.design
 
-pub live patch = placing.fitted(@moved_to else @picked?.patch else @stand_in.patch, plan.wall)
+pub live patch = placing.fitted(@moved_to else @picked?.patch else @resting, plan.wall)
 
 pub live design = if @trial is some(tried) and tried.from == @kept_design {
   tried.to
@@ -75,18 +60,20 @@ pub fn move_to(left: Int) { move(:both, left - @patch.left) }
 
 pub fn pick(id: Id) {
   panel = plan.wall.panels.get(id) else return
-  (@last_picked, @last_move, @stand_in) = (id, none, panel)
+  (@last_picked, @last_move, @resting) = (id, none, panel.patch)
+  draft.fall_back_on(panel.design)
 }
 
 pub fn start_over() {
-  (@last_picked, @last_move) = (plan.wall.panels.keys().min(), none)
-  @stand_in = Panel { patch: first_patch, design: new_design }
+  (@last_picked, @last_move, @resting) = (plan.wall.panels.keys().min(), none, first_patch)
+  draft.fall_back_on_blank()
 }
 
 // Leaves the cursors where they are, with the draft or else a blank panel between them.
 pub fn let_go() {
-  @stand_in = Panel { patch: @patch, design: new_design }
+  @resting = @patch
   (@last_picked, @last_move) = (none, none)
+  draft.fall_back_on_blank()
 }
 
 // A picked panel's words and picture change on the wall at once, since they can't get in the way.
@@ -99,7 +86,7 @@ pub fn set_design(next: Design, field: Str? = none) {
       panic("a panel doesn't fit in its own place")
     }
   } else {
-    @draft.set(Draft { design: next })
+    draft.set(next)
   }
 }
 
@@ -124,25 +111,12 @@ pub fn place() {
   is_new = @picked is none
   id = @picked_id else unused_id(plan.wall.panels)
   panel = Panel { patch: @patch, design: @design }
-  added = if is_new { some(panel.design) } else { none }
 
   // The page is already showing what's in the way.
-  is_done = plan.change(it => it.wall.put_panel(id, panel), added: added) catch _ { false }
+  is_done = plan.change(it => it.wall.put_panel(id, panel)) catch _ { false }
   if not is_done { return }
-  if is_new { @draft.set(Draft {}) }
+  if is_new { draft.after_adding(panel.design) }
   pick(id)
-}
-
-// A design that Undo takes off the wall is the draft again, unless another has been begun. A blank
-// one doesn't count as begun.
-pub fn undo() {
-  taken_back = plan.go_back() else return
-  @draft.change(it => if (it.design else new_design) == new_design { it.design = copy taken_back })
-}
-
-pub fn redo() {
-  added = plan.go_forward() else return
-  @draft.change(it => if it.design == added { it.design = none })
 }
 
 pub fn remove() {

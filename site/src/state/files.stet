@@ -25,7 +25,7 @@ pub fn switch_to(next: Street) {
 
   // The menu offers these two anyway.
   if before != example.bare_street() and before != example.example_street() {
-    if not plan.is_up_to_date() { return }
+    if not plan.save_or_catch_up() { return }
     if not keep(before) {
       return toasts.show(
         "This browser's storage is full, so your street couldn't be kept, and hasn't been replaced. “Download” makes a copy of it.",

@@ -1,20 +1,22 @@
 // The street that's being planned, which is saved in the browser, and the changes to undo.
 import storage
-import extra/undo
+import extra/undo { History }
 import widgets/toasts
 import ../rules/example
 import ../rules/lane { Pass }
 import ../rules/street { Street }
-import ../rules/wall { Design }
 
 // An undo would erase what another tab has done, so the history ends when one saves.
 live store = storage.slot("street", example.example_street(), on.outside_change: forget_history())
 
-// `added` is the new design that this version put on the wall, if that's how it came about.
-data Version { street: Street, added: Design? }
+data Version { street: Street, step: Int }
 
-var history = undo.History<Version>.new(max_steps: 200)
-var last_added: Design? = none
+var history = History<Version>.new(max_steps: 200)
+
+// Each step that can be undone has a number of its own, and `last_step` is the one that led to the
+// street as it is now.
+var steps_made = 0
+pub var last_step = 0
 
 // The field that the latest change was typed in, if it was.
 var typing_in: Text? = none
@@ -40,21 +42,20 @@ pub fn name_of(pass: Pass) -> Text { "{lane_of(pass).title()} {pass.heading.arro
 
 // Makes a change as one step, or none of it if it fails. A run of typing in one field is one step.
 // Returns false if another tab got there first.
-pub fn change<E>(
-  make_change: fn(edit Street) fails E,
-  field: Text? = none,
-  added: Design? = none,
-) -> ignorable Bool fails E {
+pub fn change<E>(make_change: fn(edit Street) fails E, field: Text? = none) -> ignorable Bool
+    fails E {
   before = copy @store.value
   var next = copy before
   make_change(edit next)
   if next == before { return true }
   if not save(next) { return false }
   if field is none or field != @typing_in {
-    @history.record(Version { street: before, added: @last_added })
+    @history.record(Version { street: before, step: @last_step })
+    @steps_made += 1
+    @last_step = @steps_made
   }
 
-  (@typing_in, @trial, @last_added) = (field, none, added)
+  (@typing_in, @trial) = (field, none)
   true
 }
 
@@ -77,27 +78,28 @@ pub fn keep_trial() {
 
 pub fn drop_trial() { @trial = none }
 
-// Returns the design whose adding it has taken back, if any.
-pub fn go_back() -> Design? {
-  var version = Version { street: @store.value, added: @last_added }
-  taken_back = copy version.added
-  if @history.undo(edit version) and restore(version) { taken_back } else { none }
+// Returns the step that it has taken back, if any.
+pub fn undo() -> Int? {
+  undone = @last_step
+  var version = Version { street: @store.value, step: @last_step }
+  if @history.undo(edit version) and restore(version) { undone } else { none }
 }
 
-// Returns the design that it has added again, if any.
-pub fn go_forward() -> Design? {
-  var version = Version { street: @store.value, added: @last_added }
-  if @history.redo(edit version) and restore(version) { version.added } else { none }
+// Returns the step that it has made again, if any.
+pub fn redo() -> Int? {
+  var version = Version { street: @store.value, step: @last_step }
+  if @history.redo(edit version) and restore(version) { version.step } else { none }
 }
 
 fn restore(version: Version) -> Bool {
-  (@typing_in, @last_added) = (none, version.added)
+  (@typing_in, @last_step) = (none, version.step)
   @edition += 1
   save(version.street)
 }
 
-// If it isn't, the tab catches up and says so.
-pub fn is_up_to_date() -> Bool { save(copy @store.value) }
+// Saves the street as it's shown. If another tab has changed it, this one takes that street in its
+// place, forgets its history, says so and returns false.
+pub fn save_or_catch_up() -> Bool { save(copy @store.value) }
 
 // A tab that was frozen hasn't heard what the others saved, so this only replaces the street that
 // the tab is showing. Otherwise the tab catches up, and it returns false.
