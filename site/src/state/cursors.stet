@@ -5,6 +5,7 @@ import ../rules/placing { Grip }
 import ../rules/reading { Lettering }
 import ../rules/sight { Patch }
 import ../rules/wall { Design, Id, Panel, unused_id }
+import ./box_drag
 import ./draft
 import ./plan
 
@@ -20,10 +21,6 @@ var last_move: Move? = none
 // Where they rest while no panel is picked.
 var resting = first_patch
 
-// How the design would be if the drag of a box ended now. It lapses if another tab changes it.
-data Trial { from: Design, to: Design }
-var trial: Trial? = none
-
 pub live picked = if @last_picked is some(id) { plan.wall.panels.get(id) } else { none }
 pub live picked_id = if @picked is none { none } else { @last_picked }
 
@@ -37,15 +34,8 @@ live moved_to = if @last_move is some(made) and made.from == @picked?.patch {
   none
 }
 
-live kept_design = @picked?.design else draft.design
-
 pub live patch = placing.fitted(@moved_to else @picked?.patch else @resting, plan.wall)
-
-pub live design = if @trial is some(tried) and tried.from == @kept_design {
-  tried.to
-} else {
-  @kept_design
-}
+pub live design = box_drag.applied_to(@picked?.design else draft.design)
 
 pub live is_placed = @picked?.patch == @patch
 pub live conflict = plan.wall.conflict(@patch, @picked_id)
@@ -95,16 +85,6 @@ pub fn set_lettering(lettering: Lettering, field: Str? = none) {
 }
 
 pub fn set_box(part: Part, box: Patch) { set_design(with_box(@design, part, box, @patch)) }
-
-pub fn try_design(from: Design, to: Design) { @trial = Trial { from, to } }
-
-pub fn keep_trial() {
-  tried = copy @design
-  drop_trial()
-  if tried != @design { set_design(tried) }
-}
-
-pub fn drop_trial() { @trial = none }
 
 // Moves the picked panel to the cursors, or adds a new one there.
 pub fn place() {

@@ -1,12 +1,13 @@
 // What the pointer is doing on the stage: panning it, tapping something, or dragging something.
 import extra/gestures
-import ../rules/boxes { Part, box_for, shifted, with_box }
+import ../rules/boxes { Part }
 import ../rules/obstacle { Obstacle }
 import ../rules/placing { Grip, snapped }
 import ../rules/sight { Patch }
 import ../rules/viewport { to_cm }
 import ../rules/wall { Design, Id }
 import ./advice
+import ./box_drag
 import ./cursors
 import ./obstacles
 import ./plan
@@ -67,20 +68,11 @@ pub fn move(event: PointerEvent) {
       placing.moved(placing.fitted(began.patch, plan.wall), grip, along, plan.wall)
     )
     :box(part, was, rise) =>
-      drag_box(part, was, began.patch, along, snapped(to_cm((began.y - event.y) / rise)))
+      box_drag.move(part, was, began.patch, along, snapped(to_cm((began.y - event.y) / rise)))
     :obstacle(index, was, squeeze) =>
       drag_obstacle(index, was, along, snapped(to_cm((event.y - began.y) / squeeze)))
     else => scroll.follow(motion)
   }
-}
-
-fn drag_box(part: Part, was: Design, panel: Patch, along: Int, up: Int) {
-  box = box_for(part, was, panel) else return
-  moved = shifted(box, along, up, panel)
-
-  // A box that hasn't moved hasn't been edited, so it can still return to where it was squeezed
-  // from.
-  cursors.try_design(was, if moved == box { was } else { with_box(was, part, moved, panel) })
 }
 
 fn drag_obstacle(index: Size, was: Obstacle, along: Int, out: Int) {
@@ -96,7 +88,7 @@ pub fn lift(event: PointerEvent) {
   is_tap = @pointers.lift(event)
   began = @held.take() else return
   plan.keep_trial()
-  cursors.keep_trial()
+  box_drag.finish()
   if is_tap { tap(began) }
 }
 
@@ -122,6 +114,6 @@ pub fn cancel(event: PointerEvent) {
 pub fn abandon() {
   began = @held.take() else return
   plan.drop_trial()
-  cursors.drop_trial()
+  box_drag.cancel()
   if began.target is :cursor(_) { cursors.set_patch(began.patch) }
 }
