@@ -1,4 +1,5 @@
 // The switch that gives the panel between the cursors its boxes, and their measurements.
+import ../entries
 import ../rules/boxes { Part, box_for, is_marked, shifted, switched, words_overlap_picture }
 import ../rules/heights { better_height }
 import ../rules/sight { Patch }
@@ -88,9 +89,6 @@ view BoxFields(part: Part, box: Patch, panel: Patch) {
 view BetterHeight(part: Part, box: Patch) {
   live offer = better_height(part, cursors.design, cursors.patch, plan.scene)
 
-  // A number that the click enters can change the box, and what's offered for it.
-  var pressed_bottom: Int? = none
-
   fn move_to(bottom: Int) {
     now = box_for(part, cursors.design, cursors.patch) else return
     cursors.set_box(part, shifted(now, 0, bottom - now.bottom, cursors.patch))
@@ -99,18 +97,13 @@ view BetterHeight(part: Part, box: Patch) {
   <div class="offer" tabindex="-1">
     if @offer is some(offer) {
       way = if offer.box.bottom < box.bottom { "down" } else { "up" }
-      <button
-        class="small"
-        on.mousedown={@pressed_bottom = offer.box.bottom}
-        on.mouseleave={@pressed_bottom = none}
-        on.click={move_to(@pressed_bottom.take() else offer.box.bottom)}
-      >
+      <entries.PlaceButton class="small" place={offer.box.bottom} on.choose={move_to(value)}>
         "Move the {part.noun} {way} to {meters(offer.box.bottom)}: "
         match part {
           :picture => "seen for {seconds(offer.figure)}"
           :words => "read by {percent(offer.figure, plan.scene.crowd())}"
         }
-      </button>
+      </entries.PlaceButton>
     } else {
       <small>"No better height was found."</small>
     }

@@ -1,5 +1,5 @@
 // A field to type in, whose typing belongs to the thing that the form is showing.
-import browser
+import ../entries
 import ../state/cursors
 import ../state/obstacles
 import ../state/plan
@@ -12,11 +12,11 @@ live subject = "{plan.edition} {cursors.subject} {obstacles.chosen_index else -1
 pub view Field(...input) {
   var has_focus = false
 
-  <input
+  <entries.Input
     key={@subject}
     autofocus={@has_focus}
     on.focus={@has_focus = true}
-    on.blur={@has_focus = not document.has_focus()}
+    on.leave={@has_focus = false}
     ...
   />
 }

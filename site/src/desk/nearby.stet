@@ -1,4 +1,5 @@
 // The list of better stretches.
+import ../entries
 import ../rules/suggestions { Suggestion }
 import ../state/advice
 import ../state/cursors
@@ -39,9 +40,6 @@ pub view Nearby() {
 }
 
 view Choice(number: Int, suggestion: Suggestion) {
-  // A number that the click enters can put another stretch here.
-  var pressed_start: Int? = none
-
   (patch, score) = (suggestion.patch, suggestion.score)
   shift = patch.left - cursors.patch.left
 
@@ -57,14 +55,13 @@ view Choice(number: Int, suggestion: Suggestion) {
         if readings.fit == :fits { ", read by {percent(score.readers, plan.scene.crowd())}" }
       </small>
     </div>
-    <button
+    <entries.PlaceButton
       class="small"
       aria-label="Try stretch {number}"
-      on.mousedown={@pressed_start = patch.left}
-      on.mouseleave={@pressed_start = none}
-      on.click={advice.try_out(@pressed_start.take() else patch.left)}
+      place={patch.left}
+      on.choose={advice.try_out(value)}
     >
       "Try"
-    </button>
+    </entries.PlaceButton>
   </li>
 }

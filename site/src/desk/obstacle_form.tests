@@ -1,5 +1,5 @@
 import json
-import test_tabs { css, open_tab, role }
+import test_tabs { css, role }
 import ../helpers { enter, figures, kiosk, open_street, plain_street, point_along, saved_street }
 
 with test_tabs
@@ -154,15 +154,4 @@ test "an obstacle that's well beyond the wall's end can be entered, and hides wh
   tab.click("Kiosk at 25 m")
   enter(tab, "Starts at", "-13")
   expect tab.texts(css(".travelers td"))[10..12] == ["Bus lane →", "1.2 s"]
-}
-
-test "a click in the list enters the number that's being typed, and chooses what was clicked" {
-  tab = open_tab("/")
-  tab.resize(1440, 1000)
-  tab.click(role(:tab, "Obstacles"))
-  tab.click("Tree at 3 m")
-  tab.type("Starts at", "100")
-  tab.click("Kiosk at 52 m")
-  expect saved_street(tab).obstacles[0].left == 10_000
-  expect tab.texts(css(".desk legend")) == ["Kiosk at 52 m"]
 }

@@ -1,13 +1,10 @@
-// The words and the size of the panel that's between the cursors.
+// The form for the panel that's between the cursors, which begins with its words and picture.
 import ../rules/layout { tallest_letters }
-import ../rules/placing { narrowest }
 import ../rules/reading { Lettering }
-import ../rules/sight { Patch }
 import ../rules/wall { Design, Picture }
 import ../state/cursors
 import ../state/plan
 import ../state/readings
-import ../state/scroll
 import ../units { seconds }
 import ./box_form { BoxForm }
 import ./field { Field }
@@ -16,17 +13,9 @@ import ./number_field { NumberField }
 import ./placement { Placement }
 
 pub view PanelForm() {
-  var is_typing_place = false
-
   <div class="stack">
     <DesignFields design={cursors.design}/>
-    <PlaceFields
-      patch={cursors.patch}
-      on.input={@is_typing_place = true}
-      on.change={@is_typing_place = false}
-      on.focusout={@is_typing_place = false}
-    />
-    <Placement is_typing={@is_typing_place}/>
+    <Placement/>
     <BoxForm design={cursors.design} panel={cursors.patch}/>
     <Nearby/>
   </div>
@@ -87,43 +76,5 @@ view DesignFields(design: Design) {
         for picture in Picture.all { <option value={picture.name}>{picture.label}</option> }
       </select>
     </label>
-  </div>
-}
-
-view PlaceFields(patch: Patch, ...div) {
-  fn place(next: Patch) {
-    cursors.set_patch(next)
-    scroll.show_cursors()
-  }
-
-  <div class="fields four" ...>
-    <NumberField
-      label="Starts at"
-      number={patch.left}
-      low={0}
-      high={plan.wall.length - patch.width()}
-      on.enter={place(Patch { ..patch, left: value, right: value + patch.width() })}
-    />
-    <NumberField
-      label="Width"
-      number={patch.width()}
-      low={narrowest}
-      high={plan.wall.length - patch.left}
-      on.enter={place(Patch { ..patch, right: patch.left + value })}
-    />
-    <NumberField
-      label="Bottom"
-      number={patch.bottom}
-      low={0}
-      high={patch.top - 1}
-      on.enter={place(Patch { ..patch, bottom: value })}
-    />
-    <NumberField
-      label="Top"
-      number={patch.top}
-      low={patch.bottom + 1}
-      high={plan.wall.height}
-      on.enter={place(Patch { ..patch, top: value })}
-    />
   </div>
 }

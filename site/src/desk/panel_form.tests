@@ -1,4 +1,4 @@
-import test_tabs { BrowserTab, css, role, wait }
+import test_tabs { BrowserTab, css, role }
 import ../helpers {
   choose_in_example, clear, cursor_places, enter, enter_box, figures, kiosk, mark_in_example,
   marking, open_street, plain_street, saved_street,
@@ -66,17 +66,6 @@ test "raising the panel lifts it over a parked car" {
   expect figures(tab)[0] != "3.3 s"
   enter(tab, "Bottom", "1.5")
   expect figures(tab)[0] == "3.3 s"
-}
-
-test "an entry that makes no sense is explained, and changes nothing" {
-  tab = open_street(plain_street())
-  for text in ["", "wide", "0.4", "30.01", "2.555"] {
-    enter(tab, "Width", text)
-    expect tab.is_visible("“Width” takes 0.5 to 30, in steps of 0.01.")
-      and tab.value("Width") == "4"
-    wait(10s)
-    expect tab.count(css(".toast")) == 0
-  }
 }
 
 // The bus has the panel in view from 14 m to 30 m, and this pole is in the way from 19.3 m to 20.3

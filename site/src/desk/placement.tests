@@ -79,15 +79,6 @@ test "a change in another tab shows here, and ends this tab's history" {
   expect tab.is_disabled("Undo") and tab.count(css(".elevation .panel")) == 1
 }
 
-test "a click that ends an entry still lands on its button" {
-  tab = open_street(plain_street())
-  tab.type("Starts at", "11")
-  tab.click("New panel")
-  tab.type("Top", "-1")
-  tab.click("Try stretch 1")
-  expect cursor_places(tab) == ["12 m", "16 m"]
-}
-
 test "undoing a change of street doesn't measure a panel at the size of the other street's" {
   tab = open_street(plain_street())
   tab.click("New street")

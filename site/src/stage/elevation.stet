@@ -1,6 +1,7 @@
 // The wall as it's seen from the street, with the obstacles faintly in front of it.
 import page { Rect }
 import ../art/painting { Painting }
+import ../entries
 import ../rules/boxes { Part, box_for }
 import ../rules/obstacle { Obstacle }
 import ../rules/sight { Patch }
@@ -128,15 +129,15 @@ view Boxes() {
 }
 
 view Suggested(patch: Patch) {
-  <g class="suggested" on.pointerdown={hand.aim(:suggestion(patch.left))}>
+  <entries.PlaceShape class="suggested" on.pointerdown={hand.aim(:suggestion(patch.left))}>
     <Upright left={patch.left} right={patch.right} bottom={patch.bottom} top={patch.top}/>
-  </g>
+  </entries.PlaceShape>
 }
 
 view Number(number: Int, badge: Badge, patch: Patch) {
   box = badge.box
 
-  <g
+  <entries.PlaceShape
     class="number"
     transform="translate({box.x} {box.y})"
     on.pointerdown={hand.aim(
@@ -151,7 +152,7 @@ view Number(number: Int, badge: Badge, patch: Patch) {
         some(:right) => "{number} →"
       }
     </text>
-  </g>
+  </entries.PlaceShape>
 }
 
 view Upright(left: Int, right: Int, bottom: Int, top: Int, ...rect) {
