@@ -1,13 +1,14 @@
 import test_tabs { css, open_tab, role }
 import ./helpers {
   contains, cursor_places, enter, enter_box, figures, mark_in_example, marking, open_street,
-  plain_street, saved_panels, with_small_boxes,
+  saved_panels, with_small_boxes,
 }
 import ./rules/lane { Eyesight, Lane }
 import ./rules/obstacle { Obstacle }
 import ./rules/sight { Patch }
 import ./rules/street { Street, most_lanes, most_obstacles }
 import ./rules/wall { Design, Panel, Wall, longest_wall, tallest_wall }
+import ./streets { plain_street }
 
 with test_tabs
 

@@ -1,18 +1,17 @@
 import json
-import test_tabs { BrowserTab, css, open_tab, role }
+import test_tabs { css, open_tab, role }
 import ./helpers {
-  choose_in_example, cursor_places, figures, fill_storage, kiosk, open_as_file, open_street,
-  plain_street, saved_panels, saved_street,
+  Source, choose_in_example, cursor_places, downloaded_text, figures, fill_storage, open_file,
+  open_street, saved_panels, saved_street, switch_street,
 }
+import ./streets { kiosk, plain_street }
 
 with test_tabs
 
 test "a street that's downloaded can be opened in another browser" {
   tab = open_street(plain_street([kiosk]))
-  tab.click("Download")
   other = open_tab("/", browser: "another")
-  other.add_file("street.json", "application/json", tab.downloads()[0].body)
-  other.type(css("input[type=file]"), "street.json")
+  open_file(other, downloaded_text(tab))
   expect saved_street(other) == plain_street([kiosk])
   expect cursor_places(other) == ["30 m", "34 m"] and figures(other) == ["3.1 s", "40%"]
 }
@@ -20,16 +19,14 @@ test "a street that's downloaded can be opened in another browser" {
 test "a file that breaks the wall's rules is refused" {
   tab = open_street(plain_street())
   overlapping = json.encode(plain_street()).replace(`"right":1200`, `"right":3001`)
-  tab.add_file("street.json", "application/json", overlapping.bytes)
-  tab.type(css("input[type=file]"), "street.json")
+  open_file(tab, overlapping)
   expect tab.is_visible("That file isn't a street that this page can read.")
   expect saved_street(tab) == plain_street()
 }
 
 test "starting on a bare wall can be undone" {
   tab = open_street(plain_street([kiosk]))
-  tab.click("New street")
-  tab.click("A bare wall")
+  switch_street(tab, :bare)
   expect tab.is_visible("There are no panels yet. Put the cursors on a stretch and add one.")
   expect tab.is_enabled("Add it to the wall")
   tab.click("Undo")
@@ -38,30 +35,18 @@ test "starting on a bare wall can be undone" {
 
 test "a look at the example doesn't cost the painters their street, even after a reload" {
   tab = open_street(plain_street([kiosk]))
-  tab.click("New street")
-  tab.click("The example street")
+  switch_street(tab, :example)
   tab.reload()
   tab.click("New street")
   tab.click("Calle Uno, with 2 panels and 1 obstacle")
   expect saved_street(tab) == plain_street([kiosk])
 }
 
-type Replacement = bare | example | file
-
-fn replace_street(tab: BrowserTab, replacement: Replacement) {
-  if replacement == :file {
-    open_as_file(tab, Street { ..plain_street(), name: "Calle Dos" })
-  } else {
-    tab.click("New street")
-    tab.click(if replacement == :bare { "A bare wall" } else { "The example street" })
-  }
-}
-
 test "however a street is replaced, and whatever replaces that, it can be had back in a new tab" {
   set_time_limit(120s)
   tab = open_street(plain_street([kiosk]))
-  replace_street(tab, each(Replacement.all))
-  replace_street(tab, each(Replacement.all))
+  switch_street(tab, each(Source.bare, Source.example, Source.file))
+  switch_street(tab, each(Source.bare, Source.example, Source.file))
   tab.close()
   later = open_tab("/")
   later.click("New street")
@@ -71,18 +56,18 @@ test "however a street is replaced, and whatever replaces that, it can be had ba
 
 test "with storage full, a saved street isn't replaced until there's room to keep it" {
   set_time_limit(120s)
-  replacement = each(Replacement.bare, Replacement.file)
+  replacement = each(Source.bare, Source.file)
   tab = choose_in_example("Jaguar")
   tab.type("Name", "Tigre")
   fill_storage(tab, 100)
-  replace_street(tab, replacement)
+  switch_street(tab, replacement)
   expect tab.value("Name") == "Tigre" and not tab.has_text(css("body"), "Opened")
   expect tab.has_text(css("body"), "storage is full") and tab.has_text(css("body"), "“Download”")
   tab.reload()
   expect saved_panels(tab).has("Tigre 14000")
 
   tab.store(:local, "filler", none)
-  replace_street(tab, replacement)
+  switch_street(tab, replacement)
   expect tab.has_text(css("body"), "Opened") and not saved_panels(tab).has("Tigre 14000")
   tab.reload()
   tab.click("New street")
@@ -96,7 +81,7 @@ test "a replaced street's long name fits a phone's menu" {
     name: "Calzada de los Fresnos, esquina con Insurgentes",
   })
 
-  replace_street(tab, :bare)
+  switch_street(tab, :bare)
   tab.resize(360, 740)
   tab.click("New street")
   expect not tab.overflows_horizontally(role(:menu))

@@ -1,9 +1,10 @@
 import test_tabs { BrowserTab, css, open_tab }
 import ../helpers {
-  box_shown, choose_in_example, enter, enter_box, figures, mark_in_example, marking, open_street,
-  plain_street, saved_street, suggested_starts, with_small_boxes,
+  box_shown, choose_in_example, downloaded_text, enter, enter_box, figures, mark_in_example,
+  marking, open_file, open_street, suggested_starts, with_small_boxes,
 }
 import ../rules/obstacle { Obstacle }
+import ../streets { plain_street }
 
 with test_tabs
 
@@ -87,10 +88,8 @@ test "the boxes outlast being switched off, a reload and a download" {
   expect tab.texts(css(".panels td"))[21..28]
     == ["Jaguar", "140 m", "7 m wide", "0.9 s", "–", "25%", "Chosen"]
   tab.click(marking)
-  tab.click("Download")
   other = open_tab("/", browser: "another")
-  other.add_file("street.json", "application/json", tab.downloads()[0].body)
-  other.type(css("input[type=file]"), "street.json")
+  open_file(other, downloaded_text(tab))
   other.click("Jaguar")
   for shown in [tab, other] {
     expect box_shown(shown, :picture) == "0.5, 2, 2.5, 4.5"

@@ -1,8 +1,9 @@
 import json
-import test_tabs { BrowserTab, css, open_tab, role }
-import ../helpers { clear, enter, kiosk, open_as_file, open_street, plain_street, saved_street }
+import test_tabs { BrowserTab, role }
+import ../helpers { clear, open_as_file, open_street, saved_street }
 import ../rules/obstacle { Obstacle }
 import ../rules/street { Street }
+import ../streets { kiosk, plain_street }
 
 with test_tabs
 

@@ -1,5 +1,6 @@
 import test_tabs { css, role }
-import ../helpers { enter, figures, open_street, plain_street, saved_street }
+import ../helpers { enter, figures, open_street, saved_street }
+import ../streets { plain_street }
 
 with test_tabs
 

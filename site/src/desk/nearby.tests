@@ -1,9 +1,10 @@
 import test_tabs { css }
 import ../helpers {
-  click_along, cursor_places, drawn_between, enter, enter_box, figures, kiosk, mark_in_example,
-  open_street, plain_street, saved_panels, suggested_starts, with_small_boxes,
+  click_along, cursor_places, drawn_between, enter, enter_box, figures, mark_in_example,
+  open_street, saved_panels, suggested_starts, with_small_boxes,
 }
 import ../rules/obstacle { Obstacle }
+import ../streets { kiosk, plain_street }
 
 with test_tabs
 

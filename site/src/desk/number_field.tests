@@ -1,5 +1,6 @@
 import test_tabs { BrowserTab, css, open_tab, role, wait }
-import ../helpers { enter, open_street, plain_street }
+import ../helpers { enter, open_street }
+import ../streets { plain_street }
 
 with test_tabs
 

@@ -1,6 +1,7 @@
 import json
 import test_tabs { css, role }
-import ../helpers { enter, figures, kiosk, open_street, plain_street, point_along, saved_street }
+import ../helpers { enter, figures, open_street, point_along, saved_street }
+import ../streets { kiosk, plain_street }
 
 with test_tabs
 

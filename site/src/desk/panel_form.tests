@@ -1,9 +1,10 @@
 import test_tabs { BrowserTab, css, role }
 import ../helpers {
-  choose_in_example, clear, cursor_places, enter, enter_box, figures, kiosk, mark_in_example,
-  marking, open_street, plain_street, saved_street,
+  choose_in_example, clear, cursor_places, enter, enter_box, figures, mark_in_example, marking,
+  open_street, saved_street,
 }
 import ../rules/obstacle { Obstacle }
+import ../streets { kiosk, plain_street }
 
 with test_tabs
 

@@ -1,10 +1,12 @@
 import json
 import test_tabs { BrowserTab, css, in_row, open_tab, role }
 import ../helpers {
-  choose_in_example, contains, open_on_phone, cursor_places, enter, kiosk, mark_in_example, marking,
-  open_street, box_shown, plain_street, saved_street, suggested_starts, figures, with_small_boxes,
+  box_shown, choose_in_example, contains, cursor_places, downloaded_text, enter, figures,
+  mark_in_example, marking, open_on_phone, open_street, saved_street, suggested_starts,
+  with_small_boxes,
 }
 import ../rules/example { example_street }
+import ../streets { kiosk, plain_street }
 
 with test_tabs
 
@@ -78,8 +80,7 @@ test "a swap is one change to undo and save, and a second gives back the example
   tab.click("Quinto sol")
   press_swap(tab, "Jaguar")
   expect tab.is_visible("Swapped “Quinto sol” and “Jaguar”")
-  tab.click("Download")
-  expect tab.downloads()[0].text() == json.encode(example_street())
+  expect downloaded_text(tab) == json.encode(example_street())
 }
 
 test "a marked panel's boxes go along with it" {

@@ -1,8 +1,9 @@
 import test_tabs { css, open_tab }
 import ../helpers {
-  click_along, cursor_places, enter, on_a_panel, open_street, plain_street, pull_along,
-  saved_panels,
+  click_along, cursor_places, enter, on_a_panel, open_street, pull_along, saved_panels,
+  switch_street,
 }
+import ../streets { plain_street }
 
 with test_tabs
 
@@ -81,8 +82,7 @@ test "a change in another tab shows here, and ends this tab's history" {
 
 test "undoing a change of street doesn't measure a panel at the size of the other street's" {
   tab = open_street(plain_street())
-  tab.click("New street")
-  tab.click("The example street")
+  switch_street(tab, :example)
   tab.press_in("Both cursors", "right")
   tab.click("Undo")
   expect tab.value("Name") == "Sol" and cursor_places(tab) == ["30 m", "34 m"]

@@ -1,7 +1,8 @@
 import test_tabs { css, role }
-import ../helpers { cursor_places, enter, figures, open_street, plain_street, saved_street }
+import ../helpers { cursor_places, enter, figures, open_street, saved_street }
 import ../rules/lane { Eyesight }
 import ../rules/reading { Reader }
+import ../streets { plain_street }
 
 with test_tabs
 

@@ -1,8 +1,9 @@
 import test_tabs { css, role, wait }
-import ../helpers { drawn_between, enter_box, kiosk, marking, open_street, plain_street }
+import ../helpers { drawn_between, enter_box, marking, open_street }
 import ../rules/lane { Eyesight, Lane }
 import ../rules/obstacle { Obstacle }
 import ../rules/street { Street }
+import ../streets { kiosk, plain_street }
 
 with test_tabs
 

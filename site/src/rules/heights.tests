@@ -1,5 +1,5 @@
 import random
-import ../helpers { plain_street, seeded_marks, seeded_street }
+import ../streets { plain_street, seeded_marks, seeded_street }
 import ./boxes { switched }
 import ./obstacle { Kind, Obstacle }
 import ./reading { Lettering }

@@ -1,5 +1,5 @@
 import random
-import ../helpers { kiosk, plain_street, seeded_obstacle, seeded_street }
+import ../streets { kiosk, plain_street, seeded_obstacle, seeded_street }
 
 const band = Band { bottom: 100, top: 300 }
 

@@ -1,4 +1,4 @@
-import ../helpers { plain_design }
+import ../streets { plain_design }
 import ./sight { Track }
 
 const panel = Patch { left: 10_000, right: 10_400, bottom: 100, top: 300 }

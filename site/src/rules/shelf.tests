@@ -1,4 +1,4 @@
-import ../helpers { plain_street }
+import ../streets { plain_street }
 
 fn names_after(names: [Int]) -> Text {
   var shelf = Shelf {}

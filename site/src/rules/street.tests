@@ -1,5 +1,5 @@
 import random
-import ../helpers { kiosk, plain_design, plain_street, seeded_obstacle, seeded_street }
+import ../streets { kiosk, plain_design, plain_street, seeded_obstacle, seeded_street }
 
 // Three words take 2 s. Each way, 100 walkers have 6 s, and the 300 on the bus have only 1.6 s.
 test "the readers are those of the lanes that can read it, and the time is everyone's average" {

@@ -1,22 +1,10 @@
-import ../helpers { seeded_street }
-import ./lane { Pass }
+import ../streets { seeded_street, walkers }
 import ./obstacle { Obstacle }
 import ./reading { Lettering, Reader }
-import ./sight { Cm, Track }
+import ./sight { Cm }
 import ./wall { Door, Panel, Picture }
 
 const words = Design { name: "", picture: :sun, lettering: Lettering { words: "Viva", height: 50 } }
-
-// They're 10 m out, and see a 4 m panel from 6 m before it until they reach it, which takes 6 s.
-const walkers = Pass {
-  lane: 0,
-  heading: :right,
-  track: Track { distance: 1000, height: 150 },
-  speed: 36,
-  people: 100,
-  ahead: 1000,
-  behind: 0,
-}
 
 // It stands against the wall from 20 m to 30 m.
 const hoarding = Obstacle { ..Obstacle(:truck, 2000), length: 1000, near: 10, depth: 10 }

@@ -1,4 +1,4 @@
-import ../helpers { seeded_street }
+import ../streets { seeded_street }
 
 // The time so far comes from the runs, and what's seen at each moment from asking each obstacle.
 test "the stopwatch runs just while the whole panel is said to be in view" (seed: u32, choice: u8) {

@@ -1,18 +1,7 @@
-import ../helpers { seeded_street }
+import ../streets { seeded_street, walkers }
 import ./lane { Eyesight, Lane }
 
 const panel = Patch { left: 10_000, right: 10_400, bottom: 100, top: 300 }
-
-// They're 10 m out and go 1 m a second, and see from 10 m ahead of them to straight sideways.
-const walkers = Pass {
-  lane: 0,
-  heading: :right,
-  track: Track { distance: 1000, height: 150 },
-  speed: 36,
-  people: 100,
-  ahead: 1000,
-  behind: 0,
-}
 
 // Halfway to the wall, it hides the panel's right edge from 96 m and its left edge until 103.2 m.
 const pole = Obstacle { ..Obstacle(:pole, 10_000), length: 160, near: 490, depth: 10 }

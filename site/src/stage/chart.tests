@@ -1,6 +1,7 @@
 import test_tabs { css }
-import ../helpers { drawn_between, enter, kiosk, open_street, plain_street, point_along }
+import ../helpers { drawn_between, enter, open_street, point_along }
 import ../rules/obstacle { Obstacle }
+import ../streets { kiosk, plain_street }
 
 with test_tabs
 

@@ -1,8 +1,7 @@
 import test_tabs { BrowserTab, css, open_tab, role }
-import ../helpers {
-  choose_in_example, contains, kiosk, open_on_phone, open_street, plain_street, saved_street,
-}
+import ../helpers { choose_in_example, contains, open_on_phone, open_street, saved_street }
 import ../rules/example { example_street }
+import ../streets { kiosk, plain_street }
 
 with test_tabs
 

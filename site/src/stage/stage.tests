@@ -1,7 +1,6 @@
 import test_tabs { BrowserTab, css, open_tab }
-import ../helpers {
-  choose_in_example, contains, drawn_between, open_street, plain_street, tour_stage,
-}
+import ../helpers { choose_in_example, contains, drawn_between, open_street, tour_stage }
+import ../streets { plain_street }
 
 with test_tabs
 

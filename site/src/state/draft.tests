@@ -2,8 +2,9 @@ import random
 import test_tabs { BrowserTab, css, in_row, open_tab }
 import ../helpers {
   box_shown, choose_in_example, click_along, enter, enter_box, marking, on_a_panel, open_street,
-  plain_street, saved_panels, saved_street,
+  saved_panels, saved_street, switch_street,
 }
+import ../streets { plain_street }
 
 with test_tabs
 
@@ -122,10 +123,7 @@ fn take_detour(tab: BrowserTab, detour: Detour) {
       tab.click("Remove panel")
     }
     :reload => tab.reload()
-    :change_street => {
-      tab.click("New street")
-      tab.click("The example street")
-    }
+    :change_street => switch_street(tab, :example)
   }
 }
 

@@ -1,32 +1,15 @@
-import test_tabs { BrowserTab, css, open_tab, role }
+import test_tabs { BrowserTab, open_tab, role }
 import ../helpers {
-  all_stored, choose_in_example, fill_storage, kiosk, open_as_file, open_street, plain_street,
-  saved_street,
+  Source, all_stored, choose_in_example, downloaded_text, fill_storage, open_as_file, open_file,
+  open_street, saved_street, switch_street,
 }
+import ../streets { kiosk, plain_street }
 
 with test_tabs
 
 const refusal = "This browser's storage is full, so your street couldn't be kept, and hasn't been replaced. “Download” makes a copy of it."
 
-type Source = bare | example | kept | file
-
-fn replace_from(tab: BrowserTab, source: Source) {
-  if source == :file {
-    return open_as_file(tab, Street { ..plain_street(), name: "Calle Dos" })
-  }
-
-  tab.click("New street")
-  tab.click(match source {
-    :bare => "A bare wall"
-    :example => "The example street"
-    else => css(".replaced")
-  })
-}
-
-fn shown_street(tab: BrowserTab) -> Street {
-  tab.click("Download")
-  json.decode<Street>(tab.downloads().reversed()[0].text())
-}
+fn shown_street(tab: BrowserTab) -> Street { json.decode<Street>(downloaded_text(tab)) }
 
 fn menu(tab: BrowserTab) -> List<Text> {
   tab.click("New street")
@@ -47,7 +30,7 @@ test "however little room there is, a street is either still saved or not replac
   (street, stored, offered) = (shown_street(tab), all_stored(tab), menu(tab))
   expect (saved_street(tab) == street) == (free > 0)
 
-  replace_from(tab, source)
+  switch_street(tab, source)
   expect tab.is_visible(refusal) == (free < 1000)
   if free < 1000 {
     expect shown_street(tab) == street and menu(tab) == offered and all_stored(tab) == stored
@@ -63,11 +46,11 @@ test "however little room there is, a street is either still saved or not replac
 test "with storage full, the example and the bare wall can be replaced until they're touched" {
   tab = open_tab("/")
   fill_storage(tab, 0)
-  replace_from(tab, :bare)
+  switch_street(tab, :bare)
   expect shown_street(tab) == example.bare_street()
-  replace_from(tab, :file)
+  switch_street(tab, :file)
   expect shown_street(tab).name == "Calle Dos" and tab.stored(:local, "street") is none
-  replace_from(tab, :example)
+  switch_street(tab, :example)
   expect shown_street(tab).name == "Calle Dos" and tab.is_visible(refusal)
 }
 
@@ -76,9 +59,9 @@ test "a browser that allows no storage replaces any street, and has it in the me
   tab.set_storage_full(true)
   tab.type("Name", "Tigre")
   street = shown_street(tab)
-  replace_from(tab, :bare)
+  switch_street(tab, :bare)
   expect shown_street(tab) == example.bare_street()
-  replace_from(tab, :kept)
+  switch_street(tab, :kept)
   expect shown_street(tab) == street
 }
 
@@ -86,25 +69,19 @@ test "a tab that's behind puts nothing in the menu" {
   tab = open_street(plain_street())
   tab.store(:local, "street", json.encode(plain_street([kiosk])), is_heard: false)
   stored = all_stored(tab)
-  replace_from(tab, :bare)
+  switch_street(tab, :bare)
   expect all_stored(tab) == stored and shown_street(tab) == plain_street([kiosk])
-}
-
-fn open_padded(tab: BrowserTab, text: Str, size: Int) {
-  tab.add_file("street.json", "application/json", "{text}{" ".repeat(size - text.size)}".bytes)
-  tab.type(css("input[type=file]"), "street.json")
 }
 
 test "a file of a million bytes opens, and one of a byte more is refused" {
   set_time_limit(120s)
   tab = choose_in_example("Jaguar")
   tab.type("Name", "Tigre")
-  tab.click("Download")
-  text = tab.downloads()[0].text()
+  text = downloaded_text(tab)
   tab.click("Undo")
-  open_padded(tab, text, 1_000_001)
+  open_file(tab, text + " ".repeat(1_000_001 - text.size))
   expect tab.is_visible("That file isn't a street that this page can read.")
   expect saved_street(tab).wall.panels[3].design.name == "Jaguar"
-  open_padded(tab, text, 1_000_000)
+  open_file(tab, text + " ".repeat(1_000_000 - text.size))
   expect saved_street(tab).wall.panels[3].design.name == "Tigre"
 }

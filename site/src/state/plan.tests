@@ -1,11 +1,12 @@
 import json
 import test_tabs { BrowserTab, css, open_tab, role }
 import ../helpers {
-  choose_in_example, enter, kiosk, open_street, plain_street, point_along, saved_street,
+  choose_in_example, downloaded_text, enter, open_street, point_along, saved_street, switch_street,
 }
 import ../rules/lane { Lane }
 import ../rules/obstacle { Obstacle }
 import ../rules/wall { Wall }
+import ../streets { kiosk, plain_street }
 
 with test_tabs
 
@@ -75,10 +76,7 @@ fn take_step(tab: BrowserTab, step: Step) {
       tab.click(role(:tab, "Wall"))
       tab.click("Add a door")
     }
-    :new_street => {
-      tab.click("New street")
-      tab.click("A bare wall")
-    }
+    :new_street => switch_street(tab, :bare)
   }
 }
 
@@ -105,8 +103,7 @@ test "a browser that can't save still keeps each change, to download" {
   tab.set_storage_full(true)
   tab.type("Name", "Sombra")
   tab.type("Words", "Hola")
-  tab.click("Download")
-  design = json.decode<Street>(tab.downloads()[0].text()).wall.panels[0].design
+  design = json.decode<Street>(downloaded_text(tab)).wall.panels[0].design
   expect design.name == "Sombra" and design.lettering.words == "Hola"
 }
 
