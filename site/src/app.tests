@@ -1,8 +1,5 @@
 import test_tabs { css, open_tab, role }
-import ./helpers {
-  contains, cursor_places, enter, enter_box, figures, mark_in_example, marking, open_street,
-  saved_panels, with_small_boxes,
-}
+import ./helpers { contains, cursor_places, enter, enter_box, figures, mark_in_example, marking, open_street, saved_panels, with_small_boxes }
 import ./rules/lane { Eyesight, Lane }
 import ./rules/obstacle { Obstacle }
 import ./rules/sight { Patch }

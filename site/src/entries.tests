@@ -1,7 +1,5 @@
 import test_tabs { css, open_blank_tab, open_tab, role }
-import ./helpers {
-  box_shown, choose_in_example, cursor_places, marking, open_street, saved_street, with_small_boxes,
-}
+import ./helpers { box_shown, choose_in_example, cursor_places, marking, open_street, saved_street, with_small_boxes }
 import ./rules/obstacle { Obstacle }
 import ./state/sheets { Sheet }
 import ./streets { kiosk, plain_street }

@@ -1,9 +1,6 @@
 import json
 import test_tabs { css, open_tab, role }
-import ./helpers {
-  Source, choose_in_example, cursor_places, downloaded_text, figures, fill_storage, open_file,
-  open_street, saved_panels, saved_street, switch_street,
-}
+import ./helpers { Source, choose_in_example, cursor_places, downloaded_text, figures, fill_storage, open_file, open_street, saved_panels, saved_street, switch_street }
 import ./streets { kiosk, plain_street }
 
 with test_tabs

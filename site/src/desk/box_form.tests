@@ -5,6 +5,7 @@ import ../helpers {
 }
 import ../rules/obstacle { Obstacle }
 import ../streets { plain_street }
+import ../tables { row_of }
 
 with test_tabs
 
@@ -85,8 +86,7 @@ test "the boxes outlast being switched off, a reload and a download" {
   tab.reload()
   tab.click("Jaguar")
   expect figures(tab) == ["0.9 s", "25%"]
-  expect tab.texts(css(".panels td"))[21..28]
-    == ["Jaguar", "140 m", "7 m wide", "0.9 s", "–", "25%", "Chosen"]
+  expect row_of(tab, "Jaguar") == "140 m, 7 m wide, 0.9 s, –, 25%, Chosen"
   tab.click(marking)
   other = open_tab("/", browser: "another")
   open_file(other, downloaded_text(tab))

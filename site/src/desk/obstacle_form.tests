@@ -2,6 +2,7 @@ import json
 import test_tabs { css, role }
 import ../helpers { enter, figures, open_street, point_along, saved_street }
 import ../streets { kiosk, plain_street }
+import ../tables { cell_of }
 
 with test_tabs
 
@@ -154,5 +155,5 @@ test "an obstacle that's well beyond the wall's end can be entered, and hides wh
   tab.click(role(:tab, "Obstacles"))
   tab.click("Kiosk at 25 m")
   enter(tab, "Starts at", "-13")
-  expect tab.texts(css(".travelers td"))[10..12] == ["Bus lane →", "1.2 s"]
+  expect cell_of(tab, :travelers, "Bus lane →", "Wholly visible") == "1.2 s"
 }

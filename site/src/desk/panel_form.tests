@@ -5,6 +5,7 @@ import ../helpers {
 }
 import ../rules/obstacle { Obstacle }
 import ../streets { kiosk, plain_street }
+import ../tables { cell_of, column_of, row_of, verdicts }
 
 with test_tabs
 
@@ -34,7 +35,7 @@ test "each lane and direction has its own times and verdict" {
 test "an obstacle can cost a lane its verdict" {
   tab = open_street(plain_street([kiosk]))
   tab.type("Words", "¡Viva!")
-  expect tab.texts(css(".travelers .status")) == ["Can read it", "Can read it", "Too brief"]
+  expect verdicts(tab) == ["Can read it", "Can read it", "Too brief"]
 }
 
 // Letters of 5 cm carry 15 m head on. The panel's top is 1.45 m above the walkers' eyes, so they
@@ -43,8 +44,7 @@ test "small letters shorten the time to read, and large ones don't fit" {
   tab = open_street(plain_street())
   enter(tab, "Letter height", "5")
   tab.type("Words", "one two three four five six seven")
-  expect tab.texts(css(".travelers td"))[..5]
-    == ["Sidewalk →", "6.0 s", "6.0 s", "2.9 s", "Letters too small"]
+  expect row_of(tab, "Sidewalk →") == "6.0 s, 6.0 s, 2.9 s, Letters too small"
   expect tab.count(css("small.warning")) == 0
   enter(tab, "Letter height", "100")
 
@@ -57,8 +57,7 @@ test "a new start slides both cursors, and a wider panel is whole for less time"
   enter(tab, "Starts at", "40,5")
   expect cursor_places(tab) == ["40.5 m", "44.5 m"]
   enter(tab, "Width", "10")
-  expect tab.texts(css(".travelers .status"))
-    == ["Never sees it whole", "Never sees it whole", "Too brief"]
+  expect verdicts(tab) == ["Never sees it whole", "Never sees it whole", "Too brief"]
   expect figures(tab) == ["0.6 s", "0%"]
 }
 
@@ -75,8 +74,7 @@ test "an interrupted view has a longest look that's less than its whole time" {
   tab = open_street(plain_street([
     Obstacle { ..Obstacle(:pole, 2150), near: 1700, length: 20, depth: 10 },
   ]))
-  expect tab.texts(css(".travelers td"))[10..]
-    == ["Bus lane →", "1.5 s", "0.9 s", "0.9 s", "Too brief"]
+  expect row_of(tab, "Bus lane →") == "1.5 s, 0.9 s, 0.9 s, Too brief"
 }
 
 test "the warning offers the tallest letters that fit, if any do" {
@@ -109,12 +107,12 @@ test "a lane's legible look is at the words' box, and its other times are still 
 test "each lane has its own time for the picture, while that has a box" {
   tab = open_street(plain_street())
   tab.click(marking)
-  expect tab.texts(css(".travelers td:nth-child(4)")) == ["8.2 s", "8.2 s", "1.8 s"]
+  expect column_of(tab, :travelers, "Picture seen for") == ["8.2 s", "8.2 s", "1.8 s"]
   expect figures(tab)[2] == "4.3 s"
   tab.click(css(".travelers th button", text: "Picture seen for"))
-  expect tab.texts(css(".travelers td:first-child"))[0] == "Bus lane →"
+  expect column_of(tab, :travelers, "Lane").first() == "Bus lane →"
   tab.click(marking)
-  expect tab.texts(css(".travelers td:nth-child(4)")) == ["6.0 s", "6.0 s", "1.6 s"]
+  expect column_of(tab, :travelers, "Longest legible") == ["6.0 s", "6.0 s", "1.6 s"]
   expect tab.count(css(".travelers th")) == 5
 }
 
@@ -166,13 +164,13 @@ test "small letters at the top of a tall wall are seen for as long, and read by 
   enter(tab, "Top", "20")
   enter(tab, "Bottom", "19")
   expect figures(tab) == ["9.1 s", "0%"]
-  expect tab.texts(css(".travelers td:nth-child(4)")) == List.filled(6, Text("0.0 s"))
-  expect tab.texts(css(".travelers .status")) == List.filled(6, Text("Letters too small"))
+  expect column_of(tab, :travelers, "Longest legible") == List.filled(6, Text("0.0 s"))
+  expect verdicts(tab) == List.filled(6, Text("Letters too small"))
 
   // They're too steeply above the near lanes.
   enter(tab, "Letter height", "20")
   expect figures(tab)[1] == "41%" and tab.is_visible("780 of 1,860 an hour")
-  expect tab.texts(css(".travelers .status")).map(verdict => verdict == "Can read it")
+  expect verdicts(tab).map(verdict => verdict == "Can read it")
     == [false, false, false, true, true, true]
 }
 
@@ -181,12 +179,16 @@ test "small letters at the top of a tall wall are seen for as long, and read by 
 test "letters are legible for as long as the panel's farthest corner is near enough" {
   tab = ofrenda_in_small_letters()
   expect figures(tab)[1] == "25%"
-  expect tab.texts(css(".travelers td:nth-child(4)"))[..2] == ["2.5 s", "2.5 s"]
+  for lane in ["Near sidewalk →", "Near sidewalk ←"] {
+    expect cell_of(tab, :travelers, lane, "Longest legible") == "2.5 s"
+  }
 }
 
 test "the example's letters are large enough that their height costs no readers" {
-  expect choose_in_example("Ofrenda").texts(css(".panels td:nth-child(6)"))
-    == ["100%", "67%", "–", "25%", "100%", "9%"]
+  tab = choose_in_example("Ofrenda")
+  expect column_of(tab, :panels, "Panel")
+    == ["Maíz", "Doña Chelo", "Quinto sol", "Jaguar", "Ofrenda", "Semillas"]
+  expect column_of(tab, :panels, "Read by") == ["100%", "67%", "–", "25%", "100%", "9%"]
 }
 
 test "words that are too high to read are offered a lower place" {

@@ -7,6 +7,7 @@ import ../helpers {
 }
 import ../rules/example { example_street }
 import ../streets { kiosk, plain_street }
+import ../tables { cell_of, column_of, row_of }
 
 with test_tabs
 
@@ -20,15 +21,14 @@ test "every panel is listed with its own figures, and its name brings the cursor
   expect cursor_places(tab) == ["50 m", "54 m"]
 
   // Sol's readers are still for its own words.
-  expect tab.texts(css(".panels td"))[5] == "40%"
+  expect cell_of(tab, :panels, "Sol", "Read by") == "40%"
 }
 
 test "a panel whose words don't fit is sorted as if it said 0%" {
   tab = choose_in_example("Maíz")
   enter(tab, "Letter height", "100")
   tab.click(role(:button, "Read by"))
-  expect tab.texts(css(".panels td:nth-child(6)"))
-    == ["Doesn't fit", "9%", "25%", "67%", "100%", "–"]
+  expect column_of(tab, :panels, "Read by") == ["Doesn't fit", "9%", "25%", "67%", "100%", "–"]
 }
 
 test "the list sorts by the picture's time, with the panels that have no box last" {
@@ -36,26 +36,14 @@ test "the list sorts by the picture's time, with the panels that have no box las
   tab.click("Jaguar")
   tab.click(marking)
   tab.click(css(".panels th button", text: "Picture seen for"))
-  expect tab.texts(css(".panels td:nth-child(5)")) == ["2.1 s", "6.4 s", "–", "–", "–", "–"]
+  expect column_of(tab, :panels, "Picture seen for") == ["2.1 s", "6.4 s", "–", "–", "–", "–"]
   tab.click(css(".panels th button", text: "Picture seen for"))
-  expect tab.texts(css(".panels td:nth-child(5)")) == ["6.4 s", "2.1 s", "–", "–", "–", "–"]
+  expect column_of(tab, :panels, "Picture seen for") == ["6.4 s", "2.1 s", "–", "–", "–", "–"]
 }
 
 fn press_swap(tab: BrowserTab, name: Str) { tab.click(in_row(name, css("button", text: "Swap"))) }
 
-// A row's place, size, time, picture's time and readers.
-fn row_of(tab: BrowserTab, name: Str) -> Text {
-  cells = tab.texts(css(".panels td"))
-  start = cells.find(name) else panic("it isn't listed")
-  cells[start + 1..start + 6].join(", ")
-}
-
 fn last_column(tab: BrowserTab) -> List<Text> { tab.texts(css(".panels td:last-child")) }
-
-fn expect_jaguar_swapped(tab: BrowserTab) {
-  expect row_of(tab, "Jaguar") == "107 m, 7 m wide, 5.7 s, –, 100%"
-  expect row_of(tab, "Quinto sol") == "140 m, 6 m wide, 1.1 s, –, –"
-}
 
 test "Jaguar trades places with Quinto sol, and is measured where it lands" {
   tab = choose_in_example("Jaguar")
@@ -63,7 +51,8 @@ test "Jaguar trades places with Quinto sol, and is measured where it lands" {
   tab.click("Swap “Jaguar” and “Quinto sol” at 107 m")
   expect cursor_places(tab) == ["107 m", "114 m"] and figures(tab) == ["5.7 s", "100%"]
   expect suggested_starts(tab) == ["99 m", "92 m", "106 m"]
-  expect_jaguar_swapped(tab)
+  expect row_of(tab, "Jaguar") == "107 m, 7 m wide, 5.7 s, –, 100%, Chosen"
+  expect row_of(tab, "Quinto sol") == "140 m, 6 m wide, 1.1 s, –, –, Swap"
   expect last_column(tab) == ["Swap", "Swap", "Chosen", "Swap", "Swap", "Swap"]
   expect tab.is_visible("Swapped “Jaguar” and “Quinto sol”")
 }
@@ -72,11 +61,13 @@ test "a swap is one change to undo and save, and a second gives back the example
   tab = choose_in_example("Jaguar")
   press_swap(tab, "Quinto sol")
   tab.click("Undo")
-  expect row_of(tab, "Jaguar") == "140 m, 7 m wide, 0.9 s, –, 25%" and tab.is_disabled("Undo")
-  expect row_of(tab, "Quinto sol") == "107 m, 6 m wide, 6.4 s, –, –"
+  expect row_of(tab, "Jaguar") == "140 m, 7 m wide, 0.9 s, –, 25%, Chosen"
+    and tab.is_disabled("Undo")
+  expect row_of(tab, "Quinto sol") == "107 m, 6 m wide, 6.4 s, –, –, Swap"
   tab.click("Redo")
   tab.reload()
-  expect_jaguar_swapped(tab)
+  expect row_of(tab, "Jaguar") == "107 m, 7 m wide, 5.7 s, –, 100%, Swap"
+  expect row_of(tab, "Quinto sol") == "140 m, 6 m wide, 1.1 s, –, –, Swap"
   tab.click("Quinto sol")
   press_swap(tab, "Jaguar")
   expect tab.is_visible("Swapped “Quinto sol” and “Jaguar”")
@@ -89,7 +80,7 @@ test "a marked panel's boxes go along with it" {
   expect box_shown(tab, :picture) == "0.5, 2, 2.5, 4.5"
   expect box_shown(tab, :words) == "3.15, 3.85, 2, 3.5"
   expect figures(tab)[1..] == ["100%", "9.0 s"]
-  expect row_of(tab, "Maíz") == "140 m, 7 m wide, 0.9 s, –, 25%"
+  expect row_of(tab, "Maíz") == "140 m, 7 m wide, 0.9 s, –, 25%, Swap"
   tab.click("Maíz")
   expect not tab.is_checked(marking)
 }
@@ -116,7 +107,7 @@ test "a place and a size that were only tried are dropped, and Undo doesn't brin
   press_swap(tab, "Ofrenda")
   expect cursor_places(tab) == ["192 m", "199 m"] and figures(tab) == ["6.5 s", "100%"]
   expect tab.is_visible("It's on the wall here.")
-  expect row_of(tab, "Ofrenda") == "140 m, 7 m wide, 0.9 s, –, 25%"
+  expect row_of(tab, "Ofrenda") == "140 m, 7 m wide, 0.9 s, –, 25%, Swap"
   tab.click("Undo")
   expect cursor_places(tab) == ["140 m", "147 m"]
 }
@@ -172,8 +163,8 @@ test "two panels are swapped by the keyboard alone, which keeps its place as the
   tab.press("enter")
   press_tab_until(tab, "shift+tab", "Swap “Semillas” and “Maíz” at 34 m")
   tab.press("enter")
-  expect row_of(tab, "Semillas") == "34 m, 7 m wide, 7.1 s, –, 41%"
-  expect row_of(tab, "Maíz") == "262 m, 7 m wide, 5.7 s, –, 100%"
+  expect row_of(tab, "Semillas") == "34 m, 7 m wide, 7.1 s, –, 41%, Chosen"
+  expect row_of(tab, "Maíz") == "262 m, 7 m wide, 5.7 s, –, 100%, Swap"
   expect cursor_places(tab) == ["34 m", "41 m"]
   expect_cursors_in_view(tab)
 

@@ -1,8 +1,5 @@
 import test_tabs { css, open_tab }
-import ../helpers {
-  click_along, cursor_places, enter, on_a_panel, open_street, pull_along, saved_panels,
-  switch_street,
-}
+import ../helpers { click_along, cursor_places, enter, on_a_panel, open_street, pull_along, saved_panels, switch_street }
 import ../streets { plain_street }
 
 with test_tabs

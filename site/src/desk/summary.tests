@@ -3,10 +3,9 @@ import ../helpers {
   box_shown, choose_in_example, enter, enter_box, figures, mark_in_example, marking,
   with_small_boxes,
 }
+import ../tables { cell_of, column_of, row_of, verdicts }
 
 with test_tabs
-
-fn verdicts(tab: test_tabs.BrowserTab) -> List<Text> { tab.texts(css(".travelers .status")) }
 
 test "nobody reads a panel that's too narrow for its words, there or anywhere nearby" {
   tab = choose_in_example("Semillas")
@@ -15,7 +14,7 @@ test "nobody reads a panel that's too narrow for its words, there or anywhere ne
   expect figures(tab) == ["7.5 s", "0%"]
   expect tab.texts(css(".figures dd"))[3] == "The letters don't fit"
   expect verdicts(tab) == List.filled(6, "Letters don't fit")
-  expect tab.texts(css(".travelers td:nth-child(4)")) == List.filled(6, "–")
+  expect column_of(tab, :travelers, "Longest legible") == List.filled(6, "–")
   expect tab.texts(css(".nearby li strong")) == [
     "8 m to the right, from 270 m",
     "6 m to the right, from 268 m",
@@ -32,8 +31,7 @@ test "a panel whose words don't fit is placed and saved as it is, and the list s
   enter(tab, "Width", "2")
   tab.click("Move it here")
   tab.reload()
-  expect tab.texts(css(".panels td"))[35..]
-    == ["Semillas", "262 m", "2 m wide", "7.5 s", "–", "Doesn't fit", "Swap"]
+  expect row_of(tab, "Semillas") == "262 m, 2 m wide, 7.5 s, –, Doesn't fit, Swap"
   tab.click("Semillas")
   expect tab.value("Letter height") == "50"
 }
@@ -43,7 +41,8 @@ test "letters that just fit have their readers, and a centimeter more has none" 
   enter(tab, "Width", "2")
   enter(tab, "Letter height", "18")
   expect figures(tab) == ["7.5 s", "35%"] and tab.is_visible("660 of 1,860 an hour")
-  expect verdicts(tab)[2..4] == ["Letters too small", "Too brief"]
+  expect cell_of(tab, :travelers, "Near bus lane ←", "Verdict") == "Letters too small"
+  expect cell_of(tab, :travelers, "Far bus lane →", "Verdict") == "Too brief"
   expect tab.count(css("small.warning")) == 0
   enter(tab, "Letter height", "19")
   expect figures(tab) == ["7.5 s", "0%"] and tab.count(css("small.warning")) == 1
@@ -92,8 +91,13 @@ test "a lone dash is no words, however tall it is" {
 test "a tree before the picture doesn't count against the words" {
   tab = mark_in_example("Jaguar")
   expect figures(tab) == ["0.9 s", "62%", "2.1 s"] and tab.is_visible("1,170 of 1,860 an hour")
-  expect tab.texts(css(".travelers td"))[30..32] == ["Far sidewalk ←", "0.0 s"]
-  expect verdicts(tab)[5] == "Can read it" and verdicts(tab)[3] == "Never sees the words whole"
+  expect column_of(tab, :travelers, "Lane") == [
+    "Near sidewalk →", "Near sidewalk ←", "Near bus lane ←", "Far bus lane →", "Far sidewalk →",
+    "Far sidewalk ←",
+  ]
+  expect cell_of(tab, :travelers, "Far sidewalk ←", "Wholly visible") == "0.0 s"
+  expect cell_of(tab, :travelers, "Far sidewalk ←", "Verdict") == "Can read it"
+  expect cell_of(tab, :travelers, "Far bus lane →", "Verdict") == "Never sees the words whole"
   tab.resize(390, 800)
   expect tab.texts(css(".readout"))
     == ["Wholly visible for 0.9 s, read by 62%. Picture seen for 2.1 s"]

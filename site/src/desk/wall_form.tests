@@ -3,6 +3,7 @@ import ../helpers { cursor_places, enter, figures, open_street, saved_street }
 import ../rules/lane { Eyesight }
 import ../rules/reading { Reader }
 import ../streets { plain_street }
+import ../tables { verdicts }
 
 with test_tabs
 
@@ -56,7 +57,7 @@ test "quicker readers can read from the bus" {
   expect figures(tab)[1] == "40%"
   enter(tab, "Words read", "200")
   expect figures(tab)[1] == "100%"
-  expect tab.texts(css(".travelers .status")) == ["Can read it", "Can read it", "Can read it"]
+  expect verdicts(tab) == ["Can read it", "Can read it", "Can read it"]
   for (field, text) in [
     ("Shallowest angle", "20"), ("Farthest look", "80"), ("1 cm letters carry", "2"),
   ] {

@@ -1,8 +1,5 @@
 import test_tabs { BrowserTab, open_tab, role }
-import ../helpers {
-  Source, all_stored, choose_in_example, downloaded_text, fill_storage, open_as_file, open_file,
-  open_street, saved_street, switch_street,
-}
+import ../helpers { Source, all_stored, choose_in_example, downloaded_text, fill_storage, open_as_file, open_file, open_street, saved_street, switch_street }
 import ../streets { kiosk, plain_street }
 
 with test_tabs

@@ -1,8 +1,6 @@
 import json
 import test_tabs { BrowserTab, css, open_tab, role }
-import ../helpers {
-  choose_in_example, downloaded_text, enter, open_street, point_along, saved_street, switch_street,
-}
+import ../helpers { choose_in_example, downloaded_text, enter, open_street, point_along, saved_street, switch_street }
 import ../rules/lane { Lane }
 import ../rules/obstacle { Obstacle }
 import ../rules/wall { Wall }
