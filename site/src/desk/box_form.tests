@@ -158,3 +158,13 @@ test "the keyboard stays in the form when an offer is pressed and goes" {
   tab.press("tab")
   expect tab.is_focused("Words' box: From left")
 }
+
+test "words that are too high to read are offered a lower place" {
+  tab = mark_in_example("Ofrenda")
+  enter(tab, "Letter height", "5")
+  enter(tab, "Words' box: Width", "3.5")
+  enter(tab, "Words' box: Bottom", "4")
+  expect figures(tab)[1] == "0%"
+  tab.click("Move the words down to 3.4 m: read by 25%")
+  expect figures(tab)[1] == "25%"
+}

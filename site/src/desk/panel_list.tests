@@ -24,6 +24,23 @@ test "every panel is listed with its own figures, and its name brings the cursor
   expect cell_of(tab, :panels, "Sol", "Read by") == "40%"
 }
 
+test "the example's letters are large enough that their height costs no readers" {
+  tab = choose_in_example("Ofrenda")
+  expect column_of(tab, :panels, "Panel")
+    == ["Maíz", "Doña Chelo", "Quinto sol", "Jaguar", "Ofrenda", "Semillas"]
+  expect column_of(tab, :panels, "Read by") == ["100%", "67%", "–", "25%", "100%", "9%"]
+}
+
+test "a panel whose words don't fit is placed and saved as it is, and the list says so" {
+  tab = choose_in_example("Semillas")
+  enter(tab, "Width", "2")
+  tab.click("Move it here")
+  tab.reload()
+  expect row_of(tab, "Semillas") == "262 m, 2 m wide, 7.5 s, –, Doesn't fit, Swap"
+  tab.click("Semillas")
+  expect tab.value("Letter height") == "50"
+}
+
 test "a panel whose words don't fit is sorted as if it said 0%" {
   tab = choose_in_example("Maíz")
   enter(tab, "Letter height", "100")

@@ -1,6 +1,11 @@
 import test_tabs { css, open_tab }
-import ../helpers { click_along, cursor_places, enter, on_a_panel, open_street, pull_along, saved_panels, switch_street }
+import ../helpers {
+  click_along, cursor_places, enter, figures, on_a_panel, open_street, pull_along, saved_panels,
+  switch_street,
+}
+import ../rules/obstacle { Obstacle }
 import ../streets { plain_street }
+import ../tables { verdicts }
 
 with test_tabs
 
@@ -83,4 +88,20 @@ test "undoing a change of street doesn't measure a panel at the size of the othe
   tab.press_in("Both cursors", "right")
   tab.click("Undo")
   expect tab.value("Name") == "Sol" and cursor_places(tab) == ["30 m", "34 m"]
+}
+
+test "a new start slides both cursors, and a wider panel is whole for less time" {
+  tab = open_street(plain_street())
+  enter(tab, "Starts at", "40,5")
+  expect cursor_places(tab) == ["40.5 m", "44.5 m"]
+  enter(tab, "Width", "10")
+  expect verdicts(tab) == ["Never sees it whole", "Never sees it whole", "Too brief"]
+  expect figures(tab) == ["0.6 s", "0%"]
+}
+
+test "raising the panel lifts it over a parked car" {
+  tab = open_street(plain_street([Obstacle(:car, 2700)]))
+  expect figures(tab)[0] != "3.3 s"
+  enter(tab, "Bottom", "1.5")
+  expect figures(tab)[0] == "3.3 s"
 }

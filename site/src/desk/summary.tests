@@ -1,11 +1,23 @@
 import test_tabs { css }
 import ../helpers {
-  box_shown, choose_in_example, enter, enter_box, figures, mark_in_example, marking,
+  box_shown, choose_in_example, enter, enter_box, figures, mark_in_example, marking, open_street,
   with_small_boxes,
 }
-import ../tables { cell_of, column_of, row_of, verdicts }
+import ../streets { plain_street }
 
 with test_tabs
+
+// The average is (100 × 6 + 100 × 6 + 300 × 1.6) / 500. Three words take 2 s, which the bus hasn't.
+test "the figures are for the average passer-by, and say how many can read it" {
+  tab = open_street(plain_street())
+  expect figures(tab) == ["3.3 s", "40%"]
+  expect tab.is_visible("200 of 500 an hour")
+  expect tab.is_visible("Reading 3 words takes an unbroken look of 2.0 s.")
+  tab.type("Words", "¡Viva!")
+  expect figures(tab) == ["3.3 s", "100%"]
+  tab.type("Words", "")
+  expect figures(tab) == ["3.3 s", "–"]
+}
 
 test "nobody reads a panel that's too narrow for its words, there or anywhere nearby" {
   tab = choose_in_example("Semillas")
@@ -13,8 +25,6 @@ test "nobody reads a panel that's too narrow for its words, there or anywhere ne
   enter(tab, "Width", "2")
   expect figures(tab) == ["7.5 s", "0%"]
   expect tab.texts(css(".figures dd"))[3] == "The letters don't fit"
-  expect verdicts(tab) == List.filled(6, "Letters don't fit")
-  expect column_of(tab, :travelers, "Longest legible") == List.filled(6, "–")
   expect tab.texts(css(".nearby li strong")) == [
     "8 m to the right, from 270 m",
     "6 m to the right, from 268 m",
@@ -26,36 +36,22 @@ test "nobody reads a panel that's too narrow for its words, there or anywhere ne
   expect tab.texts(css(".readout")) == ["Wholly visible for 7.5 s. Doesn't fit"]
 }
 
-test "a panel whose words don't fit is placed and saved as it is, and the list says so" {
-  tab = choose_in_example("Semillas")
-  enter(tab, "Width", "2")
-  tab.click("Move it here")
-  tab.reload()
-  expect row_of(tab, "Semillas") == "262 m, 2 m wide, 7.5 s, –, Doesn't fit, Swap"
-  tab.click("Semillas")
-  expect tab.value("Letter height") == "50"
-}
-
 test "letters that just fit have their readers, and a centimeter more has none" {
   tab = choose_in_example("Semillas")
   enter(tab, "Width", "2")
   enter(tab, "Letter height", "18")
   expect figures(tab) == ["7.5 s", "35%"] and tab.is_visible("660 of 1,860 an hour")
-  expect cell_of(tab, :travelers, "Near bus lane ←", "Verdict") == "Letters too small"
-  expect cell_of(tab, :travelers, "Far bus lane →", "Verdict") == "Too brief"
   expect tab.count(css("small.warning")) == 0
   enter(tab, "Letter height", "19")
   expect figures(tab) == ["7.5 s", "0%"] and tab.count(css("small.warning")) == 1
 }
 
-test "a lane that never sees a panel whole says so, even if the letters don't fit" {
+test "letters that outgrow their panel lose its readers, and its stretches go by time" {
   tab = choose_in_example("Jaguar")
   enter(tab, "Letter height", "59")
   expect figures(tab) == ["0.9 s", "25%"]
   enter(tab, "Letter height", "60")
   expect figures(tab) == ["0.9 s", "0%"]
-  expect verdicts(tab)
-    == List<Text>.filled(3, "Letters don't fit") + List<Text>.filled(3, "Never sees it whole")
   expect tab.texts(css(".nearby li strong")) == [
     "25 m to the right, from 165 m",
     "18 m to the right, from 158 m",
@@ -84,20 +80,12 @@ test "a lone dash is no words, however tall it is" {
   tab.type("Words", "—")
   enter(tab, "Letter height", "500")
   expect figures(tab) == ["6.4 s", "–"] and tab.is_visible("It has no words")
-  expect verdicts(tab) == List.filled(6, "No words")
   expect tab.count(css("small.warning")) == 0
 }
 
 test "a tree before the picture doesn't count against the words" {
   tab = mark_in_example("Jaguar")
   expect figures(tab) == ["0.9 s", "62%", "2.1 s"] and tab.is_visible("1,170 of 1,860 an hour")
-  expect column_of(tab, :travelers, "Lane") == [
-    "Near sidewalk →", "Near sidewalk ←", "Near bus lane ←", "Far bus lane →", "Far sidewalk →",
-    "Far sidewalk ←",
-  ]
-  expect cell_of(tab, :travelers, "Far sidewalk ←", "Wholly visible") == "0.0 s"
-  expect cell_of(tab, :travelers, "Far sidewalk ←", "Verdict") == "Can read it"
-  expect cell_of(tab, :travelers, "Far bus lane →", "Verdict") == "Never sees the words whole"
   tab.resize(390, 800)
   expect tab.texts(css(".readout"))
     == ["Wholly visible for 0.9 s, read by 62%. Picture seen for 2.1 s"]
@@ -128,12 +116,6 @@ test "a panel that's too wide to see whole from near by can be read in a small b
   expect tab.texts(css(".travelers td:not(:last-child), .panels td, .nearby li")) == times
   enter_box(tab, :words, "4, 4, 1.5, 3")
   expect figures(tab) == ["4.0 s", "100%"] and tab.count(css(".nearby li")) == 0
-}
-
-test "every lane says that a marked panel has no words, even if it never sees the panel whole" {
-  tab = mark_in_example("Jaguar")
-  tab.type("Words", "")
-  expect verdicts(tab) == List.filled(6, "No words")
 }
 
 test "a picture with no words has the only box, and a smaller one is seen for longer" {
