@@ -1,5 +1,8 @@
 import test_tabs { css, open_tab, role }
-import ./helpers { contains, cursor_places, enter, enter_box, figures, mark_in_example, marking, open_street, saved_panels, with_small_boxes }
+import ./helpers {
+  contains, cursor_places, enter, enter_box, figures, mark_in_example, marking, open_street,
+  saved_panels, with_small_boxes,
+}
 import ./rules/lane { Eyesight, Lane }
 import ./rules/obstacle { Obstacle }
 import ./rules/sight { Patch }
@@ -52,7 +55,7 @@ test "nothing breaks under random clicks and typing" {
   tab.run_random_steps(120)
 }
 
-test "nor does anything break on a marked panel" {
+test "nothing breaks under random clicks and typing on a marked panel" {
   set_time_limit(300s)
   with_small_boxes().run_random_steps(80)
 }

@@ -1,8 +1,12 @@
 import test_tabs { css, open_blank_tab, open_tab, role }
-import ./helpers { box_shown, choose_in_example, cursor_places, marking, open_street, saved_street, with_small_boxes }
+import ./helpers {
+  box_shown, choose_in_example, cursor_places, marking, open_street, press_swap, saved_street,
+  with_small_boxes,
+}
 import ./rules/obstacle { Obstacle }
 import ./state/sheets { Sheet }
 import ./streets { kiosk, plain_street }
+import ./tables { row_of }
 
 with test_tabs
 
@@ -170,4 +174,35 @@ test "a height that's pressed is taken, even if the number leaves none to offer"
   tab.type("Letter height", "55")
   tab.click(css(".offer button", showing: "words"))
   expect box_shown(tab, :words) == "3.15, 3.85, 1.3, 2.8"
+}
+
+// At 1024 pixels, the verdicts above the list take fewer lines for 165 m than for 140 m.
+test "a click on Swap isn't lost to a field that it leaves" {
+  set_time_limit(120s)
+  tab = choose_in_example("Jaguar", width: each(390, 768, 1024, 1440))
+  tab.type("Starts at", "165")
+  press_swap(tab, "Ofrenda")
+  expect cursor_places(tab) == ["192 m", "199 m"]
+}
+
+test "a click on a panel's name isn't lost to a field that it leaves" {
+  set_time_limit(120s)
+  tab = choose_in_example("Jaguar", width: each(1000, 1024))
+  tab.type("Starts at", "165")
+  tab.click("Ofrenda")
+  expect tab.value("Name") == "Ofrenda" and row_of(tab, "Jaguar").starts_with("140 m,")
+}
+
+test "a number that's still being typed is entered before the swap, and not after it" {
+  tab = choose_in_example("Jaguar")
+  tab.type("Letter height", "45")
+  press_swap(tab, "Ofrenda")
+  expect saved_street(tab).wall.panels[3].design.lettering.height == 45
+  tab.type("Width", "5")
+  press_swap(tab, "Ofrenda")
+  tab.click("Words")
+  expect tab.value("Width") == "7" and cursor_places(tab) == ["140 m", "147 m"]
+  tab.click("Undo")
+  tab.click("Undo")
+  expect tab.value("Letter height") == "45" and cursor_places(tab) == ["140 m", "147 m"]
 }

@@ -2,7 +2,7 @@
 // saves.
 import json
 import random
-import test_tabs { BoundingBox, BrowserTab, css, open_blank_tab, open_tab }
+import test_tabs { BoundingBox, BrowserTab, css, in_row, open_blank_tab, open_tab }
 import ./rules/boxes { Part }
 import ./rules/street { Street }
 import ./streets { plain_street }
@@ -153,6 +153,10 @@ pub fn cursor_places(tab: BrowserTab) -> List<Text> { tab.texts(css(".handle spa
 pub fn enter(tab: BrowserTab, field: Str, text: Str) {
   tab.type(field, text)
   tab.press("enter")
+}
+
+pub fn press_swap(tab: BrowserTab, name: Str) {
+  tab.click(in_row(name, css("button", text: "Swap")))
 }
 
 pub fn clear(tab: BrowserTab, field: Str) {

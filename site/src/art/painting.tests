@@ -1,5 +1,7 @@
 import test_tabs { BoundingBox, BrowserTab, css }
-import ../helpers { choose_in_example, contains, drawn_between, enter, enter_box, figures, marking, with_small_boxes }
+import ../helpers {
+  choose_in_example, contains, drawn_between, enter, enter_box, figures, marking, with_small_boxes,
+}
 
 with test_tabs
 

@@ -1,5 +1,8 @@
 import test_tabs { css }
-import ../helpers { click_along, cursor_places, drawn_between, enter, enter_box, figures, mark_in_example, open_street, saved_panels, suggested_starts, with_small_boxes }
+import ../helpers {
+  click_along, cursor_places, drawn_between, enter, enter_box, figures, mark_in_example,
+  open_street, saved_panels, suggested_starts, with_small_boxes,
+}
 import ../rules/obstacle { Obstacle }
 import ../streets { kiosk, plain_street }
 

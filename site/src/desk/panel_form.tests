@@ -1,5 +1,5 @@
 import test_tabs { css }
-import ../helpers { choose_in_example, clear, enter, figures, open_street, saved_street }
+import ../helpers { choose_in_example, enter, open_street }
 import ../streets { plain_street }
 
 with test_tabs
@@ -32,29 +32,4 @@ test "the Picture field has room for Lettering only, and the fields beside it st
   (picture, letters) = (tab.bounding_box("Picture"), tab.bounding_box(css(".design .input")))
   expect picture.width >= 124.0 and (picture.y - letters.y).abs() < 2.0
   expect tab.bounding_box("Name").width > 100.0 and not tab.overflows_horizontally(css("html"))
-}
-
-test "Ctrl+Z doesn't write what was cleared from one panel on the next" {
-  set_time_limit(120s)
-  (cleared, undone_in) = each(("Words", "Words"), ("Words", "Letter height"), ("Name", "Name"))
-  tab = choose_in_example("Jaguar")
-  clear(tab, cleared)
-  tab.click("Ofrenda")
-  tab.click(undone_in)
-  tab.press("ctrl+z")
-  for _ in 0..2 {
-    expect tab.value("Words") == "Viven en la memoria" and tab.value("Name") == "Ofrenda"
-    expect figures(tab)[1] == "100%"
-    tab.reload()
-    tab.click("Ofrenda")
-  }
-}
-
-test "Ctrl+Z brings back words that have just been cleared, and they can be cleared again" {
-  tab = choose_in_example("Jaguar")
-  clear(tab, "Words")
-  tab.press("ctrl+z")
-  expect saved_street(tab).wall.panels[3].design.lettering.words == "Aquí seguimos"
-  tab.press("ctrl+shift+z")
-  expect saved_street(tab).wall.panels[3].design.lettering.words == ""
 }

@@ -1,8 +1,8 @@
 import json
-import test_tabs { BrowserTab, css, in_row, open_tab, role }
+import test_tabs { BrowserTab, css, open_tab, role }
 import ../helpers {
   box_shown, choose_in_example, contains, cursor_places, downloaded_text, enter, figures,
-  mark_in_example, marking, open_on_phone, open_street, saved_street, suggested_starts,
+  mark_in_example, marking, open_on_phone, open_street, press_swap, saved_street, suggested_starts,
   with_small_boxes,
 }
 import ../rules/example { example_street }
@@ -57,8 +57,6 @@ test "the list sorts by the picture's time, with the panels that have no box las
   tab.click(css(".panels th button", text: "Picture seen for"))
   expect column_of(tab, :panels, "Picture seen for") == ["6.4 s", "2.1 s", "–", "–", "–", "–"]
 }
-
-fn press_swap(tab: BrowserTab, name: Str) { tab.click(in_row(name, css("button", text: "Swap"))) }
 
 fn last_column(tab: BrowserTab) -> List<Text> { tab.texts(css(".panels td:last-child")) }
 
@@ -200,37 +198,6 @@ test "a finger swaps two panels on a phone, even with a width half typed" {
   tab.tap("Swap “Jaguar” and “Ofrenda” at 192 m")
   expect cursor_places(tab) == ["192 m", "199 m"]
   expect_cursors_in_view(tab)
-}
-
-// At 1024 pixels, the verdicts above the list take fewer lines for 165 m than for 140 m.
-test "a click on Swap isn't lost to a field that it leaves" {
-  set_time_limit(120s)
-  tab = choose_in_example("Jaguar", width: each(390, 768, 1024, 1440))
-  tab.type("Starts at", "165")
-  press_swap(tab, "Ofrenda")
-  expect cursor_places(tab) == ["192 m", "199 m"]
-}
-
-test "nor is a click on a panel's name" {
-  set_time_limit(120s)
-  tab = choose_in_example("Jaguar", width: each(1000, 1024))
-  tab.type("Starts at", "165")
-  tab.click("Ofrenda")
-  expect tab.value("Name") == "Ofrenda" and row_of(tab, "Jaguar").starts_with("140 m,")
-}
-
-test "a number that's still being typed is entered before the swap, and not after it" {
-  tab = choose_in_example("Jaguar")
-  tab.type("Letter height", "45")
-  press_swap(tab, "Ofrenda")
-  expect saved_street(tab).wall.panels[3].design.lettering.height == 45
-  tab.type("Width", "5")
-  press_swap(tab, "Ofrenda")
-  tab.click("Words")
-  expect tab.value("Width") == "7" and cursor_places(tab) == ["140 m", "147 m"]
-  tab.click("Undo")
-  tab.click("Undo")
-  expect tab.value("Letter height") == "45" and cursor_places(tab) == ["140 m", "147 m"]
 }
 
 test "the last column is whole at any width, beside a long name and long figures" {

@@ -1,4 +1,4 @@
-import test_tabs { css, open_tab }
+import test_tabs
 import ../helpers {
   click_along, cursor_places, enter, figures, on_a_panel, open_street, pull_along, saved_panels,
   switch_street,
@@ -62,24 +62,6 @@ test "a panel that's added after one is removed takes no other's place" {
   tab.type("Name", "Río")
   tab.click("Add it to the wall")
   expect saved_panels(tab) == ["Río 3000", "Luna 5000"]
-}
-
-test "a run of typing is saved at once, and undone as one step" {
-  tab = open_street(plain_street())
-  tab.type("Name", "So")
-  tab.type("Name", "Sombra")
-  expect saved_panels(tab)[0] == "Sombra 3000"
-  tab.click("Undo")
-  expect tab.value("Name") == "Sol" and tab.is_disabled("Undo")
-}
-
-test "a change in another tab shows here, and ends this tab's history" {
-  tab = open_street(plain_street())
-  tab.type("Name", "Sombra")
-  other = open_tab("/")
-  other.click("Remove panel")
-  expect saved_panels(tab) == ["Luna 5000"]
-  expect tab.is_disabled("Undo") and tab.count(css(".elevation .panel")) == 1
 }
 
 test "undoing a change of street doesn't measure a panel at the size of the other street's" {

@@ -61,7 +61,7 @@ test "a file with a panel over a door can't be read" {
 }
 
 // The second panel is from 25 m to 29 m and reaches 4 m up, so each of these is a centimeter out.
-test "nor can a file whose panels overlap, or that has something off the wall" {
+test "a file whose panels overlap, or that has something off the wall, can't be read" {
   var wall = small_wall()
   wall.put_panel(1, panel(2500, 2900))
   wall.put_door(1, Door { left: 2950, right: 2990 })

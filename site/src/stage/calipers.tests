@@ -1,5 +1,8 @@
 import test_tabs { BrowserTab, css }
-import ../helpers { choose_in_example, click_along, cursor_places, drawn_between, enter, open_street, pull_along, tour_stage }
+import ../helpers {
+  choose_in_example, click_along, cursor_places, drawn_between, enter, open_street, pull_along,
+  tour_stage,
+}
 import ../streets { plain_street }
 
 with test_tabs

@@ -1,5 +1,8 @@
 import test_tabs { BrowserTab, css, open_tab }
-import ../helpers { box_shown, choose_in_example, contains, cursor_places, enter, enter_box, figures, marking, open_on_phone, saved_street, tour_stage, with_small_boxes }
+import ../helpers {
+  box_shown, choose_in_example, contains, cursor_places, enter, enter_box, figures, marking,
+  open_on_phone, saved_street, tour_stage, with_small_boxes,
+}
 import ../rules/boxes { Part }
 
 with test_tabs

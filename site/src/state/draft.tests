@@ -1,6 +1,9 @@
 import random
 import test_tabs { BrowserTab, css, in_row, open_tab }
-import ../helpers { box_shown, choose_in_example, click_along, enter, enter_box, marking, on_a_panel, open_street, saved_panels, saved_street, switch_street }
+import ../helpers {
+  box_shown, choose_in_example, click_along, enter, enter_box, marking, on_a_panel, open_street,
+  saved_panels, saved_street, switch_street,
+}
 import ../streets { plain_street }
 
 with test_tabs

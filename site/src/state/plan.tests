@@ -1,6 +1,9 @@
 import json
 import test_tabs { BrowserTab, css, open_tab, role }
-import ../helpers { choose_in_example, downloaded_text, enter, open_street, point_along, saved_street, switch_street }
+import ../helpers {
+  choose_in_example, downloaded_text, enter, open_street, point_along, saved_panels, saved_street,
+  switch_street,
+}
 import ../rules/lane { Lane }
 import ../rules/obstacle { Obstacle }
 import ../rules/wall { Wall }
@@ -154,4 +157,22 @@ test "the last 200 changes can be undone, and no more" {
   for _ in 0..200 { tab.click("Undo") }
 
   expect tab.is_disabled("Undo") and tab.value("Letter height") == "105"
+}
+
+test "a run of typing is saved at once, and undone as one step" {
+  tab = open_street(plain_street())
+  tab.type("Name", "So")
+  tab.type("Name", "Sombra")
+  expect saved_panels(tab)[0] == "Sombra 3000"
+  tab.click("Undo")
+  expect tab.value("Name") == "Sol" and tab.is_disabled("Undo")
+}
+
+test "a change in another tab shows here, and ends this tab's history" {
+  tab = open_street(plain_street())
+  tab.type("Name", "Sombra")
+  other = open_tab("/")
+  other.click("Remove panel")
+  expect saved_panels(tab) == ["Luna 5000"]
+  expect tab.is_disabled("Undo") and tab.count(css(".elevation .panel")) == 1
 }

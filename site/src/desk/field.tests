@@ -1,8 +1,9 @@
 import json
 import test_tabs { BrowserTab, role }
-import ../helpers { clear, open_as_file, open_street, saved_street }
+import ../helpers { choose_in_example, clear, figures, open_as_file, open_street, saved_street }
 import ../rules/obstacle { Obstacle }
 import ../rules/street { Street }
+import ../state/sheets { Sheet }
 import ../streets { kiosk, plain_street }
 
 with test_tabs
@@ -74,7 +75,7 @@ fn look_alike(take street: Street) -> Street {
 
 type Arrival = opened | undone | redone | from_another_tab
 
-test "nor can it on another street, however that comes to be shown" {
+test "what was typed in one street can't be undone or redone on another, however it's opened" {
   set_time_limit(120s)
   (sheet, arrival) = (each(Sheet.all), each(Arrival.all))
   tab = open_form(sheet)
@@ -93,7 +94,7 @@ test "nor can it on another street, however that comes to be shown" {
   expect_no_typing_to_undo(tab, sheet)
 }
 
-test "nor can it on the next new design, once another tab has added this one" {
+test "what was typed for a design that another tab has added can't be undone on the next" {
   tab = open_form(:panel)
   tab.click("New panel")
   clear_fields(tab, :panel)
@@ -109,4 +110,29 @@ test "a field keeps the focus through another tab's change, and takes it from no
   expect saved_street(tab).wall.panels[0].design.lettering.words == "Viva la vida!"
   tab.press_in("Picture", "ctrl+z")
   expect tab.value("Words") == "Viva la vida" and tab.is_focused("Picture")
+}
+
+test "Ctrl+Z doesn't write what was cleared from one panel on the next" {
+  set_time_limit(120s)
+  (cleared, undone_in) = each(("Words", "Words"), ("Words", "Letter height"), ("Name", "Name"))
+  tab = choose_in_example("Jaguar")
+  clear(tab, cleared)
+  tab.click("Ofrenda")
+  tab.click(undone_in)
+  tab.press("ctrl+z")
+  for _ in 0..2 {
+    expect tab.value("Words") == "Viven en la memoria" and tab.value("Name") == "Ofrenda"
+    expect figures(tab)[1] == "100%"
+    tab.reload()
+    tab.click("Ofrenda")
+  }
+}
+
+test "Ctrl+Z brings back words that have just been cleared, and they can be cleared again" {
+  tab = choose_in_example("Jaguar")
+  clear(tab, "Words")
+  tab.press("ctrl+z")
+  expect saved_street(tab).wall.panels[3].design.lettering.words == "Aquí seguimos"
+  tab.press("ctrl+shift+z")
+  expect saved_street(tab).wall.panels[3].design.lettering.words == ""
 }
