@@ -2,6 +2,7 @@
 import ../entries
 import ../rules/boxes { Part, box_for, is_marked, shifted, switched, words_overlap_picture }
 import ../rules/heights { better_height }
+import ../rules/limits { Limits }
 import ../rules/sight { Patch }
 import ../rules/wall { Design }
 import ../state/cursors
@@ -52,32 +53,28 @@ view BoxFields(part: Part, box: Patch, panel: Patch) {
         label="From left"
         group={part.title}
         number={box.left - panel.left}
-        low={0}
-        high={panel.width() - 1}
+        limits={Limits { low: 0, high: panel.width() - 1 }}
         on.enter={start_at(panel.left + value)}
       />
       <NumberField
         label="Width"
         group={part.title}
         number={box.width()}
-        low={1}
-        high={panel.right - box.left}
+        limits={Limits { low: 1, high: panel.right - box.left }}
         on.enter={cursors.set_box(part, Patch { ..box, right: box.left + value })}
       />
       <NumberField
         label="Bottom"
         group={part.title}
         number={box.bottom}
-        low={panel.bottom}
-        high={box.top - 1}
+        limits={Limits { low: panel.bottom, high: box.top - 1 }}
         on.enter={cursors.set_box(part, Patch { ..box, bottom: value })}
       />
       <NumberField
         label="Top"
         group={part.title}
         number={box.top}
-        low={box.bottom + 1}
-        high={panel.top}
+        limits={Limits { low: box.bottom + 1, high: panel.top }}
         on.enter={cursors.set_box(part, Patch { ..box, top: value })}
       />
     </div>

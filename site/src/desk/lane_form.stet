@@ -1,6 +1,7 @@
 // The sidewalks and traffic lanes, each of which opens to show its fields.
 import icons { Icon }
-import ../rules/lane { Flow, Lane, Mode }
+import ../rules/lane { EyeHeight, Flow, HeadTurn, Lane, LaneWidth, Mode, People, Setback, Speed }
+import ../rules/limits { limits_of }
 import ../rules/street { most_lanes }
 import ../state/bookmark { bookmark }
 import ../state/plan
@@ -21,7 +22,7 @@ pub view LaneForm() {
 
   // A new lane goes beyond the farthest one.
   fn add(mode: Mode) {
-    near = min(plan.street.lanes.map(it => it.far()).max() else 0, 5000)
+    near = limits_of<Setback>.nearest(plan.street.lanes.map(it => it.far()).max() else 0)
     added = Lane(lane_name(mode), mode, if mode == :walk { :both } else { :right }, near, 300, 200)
     if plan.change(it => it.lanes.push(added)) { @opened.set(plan.street.lanes.size - 1) }
   }
@@ -92,46 +93,40 @@ view LaneFields(index: Size, shown: Lane, on.remove) {
       <NumberField
         label="From the wall"
         number={shown.near}
-        low={0}
-        high={5000}
+        limits={limits_of<Setback>}
         on.enter={update(Lane { ..shown, near: value })}
       />
       <NumberField
         label="Width"
         number={shown.width}
-        low={50}
-        high={2000}
+        limits={limits_of<LaneWidth>}
         on.enter={update(Lane { ..shown, width: value })}
       />
       <NumberField
         label="Speed"
         unit={:speed}
         number={shown.speed}
-        low={5}
-        high={1300}
+        limits={limits_of<Speed>}
         on.enter={update(Lane { ..shown, speed: value })}
       />
       <NumberField
         label="People each way"
         unit={:hourly}
         number={shown.people}
-        low={1}
-        high={100_000}
+        limits={limits_of<People>}
         on.enter={update(Lane { ..shown, people: value })}
       />
       <NumberField
         label="Eye height"
         number={shown.eye_height}
-        low={50}
-        high={600}
+        limits={limits_of<EyeHeight>}
         on.enter={update(Lane { ..shown, eye_height: value })}
       />
       <NumberField
         label="Head turn"
         unit={:degrees}
         number={shown.head_turn}
-        low={30}
-        high={170}
+        limits={limits_of<HeadTurn>}
         on.enter={update(Lane { ..shown, head_turn: value })}
       />
     </div>

@@ -1,6 +1,7 @@
 // A field for a measurement, which explains an entry that it can't take and keeps the last good
 // one.
 import widgets/toasts
+import ../rules/limits { Limits }
 import ../units { decimal, read_decimal }
 import ./field { Field }
 
@@ -19,8 +20,7 @@ pub table Unit | symbol: Str | places: Int {
 pub view NumberField(
   label: Str,
   number: Int,
-  low: Int,
-  high: Int,
+  limits: Limits,
   on.enter: Int,
   unit: Unit = :meters,
   group: Str = "",
@@ -28,12 +28,12 @@ pub view NumberField(
   // The complaint is a toast, since one in the form would move the button that's being clicked.
   fn enter(text: Str) {
     places = unit.places
-    if read_decimal(text, places) is some(entered) and low <= entered <= high {
+    if read_decimal(text, places) is some(entered) and limits.has(entered) {
       return on.enter(entered)
     }
 
-    limits = "{decimal(low, places)} to {decimal(high, places)}, in steps of {decimal(1, places)}"
-    toasts.show("“{label}” takes {limits}.", kind: :error)
+    range = "{decimal(limits.low, places)} to {decimal(limits.high, places)}"
+    toasts.show("“{label}” takes {range}, in steps of {decimal(1, places)}.", kind: :error)
   }
 
   <label>
@@ -41,7 +41,7 @@ pub view NumberField(
     <span class="input">
       <Field
         aria-label={if group == "" { label } else { "{group}: {label}" }}
-        inputmode={if low < 0 { "text" } else { "decimal" }}
+        inputmode={if limits.low < 0 { "text" } else { "decimal" }}
         value={decimal(number, unit.places)}
         on.change={enter(value)}
       />

@@ -2,7 +2,8 @@
 import fields
 import icons { Icon }
 import extra/data_table { column }
-import ../rules/obstacle { Kind, Obstacle, places }
+import ../rules/limits { limits_of }
+import ../rules/obstacle { Clearance, Gap, Height, Kind, Length, Obstacle, places }
 import ../rules/street { most_obstacles }
 import ../state/obstacles
 import ../state/plan
@@ -42,43 +43,37 @@ view Measurements(chosen: Obstacle) {
       <NumberField
         label="Starts at"
         number={chosen.left}
-        low={places(plan.wall.length).from}
-        high={places(plan.wall.length).to - 1}
+        limits={places(plan.wall.length)}
         on.enter={obstacles.update(Obstacle { ..chosen, left: value })}
       />
       <NumberField
         label="Length"
         number={chosen.length}
-        low={10}
-        high={5000}
+        limits={limits_of<Length>}
         on.enter={obstacles.update(Obstacle { ..chosen, length: value })}
       />
       <NumberField
         label="Height"
         number={chosen.height}
-        low={max(chosen.clearance + 1, 10)}
-        high={3000}
+        limits={limits_of<Height>.above(chosen.clearance)}
         on.enter={obstacles.update(Obstacle { ..chosen, height: value })}
       />
       <NumberField
         label="From the wall"
         number={chosen.near}
-        low={10}
-        high={5000}
+        limits={limits_of<Gap>}
         on.enter={obstacles.update(Obstacle { ..chosen, near: value })}
       />
       <NumberField
         label="Depth"
         number={chosen.depth}
-        low={10}
-        high={5000}
+        limits={limits_of<Length>}
         on.enter={obstacles.update(Obstacle { ..chosen, depth: value })}
       />
       <NumberField
         label="Open below"
         number={chosen.clearance}
-        low={0}
-        high={min(chosen.height - 1, 2990)}
+        limits={limits_of<Clearance>.below(chosen.height)}
         on.enter={obstacles.update(Obstacle { ..chosen, clearance: value })}
       />
     </div>

@@ -1,6 +1,7 @@
 // The form for the panel that's between the cursors, which begins with its words and picture.
 import ../rules/layout { tallest_letters }
-import ../rules/reading { Lettering }
+import ../rules/limits { limits_of }
+import ../rules/reading { LetterHeight, Lettering }
 import ../rules/wall { Design, Picture }
 import ../state/cursors
 import ../state/plan
@@ -63,8 +64,7 @@ view DesignFields(design: Design) {
       label="Letter height"
       unit={:centimeters}
       number={@lettering.height}
-      low={5}
-      high={500}
+      limits={limits_of<LetterHeight>}
       on.enter={cursors.set_lettering(Lettering { ..@lettering, height: value })}
     />
     <label>

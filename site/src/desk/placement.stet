@@ -1,6 +1,7 @@
 // The cursors' place and size, putting a panel there, and what's in the way of that.
 import icons { Icon }
 import ../entries
+import ../rules/limits { Limits }
 import ../rules/placing { narrowest }
 import ../rules/sight { Patch }
 import ../rules/wall { Conflict }
@@ -76,29 +77,25 @@ view PlaceFields(patch: Patch) {
   <NumberField
     label="Starts at"
     number={patch.left}
-    low={0}
-    high={plan.wall.length - patch.width()}
+    limits={Limits { low: 0, high: plan.wall.length - patch.width() }}
     on.enter={place(Patch { ..patch, left: value, right: value + patch.width() })}
   />
   <NumberField
     label="Width"
     number={patch.width()}
-    low={narrowest}
-    high={plan.wall.length - patch.left}
+    limits={Limits { low: narrowest, high: plan.wall.length - patch.left }}
     on.enter={place(Patch { ..patch, right: patch.left + value })}
   />
   <NumberField
     label="Bottom"
     number={patch.bottom}
-    low={0}
-    high={patch.top - 1}
+    limits={Limits { low: 0, high: patch.top - 1 }}
     on.enter={place(Patch { ..patch, bottom: value })}
   />
   <NumberField
     label="Top"
     number={patch.top}
-    low={patch.bottom + 1}
-    high={plan.wall.height}
+    limits={Limits { low: patch.bottom + 1, high: plan.wall.height }}
     on.enter={place(Patch { ..patch, top: value })}
   />
 }

@@ -1,7 +1,10 @@
 // The wall's size and doors, and what's assumed about the people who look at it.
 import icons { Icon }
 import widgets/toasts
-import ../rules/wall { Door, Id, WallHeight, WallLength, longest_wall, tallest_wall, unused_id }
+import ../rules/lane { Range, Slant }
+import ../rules/limits { Limits, limits_of }
+import ../rules/reading { Legibility, Pace, Pause }
+import ../rules/wall { Door, Id, WallHeight, WallLength, unused_id }
 import ../state/plan
 import ../state/scroll
 import ../units { meters }
@@ -43,15 +46,13 @@ pub view WallForm() {
       <NumberField
         label="Wall length"
         number={plan.wall.length}
-        low={1000}
-        high={longest_wall}
+        limits={limits_of<WallLength>}
         on.enter={resize(value, plan.wall.height)}
       />
       <NumberField
         label="Wall height"
         number={plan.wall.height}
-        low={250}
-        high={tallest_wall}
+        limits={limits_of<WallHeight>}
         on.enter={resize(plan.wall.length, value)}
       />
     </div>
@@ -72,15 +73,13 @@ view DoorFields(id: Id, door: Door) {
     <NumberField
       label="Door starts at"
       number={door.left}
-      low={0}
-      high={plan.wall.length - width}
+      limits={Limits { low: 0, high: plan.wall.length - width }}
       on.enter={put_door(id, Door { left: value, right: value + width })}
     />
     <NumberField
       label="Door width"
       number={width}
-      low={10}
-      high={plan.wall.length - door.left}
+      limits={Limits { low: 10, high: plan.wall.length - door.left }}
       on.enter={put_door(id, Door { ..door, right: door.left + value })}
     />
     <button
@@ -102,38 +101,33 @@ view Assumptions() {
       label="Shallowest angle"
       unit={:degrees}
       number={eyesight.slant}
-      low={5}
-      high={80}
+      limits={limits_of<Slant>}
       on.enter={plan.change(it => it.eyesight.slant = value)}
     />
     <NumberField
       label="Farthest look"
       number={eyesight.range}
-      low={500}
-      high={20_000}
+      limits={limits_of<Range>}
       on.enter={plan.change(it => it.eyesight.range = value)}
     />
     <NumberField
       label="Time to notice"
       unit={:seconds}
       number={reader.notice}
-      low={0}
-      high={100}
+      limits={limits_of<Pause>}
       on.enter={plan.change(it => it.reader.notice = value)}
     />
     <NumberField
       label="Words read"
       unit={:pace}
       number={reader.pace}
-      low={30}
-      high={600}
+      limits={limits_of<Pace>}
       on.enter={plan.change(it => it.reader.pace = value)}
     />
     <NumberField
       label="1 cm letters carry"
       number={reader.legibility}
-      low={50}
-      high={1000}
+      limits={limits_of<Legibility>}
       on.enter={plan.change(it => it.reader.legibility = value)}
     />
   </div>

@@ -1,6 +1,7 @@
 // Where a panel's picture and lines of lettering go. Lengths are in centimeters.
 import unicode
 import ./boxes { box_for, is_marked, words_area }
+import ./limits { limits_of }
 import ./reading { LetterHeight, Lettering }
 import ./sight { Patch }
 import ./wall { Design }
@@ -64,7 +65,7 @@ pub fn tallest_letters(design: Design, patch: Patch) -> LetterHeight? {
     if height > (result else 0) { not fits_at(design, patch, height) }
   }
 
-  for height in reverse 5..=500 {
+  for height in reverse limits_of<LetterHeight>.low..=limits_of<LetterHeight>.high {
     if fits_at(design, patch, height) { return height }
   }
 

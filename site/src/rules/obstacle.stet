@@ -1,6 +1,7 @@
 // The things that stand between the travelers and the wall, and the blocks that stand for them.
+import ./lane { Range }
+import ./limits { Limits, limits_of }
 import ./sight { Block }
-import ./span { Span }
 import ./viewport { margin }
 import ./wall { WallLength }
 
@@ -45,16 +46,17 @@ pub fn Obstacle.new(kind: Kind, left: Place) -> Obstacle {
   }
 }
 
-// Where an obstacle may start. A look can reach 200 m, and an obstacle can be 50 m long.
-pub fn places(wall_length: WallLength) -> Span {
-  Span { from: -25_000, to: wall_length + 20_000 + 1 }
+// Where an obstacle may start, which is wherever the farthest look could touch the longest one.
+pub fn places(wall_length: WallLength) -> Limits {
+  farthest = limits_of<Range>.high
+  Limits { low: -farthest - limits_of<Length>.high, high: wall_length + farthest }
 }
 
 // Moves it along the street and out from the wall, but no farther out of the stage's reach.
 pub fn Obstacle.moved(self, along: Int, out: Int, wall_length: WallLength) -> Obstacle {
   (first, last) = (min(-margin, @left), max(wall_length + margin - @length, @left))
   left = (@left + along).clamp(first, last)
-  Obstacle { ..self, left, near: (@near + out).clamp(10, 5000) }
+  Obstacle { ..self, left, near: limits_of<Gap>.nearest(@near + out) }
 }
 
 pub fn Obstacle.body(self) -> Block {

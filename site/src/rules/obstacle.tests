@@ -24,7 +24,7 @@ test "whatever a sight line can touch can be entered, and is drawn for the trave
 }
 
 test "the form offers no place that an obstacle can't hold" (length: WallLength) {
-  expect Place.of(places(length).from) is not none and Place.of(places(length).to - 1) is not none
+  expect Place.of(places(length).low) is not none and Place.of(places(length).high) is not none
 }
 
 test "an obstacle that reaches past the stage's edge isn't pulled in by a small move" {
