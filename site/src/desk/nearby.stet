@@ -3,9 +3,9 @@ import ../entries
 import ../rules/suggestions { Suggestion }
 import ../state/advice
 import ../state/cursors
-import ../state/plan
 import ../state/readings
-import ../units { meters, percent, seconds }
+import ../units { meters, seconds }
+import ./readership { Readership }
 
 pub view Nearby() {
   <section class="nearby" tabindex="-1">
@@ -52,7 +52,7 @@ view Choice(number: Int, suggestion: Suggestion) {
       <small>
         "Wholly visible for {seconds(score.time)}"
         if score.picture is some(time) { ", " <span>"picture seen for {seconds(time)}"</span> }
-        if readings.fit == :fits { ", read by {percent(score.readers, plan.scene.crowd())}" }
+        {Readership(readings.fit, score).clause()}
       </small>
     </div>
     <entries.PlaceButton

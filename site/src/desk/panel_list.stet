@@ -2,16 +2,17 @@
 import fields
 import extra/data_table { actions_column, column }
 import widgets/toasts
-import ../rules/layout { Fit, fit_of }
+import ../rules/layout { fit_of }
 import ../rules/wall { Id, Panel }
 import ../state/cursors
 import ../state/plan
 import ../state/scroll
 import ../state/sheets
-import ../units { meters, percent, seconds }
+import ../units { meters, seconds }
 import ./placement { describe }
+import ./readership { Readership }
 
-// `readers` is none for a panel that has no words, and `picture` for one with no picture's box.
+// `picture` is none for a panel with no picture's box.
 pub data Listed {
   id: Id,
   name: Text,
@@ -19,8 +20,7 @@ pub data Listed {
   width: Int,
   time: Int,
   picture: Int?,
-  readers: Int?,
-  fit: Fit,
+  readership: Readership,
 }
 
 pub Listed is fields.Fields
@@ -31,14 +31,12 @@ const columns = [
   column("width", "Size", numeric: true),
   column("time", "Average view", numeric: true),
   column("picture", "Picture seen for", numeric: true),
-  column("readers", "Read by", numeric: true),
+  column("readership.readers", "Read by", numeric: true),
   actions_column("Swap with the chosen panel", width: 72),
 ]
 
 fn listed(id: Id, panel: Panel) -> Listed {
-  fit = fit_of(panel.design, panel.patch)
   score = plan.scene.score(panel.patch, panel.design)
-  readers = if fit == :wordless { none } else { some(score.readers) }
   Listed {
     id,
     name: panel.design.title(),
@@ -46,8 +44,7 @@ fn listed(id: Id, panel: Panel) -> Listed {
     width: panel.patch.width(),
     time: score.time,
     picture: score.picture,
-    readers,
-    fit,
+    readership: Readership(fit_of(panel.design, panel.patch), score),
   }
 }
 
@@ -90,13 +87,7 @@ pub view PanelList() {
         "time" => "{seconds(row.time)}"
         "picture" => if row.picture is some(time) { "{seconds(time)}" } else { "–" }
         "actions" => <Swap row={row}/>
-        else => if row.fit == :too_big {
-          "Doesn't fit"
-        } else if row.readers is some(readers) {
-          "{percent(readers, plan.scene.crowd())}"
-        } else {
-          "–"
-        }
+        else => "{row.readership.in_brief()}"
       }
     }
   </data_table.Table>

@@ -46,6 +46,8 @@ test "a panel whose words don't fit is sorted as if it said 0%" {
   enter(tab, "Letter height", "100")
   tab.click(role(:button, "Read by"))
   expect column_of(tab, :panels, "Read by") == ["Doesn't fit", "9%", "25%", "67%", "100%", "–"]
+  tab.click(role(:button, "Read by"))
+  expect column_of(tab, :panels, "Read by") == ["100%", "67%", "25%", "9%", "Doesn't fit", "–"]
 }
 
 test "the list sorts by the picture's time, with the panels that have no box last" {

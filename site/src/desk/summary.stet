@@ -1,12 +1,12 @@
 // The figures that matter most about what's between the cursors.
 import ../state/cursors
-import ../state/plan
 import ../state/readings
-import ../units { meters, percent, seconds }
+import ../units { meters, seconds }
+import ./readership { Readership, Remark }
+
+live readership = Readership(readings.fit, readings.score)
 
 pub view Summary() {
-  live crowd = plan.scene.crowd()
-
   <section class="summary" aria-label="What the cursors measure">
     <h2>
       "{cursors.design.title()}"
@@ -20,17 +20,8 @@ pub view Summary() {
       </div>
       <div>
         <dt>"Can be read by"</dt>
-        if readings.fit == :wordless {
-          <dd>"–"</dd>
-          <dd>"It has no words"</dd>
-        } else {
-          <dd>{percent(readings.score.readers, @crowd)}</dd>
-          if readings.fit == :too_big {
-            <dd>"The letters don't fit"</dd>
-          } else {
-            <dd>"{readings.score.readers.with_commas()} of {@crowd.with_commas()} an hour"</dd>
-          }
-        }
+        <dd>{@readership.figure()}</dd>
+        <dd>{@readership.detail()}</dd>
       </div>
       if readings.score.picture is some(time) {
         <div class="picture-time"><dt>"Picture seen for"</dt><dd>{seconds(time)}</dd></div>
@@ -43,11 +34,7 @@ pub view Summary() {
 pub view Readout() {
   <p class="readout" aria-hidden="true">
     "Wholly visible for " <strong>{seconds(readings.score.time)}</strong>
-    if readings.fit == :fits {
-      ", read by " <strong>{percent(readings.score.readers, plan.scene.crowd())}</strong>
-    } else if readings.fit == :too_big {
-      ". " <strong>"Doesn't fit"</strong>
-    }
+    <Remark readership={@readership}/>
     if readings.score.picture is some(time) {
       ". " <span>"Picture seen for " <strong>{seconds(time)}</strong></span>
     }
