@@ -43,7 +43,7 @@ view DesignFields(design: Design) {
           "These words don't fit at any height."
         }
       </small>
-    } else if @words > 0 {
+    } else if @lettering.has_words() {
       <small>
         "Reading {@words.with_noun("word", "words")} takes an unbroken look of {seconds(plan.street.reader.time_needed(@lettering))}."
       </small>

@@ -3,7 +3,7 @@ import page
 import ../art/painting { Painting }
 import ../rules/sight { Block }
 import ../rules/trip { Trip }
-import ../rules/wall { Panel, door_height }
+import ../rules/wall { Panel, coping_height, door_height, plinth_height }
 import ../state/cursors
 import ../state/journey
 import ../state/plan
@@ -51,10 +51,10 @@ view Backdrop(eye: Camera) {
       />
     }
     <polygon class="plaster" points={eye.polygon(upright(0, wall.length, 0, wall.height, 0))}/>
-    <polygon class="plinth" points={eye.polygon(upright(0, wall.length, 0, 45, 0))}/>
+    <polygon class="plinth" points={eye.polygon(upright(0, wall.length, 0, plinth_height, 0))}/>
     <polygon
       class="coping"
-      points={eye.polygon(upright(0, wall.length, wall.height - 14, wall.height, 0))}
+      points={eye.polygon(upright(0, wall.length, wall.height - coping_height, wall.height, 0))}
     />
     for id, door in wall.doors key id {
       <polygon

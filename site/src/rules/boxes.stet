@@ -24,7 +24,7 @@ pub fn is_marked(design: Design) -> Bool { design.marks is some(marks) and marks
 fn holds(design: Design, part: Part) -> Bool {
   match part {
     :picture => design.picture != :plain
-    :words => design.lettering.word_count() > 0
+    :words => design.lettering.has_words()
   }
 }
 

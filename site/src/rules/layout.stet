@@ -25,11 +25,12 @@ pub fn line_pitch(letter_height: Int) -> Int { letter_height * 7 / 5 }
 // How much of a panel's width its picture takes, beside words.
 pub fn picture_share(patch: Patch) -> Int { min(patch.height(), patch.width() * 9 / 20) }
 
+// It lays out whatever is painted, even if that has no words. `fit_of` is what asks for words.
 pub fn lay_out(design: Design, patch: Patch) -> Layout {
   area = words_area(design, patch)
   (width, height) = (area.width(), area.height())
   letter_height = design.lettering.height
-  if design.lettering.words.is_blank() {
+  if not design.lettering.has_text() {
     return Layout { picture_width: width, lines: [], fits: true }
   }
 
@@ -50,7 +51,7 @@ pub fn fit_of(design: Design, patch: Patch) -> Fit {
   claim (result == :wordless) == (design.lettering.word_count() == 0)
   claim result == :wordless or (result == :fits) == lay_out(design, patch).fits
 
-  if design.lettering.word_count() == 0 { return :wordless }
+  if not design.lettering.has_words() { return :wordless }
   if lay_out(design, patch).fits { :fits } else { :too_big }
 }
 

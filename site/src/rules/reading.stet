@@ -39,6 +39,12 @@ pub fn Lettering.word_count(self) -> Int {
     .count(word => word.chars.list().any(c => unicode.is_letter(c) or c.is_digit()))
 }
 
+// Whether there's anything to read. Only then are there readers, and a box for the words.
+pub fn Lettering.has_words(self) -> Bool { @word_count() > 0 }
+
+// Whether there's anything to paint. A lone dash is painted, and takes room, though it isn't read.
+pub fn Lettering.has_text(self) -> Bool { not @words.is_blank() }
+
 // It's rounded up to a tenth of a second, which is how it's shown.
 pub fn Reader.time_needed(self, lettering: Lettering) -> Int {
   spec to_read = result - @notice * 100
@@ -158,7 +164,7 @@ pub fn Reader.can_read(
   // However far letters are taken to carry, nobody is said to read by glimpses or through anything.
   claim if result { @has_time(pass, patch, lettering, obstacles) }
 
-  lettering.word_count() > 0
+  lettering.has_words()
     and @time_given(pass, patch, lettering, obstacles) >= @time_needed(lettering)
 }
 

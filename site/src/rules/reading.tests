@@ -23,6 +23,7 @@ fn design(words: Str, height: LetterHeight = 60) -> Design { plain_design(words,
 expect lettering("  ¡Tierra  y libertad! — 1910 ").word_count() == 4
 expect lettering("É ñ").word_count() == 2
 expect lettering(" … ").word_count() == 0
+expect lettering("—").has_text() and not lettering("—").has_words()
 expect reader.time_needed(lettering("Tierra y libertad")) == 2000
 expect reader.time_needed(lettering("Tierra")) == 1400
 

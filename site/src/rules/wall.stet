@@ -11,6 +11,10 @@ pub const tallest_wall = 2000
 pub const door_height = 230
 const door_width = 120
 
+// The bands along the wall's foot and its top, which are only drawn.
+pub const plinth_height = 45
+pub const coping_height = 14
+
 pub type WallLength = Int where 1000 <= it <= longest_wall
 pub type WallHeight = Int where 250 <= it <= tallest_wall
 pub type Id = Int where 0 <= it <= 1_000_000

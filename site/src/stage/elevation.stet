@@ -6,7 +6,7 @@ import ../rules/boxes { Part, box_for }
 import ../rules/obstacle { Obstacle }
 import ../rules/sight { Patch }
 import ../rules/viewport { Frame }
-import ../rules/wall { Panel, door_height }
+import ../rules/wall { Panel, coping_height, door_height, plinth_height }
 import ../state/advice
 import ../state/cursors
 import ../state/hand
@@ -45,7 +45,7 @@ pub view Elevation(covers: List<Rect>) {
   )
 
   live lettered = plan.wall.panels.values()
-    .filter(it => not it.design.lettering.words.is_blank())
+    .filter(it => it.design.lettering.has_text())
     .map(it => box_of(it.patch))
 
   <svg
@@ -56,12 +56,12 @@ pub view Elevation(covers: List<Rect>) {
     aria-label="The wall"
   >
     <Upright class="plaster" left={0} right={plan.wall.length} bottom={0} top={plan.wall.height}/>
-    <Upright class="plinth" left={0} right={plan.wall.length} bottom={0} top={45}/>
+    <Upright class="plinth" left={0} right={plan.wall.length} bottom={0} top={plinth_height}/>
     <Upright
       class="coping"
       left={0}
       right={plan.wall.length}
-      bottom={plan.wall.height - 14}
+      bottom={plan.wall.height - coping_height}
       top={plan.wall.height}
     />
     <rect class="pavement" y={ground} width={@frame.width} height={F64(height) - ground}/>

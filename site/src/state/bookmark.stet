@@ -1,14 +1,14 @@
 // A choice of one thing in a list, which stays with that thing as Undo or another tab changes the
 // list round it.
 
-data Mark<T> { index: Size, among: List<T> }
+data Chosen<T> { index: Size, among: List<T> }
 
 pub helper bookmark<T: Equal + Copy + Owned>(items: List<T>, first: Size? = none) {
-  var mark: Mark<T>? = first.map(index => Mark { index, among: items })
+  var chosen: Chosen<T>? = first.map(index => Chosen { index, among: items })
 
-  pub live index = if @mark is some(made) { follow(made.index, made.among, items) } else { none }
+  pub live index = if @chosen is some(made) { follow(made.index, made.among, items) } else { none }
 
-  pub fn set(next: Size?) { @mark = next.map(at => Mark { index: at, among: items }) }
+  pub fn set(next: Size?) { @chosen = next.map(at => Chosen { index: at, among: items }) }
 
   // An edit can only be told from a removal one change at a time.
   task keep_up {
