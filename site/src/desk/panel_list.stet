@@ -9,7 +9,7 @@ import ../state/plan
 import ../state/scroll
 import ../state/sheets
 import ../units { meters, seconds }
-import ./placement { describe }
+import ./conflicts { describe }
 import ./readership { Readership }
 
 // `picture` is none for a panel with no picture's box.

@@ -4,20 +4,11 @@ import ../entries
 import ../rules/limits { Limits }
 import ../rules/placing { narrowest }
 import ../rules/sight { Patch }
-import ../rules/wall { Conflict }
 import ../state/cursors
 import ../state/plan
 import ../state/scroll
-import ../units { meters }
+import ./conflicts { describe }
 import ./number_field { NumberField }
-
-pub fn describe(conflict: Conflict) -> Text {
-  match conflict {
-    :off_the_wall => "the end of the wall"
-    :on_door(door) => "the door at {meters(door.left)}"
-    :on_panel(panel) => "“{panel.design.title()}”"
-  }
-}
 
 pub view Placement() {
   var is_typing = false

@@ -8,9 +8,9 @@ import ../rules/wall { Door, Id, WallHeight, WallLength, unused_id }
 import ../state/plan
 import ../state/scroll
 import ../units { meters }
+import ./conflicts { describe }
 import ./field { Field }
 import ./number_field { NumberField }
-import ./placement { describe }
 
 fn resize(length: WallLength, height: WallHeight) {
   plan.change(it => it.wall.resize(length, height)) catch conflict {

@@ -2,12 +2,13 @@
 import icons { Icon }
 import ../rules/boxes { box_for }
 import ../rules/span { Span }
-import ../rules/trip { Glimpse, Trip }
+import ../rules/trip { Trip }
 import ../state/cursors
 import ../state/journey
 import ../state/plan
 import ../units { meters, seconds }
 import ./eye_view { EyeView }
+import ./glimpses { describe, tone }
 
 pub view Ride() {
   if journey.current is some(followed) {
@@ -15,14 +16,6 @@ pub view Ride() {
       <EyeView followed={followed}/>
       <Controls followed={followed}/>
     </section>
-  }
-}
-
-fn describe(glimpse: Glimpse) -> Text {
-  match glimpse {
-    :whole => "The whole panel is in view"
-    :hidden(culprit) => "The {culprit.kind.name} at {meters(culprit.left)} is in the way"
-    :out_of_view => "It isn't all in their field of view"
   }
 }
 
@@ -37,12 +30,6 @@ table describe_boxes(words: Bool?, picture: Bool?) -> Str {
   none        | some(true)  => "The picture is whole"
   none        | some(false) => "The picture isn't whole"
   none        | none        => ""
-}
-
-pub table tone(glimpse: Glimpse) -> Literal {
-  :whole       => "is-whole"
-  :hidden(_)   => "is-hidden"
-  :out_of_view => "is-out"
 }
 
 view Controls(followed: Trip) {

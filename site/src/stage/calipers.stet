@@ -7,14 +7,12 @@ import ../state/hand
 import ../state/plan
 import ../state/scroll
 import ../units { meters }
+import ./labels { text_width }
 
 const line_width = 2.0
 
 // What a cursor's label adds to its text, in pixels.
 const padding = 14.0
-
-// No less than the pixels that a figure takes on the ruler, even in a wide and bold font.
-pub fn text_width(text: Str) -> F64 { F64(text.char_count()) * 8.0 }
 
 // Whether the ruler is free of the cursors' labels and their bar, between these pixels.
 pub fn leaves_clear(from: F64, to: F64) -> Bool {

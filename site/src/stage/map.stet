@@ -8,7 +8,7 @@ import ../state/hand
 import ../state/obstacles
 import ../state/plan
 import ../state/scroll
-import ./calipers { text_width }
+import ./labels { text_width }
 
 const height = 176.0
 const wall_y = 7.0

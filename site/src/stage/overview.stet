@@ -8,7 +8,7 @@ import ../state/plan
 import ../state/readings
 import ../state/scroll
 import ../units { meters }
-import ./chart { steps }
+import ./bars { steps }
 
 const height = 44.0
 

@@ -1,6 +1,6 @@
 // What's drawn over the map: where each pass has the whole panel in view, and one traveler's sight.
 import page { Rect }
-import ../ride/ride { tone }
+import ../ride/glimpses { tone }
 import ../rules/lane { Pass }
 import ../rules/span { Span }
 import ../rules/trip { Trip }

@@ -11,6 +11,7 @@ import ../units { meters }
 import ./calipers { Calipers, CursorLines }
 import ./chart { Chart }
 import ./elevation { Elevation }
+import ./labels { text_width }
 import ./map { StreetMap }
 import ./overview { Overview }
 import ./sight_lines { SightLines }
@@ -84,7 +85,7 @@ view Ruler() {
   <svg class="ruler" viewBox="0 0 {scroll.frame.width} 26" height="26" aria-hidden="true">
     for tick in scroll.frame.ticks(plan.wall.length) {
       (x, label) = (scroll.frame.x(tick), meters(tick))
-      half = calipers.text_width(label) / 2.0
+      half = text_width(label) / 2.0
       <line x1={x} x2={x} y2="6"/>
       if half <= x <= scroll.frame.width - half and calipers.leaves_clear(x - half, x + half) {
         <text x={x} y="18">{label}</text>
