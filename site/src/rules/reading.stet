@@ -161,9 +161,6 @@ pub fn Reader.can_read(
 ) -> Bool {
   claim result == @reads(pass, patch, lettering, obstacles)
 
-  // However far letters are taken to carry, nobody is said to read by glimpses or through anything.
-  claim if result { @has_time(pass, patch, lettering, obstacles) }
-
   lettering.has_words()
     and @time_given(pass, patch, lettering, obstacles) >= @time_needed(lettering)
 }

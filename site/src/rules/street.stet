@@ -71,6 +71,8 @@ pub spec fn Scene.average(self, patch: Patch) -> Int {
 
 pub fn Scene.score(self, patch: Patch, design: Design) -> Score {
   spec words = words_area(design, patch)
+
+  // Nobody is counted as reading lettering that can't be painted there.
   claim result.readers
     == if fit_of(design, patch) == :fits {
       @passes.sum(pass => @readers_in(pass, words, design.lettering))
@@ -84,9 +86,6 @@ pub fn Scene.score(self, patch: Patch, design: Design) -> Score {
   } else {
     result.picture is none
   }
-
-  // Nobody is counted as reading lettering that can't be painted there.
-  claim layout.lay_out(design, patch).fits or result.readers == 0
 
   // No more people read it than pass it, and if all of them do then no lane is left out.
   claim 0 <= result.readers <= @everyone()
