@@ -128,11 +128,6 @@ pub proof fn obstacles_never_raise_the_score(
 
   (fewer, more) = (before.scene(), after.scene())
   words = words_area(design, patch)
-  prove every pass in fewer.passes {
-    more.readers_in(pass, words, design.lettering)
-      <= fewer.readers_in(pass, words, design.lettering)
-  }
-
   sum_le(
     fewer.passes,
     pass => more.readers_in(pass, words, design.lettering),

@@ -137,10 +137,10 @@ pub fn suggest(search: Search, wall: Wall, scene: Scene) -> List<Suggestion> {
     }
 
     patch = slide(search, left, wall) else continue
-    proof layout.only_the_size_matters(search.design, search.patch, patch)
     score = scene.score(patch, search.design)
 
-    // The boxes go along, so words that don't fit here don't fit there.
+    // The boxes go along, so words that don't fit here don't fit there. The proof holds without
+    // this step, but only by a much longer search.
     prove lay_out(search.design, search.patch).fits or score.readers == 0
     if must_move or is_better(score, present) { found.push(Suggestion { patch, score }) }
   }

@@ -51,8 +51,12 @@ proof fn what_is_made_out_is_in_range(
   }
 
   squares_keep_order(x - at, patch.left - at)
+
+  // Either end may be the farther one.
   squares_keep_order(x - at, patch.right - at)
   squares_keep_order(z - track.height, patch.bottom - track.height)
+
+  // So may the top or the bottom.
   squares_keep_order(z - track.height, patch.top - track.height)
 
   // No sight line is shorter than the way straight to the wall, so that's within the range too.
